@@ -1,0 +1,21 @@
+# Notes
+
+## Open questions about the spec
+- **Is a bid for one slab, or for a piece of any slab?** Here it names one slab. Someone who bids on
+  two slabs may win on both.
+- **What is a leftover worth?** Here staff give each stretch a value per metre, and each slab a
+  shortest length that's worth keeping. "Earns the most" means the winning prices plus the value of
+  the leftovers that are kept. So a bid that meets the reserve can lose to the leftover it would spoil.
+- **Is the reserve secret?** Here buyers see it, and the leftover values too. That lets a bid that
+  could never win be refused at once, while its buyer can still mend it.
+- **Who may bid?** Here anyone who signs up. Nothing checks that they can pay, and nothing stops one
+  person from using many accounts.
+
+## Rules that must always hold
+1. My piece is as long as I asked, and meets my width and flaw limits along its whole length.
+2. Pieces, saw cuts and leftovers add up exactly to the slab's length, and no wood is sold twice.
+3. Nothing is sold for less than the yard's reserve for that stretch.
+4. I'm billed once for each piece that I won, at the price that I bid, and for nothing else.
+5. Nobody else sees my bid before closing, not even staff. Afterward staff see it only if it won.
+6. No bid is made, changed or withdrawn after closing, and a cutting list never changes.
+7. The yard gets the cuts that earn the most.
