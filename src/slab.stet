@@ -45,3 +45,11 @@ fn run_end_to_end(stretches: [Stretch], length_mm: Int) -> Bool {
     and stretches[stretches.size - 1].to_mm == length_mm
     and every i in 1..stretches.size { stretches[i].from_mm == stretches[i - 1].to_mm }
 }
+
+// Every millimetre before the end of stretch number `last` is in some stretch.
+pub proof fn has_no_gap(slab: Slab, last: Int, mm: Int) {
+  require 0 <= last < slab.stretches.size, 0 <= mm < slab.stretches[last].to_mm
+  claim any stretch in slab.stretches { stretch.from_mm <= mm < stretch.to_mm }
+
+  if mm < slab.stretches[last].from_mm { has_no_gap(slab, last - 1, mm) }
+}

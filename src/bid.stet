@@ -1,0 +1,159 @@
+// What a buyer asks for, and whether a part of a slab may be sold to them.
+import json { Json }
+import ./slab { Flaw, Length, Millimetres, Slab, has_no_gap, max_length_mm }
+
+pub type Price = Int where 1 <= it <= 1_000_000_000
+
+pub data Bid {
+  length_mm: Length,
+  min_width_mm: Length,
+  max_knots: u16,                            // A knot counts if any of it is in the piece.
+  max_knot_mm: Millimetres = max_length_mm,  // the whole knot's size, along the slab
+  max_crack_mm: Millimetres,                 // how much crack may be in the piece, in all
+  price_cents: Price,
+}
+
+pub Bid is Json
+
+// Whether the piece that begins at `from_mm` may be sold for this bid. Every sale has to pass this.
+pub fn Bid.fits(self, slab: Slab, from_mm: Millimetres) -> Bool {
+  claim result == @is_honored(slab, from_mm)
+
+  to_mm = from_mm + @length_mm
+  if to_mm > slab.length_mm { return false }
+  @is_wide_enough(slab, from_mm, to_mm)
+    and @tolerates_flaws(slab, from_mm, to_mm)
+    and @price_cents >= reserve_cents(slab, from_mm, to_mm)
+}
+
+fn Bid.is_wide_enough(self, slab: Slab, from_mm: Millimetres, to_mm: Millimetres) -> Bool {
+  claim result == @keeps_width(slab, from_mm, to_mm)
+
+  for stretch in slab.stretches {
+    if overlap(stretch.from_mm, stretch.to_mm, from_mm, to_mm) == 0 { continue }
+    if stretch.width_mm < @min_width_mm {
+      prove not @keeps_width_at(slab, max(stretch.from_mm, from_mm))
+      return false
+    }
+  }
+
+  true
+}
+
+fn Bid.tolerates_flaws(self, slab: Slab, from_mm: Millimetres, to_mm: Millimetres) -> Bool {
+  claim result == @keeps_flaw_limits(slab, from_mm, to_mm)
+
+  var knots = 0, crack_mm = 0, has_large_knot = false
+  for at, flaw in slab.flaws {
+    invariant knots == slab.flaws[..at].count(each => is_knot_in(each, from_mm, to_mm))
+    invariant crack_mm == slab.flaws[..at].sum(each => crack_mm_in(each, from_mm, to_mm))
+    invariant has_large_knot == any each in slab.flaws[..at] {
+      is_knot_in(each, from_mm, to_mm) and each.to_mm - each.from_mm > @max_knot_mm
+    }
+
+    inside_mm = overlap(flaw.from_mm, flaw.to_mm, from_mm, to_mm)
+    if inside_mm == 0 { continue }
+    match flaw.kind {
+      :knot => {
+        knots += 1
+        if flaw.to_mm - flaw.from_mm > @max_knot_mm { has_large_knot = true }
+      }
+      :crack => crack_mm += inside_mm
+    }
+  }
+
+  knots <= @max_knots and crack_mm <= @max_crack_mm and not has_large_knot
+}
+
+// The least that the yard takes for this span, rounded up to a whole cent.
+pub fn reserve_cents(slab: Slab, from_mm: Millimetres, to_mm: Millimetres) -> Int {
+  claim result * 1000 - 1000 < exact_reserve(slab, from_mm, to_mm) <= result * 1000
+
+  slab.stretches
+    .sum(
+      stretch => stretch.reserve_cents_per_m
+        * overlap(stretch.from_mm, stretch.to_mm, from_mm, to_mm)
+    )
+    .ceil_div(1000)
+}
+
+// How many millimetres two spans share.
+pub fn overlap(
+  from: Millimetres,
+  to: Millimetres,
+  other_from: Millimetres,
+  other_to: Millimetres,
+) -> Millimetres {
+  claim result == shared_mm(from, to, other_from, other_to)
+
+  max(min(to, other_to) - max(from, other_from), 0)
+}
+
+// ## The spec's rules, a millimetre at a time
+
+pub spec fn Bid.is_honored(self, slab: Slab, from_mm: Int) -> Bool {
+  to_mm = from_mm + @length_mm
+  to_mm <= slab.length_mm
+    and @keeps_width(slab, from_mm, to_mm)
+    and @keeps_flaw_limits(slab, from_mm, to_mm)
+    and @price_cents * 1000 >= exact_reserve(slab, from_mm, to_mm)
+}
+
+spec fn Bid.keeps_width(self, slab: Slab, from_mm: Int, to_mm: Int) -> Bool {
+  every mm in from_mm..to_mm { @keeps_width_at(slab, mm) }
+}
+
+spec fn Bid.keeps_width_at(self, slab: Slab, mm: Int) -> Bool {
+  every stretch in slab.stretches {
+    if stretch.from_mm <= mm < stretch.to_mm { stretch.width_mm >= @min_width_mm }
+  }
+}
+
+spec fn Bid.keeps_flaw_limits(self, slab: Slab, from_mm: Int, to_mm: Int) -> Bool {
+  slab.flaws.count(flaw => is_knot_in(flaw, from_mm, to_mm)) <= @max_knots
+    and (every flaw in slab.flaws {
+      if is_knot_in(flaw, from_mm, to_mm) { flaw.to_mm - flaw.from_mm <= @max_knot_mm }
+    })
+    and slab.flaws.sum(flaw => crack_mm_in(flaw, from_mm, to_mm)) <= @max_crack_mm
+}
+
+spec fn is_knot_in(flaw: Flaw, from_mm: Int, to_mm: Int) -> Bool {
+  flaw.kind is :knot and shared_mm(flaw.from_mm, flaw.to_mm, from_mm, to_mm) > 0
+}
+
+spec fn crack_mm_in(flaw: Flaw, from_mm: Int, to_mm: Int) -> Int {
+  if flaw.kind is :crack { shared_mm(flaw.from_mm, flaw.to_mm, from_mm, to_mm) } else { 0 }
+}
+
+// In thousandths of a cent, so that nothing is rounded.
+spec fn exact_reserve(slab: Slab, from_mm: Int, to_mm: Int) -> Int {
+  slab.stretches.sum(stretch => {
+    stretch.reserve_cents_per_m * shared_mm(stretch.from_mm, stretch.to_mm, from_mm, to_mm)
+  })
+}
+
+spec fn shared_mm(from: Int, to: Int, other_from: Int, other_to: Int) -> Int {
+  claim result == max(min(to, other_to) - max(from, other_from), 0)
+  decreases max(to - from, 0)
+
+  if to <= from { return 0 }
+  shared_mm(from, to - 1, other_from, other_to) + Int(other_from <= to - 1 < other_to)
+}
+
+// A buyer never gets a spot that's too narrow, or one that nobody measured.
+pub proof fn never_too_narrow(bid: Bid, slab: Slab, from_mm: Millimetres, mm: Int) {
+  require bid.is_honored(slab, from_mm), from_mm <= mm < from_mm + bid.length_mm
+  claim any stretch in slab.stretches {
+    stretch.from_mm <= mm < stretch.to_mm and stretch.width_mm >= bid.min_width_mm
+  }
+
+  has_no_gap(slab, slab.stretches.size - 1, mm)
+}
+
+// A buyer who asked for clear wood never gets a millimetre of a knot or a crack.
+pub proof fn clear_wood_is_clear(bid: Bid, slab: Slab, from_mm: Millimetres) {
+  require bid.is_honored(slab, from_mm), bid.max_knots == 0, bid.max_crack_mm == 0
+  claim every flaw in slab.flaws {
+    flaw.to_mm <= from_mm or flaw.from_mm >= from_mm + bid.length_mm
+  }
+}
