@@ -7,7 +7,7 @@ pub const max_length_mm = 20_000
 pub type Millimetres = Int where 0 <= it <= max_length_mm
 pub type Length = Int where 1 <= it <= max_length_mm
 pub type Kerf = Int where 1 <= it <= 50
-pub type CentsPerMetre = Int where 0 <= it <= 100_000_000
+pub type CentsPerMetre = Int where 0 <= it <= 10_000_000
 
 // A part of the slab that has one width and one price.
 pub data Stretch {
