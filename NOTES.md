@@ -19,3 +19,8 @@
 5. Nobody else sees my bid before closing, not even staff. Afterward staff see it only if it won.
 6. No bid is made, changed or withdrawn after closing, and a cutting list never changes.
 7. The yard gets the cuts that earn the most.
+
+## Other rules that a user would notice
+- A buyer's bids on one slab are independent, so any or all of them may win.
+- To change a bid, withdraw it and bid again.
+- Accounts can't be deleted, since bids and bills name them.

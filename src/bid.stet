@@ -2,7 +2,10 @@
 import json { Json }
 import ./slab { Flaw, Length, Millimetres, Slab, has_no_gap, max_length_mm }
 
-pub type Price = Int where 1 <= it <= 1_000_000_000
+pub const max_price_cents = 1_000_000_000
+pub const max_bids_per_slab = 1000
+
+pub type Price = Int where 1 <= it <= max_price_cents
 
 pub data Bid {
   length_mm: Length,

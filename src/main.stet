@@ -7,14 +7,21 @@ import server/auth
 import server/config
 import server/http
 import server/members
+import server/private_rows
 import server/saved_state
+import ./access
 import ./accounts
+import ./bids
 import ./lots
 import ./state { database, staff_role }
+
+// There's no other way to look inside a stored bid, whatever routes are added.
+claim never uses private_rows.read_as except [access.own_bid]
 
 fn add_routes(edit router: http.Router<Text>) {
   accounts.add_routes(edit router)
   lots.add_routes(edit router)
+  bids.add_routes(edit router)
   router.health("/healthz", () => true)
 }
 

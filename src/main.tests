@@ -1,7 +1,10 @@
 // These tests run the real server on a simulated network, disk and clock.
+import json
+import tasks
 import server/access_test { Customer }
 import server/request_search
-import server/scenarios { TestClient, anonymous, as_user, kill, start }
+import server/scenarios { Reply, TestClient, anonymous, as_user, kill, start, wait }
+import server/two_worlds
 
 with scenarios
 
@@ -28,8 +31,8 @@ const walnut = """
       \{"from_mm": 1800, "to_mm": 3000, "width_mm": 450,
         "reserve_cents_per_m": 20000, "leftover_cents_per_m": 15000}],
     "flaws": [
-      \{"kind": "knot", "from_mm": 1500, "to_mm": 1540},
-      \{"kind": "crack", "from_mm": 2850, "to_mm": 3000}]}}
+      \{"kind": "crack", "from_mm": 2850, "to_mm": 3000},
+      \{"kind": "knot", "from_mm": 1500, "to_mm": 1540}]}}
   """
 
 // Returns the new slab's path.
@@ -79,16 +82,95 @@ test "a slab that's measured or dated impossibly is refused" {
   })
 }
 
+// Bids for clear wood.
+fn bid_on(
+  slab: Str,
+  buyer: TestClient,
+  length_mm: Int,
+  min_width_mm: Int,
+  price_cents: Int,
+) -> Reply {
+  body = json.object()
+    .put("length_mm", length_mm)
+    .put("min_width_mm", min_width_mm)
+    .put("max_knots", 0)
+    .put("max_crack_mm", 0)
+    .put("price_cents", price_cents)
+  buyer.post("{slab}/bids", body.finish())
+}
+
+test "a buyer makes and withdraws bids until closing" {
+  with_server(() => {
+    (slab, ann, bo) = (list_walnut(log_in("yard")), sign_up("ann"), sign_up("bo"))
+    first = bid_on(slab, ann, 1000, 600, 50_000).text_at("id")
+    second = bid_on(slab, ann, 1000, 600, 60_000).text_at("id")
+    expect bo.delete("{slab}/bids/{first}").status() == 404
+    expect ann.delete("{slab}/bids/{first}").status() == 204
+    expect ann.get("{slab}/bids").int_at("bids.size") == 1
+
+    wait(3h)
+    expect bid_on(slab, ann, 1000, 600, 70_000).text_at("error") == "bidding_ended"
+    expect ann.delete("{slab}/bids/{second}").text_at("error") == "bidding_ended"
+    expect ann.get("{slab}/bids").int_at("bids.0.bid.price_cents") == 60_000
+  })
+}
+
+test "a bid that can't win is refused, with the reason" {
+  with_server(() => {
+    (slab, ann) = (list_walnut(log_in("yard")), sign_up("ann"))
+    expect bid_on(slab, ann, 1501, 600, 900_000).text_at("error") == "does_not_fit"
+    expect bid_on(slab, ann, 1000, 600, 39_999).text_at("error") == "under_reserve"
+    expect bid_on(slab, ann, 1000, 600, 40_000).status() == 201
+    expect bid_on(slab, ann, 0, 600, 40_000).status() == 400
+    expect bid_on("/slabs/nothing", ann, 1000, 600, 40_000).status() == 404
+  })
+}
+
+test "of two bids that race for a buyer's last place, only one gets it" {
+  with_server(() => {
+    (slab, ann) = (list_walnut(log_in("yard")), sign_up("ann"))
+    for _ in 0..19 { expect bid_on(slab, ann, 100, 100, 9000).status() == 201 }
+    statuses =
+      simulate(only: [], () => tasks.map_index(2, _ => bid_on(slab, ann, 100, 100, 9000).status()))
+    expect statuses.sorted() == [201, 409]
+  })
+}
+
+test "neither another buyer nor staff can tell that Ann has bid" {
+  two_worlds.run(with_server, worlds => {
+    (staff, ann, bo) = (log_in("yard"), sign_up("ann"), sign_up("bo"))
+    slab = list_walnut(staff)
+    _ = bid_on(slab, bo, 1000, 600, 45_000)
+    _ = worlds.secretly(
+      owner: ann,
+      outsiders: [bo, staff, anonymous()],
+      () => bid_on(slab, ann, 1000, 600, 50_000),
+    )
+  })
+}
+
 // The tests below find each route by themselves. If one can't make a request work, send it here.
 fn set_up_customer(name: Str) -> Customer {
-  (buyer, staff) = (sign_up(name), log_in("yard"))
-  _ = list_walnut(staff)
-  Customer { people: [buyer], staff: [staff], staff_only: ["POST /slabs"] }
+  (buyer, spare, staff) = (sign_up(name), log_in(name), log_in("yard"))
+  _ = bid_on(list_walnut(staff), buyer, 1000, 600, 50_000)
+  Customer {
+    people: [buyer],
+    staff: [staff],
+    staff_only: ["POST /slabs"],
+    leavers: [(spare, spare.new_request("POST", "/logout", ""))],
+  }
 }
 
 test "each route keeps buyers apart" {
   set_time_limit(5m)
-  access_test.run(with_server, set_up_customer, [:shared("GET /slabs"), :shared("GET /slabs/:id")])
+
+  // Slabs are public, and any buyer may bid on any of them.
+  access_test.run(with_server, set_up_customer, [
+    :shared("GET /slabs"),
+    :shared("GET /slabs/:id"),
+    :shared_input("GET /slabs/:id/bids", "id"),
+    :shared_input("POST /slabs/:id/bids", "id"),
+  ])
 }
 
 test "no sequence of requests breaks a rule" (seed: request_search.Seed) {

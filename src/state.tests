@@ -1,6 +1,6 @@
 // These tests break each rule in `State.rules` on purpose. The routes never do, so nothing else
 // would notice if a rule were weakened or removed.
-import ./samples { plain_slab }
+import ./samples { plain_bid, plain_slab }
 
 const early = Moment.epoch()
 const closing_time = Moment.epoch() + 1h
@@ -34,4 +34,31 @@ test "only staff list a slab, and its terms never change" {
   ] {
     expect not is_allowed(listed(), "yard", early, state => state.lots.put("walnut", changed))
   }
+}
+
+fn add_bid(edit state: State, buyer: Str, owner: Str) {
+  state.bids.insert(("walnut", buyer, "1"), Private(owner, plain_bid(1000, 20_000)))
+}
+
+fn remove_bid(edit state: State) { state.bids.remove(("walnut", "ann", "1")) }
+
+fn with_bid() -> State {
+  var state = listed()
+  add_bid(edit state, "ann", "ann")
+  state
+}
+
+test "only its buyer makes or withdraws a bid" {
+  expect is_allowed(listed(), "ann", early, state => add_bid(edit state, "ann", "ann"))
+  expect not is_allowed(listed(), "bo", early, state => add_bid(edit state, "ann", "ann"))
+  expect not is_allowed(listed(), "bo", early, state => add_bid(edit state, "bo", "ann"))
+  expect is_allowed(with_bid(), "ann", early, remove_bid)
+  expect not is_allowed(with_bid(), "yard", early, remove_bid)
+}
+
+test "bids don't change after closing" {
+  expect is_allowed(with_bid(), "ann", closing_time - 1ms, remove_bid)
+  expect not is_allowed(with_bid(), "ann", closing_time, remove_bid)
+  expect not is_allowed(listed(), "ann", closing_time, state => add_bid(edit state, "ann", "ann"))
+  expect not is_allowed(State {}, "ann", early, state => add_bid(edit state, "ann", "ann"))
 }

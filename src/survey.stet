@@ -16,8 +16,7 @@ pub type Survey {
 }
 
 pub fn Survey.new(slab: Slab) -> Survey {
-  zeros = List.filled(slab.length_mm, 0)
-  var width = copy zeros, reserve = copy zeros, leftover = copy zeros
+  var width = zeros(slab), reserve = zeros(slab), leftover = zeros(slab)
   for stretch in slab.stretches {
     for mm in stretch.from_mm..stretch.to_mm {
       width[mm] = stretch.width_mm
@@ -26,10 +25,10 @@ pub fn Survey.new(slab: Slab) -> Survey {
     }
   }
 
-  var largest_knot = copy zeros
-  var knot_starts = copy zeros
-  var knot_ends = copy zeros
-  var cracks = copy zeros
+  var largest_knot = zeros(slab)
+  var knot_starts = zeros(slab)
+  var knot_ends = zeros(slab)
+  var cracks = zeros(slab)
   for flaw in slab.flaws {
     match flaw.kind {
       :knot => {
@@ -53,6 +52,8 @@ pub fn Survey.new(slab: Slab) -> Survey {
     leftover_before: running_totals(leftover),
   }
 }
+
+fn zeros(slab: Slab) -> List<Int> { List.filled(slab.length_mm, 0) }
 
 fn running_totals(amounts: [Int]) -> List<Int> {
   var totals: List<Int> = [0]
