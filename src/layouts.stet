@@ -1,0 +1,82 @@
+// The ways to saw a slab, as paths through a graph. Worth is in thousandths of a cent.
+//
+// Each position has two stops. At its free stop a piece or a leftover may begin, and at its keeping
+// stop a leftover is under way that's already long enough to keep. Every piece and leftover is
+// followed by a kerf, so the last stop is one kerf past the slab's end.
+import ./bid { Bid }
+import ./slab { Slab }
+import ./survey { Survey }
+
+// A bid, as the search sees it.
+pub data Item {
+  step_mm: Int,  // its length and a kerf
+  worth: Int,
+  places: List<Bool>,
+}
+
+pub type Graph {
+  pub readonly items: List<Item>,
+  length_mm: Int,
+  kerf_mm: Int,
+  min_leftover_mm: Int,
+  survey: Survey,
+}
+
+pub fn Graph.new(slab: Slab, bids: [Bid]) -> Graph {
+  survey = Survey(slab)
+  items = bids.map(bid => Item {
+    step_mm: bid.length_mm + slab.kerf_mm,
+    worth: bid.price_cents * 1000,
+    places: survey.places(bid),
+  })
+
+  Graph {
+    items,
+    length_mm: slab.length_mm,
+    kerf_mm: slab.kerf_mm,
+    min_leftover_mm: slab.min_leftover_mm,
+    survey,
+  }
+}
+
+// Stops are numbered along the slab, and every move goes to a higher number.
+fn free_stop(mm: Int) -> Int { 2 * mm }
+fn keeping_stop(mm: Int) -> Int { 2 * mm + 1 }
+pub fn position_of(stop: Int) -> Int { stop / 2 }
+
+pub fn Graph.last_stop(self) -> Int { free_stop(@length_mm + @kerf_mm) }
+
+// `item` is the one that the move sells, if any.
+pub data Move { from: Int, worth: Int, item: Int? = none }
+
+pub inline fn Graph.each_move_to(self, stop: Int, visit: fn(Move)) {
+  mm = position_of(stop)
+  if stop == keeping_stop(mm) {
+    start = mm - @min_leftover_mm
+    if start < 0 or mm > @length_mm { return }
+    visit(Move { from: free_stop(start), worth: @survey.leftover_worth(start, mm) })
+    if start > 0 {
+      visit(Move { from: keeping_stop(mm - 1), worth: @survey.leftover_worth(mm - 1, mm) })
+    }
+
+    return
+  }
+
+  if mm > 0 { visit(Move { from: free_stop(mm - 1), worth: 0 }) }  // a millimetre of waste
+  if mm - @kerf_mm >= @min_leftover_mm {
+    visit(Move { from: keeping_stop(mm - @kerf_mm), worth: 0 })
+  }
+
+  for index, item in @items {
+    start = mm - item.step_mm
+    if start >= 0 and item.places[start] {
+      visit(Move { from: free_stop(start), worth: item.worth, item: index })
+    }
+  }
+}
+
+// What the wood after a free stop is worth if none of it is sold.
+pub fn Graph.unsold_worth(self, stop: Int) -> Int {
+  mm = position_of(stop)
+  if @length_mm - mm < @min_leftover_mm { 0 } else { @survey.leftover_worth(mm, @length_mm) }
+}

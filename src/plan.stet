@@ -1,0 +1,34 @@
+// Chooses the winning bids for a slab, and where each piece goes.
+//
+// That's at least as hard as the knapsack problem, so no method is always quick. The search is
+// widened until it shows that nothing earns more, or until a fixed amount of work is spent. The
+// clock plays no part, so the same bids always get the same plan.
+import ./bound
+import ./cutting { Offer, Sale }
+import ./layouts { Graph }
+import ./search { Layout }
+import ./slab { Slab }
+
+// No other plan earns over `max_missed_cents` more than this one, so it's the best if that's 0.
+pub data Plan { sales: List<Sale>, max_missed_cents: Int }
+
+const full_effort = 40_000_000
+
+pub fn choose(slab: Slab, offers: [Offer], effort: Int = full_effort) -> Plan {
+  graph = Graph(slab, offers.map(offer => offer.bid))
+  var best = Layout { placements: [], worth: graph.unsold_worth(0) }
+  limit = bound.find(graph)
+  var ceiling = limit.rest[0], width = 1
+  while best.worth < ceiling {
+    found = search.run(graph, limit, best, width, effort)
+    best = found.best
+    ceiling = min(ceiling, found.ceiling)
+    if found.ran_out { break }
+    width *= 4
+  }
+
+  Plan {
+    sales: best.placements.map(each => Sale { offer: offers[each.item], from_mm: each.from_mm }),
+    max_missed_cents: (ceiling - best.worth).ceil_div(1000),
+  }
+}

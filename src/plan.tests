@@ -1,0 +1,113 @@
+import random
+import ./bid { Bid }
+import ./cutting { cutting_list }
+import ./samples { plain_bid, plain_slab, tiny_bid, tiny_slab }
+
+fn offers_of(bids: [Bid]) -> List<Offer> {
+  List.filled_by(bids.size, i => Offer { id: "{i}", buyer_id: "ann", bid: bids[i] })
+}
+
+fn winners(slab: Slab, bids: [Bid]) -> List<Text> {
+  choose(slab, offers_of(bids)).sales.map(sale => sale.offer.id).sorted()
+}
+
+test "two lower bids beat a higher one, if there's room for the saw between them" {
+  high = plain_bid(1500, 40_000)
+  expect winners(plain_slab(2000), [high, plain_bid(998, 25_000), plain_bid(998, 24_000)])
+    == ["1", "2"]
+  expect winners(plain_slab(2000), [high, plain_bid(998, 25_000), plain_bid(999, 24_000)]) == ["0"]
+}
+
+test "a lower bid wins if it spares a leftover that's worth more than the difference" {
+  expect winners(plain_slab(2000), [plain_bid(1497, 24_999), plain_bid(1496, 20_000)]) == ["1"]
+  expect winners(plain_slab(2000), [plain_bid(1497, 25_001), plain_bid(1496, 20_000)]) == ["0"]
+}
+
+test "nothing is sold if the slab is worth more whole" {
+  expect winners(plain_slab(2000), [plain_bid(1600, 19_999)]).is_empty()
+  expect winners(plain_slab(2000), []).is_empty()
+}
+
+// ## A slow model, which tries every piece in every place. Worth is in thousandths of a cent.
+
+fn model_leftover(slab: Slab, from_mm: Int, to_mm: Int) -> Int {
+  if to_mm - from_mm < slab.min_leftover_mm { return 0 }
+  var worth = 0
+  for mm in from_mm..to_mm {
+    for stretch in slab.stretches {
+      if stretch.from_mm <= mm < stretch.to_mm { worth += stretch.leftover_cents_per_m }
+    }
+  }
+
+  worth
+}
+
+// The most that the wood from `start` on can earn, without the bids whose bits are set in `sold`.
+fn model_best(
+  slab: Slab,
+  bids: [Bid],
+  start: Int,
+  sold: Int,
+  edit known: Map<(Int, Int), Int>,
+) -> Int {
+  if known.get((start, sold)) is some(worth) { return worth }
+  var best = model_leftover(slab, start, slab.length_mm)
+  for i, bid in bids {
+    if (sold & (1 << i)) != 0 { continue }
+    for from_mm in start..slab.length_mm {
+      if not bid.fits(slab, from_mm) { continue }
+      rest =
+        model_best(slab, bids, from_mm + bid.length_mm + slab.kerf_mm, sold | (1 << i), edit known)
+      best = max(
+        best,
+        model_leftover(slab, start, from_mm - slab.kerf_mm) + bid.price_cents * 1000 + rest,
+      )
+    }
+  }
+
+  known[(start, sold)] = best
+  best
+}
+
+fn earnings(slab: Slab, plan: Plan) -> Int {
+  parts = cutting_list(slab, plan.sales) else panic("the plan can't be sawn")
+  parts.sum(part => match part.kind {
+    :piece(offer) => offer.bid.price_cents * 1000
+    :leftover => model_leftover(slab, part.from_mm, part.to_mm)
+    :cut | :scrap => 0
+  })
+}
+
+// Some of the bids are copies, or differ only in price.
+fn tiny_bids(edit rng: random.Rng) -> List<Bid> {
+  var bids = List<Bid>()
+  for _ in 0..rng.below(9) {
+    var bid = tiny_bid(edit rng)
+    if rng.below(3) == 0 and rng.choice(bids) is some(other) {
+      bid = Bid { ..other, price_cents: other.price_cents + rng.below(2) }
+    }
+
+    bids.push(bid)
+  }
+
+  bids
+}
+
+test "the plan earns as much as the model's, and one that's cut short owns up to what it misses" {
+  set_time_limit(120s)
+  var short_plans = 0
+  for seed in 0..3000 {
+    var rng = random.new(u64(seed)), known = Map<(Int, Int), Int>()
+    slab = tiny_slab(edit rng)
+    bids = tiny_bids(edit rng)
+    most = model_best(slab, bids, 0, 0, edit known)
+    plan = choose(slab, offers_of(bids))
+    expect earnings(slab, plan) == most and plan.max_missed_cents == 0
+
+    hasty = choose(slab, offers_of(bids), effort: 0)
+    expect earnings(slab, hasty) + hasty.max_missed_cents * 1000 >= most
+    if earnings(slab, hasty) < most { short_plans += 1 }
+  }
+
+  expect short_plans > 0
+}

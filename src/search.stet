@@ -1,0 +1,157 @@
+// Looks for the best path through the graph that sells each item at most once.
+//
+// It goes along the slab, and at each stop keeps the best layout so far for each set of items sold.
+// It drops a layout that the bound shows can't beat the best one known, which loses nothing. Where
+// more than `width` are left it keeps the most promising, and notes what the others might have
+// earned.
+import ./bid { max_bids_per_slab }
+import ./bound { Bound }
+import ./layouts { Graph, Move, position_of }
+
+pub data Placement { item: Int, from_mm: Int }
+
+// The placements are in order along the slab.
+pub data Layout { placements: List<Placement>, worth: Int }
+
+// No layout is worth more than `ceiling`.
+pub data Found { best: Layout, ceiling: Int, ran_out: Bool }
+
+// Effort is counted in layouts looked at. One that's kept, and a new set of items, cost extra for
+// their memory, so the effort limits that too.
+const label_cost = 5
+const set_cost = 100
+
+// A layout as far as some stop. `set` and `trail` are indexes in the Search's lists of those. There
+// are millions of these, so they're kept small.
+data Label { score: Int, set: i32, trail: i32 }
+
+// The last placement of a layout. Trail 0 stands for a layout that has none.
+data Trail { item: i32, from_mm: i32, previous: i32 }
+
+const member_words = (max_bids_per_slab + 63) / 64
+type Members = [u64; member_words]
+
+data ItemSet { members: Members, kept_at: Int = 0 }  // the last stop that kept a layout for it
+
+// The best layout that a move has yet to bring: label number `rank` of the stop that it's from.
+data Arrival { score: Int, move: Move, rank: Int }
+
+fn is_better(a: Arrival, b: Arrival) -> Bool { a.score > b.score }
+
+type Search {
+  labels: List<List<Label>>,  // for each stop so far, best first
+  trails: List<Trail>,
+  sets: List<ItemSet>,
+  set_ids: Map<Members, i32> = Map(),
+  arrivals: Heap<Arrival> = Heap(),
+  best_worth: Int,
+  best_trail: i32? = none,
+  best_dropped: Int = 0,
+  effort_left: Int,
+}
+
+// Tries to improve on `known`. Once its effort is spent, it finishes with a width of 1.
+pub fn run(graph: Graph, bound: Bound, known: Layout, width: Int, effort: Int) -> Found {
+  require graph.items.size <= max_bids_per_slab
+
+  var search = Search {
+    labels: [[Label { score: 0, set: 0, trail: 0 }]],
+    trails: [Trail { item: 0, from_mm: 0, previous: 0 }],
+    sets: [ItemSet { members: [0; member_words] }],
+    best_worth: known.worth,
+    effort_left: effort,
+  }
+
+  for stop in 1..=graph.last_stop() {
+    search.reach(graph, bound, stop, if search.effort_left > 0 { width } else { 1 })
+  }
+
+  best = if search.best_trail is some(trail) {
+    Layout { placements: search.placements(trail), worth: search.best_worth }
+  } else {
+    known
+  }
+
+  Found { best, ceiling: max(best.worth, search.best_dropped), ran_out: search.effort_left <= 0 }
+}
+
+// Works out a stop's labels, by merging those that each move brings, best first.
+fn Search.reach(edit self, graph: Graph, bound: Bound, stop: Int, width: Int) {
+  hope = bound.rest[stop]
+  @arrivals.clear()
+  graph.each_move_to(stop, move => @expect_arrival(move, 0, hope))
+
+  var kept = List<Label>()
+  while @arrivals.pop(is_better) is some(Arrival { score, move, rank }) {
+    if score + hope <= @best_worth { break }
+    @effort_left -= 1
+    @expect_arrival(move, rank + 1, hope)
+    earlier = @labels[move.from][rank]
+    set = @set_after(earlier.set, move) else continue
+    if @sets[set].kept_at == stop { continue }
+    if kept.size == width {
+      @best_dropped = max(@best_dropped, score + hope)
+      break
+    }
+
+    @sets[set].kept_at = stop
+    @effort_left -= label_cost
+    var label = Label { score, set, trail: earlier.trail }
+    if move.item is some(item) {
+      label.trail = i32(@trails.size)
+      @trails.push(Trail {
+        item: i32(item),
+        from_mm: i32(position_of(move.from)),
+        previous: earlier.trail,
+      })
+
+      @note_finish(label, score + graph.unsold_worth(stop))
+    }
+
+    kept.push(label)
+  }
+
+  kept.shrink_to_fit()
+  @labels.push(kept)
+}
+
+fn Search.expect_arrival(edit self, move: Move, rank: Int, hope: Int) {
+  label = @labels[move.from].get(rank) else return
+  score = label.score + move.worth
+  if score + hope > @best_worth { @arrivals.push(Arrival { score, move, rank }, is_better) }
+}
+
+fn Search.note_finish(edit self, label: Label, worth: Int) {
+  if worth <= @best_worth { return }
+  @best_worth = worth
+  @best_trail = label.trail
+}
+
+// Returns none if the move sells an item that's already sold.
+fn Search.set_after(edit self, set: i32, move: Move) -> i32? {
+  item = move.item else return set
+  var members = @sets[set].members
+  if has(members, item) { return none }
+  members[item / 64] |= u64(1) << (item % 64)
+  if @set_ids.get(members) is some(id) { return id }
+
+  id = i32(@sets.size)
+  @sets.push(ItemSet { members })
+  @set_ids[members] = id
+  @effort_left -= set_cost
+  id
+}
+
+fn has(members: Members, item: Int) -> Bool { ((members[item / 64] >> (item % 64)) & 1) == 1 }
+
+fn Search.placements(self, last: i32) -> List<Placement> {
+  var placements = List<Placement>(), at = last
+  while at != 0 {
+    Trail { item, from_mm, previous } = @trails[at]
+    placements.push(Placement { item, from_mm })
+    at = previous
+  }
+
+  placements.reverse()
+  placements
+}
