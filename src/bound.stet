@@ -1,16 +1,86 @@
-// A limit on what the rest of a slab can earn, which lets the search drop hopeless layouts. It
-// comes from an easier problem, in which a bid may win any number of times.
-import ./layouts { Graph }
+// A limit on what the rest of a slab can earn, which lets the search drop hopeless layouts.
+//
+// It's a Lagrangian relaxation. In an easier problem a bid may win any number of times, but pays a
+// toll each time, and every bid's toll is refunded once. A real layout sells each bid at most once,
+// so it's worth no more than it would be there. That holds for any tolls that aren't negative, so
+// tuning them only affects how fast the search is.
+import ./layouts { Graph, Move }
 
-// No layout that reaches a stop can earn more than `rest[stop]` after it.
-pub data Bound { rest: List<Int> }
+pub type Bound {
+  tolls: List<Int>,
+  refund: Int,            // the sum of the tolls
+  rest: List<Int>,        // the best score from each stop onward, in the easier problem
+  times_sold: List<Int>,  // how often each item is sold on that problem's best path
+}
 
-pub fn find(graph: Graph) -> Bound {
-  var rest = List.filled(graph.last_stop() + 1, 0)
-  for stop in reverse 0..rest.size {
+// A layout's score is its worth less its tolls.
+pub fn Bound.toll(self, move: Move) -> Int { toll_of(@tolls, move) }
+
+fn toll_of(tolls: [Int], move: Move) -> Int {
+  if move.item is some(item) { tolls[item] } else { 0 }
+}
+
+// A layout that reaches this stop can't end up worth more than its score plus this.
+pub fn Bound.hope(self, stop: Int) -> Int { @rest[stop] + @refund }
+
+pub fn Bound.new(graph: Graph) -> Bound { with_tolls(graph, List.filled(graph.items.size, 0)) }
+
+fn with_tolls(graph: Graph, take tolls: List<Int>) -> Bound {
+  last = graph.last_stop()
+  var rest = List.filled(last + 1, 0)
+  var next = List.filled(last + 1, last)
+  var sold = List<Int?>.filled(last + 1, none)
+  for stop in reverse 0..=last {
     after = rest[stop]
-    graph.each_move_to(stop, move => rest[move.from] = max(rest[move.from], move.worth + after))
+    graph.each_move_to(stop, move => {
+      score = move.worth - toll_of(tolls, move) + after
+      if score > rest[move.from] {
+        rest[move.from] = score
+        next[move.from] = stop
+        sold[move.from] = move.item
+      }
+    })
   }
 
-  Bound { rest }
+  var times_sold = List.filled(tolls.size, 0), at = 0
+  while at != last {
+    if sold[at] is some(item) { times_sold[item] += 1 }
+    at = next[at]
+  }
+
+  Bound { refund: tolls.sum(), tolls, rest, times_sold }
+}
+
+const max_rounds = 200
+const moves_per_tuning = 400_000_000
+
+// Lowers the bound toward `target`, the worth of a known layout, by subgradient steps: an item
+// that's sold twice gets a higher toll, and one that isn't sold a lower one.
+pub fn Bound.tighten(edit self, graph: Graph, target: Int) {
+  rounds = min(max_rounds, moves_per_tuning / (graph.last_stop() / 2 * (graph.items.size + 4)))
+  var trial = copy self, direction = List.filled(@tolls.size, 0.0), pace = 1.0, stalls = 0
+  for _ in 0..rounds {
+    if @hope(0) <= target { return }
+    for item, edit each in direction {
+      // Keeping some of the last direction stops the tolls from zigzagging.
+      each = 0.7 * each + 0.3 * F64(trial.times_sold[item] - 1)
+      if each < 0.0 and trial.tolls[item] == 0 { each = 0.0 }
+    }
+
+    norm = direction.sum(each => each * each)
+    if norm == 0.0 { return }
+    step = pace * F64(@hope(0) - target) / norm
+    trial = with_tolls(graph, List.filled_by(@tolls.size, item => {
+      // A toll that's above the item's worth would only raise the refund.
+      (F64(trial.tolls[item]) + step * direction[item]).to_int_clamped(0, graph.items[item].worth)
+    }))
+
+    if trial.hope(0) < @hope(0) {
+      self = copy trial
+      stalls = 0
+    } else {
+      stalls += 1
+      if stalls % 5 == 0 { pace *= 0.5 }
+    }
+  }
 }

@@ -3,7 +3,7 @@
 // That's at least as hard as the knapsack problem, so no method is always quick. The search is
 // widened until it shows that nothing earns more, or until a fixed amount of work is spent. The
 // clock plays no part, so the same bids always get the same plan.
-import ./bound
+import ./bound { Bound }
 import ./cutting { Offer, Sale }
 import ./layouts { Graph }
 import ./search { Layout }
@@ -17,12 +17,13 @@ const full_effort = 40_000_000
 pub fn choose(slab: Slab, offers: [Offer], effort: Int = full_effort) -> Plan {
   graph = Graph(slab, offers.map(offer => offer.bid))
   var best = Layout { placements: [], worth: graph.unsold_worth(0) }
-  limit = bound.find(graph)
-  var ceiling = limit.rest[0], width = 1
+  var bound = Bound(graph)
+  var ceiling = bound.hope(0), width = 1
   while best.worth < ceiling {
-    found = search.run(graph, limit, best, width, effort)
+    bound.tighten(graph, best.worth)
+    found = search.run(graph, bound, best, width, effort)
     best = found.best
-    ceiling = min(ceiling, found.ceiling)
+    ceiling = min(ceiling, min(found.ceiling, bound.hope(0)))
     if found.ran_out { break }
     width *= 4
   }

@@ -1,7 +1,7 @@
 import random
 import ./bid { Bid }
 import ./cutting { cutting_list }
-import ./samples { plain_bid, plain_slab, tiny_bid, tiny_slab }
+import ./samples { flawed_slab, plain_bid, plain_slab, tiny_bid, tiny_slab }
 
 fn offers_of(bids: [Bid]) -> List<Offer> {
   List.filled_by(bids.size, i => Offer { id: "{i}", buyer_id: "ann", bid: bids[i] })
@@ -26,6 +26,19 @@ test "a lower bid wins if it spares a leftover that's worth more than the differ
 test "nothing is sold if the slab is worth more whole" {
   expect winners(plain_slab(2000), [plain_bid(1600, 19_999)]).is_empty()
   expect winners(plain_slab(2000), []).is_empty()
+}
+
+test "a hundred bids on a real slab are settled exactly" {
+  set_time_limit(120s)
+  var rng = random.new(1), bids = List<Bid>()
+  for _ in 0..100 {
+    length_mm = 300 + rng.below(1500)
+    bid = plain_bid(length_mm, length_mm * (35 + rng.below(30)))
+    bids.push(Bid { ..bid, min_width_mm: 300 + rng.below(400), max_knots: u16(rng.below(2)) })
+  }
+
+  plan = choose(flawed_slab(), offers_of(bids))
+  expect plan.max_missed_cents == 0 and cutting_list(flawed_slab(), plan.sales) is not none
 }
 
 // ## A slow model, which tries every piece in every place. Worth is in thousandths of a cent.

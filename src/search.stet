@@ -31,7 +31,8 @@ data Trail { item: i32, from_mm: i32, previous: i32 }
 const member_words = (max_bids_per_slab + 63) / 64
 type Members = [u64; member_words]
 
-data ItemSet { members: Members, kept_at: Int = 0 }  // the last stop that kept a layout for it
+// `kept_at` is the last stop that kept a layout for this set.
+data ItemSet { members: Members, tolls: Int = 0, kept_at: Int = 0 }
 
 // The best layout that a move has yet to bring: label number `rank` of the stop that it's from.
 data Arrival { score: Int, move: Move, rank: Int }
@@ -77,17 +78,17 @@ pub fn run(graph: Graph, bound: Bound, known: Layout, width: Int, effort: Int) -
 
 // Works out a stop's labels, by merging those that each move brings, best first.
 fn Search.reach(edit self, graph: Graph, bound: Bound, stop: Int, width: Int) {
-  hope = bound.rest[stop]
+  hope = bound.hope(stop)
   @arrivals.clear()
-  graph.each_move_to(stop, move => @expect_arrival(move, 0, hope))
+  graph.each_move_to(stop, move => @expect_arrival(bound, move, 0, hope))
 
   var kept = List<Label>()
   while @arrivals.pop(is_better) is some(Arrival { score, move, rank }) {
     if score + hope <= @best_worth { break }
     @effort_left -= 1
-    @expect_arrival(move, rank + 1, hope)
+    @expect_arrival(bound, move, rank + 1, hope)
     earlier = @labels[move.from][rank]
-    set = @set_after(earlier.set, move) else continue
+    set = @set_after(bound, earlier.set, move) else continue
     if @sets[set].kept_at == stop { continue }
     if kept.size == width {
       @best_dropped = max(@best_dropped, score + hope)
@@ -105,7 +106,7 @@ fn Search.reach(edit self, graph: Graph, bound: Bound, stop: Int, width: Int) {
         previous: earlier.trail,
       })
 
-      @note_finish(label, score + graph.unsold_worth(stop))
+      @note_finish(label, score + @sets[set].tolls + graph.unsold_worth(stop))
     }
 
     kept.push(label)
@@ -115,9 +116,9 @@ fn Search.reach(edit self, graph: Graph, bound: Bound, stop: Int, width: Int) {
   @labels.push(kept)
 }
 
-fn Search.expect_arrival(edit self, move: Move, rank: Int, hope: Int) {
+fn Search.expect_arrival(edit self, bound: Bound, move: Move, rank: Int, hope: Int) {
   label = @labels[move.from].get(rank) else return
-  score = label.score + move.worth
+  score = label.score + move.worth - bound.toll(move)
   if score + hope > @best_worth { @arrivals.push(Arrival { score, move, rank }, is_better) }
 }
 
@@ -128,7 +129,7 @@ fn Search.note_finish(edit self, label: Label, worth: Int) {
 }
 
 // Returns none if the move sells an item that's already sold.
-fn Search.set_after(edit self, set: i32, move: Move) -> i32? {
+fn Search.set_after(edit self, bound: Bound, set: i32, move: Move) -> i32? {
   item = move.item else return set
   var members = @sets[set].members
   if has(members, item) { return none }
@@ -136,7 +137,7 @@ fn Search.set_after(edit self, set: i32, move: Move) -> i32? {
   if @set_ids.get(members) is some(id) { return id }
 
   id = i32(@sets.size)
-  @sets.push(ItemSet { members })
+  @sets.push(ItemSet { members, tolls: @sets[set].tolls + bound.toll(move) })
   @set_ids[members] = id
   @effort_left -= set_cost
   id
