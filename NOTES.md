@@ -6,6 +6,9 @@
 - **What is a leftover worth?** Here staff give each stretch a value per metre, and each slab a
   shortest length that's worth keeping. "Earns the most" means the winning prices plus the value of
   the leftovers that are kept. So a bid that meets the reserve can lose to the leftover it would spoil.
+- **What if the best cuts can't be found in reasonable time?** The problem is NP-hard. Here the search
+  stops after a fixed amount of work, some ten seconds, and the slab is sold by the best plan found.
+  The cutting list says whether it's known to be the best, and if not, the most that it may miss.
 - **Is the reserve secret?** Here buyers see it, and the leftover values too. That lets a bid that
   could never win be refused at once, while its buyer can still mend it.
 - **Who may bid?** Here anyone who signs up. Nothing checks that they can pay, and nothing stops one
@@ -18,9 +21,12 @@
 4. I'm billed once for each piece that I won, at the price that I bid, and for nothing else.
 5. Nobody else sees my bid before closing, not even staff. Afterward staff see it only if it won.
 6. No bid is made, changed or withdrawn after closing, and a cutting list never changes.
-7. The yard gets the cuts that earn the most.
+7. The yard gets the cuts that earn the most, or is told how much better any others could be.
 
 ## Other rules that a user would notice
 - A buyer's bids on one slab are independent, so any or all of them may win.
 - To change a bid, withdraw it and bid again.
 - Accounts can't be deleted, since bids and bills name them.
+- A piece never goes to a lower bid, or an equal but later one, while a losing bid of the same length
+  could have had it. Other ties between plans are settled arbitrarily, but the same way every time.
+- If selling earns exactly as much as keeping the slab whole, it's kept.

@@ -12,6 +12,7 @@ pub data Item {
   step_mm: Int,  // its length and a kerf
   worth: Int,
   places: List<Bool>,
+  twin: Int?,  // the latest earlier item whose bid is the same in every way
 }
 
 pub type Graph {
@@ -24,10 +25,11 @@ pub type Graph {
 
 pub fn Graph.new(slab: Slab, bids: [Bid]) -> Graph {
   survey = Survey(slab)
-  items = bids.map(bid => Item {
-    step_mm: bid.length_mm + slab.kerf_mm,
-    worth: bid.price_cents * 1000,
-    places: survey.places(bid),
+  items = List.filled_by(bids.size, i => Item {
+    step_mm: bids[i].length_mm + slab.kerf_mm,
+    worth: bids[i].price_cents * 1000,
+    places: survey.places(bids[i]),
+    twin: bids[..i].find_last_where(bid => bid == bids[i]),
   })
 
   Graph {

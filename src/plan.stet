@@ -14,6 +14,7 @@ pub data Plan { sales: List<Sale>, max_missed_cents: Int }
 
 const full_effort = 40_000_000
 
+// `offers` are in the order that they were made, which settles ties.
 pub fn choose(slab: Slab, offers: [Offer], effort: Int = full_effort) -> Plan {
   graph = Graph(slab, offers.map(offer => offer.bid))
   var best = Layout { placements: [], worth: graph.unsold_worth(0) }
@@ -28,8 +29,32 @@ pub fn choose(slab: Slab, offers: [Offer], effort: Int = full_effort) -> Plan {
     width *= 4
   }
 
+  favor_better_bids(graph, edit best)
   Plan {
     sales: best.placements.map(each => Sale { offer: offers[each.item], from_mm: each.from_mm }),
     max_missed_cents: (ceiling - best.worth).ceil_div(1000),
+  }
+}
+
+// Gives each piece to the highest bid, and then the earliest, that could have that very piece and
+// hasn't won another. The search takes no care over ties, and may have been cut short.
+fn favor_better_bids(graph: Graph, edit layout: Layout) {
+  items = graph.items
+  ranking = List.filled_by(items.size, i => i).sorted_by(i => -items[i].worth)
+
+  // A bid that's displaced ranks lower, so it still gets its turn.
+  for challenger in ranking {
+    if layout.placements.any(each => each.item == challenger) { continue }
+    item = items[challenger]
+    for edit placement in layout.placements {
+      holder = items[placement.item]
+      is_better =
+        item.worth > holder.worth or (item.worth == holder.worth and challenger < placement.item)
+      if is_better and item.step_mm == holder.step_mm and item.places[placement.from_mm] {
+        layout.worth += item.worth - holder.worth
+        placement.item = challenger
+        break
+      }
+    }
   }
 }

@@ -28,6 +28,18 @@ test "nothing is sold if the slab is worth more whole" {
   expect winners(plain_slab(2000), []).is_empty()
 }
 
+test "of equal bids for the same piece, the earlier wins" {
+  (fussy, easy) = (Bid { ..plain_bid(2000, 30_000), min_width_mm: 500 }, plain_bid(2000, 30_000))
+  expect winners(plain_slab(2000), each([fussy, easy], [easy, fussy], [easy, easy])) == ["0"]
+}
+
+test "twenty bids for the same leg take little effort" {
+  bids = List.filled(20, plain_bid(300, 9000))
+  plan = choose(plain_slab(3000), offers_of(bids), effort: 1_000_000)
+  expect plan.max_missed_cents == 0
+  expect plan.sales.map(sale => sale.offer.id).sorted() == List.filled_by(9, i => "{i}")
+}
+
 test "a hundred bids on a real slab are settled exactly" {
   set_time_limit(120s)
   var rng = random.new(1), bids = List<Bid>()
@@ -123,4 +135,22 @@ test "the plan earns as much as the model's, and one that's cut short owns up to
   }
 
   expect short_plans > 0
+}
+
+test "no bid loses to a lower or later one for a piece that it could have had" {
+  for seed in 0..3000 {
+    var rng = random.new(u64(seed))
+    slab = tiny_slab(edit rng)
+    offers = offers_of(tiny_bids(edit rng))
+    sales = choose(slab, offers, effort: if seed % 2 == 0 { 0 } else { full_effort }).sales
+    for loser in offers.filter(offer => not sales.any(sale => sale.offer == offer)) {
+      for Sale { offer: winner, from_mm } in sales {
+        if loser.bid.length_mm != winner.bid.length_mm or not loser.bid.fits(slab, from_mm) {
+          continue
+        }
+
+        expect (-winner.bid.price_cents, winner.id) < (-loser.bid.price_cents, loser.id)
+      }
+    }
+  }
 }

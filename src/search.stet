@@ -88,7 +88,7 @@ fn Search.reach(edit self, graph: Graph, bound: Bound, stop: Int, width: Int) {
     @effort_left -= 1
     @expect_arrival(bound, move, rank + 1, hope)
     earlier = @labels[move.from][rank]
-    set = @set_after(bound, earlier.set, move) else continue
+    set = @set_after(graph, bound, earlier.set, move) else continue
     if @sets[set].kept_at == stop { continue }
     if kept.size == width {
       @best_dropped = max(@best_dropped, score + hope)
@@ -128,11 +128,13 @@ fn Search.note_finish(edit self, label: Label, worth: Int) {
   @best_trail = label.trail
 }
 
-// Returns none if the move sells an item that's already sold.
-fn Search.set_after(edit self, bound: Bound, set: i32, move: Move) -> i32? {
+// Returns none if the move sells an item that's already sold. Twins are only sold in order, or a
+// buyer who wanted ten legs would multiply the sets by a thousand.
+fn Search.set_after(edit self, graph: Graph, bound: Bound, set: i32, move: Move) -> i32? {
   item = move.item else return set
   var members = @sets[set].members
   if has(members, item) { return none }
+  if graph.items[item].twin is some(twin) and not has(members, twin) { return none }
   members[item / 64] |= u64(1) << (item % 64)
   if @set_ids.get(members) is some(id) { return id }
 
