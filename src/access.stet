@@ -2,10 +2,27 @@
 import server/http { SignedIn }
 import server/private_rows { Private }
 import ./bid { Bid }
+import ./cutting { Offer }
+import ./state { State }
 
 // Returns none unless it's the caller's own bid. Staff get no exception.
 pub fn own_bid(caller: SignedIn<Text>, stored: Private<Bid>) -> Bid? {
   claim (result is not none) == (stored.owner == caller.id)
 
   stored.read(private_rows.read_as(caller.id))
+}
+
+// A slab's bids, in the order that they were made. Returns none unless the slab is being closed.
+pub fn unseal(state: State, lot_id: Str) -> List<Offer>? {
+  claim (result is not none) == (state.lots.row(lot_id)?.status == :closing)
+
+  if state.lots.get(lot_id)?.status != :closing { return none }
+  var offers = List<Offer>()
+  for row in state.bids.all().under(lot_id) {
+    ((_, buyer_id, id), stored) = (row.key(), row.value())
+    bid = stored.read(private_rows.read_as(buyer_id)) else panic("a bid's key names its owner")
+    offers.push(Offer { id, buyer_id, bid })
+  }
+
+  offers.sorted_by(offer => offer.id[..])
 }

@@ -14,6 +14,10 @@ pub type PartKind = piece(Offer) | cut | leftover | scrap
 
 pub data Part { from_mm: Millimetres, to_mm: Millimetres, kind: PartKind }
 
+pub fn Part.sale(self) -> Sale? {
+  if @kind is :piece(offer) { Sale { offer, from_mm: @from_mm } } else { none }
+}
+
 // Whether these sales, in order along the slab, may all be made.
 pub fn can_sell(slab: Slab, sales: [Sale]) -> Bool {
   every i, sale in sales {

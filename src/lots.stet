@@ -4,7 +4,7 @@ import json { Json }
 import server/http { Anyone, Created, Reply, Request, Response, Staff }
 import server/verbs { Verbs }
 import ./slab { Slab }
-import ./state { Lot, Name, database }
+import ./state { Lot, Name, Status, database }
 
 pub fn add_routes(edit router: http.Router<Text>) {
   router.read("GET /slabs", list)
@@ -12,10 +12,10 @@ pub fn add_routes(edit router: http.Router<Text>) {
   router.with(http.Options { max_body: 512 << 10 }, group => group.write("POST /slabs", create))
 }
 
-data LotResponse is Json { id: Text, name: Text, closes_at: Moment, slab: Slab }
+data LotResponse is Json { id: Text, name: Text, status: Status, closes_at: Moment, slab: Slab }
 
 fn response_for(id: Str, lot: Lot) -> LotResponse {
-  LotResponse { id, name: lot.name, closes_at: lot.closes_at, slab: lot.slab }
+  LotResponse { id, name: lot.name, status: lot.status, closes_at: lot.closes_at, slab: lot.slab }
 }
 
 data NewLot is Json { name: Name, closes_at: Moment, slab: Slab }
@@ -34,7 +34,7 @@ fn show(_: Anyone, request: Request, id: Str) -> LotResponse {
   database.read(request, state => response_for(id, error.found(state.lots.get(id))))
 }
 
-data Summary is Json { id: Text, name: Text, closes_at: Moment, length_mm: Int }
+data Summary is Json { id: Text, name: Text, status: Status, closes_at: Moment, length_mm: Int }
 
 data Summaries { slabs: List<Summary>, next: Text? }
 Summaries is Json { writes_null = true }
@@ -45,7 +45,13 @@ pub data Paging is http.Query { from: Text = "", limit: PageSize = 50 }
 fn list(_: Anyone, request: Request, paging: Paging) -> Summaries {
   database.read(request, state => {
     page = state.lots.all().reversed().page(paging.from, paging.limit, (id, lot) => {
-      Summary { id, name: lot.name, closes_at: lot.closes_at, length_mm: lot.slab.length_mm }
+      Summary {
+        id,
+        name: lot.name,
+        status: lot.status,
+        closes_at: lot.closes_at,
+        length_mm: lot.slab.length_mm,
+      }
     })
 
     Summaries { slabs: page.items, next: page.next }

@@ -3,7 +3,7 @@ import json
 import tasks
 import server/access_test { Customer }
 import server/request_search
-import server/scenarios { Reply, TestClient, anonymous, as_user, kill, start, wait }
+import server/scenarios { Reply, TestClient, anonymous, as_user, kill, move_clock, start, wait }
 import server/two_worlds
 
 with scenarios
@@ -146,6 +146,23 @@ test "neither another buyer nor staff can tell that Ann has bid" {
       outsiders: [bo, staff, anonymous()],
       () => bid_on(slab, ann, 1000, 600, 50_000),
     )
+  })
+}
+
+test "a slab closes by itself, even if the server was down at the time, and stays closed" {
+  with_server(() => {
+    (slab, ann) = (list_walnut(log_in("yard")), sign_up("ann"))
+    _ = bid_on(slab, ann, 1000, 600, 50_000)
+    wait(2h)
+    expect ann.get(slab).text_at("status") == "open"
+    kill()
+    wait(2h)
+    start([])
+    wait(1m)
+    expect ann.get(slab).text_at("status") == "closed"
+
+    move_clock(-3h)
+    expect bid_on(slab, ann, 1000, 600, 70_000).text_at("error") == "bidding_ended"
   })
 }
 

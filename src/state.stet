@@ -1,25 +1,46 @@
 // The stored data, and the rules that every change to it has to follow.
+import json { Json }
 import server/private_rows { Private }
 import server/saved_state { Tx }
 import server/store
 import ./bid { Bid }
+import ./cutting { Part, cutting_list }
 import ./slab { Slab }
 
 pub const staff_role = 1
 
 pub type Name = Text where not it.is_blank() and it.size <= 200, "must have 1 to 200 bytes of text"
 
+// A slab is `closing` from when its bidding stops until its cutting list is saved.
+pub type Status = open | closing | closed
+pub Status is Json
+
 // A slab that's been put up for sale.
-pub data Lot { name: Name, slab: Slab, closes_at: Moment }
+pub data Lot { name: Name, slab: Slab, closes_at: Moment, status: Status = :open }
 
+// The status may lag behind the clock, and the clock may be set back, so this needs both.
 pub fn Lot.takes_bids(self, now: Moment) -> Bool {
-  claim if result { now < @closes_at }
+  claim result == (@status == :open and now < @closes_at)
 
-  now < @closes_at
+  @status is :open and now < @closes_at
 }
 
+pub data LotIndexes { closes: store.Due }
+
+pub LotIndexes is store.Indexes<Text, Lot> {
+  fn add_keys(edit self, _id: Text, lot: Lot) {
+    if lot.status is :open { @closes.add(lot.closes_at) }
+  }
+}
+
+// How a slab was sold. `max_missed_cents` is its Plan's.
+pub data Outcome { parts: List<Part>, max_missed_cents: Int }
+
+pub const yard = "yard"  // the owner of every Outcome
+
 pub type State {
-  pub lots: store.Table<Text, Lot> = store.Table(),
+  pub lots: store.Table<Text, Lot, store.InMemory, LotIndexes> = store.Table(),
+  pub outcomes: store.Table<Text, Private<Outcome>> = store.Table(),        // by lot
   pub bids: store.Table<(Text, Text, Text), Private<Bid>> = store.Table(),  // by lot, buyer and id
 }
 
@@ -29,15 +50,38 @@ pub const database = saved_state.Database<State>.new()
 
 pub State is saved_state.Stored {
   keeps_members = true
+  keeps_jobs = true
 
   fn rules(before: State, after: State, edit tx: Tx) {
-    State { lots, bids } = after  // A new table won't compile until it's listed here.
+    State { lots, outcomes, bids } = after  // A new table won't compile until it's listed here.
 
-    lots_in_order = lots.all_changes(before.lots, (_, old_lot, _) => {
-      old_lot is none and tx.role >= staff_role
+    lots_in_order = lots.all_changes(before.lots, (_, old_lot, new_lot) => {
+      may_become(old_lot, new_lot, tx.role >= staff_role, tx.now)
     })
 
-    tx.guard_rule("only staff list a slab, and its terms never change", lots_in_order)
+    kept_lots_in_order = tx.keeps_rule(
+      "staff list a slab, its terms never change, and it closes once, on time",
+      lots_in_order,
+    )
+    proved require kept_lots_in_order
+
+    outcomes_are_final = outcomes.all_changes(before.outcomes, (id, old_outcome, _) => {
+      old_outcome is none
+        and before.lots.get(id)?.status == :closing
+        and lots.get(id)?.status == :closed
+    }) and lots.all_changes(before.lots, (id, _, lot) => lot?.status != :closed or outcomes.has(id))
+
+    kept_outcomes_are_final =
+      tx.keeps_rule("a slab gets one cutting list as it closes, for good", outcomes_are_final)
+    proved require kept_outcomes_are_final
+
+    sales_are_real = outcomes.all_changes(before.outcomes, (id, _, stored) => {
+      stored is some(row)
+        and row.read(private_rows.read_as(yard)) is some(outcome)
+        and after.bears_out(id, outcome)
+    })
+
+    tx.guard_rule("a cutting list suits its slab, and sells only what was bid for", sales_are_real)
 
     only_own_bids = bids.all_changes(before.bids, ((_, buyer, _), _, new_bid) => {
       buyer == tx.user_id and (new_bid is none or new_bid?.owner == buyer)
@@ -53,4 +97,23 @@ pub State is saved_state.Stored {
     kept_bids_in_time = tx.keeps_rule("bids don't change after closing", bids_in_time)
     proved require kept_bids_in_time
   }
+}
+
+fn may_become(old_lot: Lot?, new_lot: Lot?, is_staff: Bool, now: Moment) -> Bool {
+  lot = new_lot else return false
+  was = old_lot else return is_staff and lot.status is :open
+  lot == Lot { ..was, status: lot.status } and match (was.status, lot.status) {
+    (:open, :closing) => now >= lot.closes_at
+    (:closing, :closed) => true
+    (from, to) => from == to
+  }
+}
+
+fn State.bears_out(self, id: Str, outcome: Outcome) -> Bool {
+  lot = @lots.get(id) else return false
+  sales = outcome.parts.filter_map(part => part.sale())
+  cutting_list(lot.slab, sales) == outcome.parts and sales.all(sale => {
+    offer = sale.offer
+    @bids.get((id, offer.buyer_id, offer.id)) == Private(offer.buyer_id, offer.bid)
+  })
 }

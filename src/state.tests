@@ -1,5 +1,6 @@
 // These tests break each rule in `State.rules` on purpose. The routes never do, so nothing else
 // would notice if a rule were weakened or removed.
+import ./cutting { Offer, Sale }
 import ./samples { plain_bid, plain_slab }
 
 const early = Moment.epoch()
@@ -61,4 +62,69 @@ test "bids don't change after closing" {
   expect not is_allowed(with_bid(), "ann", closing_time, remove_bid)
   expect not is_allowed(listed(), "ann", closing_time, state => add_bid(edit state, "ann", "ann"))
   expect not is_allowed(State {}, "ann", early, state => add_bid(edit state, "ann", "ann"))
+}
+
+fn set_status(edit state: State, status: Status) {
+  state.lots.put("walnut", Lot { ..walnut(), status })
+}
+
+fn being_closed() -> State {
+  var state = with_bid()
+  set_status(edit state, :closing)
+  state
+}
+
+fn anns_offer() -> Offer {
+  Offer { id: "1", buyer_id: "ann", bid: plain_bid(1000, 20_000) }
+}
+
+// Closes the slab, with a cutting list that sells this offer from a slab of this length.
+fn sell(edit state: State, offer: Offer, length_mm: Int = 2000) {
+  parts = cutting_list(plain_slab(length_mm), [Sale { offer, from_mm: 0 }]) else panic("it fits")
+  state.outcomes.put("walnut", Private(yard, Outcome { parts, max_missed_cents: 0 }))
+  set_status(edit state, :closed)
+}
+
+test "a slab closes on time, and for good" {
+  expect is_allowed(listed(), "", closing_time, state => set_status(edit state, :closing))
+  expect not is_allowed(listed(), "yard", early, state => set_status(edit state, :closing))
+  expect not is_allowed(being_closed(), "yard", early, state => set_status(edit state, :open))
+  expect not is_allowed(being_closed(), "ann", early, remove_bid)
+}
+
+test "a slab gets one cutting list as it closes, for good" {
+  expect is_allowed(being_closed(), "", closing_time, state => sell(edit state, anns_offer()))
+  expect not is_allowed(with_bid(), "", closing_time, state => sell(edit state, anns_offer()))
+  expect not is_allowed(being_closed(), "", closing_time, state => set_status(edit state, :closed))
+
+  var sold = being_closed()
+  sell(edit sold, anns_offer())
+  unsold = Outcome {
+    parts: [Part { from_mm: 0, to_mm: 2000, kind: :leftover }],
+    max_missed_cents: 0,
+  }
+
+  expect not is_allowed(sold, "yard", closing_time, state => state.outcomes.remove("walnut"))
+  expect not is_allowed(
+    sold,
+    "yard",
+    closing_time,
+    state => state.outcomes.put("walnut", Private(yard, unsold)),
+  )
+}
+
+test "a cutting list suits its slab, and sells only what was bid for" {
+  for forged in [
+    Offer { ..anns_offer(), buyer_id: "bo" },
+    Offer { ..anns_offer(), bid: plain_bid(1000, 20_001) },
+  ] {
+    expect not is_allowed(being_closed(), "", closing_time, state => sell(edit state, forged))
+  }
+
+  expect not is_allowed(
+    being_closed(),
+    "",
+    closing_time,
+    state => sell(edit state, anns_offer(), 1999),
+  )
 }

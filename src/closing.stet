@@ -1,0 +1,61 @@
+// Closes each slab at its time. One change stops the bidding and queues a job, the job works out
+// the plan without holding up other writers, and a second change saves the cutting list.
+import cores
+import error
+import tasks
+import server/http
+import server/jobs
+import server/private_rows { Private }
+import server/saved_state { Tx }
+import ./access
+import ./cutting { cutting_list }
+import ./plan { Plan }
+import ./state { Outcome, State, database, yard }
+
+data Plannings {}
+Plannings is jobs.Queue { name = "plannings" }
+
+// Slabs are planned one at a time, to limit memory. The search limits its own work, so the time
+// limits only have to allow for a slow machine. Buyers are owed a result, so it's never given up.
+const planning_options = jobs.Options {
+  max_concurrent: 1,
+  try_timeout: 10m,
+  limits: tasks.Limits { cpu: :total(5m) },
+  give_up: :not_ever,
+}
+
+pub fn add_work(edit router: http.Router<Text>) {
+  router.background(() => jobs.when_due(database, s => s.lots.times(it => it.closes), stop_bidding))
+  router.background(
+    () => Plannings {}.run(database, :one_peer, make_plan, save_plan, planning_options)
+  )
+}
+
+fn stop_bidding(edit state: State, edit tx: Tx, id: Str) {
+  var lot = state.lots.get(id) else panic("a row that's due is there")
+  if lot.status is not :open or tx.now < lot.closes_at { fail error.other("the slab isn't due") }
+  lot.status = :closing
+  state.lots.put(id, lot)
+  Plannings {}.add(edit tx, id, id)
+}
+
+fn make_plan(job: jobs.Job<Text>) -> Plan {
+  state = database.state()
+  lot = state.lots.get(job.value) else panic("a slab is never removed")
+  offers = access.unseal(state, job.value) else panic("a slab is closing until its plan is saved")
+  cores.compute(() => plan.choose(lot.slab, offers))
+    else fail error.unavailable("planning was stopped")
+}
+
+fn save_plan(edit state: State, edit _tx: Tx, id: Text, chosen: Plan) {
+  var lot = state.lots.get(id) else panic("a slab is never removed")
+  if lot.status is not :closing { panic("a slab is closing until its plan is saved") }
+  parts = cutting_list(lot.slab, chosen.sales) else panic("the plan breaks a rule of sale")
+  state.outcomes.insert(id, Private(yard, Outcome {
+    parts,
+    max_missed_cents: chosen.max_missed_cents,
+  }))
+
+  lot.status = :closed
+  state.lots.put(id, lot)
+}
