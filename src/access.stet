@@ -1,9 +1,9 @@
 // Who may see what. Private rows can only be read through these functions, as main.stet claims.
-import server/http { SignedIn }
+import server/http { SignedIn, Staff }
 import server/private_rows { Private }
 import ./bid { Bid }
 import ./cutting { Offer }
-import ./state { State }
+import ./state { Outcome, State, yard }
 
 // Returns none unless it's the caller's own bid. Staff get no exception.
 pub fn own_bid(caller: SignedIn<Text>, stored: Private<Bid>) -> Bid? {
@@ -25,4 +25,9 @@ pub fn unseal(state: State, lot_id: Str) -> List<Offer>? {
   }
 
   offers.sorted_by(offer => offer.id[..])
+}
+
+// Only staff see every winner and price.
+pub fn whole_outcome(_: Staff<Text>, stored: Private<Outcome>) -> Outcome {
+  stored.read(private_rows.read_as(yard)) else panic("the yard owns every outcome")
 }

@@ -14,15 +14,22 @@ import ./accounts
 import ./bids
 import ./closing
 import ./lots
+import ./results
 import ./state { database, staff_role }
 
 // There's no other way to look inside a stored bid or cutting list, whatever routes are added.
-claim never uses private_rows.read_as except [access.own_bid, access.unseal, state.State.rules]
+claim never uses private_rows.read_as except [
+  access.own_bid,
+  access.unseal,
+  access.whole_outcome,
+  state.State.rules,
+]
 
 fn add_routes(edit router: http.Router<Text>) {
   accounts.add_routes(edit router)
   lots.add_routes(edit router)
   bids.add_routes(edit router)
+  results.add_routes(edit router)
   closing.add_work(edit router)
   router.health("/healthz", () => true)
 }

@@ -166,6 +166,52 @@ test "a slab closes by itself, even if the server was down at the time, and stay
   })
 }
 
+// Ann wins the wide end and Bo the narrow one. Cy offers the most for one piece, but not enough
+// more to make up for a shorter leftover.
+fn hold_auction(staff: TestClient, ann: TestClient, bo: TestClient, cy: TestClient) -> Text {
+  slab = list_walnut(staff)
+  expect bid_on(slab, cy, 1400, 600, 61_234).status() == 201
+  expect bid_on(slab, ann, 1000, 600, 50_000).status() == 201
+  expect bid_on(slab, bo, 800, 400, 30_000).status() == 201
+  slab
+}
+
+fn parts_of(list: Reply) -> List<Text> {
+  List.filled_by(list.int_at("parts.size"), i => {
+    "{list.text_at("parts.{i}.kind")} {list.int_at("parts.{i}.from_mm")}-{list.int_at("parts.{i}.to_mm")}"
+  })
+}
+
+const auction_parts: List<Text> = [
+  "piece 0-1000", "cut 1000-1004", "leftover 1004-2046", "cut 2046-2050", "piece 2050-2850",
+  "cut 2850-2854", "scrap 2854-3000",
+]
+
+test "staff get the cutting list once the slab has closed" {
+  with_server(() => {
+    (staff, ann) = (log_in("yard"), sign_up("ann"))
+    slab = hold_auction(staff, ann, sign_up("bo"), sign_up("cy"))
+    expect staff.get("{slab}/cutting-list").text_at("error") == "not_closed"
+    wait(3h)
+    list = staff.get("{slab}/cutting-list")
+    expect parts_of(list) == auction_parts
+    expect list.text_at("parts.0.sale.buyer") == "ann"
+    expect list.int_at("parts.4.sale.reserve_cents") == 16_000
+    expect list.int_at("sales_cents") == 80_000 and list.int_at("leftovers_cents") == 27_570
+    expect list.json_at("is_best") == "true" and not list.contains("61234")
+    expect ann.get("{slab}/cutting-list").status() == 403
+  })
+}
+
+test "a slab that nobody bid on is kept whole" {
+  with_server(() => {
+    staff = log_in("yard")
+    slab = list_walnut(staff)
+    wait(3h)
+    expect parts_of(staff.get("{slab}/cutting-list")) == ["leftover 0-3000"]
+  })
+}
+
 // The tests below find each route by themselves. If one can't make a request work, send it here.
 fn set_up_customer(name: Str) -> Customer {
   (buyer, spare, staff) = (sign_up(name), log_in(name), log_in("yard"))
@@ -173,7 +219,7 @@ fn set_up_customer(name: Str) -> Customer {
   Customer {
     people: [buyer],
     staff: [staff],
-    staff_only: ["POST /slabs"],
+    staff_only: ["POST /slabs", "GET /slabs/:id/cutting-list"],
     leavers: [(spare, spare.new_request("POST", "/logout", ""))],
   }
 }
