@@ -2,6 +2,7 @@
 import server/http { SignedIn, Staff }
 import server/private_rows { Private }
 import ./bid { Bid }
+import ./bill { Bill, bill_for }
 import ./cutting { Offer }
 import ./state { Outcome, State, yard }
 
@@ -30,4 +31,12 @@ pub fn unseal(state: State, lot_id: Str) -> List<Offer>? {
 // Only staff see every winner and price.
 pub fn whole_outcome(_: Staff<Text>, stored: Private<Outcome>) -> Outcome {
   stored.read(private_rows.read_as(yard)) else panic("the yard owns every outcome")
+}
+
+// A buyer sees only their own part of an outcome.
+pub fn own_bill(caller: SignedIn<Text>, stored: Private<Outcome>) -> Bill {
+  claim before bill_for(buyer_id, _) { buyer_id == caller.id }
+
+  outcome = stored.read(private_rows.read_as(yard)) else panic("the yard owns every outcome")
+  bill_for(caller.id, outcome.parts)
 }

@@ -20,6 +20,7 @@ import ./state { database, staff_role }
 // There's no other way to look inside a stored bid or cutting list, whatever routes are added.
 claim never uses private_rows.read_as except [
   access.own_bid,
+  access.own_bill,
   access.unseal,
   access.whole_outcome,
   state.State.rules,

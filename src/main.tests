@@ -1,9 +1,12 @@
 // These tests run the real server on a simulated network, disk and clock.
 import json
 import tasks
+import time
 import server/access_test { Customer }
 import server/request_search
-import server/scenarios { Reply, TestClient, anonymous, as_user, kill, move_clock, start, wait }
+import server/scenarios {
+  Reply, TestClient, anonymous, as_user, becomes_true, kill, move_clock, start, wait,
+}
 import server/two_worlds
 
 with scenarios
@@ -212,14 +215,92 @@ test "a slab that nobody bid on is kept whole" {
   })
 }
 
+test "each winner gets one bill for their own pieces, and a loser gets none" {
+  with_server(() => {
+    (staff, ann, cy) = (log_in("yard"), sign_up("ann"), sign_up("cy"))
+    both_ends = hold_auction(staff, ann, ann, cy)
+    wide_end = hold_auction(staff, ann, sign_up("bo"), cy)
+    expect ann.get("/bills").int_at("bills.size") == 0
+    wait(3h)
+
+    bills = ann.get("/bills")
+    expect bills.int_at("bills.size") == 2 and wide_end.ends_with(bills.text_at("bills.0.slab_id"))
+    expect bills.int_at("bills.0.total_cents") == 50_000
+      and bills.int_at("bills.0.pieces.size") == 1
+    expect bills.int_at("bills.1.total_cents") == 80_000
+    expect bills.int_at("bills.1.pieces.1.from_mm") == 2050
+    expect cy.get("/bills").int_at("bills.size") == 0
+
+    expect staff.get("{both_ends}/bills").json_at("bills") == "[{bills.json_at("bills.1")}]"
+    expect staff.get("{wide_end}/bills").text_at("bills.1.buyer") == "bo"
+    expect ann.get("{wide_end}/bills").status() == 403
+  })
+}
+
+test "whatever fails at closing, the slab is sold once" {
+  with_server(() => {
+    (staff, ann) = (log_in("yard"), sign_up("ann"))
+    slab = hold_auction(staff, ann, ann, ann)
+    wait(time_to_closing() - 1s)
+    simulate(() => wait(3s))
+    expect becomes_true(15m, () => ann.get(slab).text_at("status") == "closed")
+    expect parts_of(staff.get("{slab}/cutting-list")) == auction_parts
+    expect ann.get("/bills").int_at("bills.size") == 1
+    expect ann.get("/bills").int_at("bills.0.total_cents") == 80_000
+  })
+}
+
+fn time_to_closing() -> Duration {
+  (time.parse("2027-03-01T12:00:00Z") else panic("that's a time")) - Clock.now()
+}
+
+test "a bid or a withdrawal at the last moment counts just if it was accepted" {
+  with_server(() => {
+    (slab, ann, bo) = (list_walnut(log_in("yard")), sign_up("ann"), sign_up("bo"))
+    bos_bid = bid_on(slab, bo, 800, 400, 30_000).text_at("id")
+    wait(time_to_closing() - each(50ms, 2ms, 1ms, 0ms))
+    statuses = simulate(only: [], () => tasks.map_index(2, i => {
+      if i == 0 {
+        bid_on(slab, ann, 1000, 600, 50_000).status()
+      } else {
+        bo.delete("{slab}/bids/{bos_bid}").status()
+      }
+    }))
+
+    wait(1m)
+    expect (statuses[0], ann.get("/bills").int_at("bills.size")) is (201, 1) | (409, 0)
+    expect (statuses[1], bo.get("/bills").int_at("bills.size")) is (204, 0) | (409, 1)
+  })
+}
+
+test "a losing bid stays sealed after closing" {
+  two_worlds.run(with_server, worlds => {
+    (staff, ann, bo) = (log_in("yard"), sign_up("ann"), sign_up("bo"))
+    slab = list_walnut(staff)
+    _ = bid_on(slab, bo, 1000, 600, 90_000)
+    _ = bo.delete("{slab}/bids/{bid_on(slab, bo, 800, 400, 30_000).text_at("id")}")
+    _ = worlds.secretly(
+      owner: ann,
+      outsiders: [bo, staff, anonymous()],
+      () => bid_on(slab, ann, 1000, 600, 50_000),
+    )
+    wait(3h)
+  })
+}
+
 // The tests below find each route by themselves. If one can't make a request work, send it here.
 fn set_up_customer(name: Str) -> Customer {
   (buyer, spare, staff) = (sign_up(name), log_in(name), log_in("yard"))
   _ = bid_on(list_walnut(staff), buyer, 1000, 600, 50_000)
+
+  // A second slab closes, so that the buyer has a bill.
+  soon = walnut.replace("2027-03-01T12:00:00Z", time.format(Clock.now() + 10s))
+  _ = bid_on("/slabs/{staff.post("/slabs", soon).text_at("id")}", buyer, 1000, 600, 50_000)
+  wait(15s)
   Customer {
     people: [buyer],
     staff: [staff],
-    staff_only: ["POST /slabs", "GET /slabs/:id/cutting-list"],
+    staff_only: ["POST /slabs", "GET /slabs/:id/cutting-list", "GET /slabs/:id/bills"],
     leavers: [(spare, spare.new_request("POST", "/logout", ""))],
   }
 }

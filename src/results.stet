@@ -1,17 +1,21 @@
 // The routes that show how a slab was sold.
 import error
 import json { Json }
-import server/http { Request, Staff }
+import server/http { Request, SignedIn, Staff }
 import server/verbs { Verbs }
 import ./access
 import ./bid { reserve_cents }
+import ./bill { Bill, Line, bill_for, winners }
 import ./cutting { Part }
+import ./lots { Paging }
 import ./slab { Slab }
 import ./state { Outcome, State, database }
 import ./survey { Survey }
 
 pub fn add_routes(edit router: http.Router<Text>) {
   router.read("GET /slabs/:id/cutting-list", show_cutting_list)
+  router.read("GET /slabs/:id/bills", list_bills)
+  router.read("GET /bills", list_own_bills)
 }
 
 // A piece has a sale, and a leftover has a worth.
@@ -76,6 +80,37 @@ fn describe(slab: Slab, survey: Survey, part: Part) -> PartResponse {
       PartResponse { ..cut, kind: "piece", sale }
     }
   }
+}
+
+data BillResponse { slab_id: Text, buyer: Text, pieces: List<Line>, total_cents: Int }
+
+fn response_for(slab_id: Str, buyer: Str, bill: Bill) -> BillResponse {
+  BillResponse { slab_id, buyer, pieces: bill.lines, total_cents: bill.total_cents }
+}
+
+data Bills is Json { bills: List<BillResponse> }
+
+fn list_bills(caller: Staff<Text>, request: Request, id: Str) -> Bills {
+  (_, outcome) = database.read(request, state => closed_slab(caller, state, id))
+  bills = winners(outcome.parts)
+    .map(buyer_id => response_for(id, name_of(buyer_id), bill_for(buyer_id, outcome.parts)))
+  Bills { bills }
+}
+
+data PageOfBills { bills: List<BillResponse>, next: Text? }
+PageOfBills is Json { writes_null = true }
+
+fn list_own_bills(caller: SignedIn<Text>, request: Request, paging: Paging) -> PageOfBills {
+  buyer = name_of(caller.id)
+  database.read(request, state => {
+    won = state.outcomes.all_with_key(it => it.winner, caller.id).reversed()
+    page = won.page(
+      paging.from,
+      paging.limit,
+      (id, stored) => response_for(id, buyer, access.own_bill(caller, stored)),
+    )
+    PageOfBills { bills: page.items, next: page.next }
+  })
 }
 
 fn name_of(buyer_id: Str) -> Text {

@@ -4,6 +4,7 @@ import server/private_rows { Private }
 import server/saved_state { Tx }
 import server/store
 import ./bid { Bid }
+import ./bill { winners }
 import ./cutting { Part, cutting_list }
 import ./slab { Slab }
 
@@ -38,9 +39,18 @@ pub data Outcome { parts: List<Part>, max_missed_cents: Int }
 
 pub const yard = "yard"  // the owner of every Outcome
 
+pub data OutcomeIndexes { winner: store.Index<Text> }
+
+pub OutcomeIndexes is store.Indexes<Text, Private<Outcome>> {
+  fn add_keys(edit self, _id: Text, stored: Private<Outcome>) {
+    for buyer_id in winners(stored.read_for_index(@winner).parts) { @winner.add(buyer_id) }
+  }
+}
+
 pub type State {
   pub lots: store.Table<Text, Lot, store.InMemory, LotIndexes> = store.Table(),
-  pub outcomes: store.Table<Text, Private<Outcome>> = store.Table(),        // by lot
+  // by lot
+  pub outcomes: store.Table<Text, Private<Outcome>, store.InMemory, OutcomeIndexes> = store.Table(),
   pub bids: store.Table<(Text, Text, Text), Private<Bid>> = store.Table(),  // by lot, buyer and id
 }
 
