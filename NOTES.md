@@ -30,3 +30,5 @@
 - A piece never goes to a lower bid, or an equal but later one, while a losing bid of the same length
   could have had it. Other ties between plans are settled arbitrarily, but the same way every time.
 - If selling earns exactly as much as keeping the slab whole, it's kept.
+- A slab's terms and closing time never change. Staff mend a mistake by canceling it before closing,
+  and listing it again. Its bids are then never opened.

@@ -6,8 +6,9 @@ import server/private_rows { Private }
 import server/verbs { Verbs }
 import ./access
 import ./bid { Bid, max_bids_per_slab, max_price_cents }
+import ./lots { check_takes_bids }
 import ./slab { Slab }
-import ./state { State, database }
+import ./state { database }
 import ./survey { Survey }
 
 const max_bids_per_buyer = 20  // on one slab
@@ -65,12 +66,6 @@ fn withdraw(caller: SignedIn<Text>, request: Request, id: Str, bid_id: Str) -> R
     state.bids.remove(key)
     http.empty(204)
   })
-}
-
-fn check_takes_bids(state: State, id: Str, now: Moment) {
-  if not error.found(state.lots.get(id)).takes_bids(now) {
-    fail error.conflict("Bidding on this slab has ended.", code: "bidding_ended")
-  }
 }
 
 // Refuses a bid that can't be sold any part of the slab, while its buyer can still mend it.

@@ -4,11 +4,12 @@ import json { Json }
 import server/http { Anyone, Created, Reply, Request, Response, Staff }
 import server/verbs { Verbs }
 import ./slab { Slab }
-import ./state { Lot, Name, Status, database }
+import ./state { Lot, Name, State, Status, database }
 
 pub fn add_routes(edit router: http.Router<Text>) {
   router.read("GET /slabs", list)
   router.read("GET /slabs/:id", show)
+  router.write("POST /slabs/:id/cancel", cancel)
   router.with(http.Options { max_body: 512 << 10 }, group => group.write("POST /slabs", create))
 }
 
@@ -28,6 +29,22 @@ fn create(caller: Staff<Text>, request: Request, new: NewLot) -> Response {
     state.lots.insert(id, lot)
     Created(response_for(id, lot)).respond()
   })
+}
+
+// A slab's terms can't be changed under its bidders, so this is how staff mend a mistake.
+fn cancel(caller: Staff<Text>, request: Request, id: Str) -> Response {
+  database.write(request, caller, (state, tx) => {
+    check_takes_bids(state, id, tx.now)
+    lot = Lot { ..error.found(state.lots.get(id)), status: :canceled }
+    state.lots.put(id, lot)
+    http.json_of(200, response_for(id, lot))
+  })
+}
+
+pub fn check_takes_bids(state: State, id: Str, now: Moment) {
+  if not error.found(state.lots.get(id)).takes_bids(now) {
+    fail error.conflict("Bidding on this slab has ended.", code: "bidding_ended")
+  }
 }
 
 fn show(_: Anyone, request: Request, id: Str) -> LotResponse {

@@ -288,6 +288,20 @@ test "a losing bid stays sealed after closing" {
   })
 }
 
+test "staff may cancel a slab until closing, and then nothing is sold" {
+  with_server(() => {
+    (staff, ann) = (log_in("yard"), sign_up("ann"))
+    (canceled, unsold) = (hold_auction(staff, ann, ann, ann), list_walnut(staff))
+    expect ann.post("{canceled}/cancel", "").status() == 403
+    expect staff.post("{canceled}/cancel", "").text_at("status") == "canceled"
+    expect bid_on(canceled, ann, 1000, 600, 50_000).text_at("error") == "bidding_ended"
+    wait(3h)
+    expect ann.get(canceled).text_at("status") == "canceled"
+    expect ann.get("/bills").int_at("bills.size") == 0
+    expect staff.post("{unsold}/cancel", "").text_at("error") == "bidding_ended"
+  })
+}
+
 // The tests below find each route by themselves. If one can't make a request work, send it here.
 fn set_up_customer(name: Str) -> Customer {
   (buyer, spare, staff) = (sign_up(name), log_in(name), log_in("yard"))
@@ -300,7 +314,12 @@ fn set_up_customer(name: Str) -> Customer {
   Customer {
     people: [buyer],
     staff: [staff],
-    staff_only: ["POST /slabs", "GET /slabs/:id/cutting-list", "GET /slabs/:id/bills"],
+    staff_only: [
+      "POST /slabs",
+      "POST /slabs/:id/cancel",
+      "GET /slabs/:id/cutting-list",
+      "GET /slabs/:id/bills",
+    ],
     leavers: [(spare, spare.new_request("POST", "/logout", ""))],
   }
 }

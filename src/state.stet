@@ -13,7 +13,7 @@ pub const staff_role = 1
 pub type Name = Text where not it.is_blank() and it.size <= 200, "must have 1 to 200 bytes of text"
 
 // A slab is `closing` from when its bidding stops until its cutting list is saved.
-pub type Status = open | closing | closed
+pub type Status = open | closing | closed | canceled
 pub Status is Json
 
 // A slab that's been put up for sale.
@@ -114,6 +114,7 @@ fn may_become(old_lot: Lot?, new_lot: Lot?, is_staff: Bool, now: Moment) -> Bool
   was = old_lot else return is_staff and lot.status is :open
   lot == Lot { ..was, status: lot.status } and match (was.status, lot.status) {
     (:open, :closing) => now >= lot.closes_at
+    (:open, :canceled) => is_staff and now < lot.closes_at
     (:closing, :closed) => true
     (from, to) => from == to
   }

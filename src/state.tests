@@ -128,3 +128,10 @@ test "a cutting list suits its slab, and sells only what was bid for" {
     state => sell(edit state, anns_offer(), 1999),
   )
 }
+
+test "only staff cancel a slab, and only before closing" {
+  expect is_allowed(listed(), "yard", early, state => set_status(edit state, :canceled))
+  expect not is_allowed(listed(), "ann", early, state => set_status(edit state, :canceled))
+  expect not is_allowed(listed(), "yard", closing_time, state => set_status(edit state, :canceled))
+  expect not is_allowed(being_closed(), "yard", early, state => set_status(edit state, :canceled))
+}
