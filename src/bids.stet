@@ -6,9 +6,10 @@ import server/private_rows { Private }
 import server/verbs { Verbs }
 import ./access
 import ./bid { Bid, max_bids_per_slab, max_price_cents }
+import ./bill { Bill }
 import ./lots { check_takes_bids }
 import ./slab { Slab }
-import ./state { database }
+import ./state { Status, database }
 import ./survey { Survey }
 
 const max_bids_per_buyer = 20  // on one slab
@@ -21,20 +22,35 @@ pub fn add_routes(edit router: http.Router<Text>) {
   router.write("DELETE /slabs/:id/bids/:bid_id", withdraw)
 }
 
-data BidResponse is Json { id: Text, bid: Bid }
+type BidResult = pending | won | lost | canceled
+
+data BidResponse is Json { id: Text, bid: Bid, result: BidResult }
 data BidsResponse is Json { bids: List<BidResponse> }
 
 fn list(caller: SignedIn<Text>, request: Request, id: Str) -> BidsResponse {
   database.read(request, state => {
-    if not state.lots.has(id) { fail error.not_found() }
+    status = error.found(state.lots.get(id)).status
+    bill = state.outcomes.get(id).map(stored => access.own_bill(caller, stored))
     var bids = List<BidResponse>()
     for row in state.bids.all().under((id, caller.id)) {
       bid = access.own_bid(caller, row.value()) else panic("a bid's key names its owner")
-      bids.push(BidResponse { id: row.key().2, bid })
+      (_, _, bid_id) = row.key()
+      bids.push(BidResponse { id: bid_id, bid, result: result_of(bid_id, status, bill) })
     }
 
     BidsResponse { bids }
   })
+}
+
+fn result_of(bid_id: Str, status: Status, bill: Bill?) -> BidResult {
+  match status {
+    :open | :closing => :pending
+    :canceled => :canceled
+    :closed => {
+      lines = bill?.lines else panic("a closed slab has an outcome")
+      if lines.any(line => line.bid_id == bid_id) { :won } else { :lost }
+    }
+  }
 }
 
 fn place(caller: SignedIn<Text>, request: Request, id: Str, bid: Bid) -> Response {
@@ -54,7 +70,7 @@ fn place(caller: SignedIn<Text>, request: Request, id: Str, bid: Bid) -> Respons
 
     bid_id = tx.new_id()
     state.bids.insert((id, tx.user_id, bid_id), Private(tx.user_id, bid))
-    Created(BidResponse { id: bid_id, bid }).respond()
+    Created(BidResponse { id: bid_id, bid, result: :pending }).respond()
   })
 }
 

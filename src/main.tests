@@ -285,6 +285,7 @@ test "a losing bid stays sealed after closing" {
       () => bid_on(slab, ann, 1000, 600, 50_000),
     )
     wait(3h)
+    expect staff.post("{slab}/cancel", "").status() == 409
   })
 }
 
@@ -300,6 +301,23 @@ test "staff may cancel a slab until closing, and then nothing is sold" {
     expect ann.get("/bills").int_at("bills.size") == 0
     expect staff.post("{unsold}/cancel", "").text_at("error") == "bidding_ended"
   })
+}
+
+test "a buyer is told what became of each bid" {
+  with_server(() => {
+    (staff, ann) = (log_in("yard"), sign_up("ann"))
+    (sold, canceled) = (hold_auction(staff, ann, ann, ann), hold_auction(staff, ann, ann, ann))
+    _ = staff.post("{canceled}/cancel", "")
+    expect results_of(ann, sold) == ["pending", "pending", "pending"]
+    wait(3h)
+    expect results_of(ann, sold) == ["lost", "won", "won"]
+    expect results_of(ann, canceled) == ["canceled", "canceled", "canceled"]
+  })
+}
+
+fn results_of(buyer: TestClient, slab: Str) -> List<Text> {
+  bids = buyer.get("{slab}/bids")
+  List.filled_by(bids.int_at("bids.size"), i => bids.text_at("bids.{i}.result"))
 }
 
 // The tests below find each route by themselves. If one can't make a request work, send it here.
