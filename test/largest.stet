@@ -1,0 +1,124 @@
+// Runs the largest auction that the limits allow through the built server, and kills the server
+// while it's planning the cuts.
+import exec
+import json { Json }
+import random
+import settings
+import tasks
+import time
+import web
+
+data Login is Json { name: Text, password: Text }
+data Session is Json { token: Text }
+data Listed is Json { id: Text, status: Text }
+data Placed is Json { id: Text }
+data Part is Json { kind: Text, length_mm: Int }
+data CuttingList is Json { parts: List<Part>, sales_cents: Int }
+data Bill is Json { total_cents: Int }
+data Bills is Json { bills: List<Bill> }
+
+const length_mm = 20_000
+const password = "a long password"
+
+fn start() -> exec.Child {
+  program = settings.program("PROGRAM") else panic("PROGRAM isn't set")
+  options = exec.Start {
+    output: :pipe,
+    env: [
+      exec.Variable { name: "STAFF_NAME", value: "yard" },
+      exec.Variable { name: "STAFF_PASSWORD", value: password },
+    ],
+    overrides: exec.any_environment(),
+  }
+
+  :started(server) = exec.start(program, options) else panic("the server didn't start")
+  if Exec.stream(server, :output)?.next() is none { panic("the server didn't start") }
+  server
+}
+
+fn signed_in(path: Url, name: Str) -> web.Client {
+  url = settings.url("URL") else panic("URL isn't set")
+  var client = web.Client { site: web.site(url) }
+  token = client.post_json<Session>(path, json.encode(Login { name, password })).token
+  client.auth = web.bearer_from_secret(copy token, url)
+  client
+}
+
+fn largest_slab(closes_at: Moment) -> Text {
+  stretches = List.filled_by(500, i => {
+    json.object()
+      .put("from_mm", 40 * i)
+      .put("to_mm", 40 * i + 40)
+      .put("width_mm", 900 - i)
+      .put("reserve_cents_per_m", 40_000 - 40 * i)
+      .put("leftover_cents_per_m", 30_000 - 30 * i)
+      .finish()
+  })
+
+  flaws = List.filled_by(500, i => {
+    json.object()
+      .put("kind", if i % 2 == 0 { "knot" } else { "crack" })
+      .put("from_mm", 40 * i)
+      .put("to_mm", 40 * i + 1 + i % 7)
+      .finish()
+  })
+
+  """
+    \{"name": "Giant", "closes_at": "{time.format(closes_at)}", "slab": \{
+      "length_mm": {length_mm}, "kerf_mm": 3, "min_leftover_mm": 500,
+      "stretches": [{stretches.join(",")}], "flaws": [{flaws.join(",")}]}}
+    """
+}
+
+fn place_bids(buyer: web.Client, slab_id: Str, seed: Int) {
+  var rng = random.new(u64(seed))
+  for _ in 0..20 {
+    piece_mm = 100 + rng.below(2000)
+    bid = json.object()
+      .put("length_mm", piece_mm)
+      .put("min_width_mm", 300 + rng.below(400))
+      .put("max_knots", 2 + piece_mm / 80)
+      .put("max_crack_mm", 20 + piece_mm / 15)
+      .put("price_cents", piece_mm * (40 + rng.below(30)))
+    _ = buyer.post_json<Placed>("/slabs/{slab_id}/bids", bid.finish())
+  }
+}
+
+fn wait_past(status: Str, staff: web.Client, slab_id: Str) {
+  for _ in 0..3000 {
+    if staff.get_json<Listed>("/slabs/{slab_id}").status != status { return }
+    _ = tasks.sleep(100ms)
+  }
+
+  panic("the slab is still {status}")
+}
+
+fn main() {
+  var server = start(), buyers = List<web.Client>()
+  staff = signed_in("/login", "yard")
+  for i in 0..51 { buyers.push(signed_in("/join", "buyer{i}")) }
+
+  slab_id = staff.post_json<Listed>("/slabs", largest_slab(Clock.now() + 20s)).id
+  _ = tasks.map_index(50, i => place_bids(buyers[i], slab_id, i))
+  var is_full = false
+  place_bids(buyers[50], slab_id, 50) catch e { is_full = e.code == "409" }
+  if not is_full { panic("the slab took over 1000 bids") }
+
+  wait_past("open", staff, slab_id)
+  _ = exec.stop(server, :kill, 0s)
+  server = start()
+  wait_past("closing", staff, slab_id)
+
+  list = staff.get_json<CuttingList>("/slabs/{slab_id}/cutting-list")
+  if list.parts.sum(part => part.length_mm) != length_mm { panic("the parts don't add up") }
+  sold_mm = list.parts.filter(part => part.kind == "piece").sum(part => part.length_mm)
+  if sold_mm < length_mm * 9 / 10 { panic("only {sold_mm} mm was sold") }
+
+  var billed_cents = 0
+  for buyer in buyers {
+    billed_cents += buyer.get_json<Bills>("/bills").bills.sum(bill => bill.total_cents)
+  }
+
+  if billed_cents != list.sales_cents { panic("the bills don't match the sales") }
+  if exec.stop(server, :term, 10s) is not :exited(0) { panic("the server didn't stop cleanly") }
+}
