@@ -7,7 +7,7 @@
   shortest length that's worth keeping. "Earns the most" means the winning prices plus the value of
   the leftovers that are kept. So a bid that meets the reserve can lose to the leftover it would spoil.
 - **What if the best cuts can't be found in reasonable time?** The problem is NP-hard. Here the search
-  stops after a fixed amount of work, some ten seconds, and the slab is sold by the best plan found.
+  stops after a fixed amount of work, and the slab is sold by the best plan found.
   The cutting list says whether it's known to be the best, and if not, the most that it may miss.
 - **Is the reserve secret?** Here buyers see it, and the leftover values too. That lets a bid that
   could never win be refused at once, while its buyer can still mend it.

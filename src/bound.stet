@@ -23,7 +23,18 @@ fn toll_of(tolls: [Int], move: Move) -> Int {
 // A layout that reaches this stop can't end up worth more than its score plus this.
 pub fn Bound.hope(self, stop: Int) -> Int { @rest[stop] + @refund }
 
-pub fn Bound.new(graph: Graph) -> Bound { with_tolls(graph, List.filled(graph.items.size, 0)) }
+// No tolls are the better start for a crowded slab, and full ones if there's room for most bids.
+pub fn Bound.new(graph: Graph) -> Bound {
+  free = with_tolls(graph, List.filled(graph.items.size, 0))
+  full = with_tolls(graph, graph.items.map(item => item.worth))
+  if free.hope(0) <= full.hope(0) { free } else { full }
+}
+
+// The same with lower tolls. That's a looser bound, but a better guide for a narrow search, since
+// at full tolls a layout that passes over a good bid scores as well as one that sells it.
+pub fn Bound.eased(self, graph: Graph, percent: Int) -> Bound {
+  with_tolls(graph, @tolls.map(toll => toll * percent / 100))
+}
 
 fn with_tolls(graph: Graph, take tolls: List<Int>) -> Bound {
   last = graph.last_stop()

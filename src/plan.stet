@@ -14,6 +14,10 @@ pub data Plan { sales: List<Sale>, max_missed_cents: Int }
 
 const full_effort = 40_000_000
 
+// Narrow searches are also run with eased tolls, to find a good layout early.
+const max_eased_width = 16
+const eased_percents = [50, 90]
+
 // `offers` are in the order that they were made, which settles ties.
 pub fn choose(slab: Slab, offers: [Offer], effort: Int = full_effort) -> Plan {
   graph = Graph(slab, offers.map(offer => offer.bid))
@@ -22,6 +26,12 @@ pub fn choose(slab: Slab, offers: [Offer], effort: Int = full_effort) -> Plan {
   var ceiling = bound.hope(0), width = 1
   while best.worth < ceiling {
     bound.tighten(graph, best.worth)
+    if width <= max_eased_width {
+      for percent in eased_percents {
+        best = search.run(graph, bound.eased(graph, percent), best, width, effort / 8).best
+      }
+    }
+
     found = search.run(graph, bound, best, width, effort)
     best = found.best
     ceiling = min(ceiling, min(found.ceiling, bound.hope(0)))

@@ -53,6 +53,12 @@ test "a hundred bids on a real slab are settled exactly" {
   expect plan.max_missed_cents == 0 and cutting_list(flawed_slab(), plan.sales) is not none
 }
 
+test "if every bid wins, even a hasty plan can miss no more than the wood that it used" {
+  bids = List.filled_by(40, i => plain_bid(1, 1_000_000_000 - i))
+  plan = choose(plain_slab(5000), offers_of(bids), effort: 0)
+  expect plan.sales.size == 40 and plan.max_missed_cents <= 40 * (1 + 4) * 10
+}
+
 // ## A slow model, which tries every piece in every place. Worth is in thousandths of a cent.
 
 fn model_leftover(slab: Slab, from_mm: Int, to_mm: Int) -> Int {
