@@ -1,4 +1,90 @@
 # Bids on Part of a Slab
 
 An HTTP service that takes sealed bids for lengths of rare timber, and chooses the saw cuts that earn
-the most from each slab.
+the most from each slab. Staff list a slab with its widths, flaws and reserves, and buyers bid for a
+piece of it. At closing the service produces a cutting list and the winners' bills. NOTES.md has the
+choices that were made where SPEC.md is silent.
+
+## Running it
+
+    stet build
+    STAFF_NAME=yard STAFF_PASSWORD='a long password' tmp/main
+
+It listens on `HOST` and `PORT` (127.0.0.1:8080), and keeps its data in `DATA` (data/). Starting it
+with a new `STAFF_NAME` adds another member of staff. This holds a ten-second auction, using GNU date:
+
+```sh
+api=http://127.0.0.1:8080
+field() { grep -o "\"$1\":\"[^\"]*" | head -1 | cut -d'"' -f4; }
+yard=$(curl -s $api/login --json '{"name": "yard", "password": "a long password"}' | field token)
+ann=$(curl -s $api/join --json '{"name": "ann", "password": "another password"}' | field token)
+
+slab=$(curl -s $api/slabs --oauth2-bearer $yard --json '{
+  "name": "Walnut 7", "closes_at": "'$(date -u -d '10 seconds' +%FT%TZ)'",
+  "slab": {"length_mm": 3000, "kerf_mm": 4, "min_leftover_mm": 600,
+    "stretches": [
+      {"from_mm": 0, "to_mm": 1800, "width_mm": 700,
+       "reserve_cents_per_m": 40000, "leftover_cents_per_m": 30000},
+      {"from_mm": 1800, "to_mm": 3000, "width_mm": 450,
+       "reserve_cents_per_m": 20000, "leftover_cents_per_m": 15000}],
+    "flaws": [{"kind": "knot", "from_mm": 1500, "to_mm": 1540}]}}' | field id)
+
+curl -s $api/slabs/$slab/bids --oauth2-bearer $ann --json '{"length_mm": 1000,
+  "min_width_mm": 600, "max_knots": 0, "max_crack_mm": 0, "price_cents": 50000}'
+
+sleep 12
+curl -s $api/slabs/$slab/cutting-list --oauth2-bearer $yard
+curl -s $api/bills --oauth2-bearer $ann
+```
+
+## The API
+
+| Route | Who | What it does |
+|-|-|-|
+| `POST /join`, `/login`, `/logout` | anyone | Accounts. The first two return a bearer token |
+| `GET /slabs`, `/slabs/:id` | anyone | A slab's `status` is open, closing, closed or canceled |
+| `POST /slabs` | staff | Lists a slab, which closes by itself at `closes_at` |
+| `POST /slabs/:id/cancel` | staff | Calls the sale off, before closing |
+| `POST /slabs/:id/bids` | buyer | Seals a bid, or gives 422 `does_not_fit` or `under_reserve` |
+| `GET /slabs/:id/bids` | buyer | Their own bids, each pending, won, lost or canceled |
+| `DELETE /slabs/:id/bids/:bid_id` | buyer | Withdraws a bid, before closing |
+| `GET /bills` | buyer | Their own bills, one for each slab that they won part of |
+| `GET /slabs/:id/cutting-list` | staff | Each piece, cut, leftover and scrap, from the butt end |
+| `GET /slabs/:id/bills` | staff | Every winner's bill |
+
+`GET /slabs` and `GET /bills` take `limit`, and `from`, which is the last page's `next`. Send an
+`idempotency-key` header to make a write safe to repeat. `GET /healthz` says that the server is up.
+
+- **A slab** is measured in millimetres from its butt end, and money is in cents. Its stretches run
+  end to end, each with its narrowest width. A flaw is a `knot` or a `crack`. `kerf_mm` is what one cut
+  removes, and a leftover under `min_leftover_mm` is scrap, which is worth nothing.
+- **A bid** limits the knots that are even partly in the piece (`max_knots`), the total length of crack
+  in it (`max_crack_mm`), and optionally the size of any one knot (`max_knot_mm`). A winner pays what
+  they bid.
+- **The plan** earns the most in prices plus the value of kept leftovers. If the search can't show
+  that, `is_best` is false, and `max_missed_cents` is the most that another plan could add. A hundred
+  bids for pieces of 0.3 to 2 m are usually settled exactly within a second. A dozen or more short
+  pieces from one slab may not be, and the hardest auction that we tried took 35 s and 200 MB.
+- **The limits** for a slab are 20 m, 500 stretches, 500 flaws and 1,000 bids, 20 of them from one buyer.
+
+## What's proved, and what isn't
+
+Proved, for every input:
+- A cutting list's pieces, cuts and leftovers add up exactly to the slab's length, with no gap or
+  overlap, and leave room for the blade.
+- Each piece on it is as long as its bid asked, meets the bid's width and flaw limits along its whole
+  length, and is priced at or above the reserve for its stretch. No bid gets two pieces.
+- A bill has just its buyer's pieces from the cutting list, at the prices that they bid.
+- Only its buyer makes or withdraws a bid, and only before closing. Only staff list or cancel a slab.
+  Its terms never change, and it gets one cutting list, which never changes.
+- A stored bid can only be opened for its own buyer, or while its slab is being closed. The store's
+  rules are exempt, since they check each sale.
+
+Checked at every closing: the search itself isn't proved. Its plan has to pass the proved check that
+draws up the cutting list, and each sale has to match a stored bid. If not, nothing is sold, the slab
+stays `closing`, and the server logs it and tries again.
+
+Only tested: that the plan earns the most, or is within `max_missed_cents` of it (against an exhaustive
+search of 3,000 small auctions); ties; that a bid is refused only if it can't fit; finding a buyer's
+bills, and the JSON that's sent; that no reply gives away a sealed bid; and that a slab is sold once
+despite crashes, a full disk and last-moment bids.
