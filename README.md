@@ -63,7 +63,7 @@ curl -s $api/bills --oauth2-bearer $ann
   they bid.
 - **The plan** earns the most in prices plus the value of kept leftovers. If the search can't show
   that, `is_best` is false, and `max_missed_cents` is the most that another plan could add. A hundred
-  bids for pieces of 0.3 to 2 m are usually settled exactly within a second. A dozen or more short
+  bids for pieces of 0.3 to 2 m are usually settled exactly within a second. Ten or more short
   pieces from one slab may not be, and the hardest auction that we tried took 35 s and 200 MB.
 - **The limits** for a slab are 20 m, 500 stretches, 500 flaws and 1,000 bids, 20 of them from one buyer.
 

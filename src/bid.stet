@@ -48,7 +48,6 @@ fn Bid.tolerates_flaws(self, slab: Slab, from_mm: Millimetres, to_mm: Millimetre
 
   var knots = 0, crack_mm = 0, has_large_knot = false
   for at, flaw in slab.flaws {
-    invariant knots == slab.flaws[..at].count(each => is_knot_in(each, from_mm, to_mm))
     invariant crack_mm == slab.flaws[..at].sum(each => crack_mm_in(each, from_mm, to_mm))
     invariant has_large_knot == any each in slab.flaws[..at] {
       is_knot_in(each, from_mm, to_mm) and each.to_mm - each.from_mm > @max_knot_mm

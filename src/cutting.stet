@@ -48,11 +48,7 @@ pub fn cutting_list(slab: Slab, sales: [Sale]) -> List<Part>? {
   if not can_sell(slab, sales) { return none }
   var parts = List<Part>(), end: Millimetres = 0
   for at, sale in sales {
-    invariant end == if at == 0 { 0 } else { sales[at - 1].to_mm() }
-    invariant end <= slab.length_mm
-    invariant cover(parts, end) and can_be_sawn(slab, parts)
     invariant parts.sum(part => part.to_mm - part.from_mm) == end
-    invariant every part in parts { is_right(slab, part) }
     invariant offers_in(parts) == sales[..at].map(each => each.offer)
 
     add_gap(edit parts, slab, end, sale.from_mm)
