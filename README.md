@@ -11,7 +11,10 @@ choices that were made where SPEC.md is silent.
     STAFF_NAME=yard STAFF_PASSWORD='a long password' tmp/main
 
 It listens on `HOST` and `PORT` (127.0.0.1:8080), and keeps its data in `DATA` (data/). Starting it
-with a new `STAFF_NAME` adds another member of staff. This holds a ten-second auction, using GNU date:
+with a new `STAFF_NAME` adds another member of staff. `PLANNING_EFFORT` limits the search for each slab's
+cuts (40000000, and at most 100000000).
+
+This holds a ten-second auction, using GNU date:
 
 ```sh
 api=http://127.0.0.1:8080

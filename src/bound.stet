@@ -63,12 +63,13 @@ fn with_tolls(graph: Graph, take tolls: List<Int>) -> Bound {
 }
 
 const max_rounds = 200
-const moves_per_tuning = 400_000_000
+const moves_per_effort = 10  // A move here is much cheaper than a layout in the search.
 
 // Lowers the bound toward `target`, the worth of a known layout, by subgradient steps: an item
 // that's sold twice gets a higher toll, and one that isn't sold a lower one.
-pub fn Bound.tighten(edit self, graph: Graph, target: Int) {
-  rounds = min(max_rounds, moves_per_tuning / (graph.last_stop() / 2 * (graph.items.size + 4)))
+pub fn Bound.tighten(edit self, graph: Graph, target: Int, effort: Int) {
+  rounds =
+    min(max_rounds, effort * moves_per_effort / (graph.last_stop() / 2 * (graph.items.size + 4)))
   var trial = copy self, direction = List.filled(@tolls.size, 0.0), pace = 1.0, stalls = 0
   for _ in 0..rounds {
     if @hope(0) <= target { return }

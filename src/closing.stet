@@ -24,10 +24,16 @@ const planning_options = jobs.Options {
   give_up: :not_ever,
 }
 
-pub fn add_work(edit router: http.Router<Text>) {
+pub fn add_work(edit router: http.Router<Text>, effort: Int) {
   router.background(() => jobs.when_due(database, s => s.lots.times(it => it.closes), stop_bidding))
   router.background(
-    () => Plannings {}.run(database, :one_peer, make_plan, save_plan, planning_options)
+    () => Plannings {}.run(
+      database,
+      :one_peer,
+      job => make_plan(job, effort),
+      save_plan,
+      planning_options,
+    )
   )
 }
 
@@ -39,11 +45,11 @@ fn stop_bidding(edit state: State, edit tx: Tx, id: Str) {
   Plannings {}.add(edit tx, id, id)
 }
 
-fn make_plan(job: jobs.Job<Text>) -> Plan {
+fn make_plan(job: jobs.Job<Text>, effort: Int) -> Plan {
   state = database.state()
   lot = state.lots.get(job.value) else panic("a slab is never removed")
   offers = access.unseal(state, job.value) else panic("a slab is closing until its plan is saved")
-  cores.compute(() => plan.choose(lot.slab, offers))
+  cores.compute(() => plan.choose(lot.slab, offers, effort))
     else fail error.unavailable("planning was stopped")
 }
 

@@ -79,6 +79,11 @@ pub inline fn Graph.each_move_to(self, stop: Int, visit: fn(Move)) {
 
 // What the wood after a free stop is worth if none of it is sold.
 pub fn Graph.unsold_worth(self, stop: Int) -> Int {
-  mm = position_of(stop)
-  if @length_mm - mm < @min_leftover_mm { 0 } else { @survey.leftover_worth(mm, @length_mm) }
+  @gap_worth(position_of(stop), position_of(@last_stop()))
+}
+
+// What the unsold wood between the free stops at these positions is worth.
+pub fn Graph.gap_worth(self, from_mm: Int, next_mm: Int) -> Int {
+  to_mm = next_mm - @kerf_mm
+  if to_mm - from_mm < @min_leftover_mm { 0 } else { @survey.leftover_worth(from_mm, to_mm) }
 }

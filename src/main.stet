@@ -14,6 +14,7 @@ import ./accounts
 import ./bids
 import ./closing
 import ./lots
+import ./plan
 import ./results
 import ./state { database, staff_role }
 
@@ -26,12 +27,12 @@ claim never uses private_rows.read_as except [
   state.State.rules,
 ]
 
-fn add_routes(edit router: http.Router<Text>) {
+fn add_routes(edit router: http.Router<Text>, effort: Int) {
   accounts.add_routes(edit router)
   lots.add_routes(edit router)
   bids.add_routes(edit router)
   results.add_routes(edit router)
-  closing.add_work(edit router)
+  closing.add_work(edit router, effort)
   router.health("/healthz", () => true)
 }
 
@@ -43,6 +44,7 @@ fn main() {
   system.private_file_modes()  // so that this machine's other users can't read the bids
   host = settings.host("HOST") else "127.0.0.1"
   port = settings.port("PORT") else 8080
+  effort = settings.int("PLANNING_EFFORT", 1, plan.max_effort) else plan.full_effort
   http_config = http.Config { max_body: 65_536, staff_role, logged_params: ["id"] }
 
   // Check the settings first, since opening the data may upgrade it, and that can't be undone.
@@ -56,7 +58,7 @@ fn main() {
         http_config,
         sign_in,
         http.coded_errors,
-        add_routes,
+        router => add_routes(edit router, effort),
         store: database.upkeep(),
       )
     })

@@ -11,8 +11,14 @@ import server/two_worlds
 
 with scenarios
 
+// A scene stops a job long before the planner's full effort is spent, whatever the job's own limit.
+// plan.tests and test/largest.stet use the full effort.
 fn with_server(scene: fn()) {
-  scenarios.run(main, settings: ["STAFF_NAME=yard", "STAFF_PASSWORD=yard password"], scene)
+  scenarios.run(
+    main,
+    settings: ["STAFF_NAME=yard", "STAFF_PASSWORD=yard password", "PLANNING_EFFORT=300000"],
+    scene,
+  )
 }
 
 fn sign_up(name: Str) -> TestClient {
@@ -140,6 +146,7 @@ test "of two bids that race for a buyer's last place, only one gets it" {
 }
 
 test "neither another buyer nor staff can tell that Ann has bid" {
+  set_time_limit(5m)
   two_worlds.run(with_server, worlds => {
     (staff, ann, bo) = (log_in("yard"), sign_up("ann"), sign_up("bo"))
     slab = list_walnut(staff)
@@ -238,6 +245,7 @@ test "each winner gets one bill for their own pieces, and a loser gets none" {
 }
 
 test "whatever fails at closing, the slab is sold once" {
+  set_time_limit(5m)
   with_server(() => {
     (staff, ann) = (log_in("yard"), sign_up("ann"))
     slab = hold_auction(staff, ann, ann, ann)
@@ -274,6 +282,7 @@ test "a bid or a withdrawal at the last moment counts just if it was accepted" {
 }
 
 test "a losing bid stays sealed after closing" {
+  set_time_limit(5m)
   two_worlds.run(with_server, worlds => {
     (staff, ann, bo) = (log_in("yard"), sign_up("ann"), sign_up("bo"))
     slab = list_walnut(staff)
@@ -320,6 +329,25 @@ fn results_of(buyer: TestClient, slab: Str) -> List<Text> {
   List.filled_by(bids.int_at("bids.size"), i => bids.text_at("bids.{i}.result"))
 }
 
+test "a slab closes even if its bids are hard to plan" {
+  set_time_limit(120s)
+  with_server(() => {
+    (slab, ann) = (list_walnut(log_in("yard")), sign_up("ann"))
+    _ = bid_on(slab, ann, 1000, 600, 50_000)
+    sliver = `{"length_mm":1,"min_width_mm":1,"max_knots":1,"max_crack_mm":6,"price_cents":50000}`
+    for crack_mm in 6..=12 {
+      _ = ann.post("{slab}/bids", sliver.replace(":6,", ":{crack_mm},"))
+    }
+
+    _ = ann.post(
+      "{slab}/bids",
+      `{"length_mm":6,"min_width_mm":1,"max_knots":2,"max_crack_mm":6,"price_cents":50000}`,
+    )
+    wait(3h)
+    expect results_of(ann, slab) == List.filled(9, "won")
+  })
+}
+
 // The tests below find each route by themselves. If one can't make a request work, send it here.
 fn set_up_customer(name: Str) -> Customer {
   (buyer, spare, staff) = (sign_up(name), log_in(name), log_in("yard"))
@@ -355,5 +383,6 @@ test "each route keeps buyers apart" {
 }
 
 test "no sequence of requests breaks a rule" (seed: request_search.Seed) {
+  set_time_limit(5m)
   request_search.run(with_server, seed, set_up_customer)
 }

@@ -5,14 +5,16 @@
 // clock plays no part, so the same bids always get the same plan.
 import ./bound { Bound }
 import ./cutting { Offer, Sale }
-import ./layouts { Graph }
-import ./search { Layout }
+import ./layouts { Graph, position_of }
+import ./search { Layout, Placement }
 import ./slab { Slab }
 
 // No other plan earns over `max_missed_cents` more than this one, so it's the best if that's 0.
 pub data Plan { sales: List<Sale>, max_missed_cents: Int }
 
-const full_effort = 40_000_000
+// Effort is counted in layouts looked at. Time and memory grow in step with it.
+pub const full_effort = 40_000_000
+pub const max_effort = 100_000_000
 
 // Narrow searches are also run with eased tolls, to find a good layout early.
 const max_eased_width = 16
@@ -25,7 +27,7 @@ pub fn choose(slab: Slab, offers: [Offer], effort: Int = full_effort) -> Plan {
   var bound = Bound(graph)
   var ceiling = bound.hope(0), width = 1
   while best.worth < ceiling {
-    bound.tighten(graph, best.worth)
+    bound.tighten(graph, best.worth, effort)
     if width <= max_eased_width {
       for percent in eased_percents {
         best = search.run(graph, bound.eased(graph, percent), best, width, effort / 8).best
@@ -39,18 +41,46 @@ pub fn choose(slab: Slab, offers: [Offer], effort: Int = full_effort) -> Plan {
     width *= 4
   }
 
-  favor_better_bids(graph, edit best)
+  ranking = List.filled_by(offers.size, i => i).sorted_by(i => -offers[i].bid.price_cents)
+  for item in ranking { add_if_it_pays(graph, item, edit best) }
+  favor_better_bids(graph, ranking, edit best)
   Plan {
     sales: best.placements.map(each => Sale { offer: offers[each.item], from_mm: each.from_mm }),
     max_missed_cents: (ceiling - best.worth).ceil_div(1000),
   }
 }
 
+// A search that was cut short may have passed over a bid that there's still room for.
+fn add_if_it_pays(graph: Graph, index: Int, edit layout: Layout) {
+  if layout.placements.any(each => each.item == index) { return }
+  item = graph.items[index]
+  var best_gain = 0, best_mm = 0, best_gap = 0, start = 0
+  for gap in 0..=layout.placements.size {
+    following = layout.placements.get(gap)
+    next = following?.from_mm else position_of(graph.last_stop())
+    for from_mm in start..=next - item.step_mm {
+      if not item.places[from_mm] { continue }
+      spared = graph.gap_worth(start, from_mm) + graph.gap_worth(from_mm + item.step_mm, next)
+      gain = item.worth + spared - graph.gap_worth(start, next)
+      if gain > best_gain {
+        best_gain = gain
+        best_mm = from_mm
+        best_gap = gap
+      }
+    }
+
+    if following is some(placement) { start = next + graph.items[placement.item].step_mm }
+  }
+
+  if best_gain == 0 { return }
+  layout.placements.insert(best_gap, Placement { item: index, from_mm: best_mm })
+  layout.worth += best_gain
+}
+
 // Gives each piece to the highest bid, and then the earliest, that could have that very piece and
 // hasn't won another. The search takes no care over ties, and may have been cut short.
-fn favor_better_bids(graph: Graph, edit layout: Layout) {
+fn favor_better_bids(graph: Graph, ranking: [Int], edit layout: Layout) {
   items = graph.items
-  ranking = List.filled_by(items.size, i => i).sorted_by(i => -items[i].worth)
 
   // A bid that's displaced ranks lower, so it still gets its turn.
   for challenger in ranking {

@@ -59,6 +59,16 @@ test "if every bid wins, even a hasty plan can miss no more than the wood that i
   expect plan.sales.size == 40 and plan.max_missed_cents <= 40 * (1 + 4) * 10
 }
 
+test "slivers that could go almost anywhere are settled exactly" {
+  set_time_limit(120s)
+  var bids =
+    List.filled_by(7, i => Bid { ..plain_bid(1, 50_000), max_knots: 1, max_crack_mm: 6 + i })
+  bids.push(Bid { ..plain_bid(6, 50_000), max_knots: 2, max_crack_mm: 6 })
+  bids.push(Bid { ..plain_bid(1000, 50_000), min_width_mm: 600 })
+  plan = choose(flawed_slab(), offers_of(bids))
+  expect plan.sales.size == 9 and plan.max_missed_cents == 0
+}
+
 // ## A slow model, which tries every piece in every place. Worth is in thousandths of a cent.
 
 fn model_leftover(slab: Slab, from_mm: Int, to_mm: Int) -> Int {
@@ -135,9 +145,11 @@ test "the plan earns as much as the model's, and one that's cut short owns up to
     plan = choose(slab, offers_of(bids))
     expect earnings(slab, plan) == most and plan.max_missed_cents == 0
 
-    hasty = choose(slab, offers_of(bids), effort: 0)
-    expect earnings(slab, hasty) + hasty.max_missed_cents * 1000 >= most
-    if earnings(slab, hasty) < most { short_plans += 1 }
+    for effort in [0, 100, 1000] {
+      hasty = choose(slab, offers_of(bids), effort)
+      expect earnings(slab, hasty) + hasty.max_missed_cents * 1000 >= most
+      if earnings(slab, hasty) < most { short_plans += 1 }
+    }
   }
 
   expect short_plans > 0

@@ -52,7 +52,7 @@ type Search {
 }
 
 // Tries to improve on `known`. Once its effort is spent, it finishes with a width of 1.
-pub fn run(graph: Graph, bound: Bound, known: Layout, width: Int, effort: Int) -> Found {
+pub fn run(graph: Graph, bound: Bound, take known: Layout, width: Int, effort: Int) -> Found {
   require graph.items.size <= max_bids_per_slab
 
   var search = Search {
