@@ -54,6 +54,12 @@ fn make_plan(job: jobs.Job<Text>, effort: Int) -> Plan {
 }
 
 fn save_plan(edit state: State, edit _tx: Tx, id: Text, chosen: Plan) {
+  // What's saved is the plan's cutting list, and all that the plan may miss.
+  claim (old state).lots.row(id) is some(was)
+    and cutting_list(was.slab, chosen.sales) is some(sawn)
+    and state.outcomes.row(id)
+      == Private(yard, Outcome { parts: sawn, max_missed_cents: chosen.max_missed_cents })
+
   var lot = state.lots.get(id) else panic("a slab is never removed")
   if lot.status is not :closing { panic("a slab is closing until its plan is saved") }
   parts = cutting_list(lot.slab, chosen.sales) else panic("the plan breaks a rule of sale")

@@ -213,6 +213,32 @@ test "staff get the cutting list once the slab has closed" {
   })
 }
 
+test "if the search is cut short, the yard is told how much better other cuts could be" {
+  effort = each(1, 300_000)
+  with_server(() => {
+    start(["PLANNING_EFFORT={effort}"])
+    (staff, ann) = (log_in("yard"), sign_up("ann"))
+    slab = list_walnut(staff)
+    expect bid_on(slab, ann, 1300, 400, 67_000).status() == 201
+    expect bid_on(slab, ann, 300, 400, 15_000).status() == 201
+    expect bid_on(slab, ann, 1200, 600, 52_000).status() == 201
+    wait(3h)
+
+    // The best is to sell the first two bids, and keep 1242 mm of wide wood between them.
+    most_cents = 67_000 + 15_000 + 1242 * 30
+    list = staff.get("{slab}/cutting-list")
+    earned_cents = list.int_at("sales_cents") + list.int_at("leftovers_cents")
+    missed_cents = list.int_at("max_missed_cents")
+    if effort == 1 {
+      expect list.json_at("is_best") == "false"
+      expect earned_cents < most_cents <= earned_cents + missed_cents
+    } else {
+      expect list.json_at("is_best") == "true"
+      expect earned_cents == most_cents and missed_cents == 0
+    }
+  })
+}
+
 test "a slab that nobody bid on is kept whole" {
   with_server(() => {
     staff = log_in("yard")

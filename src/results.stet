@@ -40,7 +40,15 @@ data CuttingListResponse is Json {
 
 fn show_cutting_list(caller: Staff<Text>, request: Request, id: Str) -> CuttingListResponse {
   (slab, outcome) = database.read(request, state => closed_slab(caller, state, id))
-  survey = request.compute(() => Survey(slab))
+  describe_outcome(slab, request.compute(() => Survey(slab)), outcome)
+}
+
+fn describe_outcome(slab: Slab, survey: Survey, outcome: Outcome) -> CuttingListResponse {
+  claim result.max_missed_cents == outcome.max_missed_cents
+
+  // The yard is never told that a plan is the best while another might earn more.
+  claim result.is_best == (outcome.max_missed_cents == 0)
+
   parts = outcome.parts.map(part => describe(slab, survey, part))
   CuttingListResponse {
     sales_cents: parts.filter_map(part => part.sale?.price_cents).sum(),
