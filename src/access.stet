@@ -17,15 +17,55 @@ pub fn own_bid(caller: SignedIn<Text>, stored: Private<Bid>) -> Bid? {
 pub fn unseal(state: State, lot_id: Str) -> List<Offer>? {
   claim (result is not none) == (state.lots.row(lot_id)?.status == :closing)
 
+  // These are all of the slab's bids and no others, each as its buyer made it.
+  claim if result is some(offers) {
+    every offer in offers { is_stored(state, lot_id, offer) }
+  }
+
+  claim if result is some(offers) {
+    every buyer_id: Text {
+      every id: Text {
+        if state.bids.row((lot_id, buyer_id, id)) is not none { has_offer(offers, buyer_id, id) }
+      }
+    }
+  }
+
+  claim if result is some(offers) { offers.size == state.bids.count_in(:under(lot_id)) }
+
+  // A later bid has a later id, whoever made it.
+  claim if result is some(offers) {
+    every i in 1..offers.size { offers[i - 1].id <= offers[i].id }
+  }
+
   if state.lots.get(lot_id)?.status != :closing { return none }
   var offers = List<Offer>()
   for row in state.bids.all().under(lot_id) {
+    invariant every offer in offers { is_stored(state, lot_id, offer) }
+    invariant offers.size + _rest.rows_left().size() == state.bids.count_in(:under(lot_id))
+    invariant every buyer: Text {
+      every bid_id: Text {
+        key: (Text, Text, Text) = (lot_id, buyer, bid_id)
+        state.bids.row(key) is none
+          or _rest.rows_left().has(key)
+          or has_offer(offers, buyer, bid_id)
+      }
+    }
+
     ((_, buyer_id, id), stored) = (row.key(), row.value())
     bid = stored.read(private_rows.read_as(buyer_id)) else panic("a bid's key names its owner")
     offers.push(Offer { id, buyer_id, bid })
   }
 
   offers.sorted_by(offer => offer.id[..])
+}
+
+spec fn is_stored(state: State, lot_id: Str, offer: Offer) -> Bool {
+  state.bids.row((lot_id, offer.buyer_id, offer.id)) is some(stored)
+    and stored.read(private_rows.read_as(offer.buyer_id)) == offer.bid
+}
+
+spec fn has_offer(offers: [Offer], buyer_id: Str, id: Str) -> Bool {
+  any offer in offers { offer.buyer_id == buyer_id and offer.id == id }
 }
 
 // Only staff see every winner and price.

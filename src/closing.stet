@@ -46,6 +46,17 @@ fn stop_bidding(edit state: State, edit tx: Tx, id: Str) {
 }
 
 fn make_plan(job: jobs.Job<Text>, effort: Int) -> Plan {
+  // The planner gets the slab and its bids just as they were unsealed, and its plan isn't altered.
+  claim before plan.choose(slab, offers, _) {
+    any access.unseal(state, lot_id) returned unsealed {
+      lot_id == job.value and state.lots.row(lot_id)?.slab == slab and unsealed == offers
+    }
+  }
+
+  claim if succeeds {
+    any plan.choose(_, _, _) returned chosen { chosen == result }
+  }
+
   state = database.state()
   lot = state.lots.get(job.value) else panic("a slab is never removed")
   offers = access.unseal(state, job.value) else panic("a slab is closing until its plan is saved")

@@ -239,6 +239,25 @@ test "if the search is cut short, the yard is told how much better other cuts co
   })
 }
 
+// Whichever way the buyers' names or ids sort, in one of these runs the earlier bidder sorts last.
+test "of two buyers' equal bids, the earlier wins" {
+  (earlier, later) = each((0, 1), (1, 0))
+  with_server(() => {
+    (slab, buyers) = (list_walnut(log_in("yard")), [sign_up("ann"), sign_up("bo")])
+    _ = bid_on(slab, buyers[earlier], 1400, 600, 90_000)
+    if each(false, true) {
+      kill()
+      move_clock(-1h)
+      start([])
+    }
+
+    _ = bid_on(slab, buyers[later], 1400, 600, 90_000)
+    wait(5h)
+    expect results_of(buyers[earlier], slab) == ["won"]
+    expect results_of(buyers[later], slab) == ["lost"]
+  })
+}
+
 test "a slab that nobody bid on is kept whole" {
   with_server(() => {
     staff = log_in("yard")
