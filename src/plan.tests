@@ -1,5 +1,5 @@
 import random
-import ./bid { Bid }
+import ./bid { Bid, max_bids_per_slab }
 import ./cutting { cutting_list }
 import ./samples { flawed_slab, plain_bid, plain_slab, tiny_bid, tiny_slab }
 
@@ -134,6 +134,23 @@ fn tiny_bids(edit rng: random.Rng) -> List<Bid> {
   bids
 }
 
+fn expect_best_plan(slab: Slab, bids: [Bid], most: Int) {
+  plan = choose(slab, offers_of(bids))
+  expect earnings(slab, plan) == most and plan.max_missed_cents == 0
+}
+
+// Expects plans that are cut short to own up to what they miss. Returns how many missed something.
+fn try_hasty_plans(slab: Slab, bids: [Bid], most: Int, efforts: [Int] = [0, 100, 1000]) -> Int {
+  var short_plans = 0
+  for effort in efforts {
+    hasty = choose(slab, offers_of(bids), effort)
+    expect earnings(slab, hasty) <= most <= earnings(slab, hasty) + hasty.max_missed_cents * 1000
+    if earnings(slab, hasty) < most { short_plans += 1 }
+  }
+
+  short_plans
+}
+
 test "the plan earns as much as the model's, and one that's cut short owns up to what it misses" {
   set_time_limit(120s)
   var short_plans = 0
@@ -142,17 +159,29 @@ test "the plan earns as much as the model's, and one that's cut short owns up to
     slab = tiny_slab(edit rng)
     bids = tiny_bids(edit rng)
     most = model_best(slab, bids, 0, 0, edit known)
-    plan = choose(slab, offers_of(bids))
-    expect earnings(slab, plan) == most and plan.max_missed_cents == 0
-
-    for effort in [0, 100, 1000] {
-      hasty = choose(slab, offers_of(bids), effort)
-      expect earnings(slab, hasty) + hasty.max_missed_cents * 1000 >= most
-      if earnings(slab, hasty) < most { short_plans += 1 }
-    }
+    expect_best_plan(slab, bids, most)
+    short_plans += try_hasty_plans(slab, bids, most)
   }
 
   expect short_plans > 0
+}
+
+// The search keeps a set of bids as words of 64 bits. These bids are at the ends and the middles of
+// words, so they'd be mistaken for each other if it mixed up a word or a bit.
+test "the plan is as good wherever the bids come among a thousand" {
+  set_time_limit(120s)
+  positions = [0, 31, 32, 63, 64, 96, 127, 128, 256, 511, 512, 959, 960, max_bids_per_slab - 1]
+  for seed in 0..200 {
+    var rng = random.new(u64(seed)), known = Map<(Int, Int), Int>(), shuffled = copy positions
+    slab = tiny_slab(edit rng)
+    bids = tiny_bids(edit rng)
+    rng.shuffle(edit shuffled)
+    var crowd = List.filled(max_bids_per_slab, plain_bid(slab.length_mm + 1, 1))
+    for i, bid in bids { crowd[shuffled[i]] = bid }
+    most = model_best(slab, bids, 0, 0, edit known)
+    expect_best_plan(slab, crowd, most)
+    _ = try_hasty_plans(slab, crowd, most)
+  }
 }
 
 test "no bid loses to a lower or later one for a piece that it could have had" {
@@ -171,4 +200,58 @@ test "no bid loses to a lower or later one for a piece that it could have had" {
       }
     }
   }
+}
+
+// ## A second model, for too many bids to try in every place
+
+// On a slab that's the same all along, it's best to put the pieces side by side and keep what's
+// left. So this is a knapsack problem, where each piece takes its length and a kerf.
+fn knapsack_best(slab: Slab, bids: [Bid]) -> Int {
+  room_mm = slab.length_mm + slab.kerf_mm
+  var sales = List.filled(room_mm + 1, 0)  // the most that bids pay for up to each length
+  for bid in bids.filter(bid => bid.fits(slab, 0)) {
+    step_mm = bid.length_mm + slab.kerf_mm
+    for used_mm in reverse step_mm..=room_mm {
+      sales[used_mm] = max(sales[used_mm], sales[used_mm - step_mm] + bid.price_cents * 1000)
+    }
+  }
+
+  var best = 0
+  for used_mm, worth in sales {
+    best = max(best, worth + model_leftover(slab, used_mm, slab.length_mm))
+  }
+
+  best
+}
+
+// A short slab, and 65 to 1,000 bids that all fit it.
+fn crowded_auction(seed: Int, shortest_mm: Int) -> (Slab, List<Bid>) {
+  var rng = random.new(u64(seed)), bids = List<Bid>()
+  slab = Slab { ..plain_slab(150 + rng.below(50)), min_leftover_mm: 1 + rng.below(60) }
+  for _ in 0..[65, 129, 400, max_bids_per_slab][seed % 4] {
+    length_mm = shortest_mm + rng.below(60)
+    bids.push(plain_bid(length_mm, 10 * length_mm + rng.below(300)))
+  }
+
+  (slab, bids)
+}
+
+test "the plan earns as much as a knapsack, with up to a thousand bids that could win" {
+  set_time_limit(120s)
+  for seed in 0..40 {
+    (slab, bids) = crowded_auction(seed, shortest_mm: 30)
+    expect_best_plan(slab, bids, knapsack_best(slab, bids))
+  }
+}
+
+// With a dozen pieces from one slab, even the full effort may not find the best plan.
+test "a plan for up to a thousand short pieces owns up to what it misses" {
+  set_time_limit(120s)
+  var short_plans = 0
+  for seed in 0..40 {
+    (slab, bids) = crowded_auction(seed, shortest_mm: 8)
+    short_plans += try_hasty_plans(slab, bids, knapsack_best(slab, bids), [0, 1000, 100_000])
+  }
+
+  expect short_plans > 0
 }

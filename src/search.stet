@@ -135,7 +135,7 @@ fn Search.set_after(edit self, graph: Graph, bound: Bound, set: i32, move: Move)
   var members = @sets[set].members
   if has(members, item) { return none }
   if graph.items[item].twin is some(twin) and not has(members, twin) { return none }
-  members[item / 64] |= u64(1) << (item % 64)
+  add(edit members, item)
   if @set_ids.get(members) is some(id) { return id }
 
   id = i32(@sets.size)
@@ -146,6 +146,15 @@ fn Search.set_after(edit self, graph: Graph, bound: Bound, set: i32, move: Move)
 }
 
 fn has(members: Members, item: Int) -> Bool { ((members[item / 64] >> (item % 64)) & 1) == 1 }
+
+fn add(edit members: Members, item: Int) {
+  // No two items share a bit, in any word.
+  claim every other in 0..max_bids_per_slab {
+    has(members, other) == (other == item or has(old members, other))
+  }
+
+  members[item / 64] |= u64(1) << (item % 64)
+}
 
 fn Search.placements(self, last: i32) -> List<Placement> {
   var placements = List<Placement>(), at = last
