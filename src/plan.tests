@@ -2,6 +2,7 @@ import random
 import ./bid { Bid, max_bids_per_slab }
 import ./cutting { cutting_list }
 import ./samples { flawed_slab, plain_bid, plain_slab, tiny_bid, tiny_slab }
+import ./slab { Stretch }
 
 fn offers_of(bids: [Bid]) -> List<Offer> {
   List.filled_by(bids.size, i => Offer { id: "{i}", buyer_id: "ann", bid: bids[i] })
@@ -26,6 +27,22 @@ test "a lower bid wins if it spares a leftover that's worth more than the differ
 test "nothing is sold if the slab is worth more whole" {
   expect winners(plain_slab(2000), [plain_bid(1600, 19_999)]).is_empty()
   expect winners(plain_slab(2000), []).is_empty()
+}
+
+test "if selling earns exactly as much as keeping the slab whole, it's kept" {
+  effort = each(0, full_effort)
+
+  // Each of these earns the slab's 20,000 cents. The second leaves a leftover that's worth 5,000.
+  var bids = each<List<Bid>>(
+    [plain_bid(2000, 20_000)],
+    [plain_bid(1496, 15_000)],
+    [plain_bid(998, 10_000), plain_bid(998, 10_000)],
+  )
+
+  expect choose(plain_slab(2000), offers_of(bids), effort)
+    == Plan { sales: [], max_missed_cents: 0 }
+  bids[0].price_cents += 1
+  expect winners(plain_slab(2000), bids).size == bids.size
 }
 
 test "of equal bids for the same piece, the earlier wins" {
@@ -181,6 +198,22 @@ test "the plan is as good wherever the bids come among a thousand" {
     most = model_best(slab, bids, 0, 0, edit known)
     expect_best_plan(slab, crowd, most)
     _ = try_hasty_plans(slab, crowd, most)
+  }
+}
+
+test "however little effort is spent, a slab is only cut if that earns more than keeping it" {
+  for seed in 0..3000 {
+    var rng = random.new(u64(seed))
+    sample = tiny_slab(edit rng)
+
+    // Leftovers that are worth whole cents make exact ties common.
+    stretches = sample.stretches.map(each => Stretch { ..each, leftover_cents_per_m: 2000 })
+    slab = Slab { ..sample, stretches }
+    offers = offers_of(tiny_bids(edit rng))
+    for effort in [0, full_effort] {
+      plan = choose(slab, offers, effort)
+      expect plan.sales.is_empty() or earnings(slab, plan) > model_leftover(slab, 0, slab.length_mm)
+    }
   }
 }
 
