@@ -13,6 +13,9 @@
   could never win be refused at once, while its buyer can still mend it.
 - **Who may bid?** Here anyone who signs up. Nothing checks that they can pay, and nothing stops one
   person from using many accounts.
+- **May the number of bids be known?** Here a slab takes at most 1,000, to limit the search, so the
+  refusal `slab_full` gives their number away. Someone with 50 accounts can also fill a slab, and
+  shut others out.
 
 ## Rules that must always hold
 1. My piece is as long as I asked, and meets my width and flaw limits along its whole length.
@@ -20,6 +23,7 @@
 3. Nothing is sold for less than the yard's reserve for that stretch.
 4. I'm billed once for each piece that I won, at the price that I bid, and for nothing else.
 5. Nobody else sees my bid before closing, not even staff. Afterward staff see it only if it won.
+   A full slab tells how many bids it has, but not whose they are or what they offer.
 6. No bid is made, changed or withdrawn after closing, and a cutting list never changes.
 7. The yard gets the cuts that earn the most, or is told how much better any others could be.
 

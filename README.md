@@ -12,7 +12,7 @@ choices that were made where SPEC.md is silent.
 
 It listens on `HOST` and `PORT` (127.0.0.1:8080), and keeps its data in `DATA` (data/). Starting it
 with a new `STAFF_NAME` adds another member of staff. `PLANNING_EFFORT` limits the search for each slab's
-cuts (40000000, and at most 100000000).
+cuts (40000000, and at most 100000000), and `MAX_BIDS_PER_SLAB` can lower the limit of 1,000 bids.
 
 This holds a ten-second auction, using GNU date:
 
@@ -69,6 +69,11 @@ curl -s $api/bills --oauth2-bearer $ann
   bids for pieces of 0.3 to 2 m are usually settled exactly within a second. Ten or more short
   pieces from one slab may not be, and the hardest auction that we tried took 35 s and 200 MB.
 - **The limits** for a slab are 20 m, 500 stretches, 500 flaws and 1,000 bids, 20 of them from one buyer.
+
+### What a sealed bid gives away
+A slab that has all the bids it can take refuses another with 409 `slab_full`. That tells a buyer how
+many bids the others have made, though not who made them or what they offer. Someone with enough
+accounts can learn that number at any time, by filling the slab and then withdrawing.
 
 ## What's proved, and what isn't
 

@@ -1,6 +1,7 @@
 // The routes for a buyer's own sealed bids.
 import error
 import json { Json }
+import settings
 import server/http { Created, Reply, Request, Response, SignedIn }
 import server/private_rows { Private }
 import server/verbs { Verbs }
@@ -13,6 +14,9 @@ import ./state { Status, database }
 import ./survey { Survey }
 
 const max_bids_per_buyer = 20  // on one slab
+
+// The most bids that a slab takes, which main provides.
+pub data SlabLimit { max_bids: Int } where 1 <= max_bids <= max_bids_per_slab
 
 pub fn add_routes(edit router: http.Router<Text>) {
   router.read("GET /slabs/:id/bids", list)
@@ -64,7 +68,8 @@ fn place(caller: SignedIn<Text>, request: Request, id: Str, bid: Bid) -> Respons
       fail error.conflict("You have {max_bids_per_buyer} bids on this slab.", code: "too_many_bids")
     }
 
-    if state.bids.count_under(id) >= max_bids_per_slab {
+    // This tells a buyer something about other people's bids, as README.md explains.
+    if state.bids.count_under(id) >= settings.Given<SlabLimit>.get().max_bids {
       fail error.conflict("This slab can't take any more bids.", code: "slab_full")
     }
 

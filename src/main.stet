@@ -11,6 +11,7 @@ import server/private_rows
 import server/saved_state
 import ./access
 import ./accounts
+import ./bid { max_bids_per_slab }
 import ./bids
 import ./closing
 import ./lots
@@ -45,11 +46,13 @@ fn main() {
   host = settings.host("HOST") else "127.0.0.1"
   port = settings.port("PORT") else 8080
   effort = settings.int("PLANNING_EFFORT", 1, plan.max_effort) else plan.full_effort
+  max_bids = settings.int("MAX_BIDS_PER_SLAB", 1, max_bids_per_slab) else max_bids_per_slab
   http_config = http.Config { max_body: 65_536, staff_role, logged_params: ["id"] }
 
   // Check the settings first, since opening the data may upgrade it, and that can't be undone.
   http_config.validate(host)
-  with saved_state.Store = database.open() {
+  with saved_state.Store = database.open(),
+      settings.Given = settings.give(bids.SlabLimit { max_bids }) {
     members.add_admin_from_env("STAFF_NAME", "STAFF_PASSWORD", database, role: staff_role)
     cores.each(config.core_count(port), _ => {
       http.serve(

@@ -13,12 +13,16 @@ with scenarios
 
 // A scene stops a job long before the planner's full effort is spent, whatever the job's own limit.
 // plan.tests and test/largest.stet use the full effort.
-fn with_server(scene: fn()) {
-  scenarios.run(
-    main,
-    settings: ["STAFF_NAME=yard", "STAFF_PASSWORD=yard password", "PLANNING_EFFORT=300000"],
-    scene,
-  )
+const usual_settings: List<Text> = [
+  "STAFF_NAME=yard",
+  "STAFF_PASSWORD=yard password",
+  "PLANNING_EFFORT=300000",
+]
+
+fn with_server(scene: fn()) { scenarios.run(main, settings: usual_settings, scene) }
+
+fn with_three_bids_per_slab(scene: fn()) {
+  scenarios.run(main, settings: usual_settings + ["MAX_BIDS_PER_SLAB=3"], scene)
 }
 
 fn sign_up(name: Str) -> TestClient {
@@ -156,6 +160,50 @@ test "neither another buyer nor staff can tell that Ann has bid" {
       outsiders: [bo, staff, anonymous()],
       () => bid_on(slab, ann, 1000, 600, 50_000),
     )
+  })
+}
+
+test "of buyers who race for a slab's last place, one gets it, and a withdrawal frees it" {
+  with_three_bids_per_slab(() => {
+    (staff, buyers) = (log_in("yard"), [sign_up("ann"), sign_up("bo"), sign_up("cy")])
+    (slab, other_slab) = (list_walnut(staff), list_walnut(staff))
+    first = bid_on(slab, buyers[0], 100, 100, 9000).text_at("id")
+    expect bid_on(slab, buyers[1], 100, 100, 9000).status() == 201
+    statuses = simulate(
+      only: [],
+      () => tasks.map_index(3, i => bid_on(slab, buyers[i], 100, 100, 9000).status()),
+    )
+    expect statuses.sorted() == [201, 409, 409]
+
+    expect bid_on(slab, buyers[2], 100, 100, 9000).text_at("error") == "slab_full"
+    expect bid_on(other_slab, buyers[2], 100, 100, 9000).status() == 201
+    expect buyers[0].delete("{slab}/bids/{first}").status() == 204
+    expect bid_on(slab, buyers[2], 100, 100, 9000).status() == 201
+  })
+}
+
+test "a full slab doesn't tell who filled it, or what they bid" {
+  set_time_limit(5m)
+  two_worlds.run(with_three_bids_per_slab, worlds => {
+    (staff, ann, bo, cy) = (log_in("yard"), sign_up("ann"), sign_up("bo"), sign_up("cy"))
+    slab = list_walnut(staff)
+    for _ in 0..2 { expect bid_on(slab, bo, 800, 400, 30_000).status() == 201 }
+    _ = worlds.secretly_either(
+      owner: ann,
+      outsiders: [bo, staff, anonymous()],
+      () => bid_on(slab, ann, 1000, 600, 50_000),
+      () => bid_on(slab, cy, 1400, 400, 90_000),
+    )
+
+    // These are under, at and over each secret bid.
+    for outsider in [bo, staff] {
+      for (length_mm, width_mm, cents) in [(1000, 600, 50_000), (1400, 400, 90_000)] {
+        for change in -1..=1 {
+          reply = bid_on(slab, outsider, length_mm, width_mm, cents + change)
+          expect reply.text_at("error") == "slab_full"
+        }
+      }
+    }
   })
 }
 
