@@ -10,7 +10,7 @@ import ./bid { Bid, max_bids_per_slab, max_price_cents }
 import ./bill { Bill }
 import ./lots { check_takes_bids }
 import ./slab { Slab }
-import ./state { Status, database }
+import ./state { State, Status, database }
 import ./survey { Survey }
 
 const max_bids_per_buyer = 20  // on one slab
@@ -25,6 +25,8 @@ pub fn add_routes(edit router: http.Router<Text>) {
   router.write("POST /slabs/:id/bids", place)
   router.write("DELETE /slabs/:id/bids/:bid_id", withdraw)
 }
+
+pub type BidKey = (Text, Text, Text)  // the ids of its lot, its buyer and itself
 
 type BidResult = pending | won | lost | canceled
 
@@ -62,31 +64,56 @@ fn place(caller: SignedIn<Text>, request: Request, id: Str, bid: Bid) -> Respons
   slab = error.found(database.state().lots.get(id)).slab
   request.compute(() => check_can_win(slab, bid))
 
+  limit = settings.Given<SlabLimit>.get()
   database.write(request, caller, (state, tx) => {
-    check_takes_bids(state, id, tx.now)
-    if state.bids.count_under((id, tx.user_id)) >= max_bids_per_buyer {
-      fail error.conflict("You have {max_bids_per_buyer} bids on this slab.", code: "too_many_bids")
-    }
-
-    // This tells a buyer something about other people's bids, as README.md explains.
-    if state.bids.count_under(id) >= settings.Given<SlabLimit>.get().max_bids {
-      fail error.conflict("This slab can't take any more bids.", code: "slab_full")
-    }
-
     bid_id = tx.new_id()
-    state.bids.insert((id, tx.user_id, bid_id), Private(tx.user_id, bid))
+    seal(edit state, (id, tx.user_id, bid_id), bid, tx.now, limit)
     Created(BidResponse { id: bid_id, bid, result: :pending }).respond()
   })
 }
 
+pub fn seal(edit state: State, key: BidKey, bid: Bid, now: Moment, limit: SlabLimit) {
+  // A bid that's in time is accepted if there's room, and is stored as it was made.
+  claim succeeds
+    == ((old state).lots.row(key.0) is some(lot)
+      and lot.takes_bids(now)
+      and (old state).bids.count_in(:under((key.0, key.1))) < max_bids_per_buyer
+      and (old state).bids.count_in(:under(key.0)) < limit.max_bids)
+
+  claim if succeeds { state.bids.row(key) == Private(key.1, bid) }
+
+  (lot_id, buyer_id, _) = key
+  check_takes_bids(state, lot_id, now)
+  if state.bids.count_under((lot_id, buyer_id)) >= max_bids_per_buyer {
+    fail error.conflict("You have {max_bids_per_buyer} bids on this slab.", code: "too_many_bids")
+  }
+
+  // This tells a buyer something about other people's bids, as README.md explains.
+  if state.bids.count_under(lot_id) >= limit.max_bids {
+    fail error.conflict("This slab can't take any more bids.", code: "slab_full")
+  }
+
+  state.bids.insert(key, Private(buyer_id, bid))
+}
+
 fn withdraw(caller: SignedIn<Text>, request: Request, id: Str, bid_id: Str) -> Response {
   database.write(request, caller, (state, tx) => {
-    key: (Text, Text, Text) = (id, tx.user_id, bid_id)
-    if not state.bids.has(key) { fail error.not_found() }
-    check_takes_bids(state, id, tx.now)
-    state.bids.remove(key)
+    take_back(edit state, (id, tx.user_id, bid_id), tx.now)
     http.empty(204)
   })
+}
+
+pub fn take_back(edit state: State, key: BidKey, now: Moment) {
+  claim succeeds
+    == ((old state).bids.row(key) is not none
+      and (old state).lots.row(key.0) is some(lot)
+      and lot.takes_bids(now))
+
+  claim if succeeds { state.bids.row(key) is none }
+
+  if not state.bids.has(key) { fail error.not_found() }
+  check_takes_bids(state, key.0, now)
+  state.bids.remove(key)
 }
 
 // Refuses a bid that can't be sold any part of the slab, while its buyer can still mend it.

@@ -3,7 +3,7 @@ import json { Json }
 import server/private_rows { Private }
 import server/saved_state { Tx }
 import server/store
-import ./bid { Bid }
+import ./bid { Bid, max_bids_per_slab }
 import ./bill { winners }
 import ./cutting { Part, cutting_list }
 import ./slab { Slab }
@@ -106,6 +106,14 @@ pub State is saved_state.Stored {
 
     kept_bids_in_time = tx.keeps_rule("bids don't change after closing", bids_in_time)
     proved require kept_bids_in_time
+
+    // The search can't take more, so the slab would never close.
+    bids_within_limit = bids.all_changes(before.bids, ((id, _, _), _, new_bid) => {
+      new_bid is none or bids.count_under(id) <= max_bids_per_slab
+    })
+
+    kept_bids_within_limit = tx.keeps_rule("a slab's bids are within the limit", bids_within_limit)
+    proved require kept_bids_within_limit
   }
 }
 

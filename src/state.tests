@@ -64,6 +64,14 @@ test "bids don't change after closing" {
   expect not is_allowed(State {}, "ann", early, state => add_bid(edit state, "ann", "ann"))
 }
 
+test "a slab's bids are within the limit" {
+  var state = listed()
+  for i in 1..max_bids_per_slab { add_bid(edit state, "buyer {i}", "buyer {i}") }
+  expect is_allowed(state, "ann", early, next => add_bid(edit next, "ann", "ann"))
+  add_bid(edit state, "bo", "bo")
+  expect not is_allowed(state, "ann", early, next => add_bid(edit next, "ann", "ann"))
+}
+
 fn set_status(edit state: State, status: Status) {
   state.lots.put("walnut", Lot { ..walnut(), status })
 }
