@@ -72,6 +72,7 @@ fn place(caller: SignedIn<Text>, request: Request, id: Str, bid: Bid) -> Respons
   })
 }
 
+// privacy.stet proves what this and `take_back` can give away, so put any new refusal in them.
 pub fn seal(edit state: State, key: BidKey, bid: Bid, now: Moment, limit: SlabLimit) {
   // A bid that's in time is accepted if there's room, and is stored as it was made.
   claim succeeds

@@ -16,6 +16,7 @@ import ./bids
 import ./closing
 import ./lots
 import ./plan
+import ./privacy
 import ./results
 import ./state { database, staff_role }
 
@@ -27,6 +28,9 @@ claim never uses private_rows.read_as except [
   access.whole_outcome,
   state.State.rules,
 ]
+
+// While a slab is being closed, its bids are opened for the planner and for no route.
+claim never uses access.unseal except [closing.make_plan]
 
 fn add_routes(edit router: http.Router<Text>, effort: Int) {
   accounts.add_routes(edit router)

@@ -1,0 +1,81 @@
+// Proves what a buyer's writes can tell them about other people's bids. Nothing calls this code.
+import error
+import server/private_rows { Private }
+import ./bid { Bid }
+import ./bids { BidKey, SlabLimit }
+import ./state { State }
+
+// Every write that reads the table of bids. Add a case for each new one.
+pub type Write = seal(BidKey, Bid, SlabLimit) | take_back(BidKey)
+
+fn Write.key(self) -> BidKey {
+  match self {
+    :seal(key, _, _) | :take_back(key) => key
+  }
+}
+
+fn refusal_of(write: Write, state: State, now: Moment) -> error.Error? {
+  var trial = copy state
+  {
+    // allow(lost-edit): only the answer matters.
+    match write {
+      :seal(key, bid, limit) => bids.seal(edit trial, key, bid, now, limit)
+      :take_back(key) => bids.take_back(edit trial, key, now)
+    }
+  } catch refusal {
+    return refusal
+  }
+
+  none
+}
+
+// A write gets the same answer if a rival's bid is swapped for any other on that slab, from anyone
+// but the writer. So it can't tell who has bid, or what they offer.
+pub fn a_rivals_bid_changes_no_refusal(
+  edit state: State,
+  write: Write,
+  now: Moment,
+  rivals_key: BidKey,
+  other_key: BidKey,
+  other_bid: Bid,
+) -> ProofOnly<Bool> fails nothing {
+  claim result
+
+  if write.key().1 == rivals_key.1 or write.key().1 == other_key.1 { return proof_only(true) }
+  if not state.bids.has(rivals_key) or other_key.0 != rivals_key.0 { return proof_only(true) }
+
+  before = refusal_of(write, state, now)
+  state.bids.remove(rivals_key)
+  if state.bids.has(other_key) { return proof_only(true) }
+  state.bids.put(other_key, Private(other_key.1, other_bid))
+  prove state.bids.count_in(:under(write.key().0))
+    == (old state).bids.count_in(:under(write.key().0))
+  prove state.bids.count_in(:under((write.key().0, write.key().1)))
+    == (old state).bids.count_in(:under((write.key().0, write.key().1)))
+  prove identical(state.bids.row(write.key()), (old state).bids.row(write.key()))
+  after = refusal_of(write, state, now)
+  proof_only(identical(before, after))
+}
+
+// A write can't tell that a rival has bid at all, unless that leaves the slab full.
+pub fn a_new_bid_changes_no_refusal(
+  edit state: State,
+  write: Write,
+  now: Moment,
+  rivals_key: BidKey,
+  rivals_bid: Bid,
+) -> ProofOnly<Bool> fails nothing {
+  claim result
+
+  if write.key().1 == rivals_key.1 { return proof_only(true) }
+  if write is :seal(key, _, limit)
+      and key.0 == rivals_key.0
+      and state.bids.count_under(key.0) + 1 >= limit.max_bids {
+    return proof_only(true)
+  }
+
+  before = refusal_of(write, state, now)
+  state.bids.put(rivals_key, Private(rivals_key.1, rivals_bid))
+  after = refusal_of(write, state, now)
+  proof_only(identical(before, after))
+}
