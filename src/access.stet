@@ -76,6 +76,8 @@ pub fn whole_outcome(_: Staff<Text>, stored: Private<Outcome>) -> Outcome {
 // A buyer sees only their own part of an outcome.
 pub fn own_bill(caller: SignedIn<Text>, stored: Private<Outcome>) -> Bill {
   claim before bill_for(buyer_id, _) { buyer_id == caller.id }
+  claim stored.read(private_rows.read_as(yard)) is some(sold)
+    and result == bill_for(caller.id, sold.parts)
 
   outcome = stored.read(private_rows.read_as(yard)) else panic("the yard owns every outcome")
   bill_for(caller.id, outcome.parts)

@@ -40,6 +40,15 @@ pub fn bill_for(buyer_id: Str, parts: [Part]) -> Bill {
 
 // The ids of those who won a piece, each once.
 pub fn winners(parts: [Part]) -> List<Text> {
+  // Everyone who won is billed once, and nobody else is.
+  claim every buyer_id: Text {
+    result.has(buyer_id) == any part in parts { is_won_by(buyer_id, part) }
+  }
+
+  claim every i in 0..result.size {
+    every j in 0..i { result[i] != result[j] }
+  }
+
   Set.of(parts.filter_map(part => part.sale()?.offer.buyer_id)).keys()
 }
 

@@ -67,6 +67,19 @@ fn closed_slab(caller: Staff<Text>, state: State, id: Str) -> (Slab, Outcome) {
 }
 
 fn describe(slab: Slab, survey: Survey, part: Part) -> PartResponse {
+  // The sawyer is shown the very part that was checked.
+  claim result.from_mm == part.from_mm and result.to_mm == part.to_mm
+  claim result.length_mm == part.to_mm - part.from_mm
+  claim match part.kind {
+    :piece(offer) => result.kind == "piece"
+      and result.sale is some(shown)
+      and shown.bid_id == offer.id
+      and shown.price_cents == offer.bid.price_cents
+    :cut => result.kind == "cut" and result.sale is none
+    :leftover => result.kind == "leftover" and result.sale is none
+    :scrap => result.kind == "scrap" and result.sale is none
+  }
+
   Part { from_mm, to_mm, .. } = part
   cut = PartResponse { kind: "cut", from_mm, to_mm, length_mm: to_mm - from_mm }
   match part.kind {

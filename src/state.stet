@@ -43,7 +43,25 @@ pub data OutcomeIndexes { winner: store.Index<Text> }
 
 pub OutcomeIndexes is store.Indexes<Text, Private<Outcome>> {
   fn add_keys(edit self, _id: Text, stored: Private<Outcome>) {
-    for buyer_id in winners(stored.read_for_index(@winner).parts) { @winner.add(buyer_id) }
+    // A buyer's bills are found by this index, so it lists a slab for just those who won part of
+    // it.
+    claim every buyer: Text {
+      @winner.has(buyer)
+        == ((old @winner).has(buyer)
+          or winners(stored.read_for_index(old @winner).parts).has(buyer))
+    }
+
+    spec ids = winners(stored.read_for_index(@winner).parts)
+    spec var added = 0
+    for buyer_id in winners(stored.read_for_index(@winner).parts) {
+      invariant 0 <= added <= ids.size
+      invariant every buyer: Text {
+        @winner.has(buyer) == ((old @winner).has(buyer) or ids[..added].has(buyer))
+      }
+
+      @winner.add(buyer_id)
+      spec added += 1
+    }
   }
 }
 
