@@ -53,6 +53,7 @@ test "only its buyer makes or withdraws a bid" {
   expect is_allowed(listed(), "ann", early, state => add_bid(edit state, "ann", "ann"))
   expect not is_allowed(listed(), "bo", early, state => add_bid(edit state, "ann", "ann"))
   expect not is_allowed(listed(), "bo", early, state => add_bid(edit state, "bo", "ann"))
+  expect not is_allowed(listed(), "bo", early, state => add_bid(edit state, "ann", "bo"))
   expect is_allowed(with_bid(), "ann", early, remove_bid)
   expect not is_allowed(with_bid(), "yard", early, remove_bid)
 }
@@ -105,6 +106,11 @@ test "a slab gets one cutting list as it closes, for good" {
   expect not is_allowed(with_bid(), "", closing_time, state => sell(edit state, anns_offer()))
   expect not is_allowed(being_closed(), "", closing_time, state => set_status(edit state, :closed))
 
+  expect not is_allowed(being_closed(), "", closing_time, state => {
+    sell(edit state, anns_offer())
+    set_status(edit state, :closing)
+  })
+
   var sold = being_closed()
   sell(edit sold, anns_offer())
   unsold = Outcome {
@@ -135,6 +141,43 @@ test "a cutting list suits its slab, and sells only what was bid for" {
     closing_time,
     state => sell(edit state, anns_offer(), 1999),
   )
+}
+
+test "each piece on a cutting list has to match a bid, and not just the first" {
+  var state = being_closed()
+  state.bids.insert(("walnut", "bo", "2"), Private("bo", plain_bid(500, 9000)))
+  price_cents = each(9000, 8999)
+  bos_offer = Offer { id: "2", buyer_id: "bo", bid: plain_bid(500, price_cents) }
+  sales = [Sale { offer: anns_offer(), from_mm: 0 }, Sale { offer: bos_offer, from_mm: 1004 }]
+  parts = cutting_list(plain_slab(2000), sales) else panic("they fit")
+  was_allowed = is_allowed(state, "", closing_time, next => {
+    next.outcomes.put("walnut", Private(yard, Outcome { parts, max_missed_cents: 0 }))
+    set_status(edit next, :closed)
+  })
+
+  expect was_allowed == (price_cents == 9000)
+}
+
+// A slab that's closed gets its cutting list, so that only the status is in question.
+fn move_to(edit state: State, status: Status) {
+  if status is :closed { sell(edit state, anns_offer()) } else { set_status(edit state, status) }
+}
+
+test "a slab begins open, and its status changes in just three ways" {
+  (from, to) = (each(Status.all), each(Status.all))
+  (user_id, now) = (each("yard", "ann", ""), each(closing_time - 1ms, closing_time))
+  is_staff = user_id == "yard"
+  expect is_allowed(State {}, user_id, now, state => set_status(edit state, to))
+    == (is_staff and to is :open)
+
+  var before = with_bid()
+  move_to(edit before, from)
+  may_move = (from is :open and to is :closing and now == closing_time)
+    or (from is :open and to is :canceled and now < closing_time and is_staff)
+    or (from is :closing and to is :closed)
+  if from != to {
+    expect is_allowed(before, user_id, now, state => move_to(edit state, to)) == may_move
+  }
 }
 
 test "only staff cancel a slab, and only before closing" {
