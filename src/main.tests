@@ -1,5 +1,6 @@
 // These tests run the real server on a simulated network, disk and clock.
 import json
+import random
 import tasks
 import time
 import server/access_test { Customer }
@@ -8,6 +9,10 @@ import server/scenarios {
   Reply, TestClient, anonymous, as_user, becomes_true, kill, move_clock, start, wait,
 }
 import server/two_worlds
+import ./bid { Bid, max_price_cents }
+import ./model { model_best, model_leftover }
+import ./samples { tiny_bids, tiny_slab }
+import ./slab { Slab }
 
 with scenarios
 
@@ -438,6 +443,124 @@ test "a slab closes even if its bids are hard to plan" {
     )
     wait(3h)
     expect results_of(ann, slab) == List.filled(9, "won")
+  })
+}
+
+// ## Generated auctions, checked against what was sent to the server
+
+const buyer_names: List<Text> = ["ann", "bo", "cy"]
+
+data SentBid { id: Text, buyer: Int, bid: Bid }
+data Auction { id: Text, slab: Slab, bids: List<SentBid> }
+data BillLine is json.Json { bid_id: Text, from_mm: Int, to_mm: Int, price_cents: Int }
+data BillSent is json.Json { slab_id: Text, buyer: Text, pieces: List<BillLine>, total_cents: Int }
+
+fn fits_somewhere(bid: Bid, slab: Slab) -> Bool {
+  any mm in 0..slab.length_mm { bid.fits(slab, mm) }
+}
+
+// Lists a slab, and makes and withdraws some bids. Returns those that stand.
+fn open_auction(edit rng: random.Rng, staff: TestClient, buyers: [TestClient]) -> Auction {
+  slab = tiny_slab(edit rng)
+  lot = json.object().put("name", "Tiny").put("closes_at", "2027-03-01T12:00:00Z").put("slab", slab)
+  id = staff.post("/slabs", lot.finish()).text_at("id")
+  expect anonymous().get("/slabs/{id}").json_at("slab") == json.encode(slab)
+
+  var standing = List<SentBid>()
+  for bid in tiny_bids(edit rng) {
+    buyer = rng.below(buyers.size)
+    reply = buyers[buyer].post("/slabs/{id}/bids", json.encode(bid))
+    if not fits_somewhere(bid, slab) {
+      could_fit = fits_somewhere(Bid { ..bid, price_cents: max_price_cents }, slab)
+      expect reply.text_at("error") == if could_fit { "under_reserve" } else { "does_not_fit" }
+    } else if rng.below(5) == 0 {
+      expect buyers[buyer].delete("/slabs/{id}/bids/{reply.text_at("id")}").status() == 204
+    } else {
+      standing.push(SentBid { id: reply.text_at("id"), buyer, bid })
+    }
+  }
+
+  Auction { id, slab, bids: standing }
+}
+
+// Returns the pieces that each buyer won.
+fn check_cutting_list(auction: Auction, list: Reply) -> List<List<BillLine>> {
+  slab = auction.slab
+  var won = List.filled(buyer_names.size, List<BillLine>()), end_mm = 0, worth = 0
+  for i in 0..list.int_at("parts.size") {
+    (from_mm, to_mm) = (list.int_at("parts.{i}.from_mm"), list.int_at("parts.{i}.to_mm"))
+    expect from_mm == end_mm
+    end_mm = to_mm
+    kind = list.text_at("parts.{i}.kind")
+    if kind == "leftover" { worth += model_leftover(slab, from_mm, to_mm) }
+    if kind != "piece" { continue }
+
+    bid_id = list.text_at("parts.{i}.sale.bid_id")
+    sent = auction.bids.first_where(sent => sent.id == bid_id) else panic("that bid doesn't stand")
+    expect to_mm - from_mm == sent.bid.length_mm and sent.bid.fits(slab, from_mm)
+    expect list.text_at("parts.{i}.sale.buyer") == buyer_names[sent.buyer]
+    won[sent.buyer].push(BillLine { bid_id, from_mm, to_mm, price_cents: sent.bid.price_cents })
+    worth += sent.bid.price_cents * 1000
+  }
+
+  expect end_mm == slab.length_mm and list.json_at("is_best") == "true"
+  expect worth == model_best(slab, auction.bids.map(sent => sent.bid))
+  won
+}
+
+fn check_own_bids(auction: Auction, buyer: Int, listed: Reply, won: [BillLine]) {
+  own = auction.bids.filter(sent => sent.buyer == buyer)
+  expect listed.int_at("bids.size") == own.size
+  for i, sent in own {
+    has_won = won.any(line => line.bid_id == sent.id)
+    expect listed.json_at("bids.{i}.bid") == json.encode(sent.bid)
+    expect listed.text_at("bids.{i}.result") == if has_won { "won" } else { "lost" }
+  }
+}
+
+fn bills_in(reply: Reply) -> List<BillSent> { json.decode<List<BillSent>>(reply.json_at("bills")) }
+
+fn all_bills(buyer: TestClient) -> List<BillSent> {
+  var page = buyer.get("/bills?limit=2"), bills = bills_in(page)
+  while page.json_at("next") != "null" {
+    next = page.text_at("next")
+    page = buyer.get("/bills?limit=2&from={next}")
+    expect page.json_at("next") != json.quote(next)
+    bills += bills_in(page)
+  }
+
+  bills
+}
+
+test "slabs that close together are each sold for the most, and billed as they were bid" (
+  seed: u64,
+) {
+  set_time_limit(5m)
+  with_server(() => {
+    var rng = random.new(seed), auctions = List<Auction>()
+    (staff, buyers) = (log_in("yard"), buyer_names.map(name => sign_up(name)))
+    for _ in 0..12 { auctions.push(open_auction(edit rng, staff, buyers)) }
+    wait(3h)
+
+    var owed = List<BillSent>()
+    for auction in auctions {
+      won = check_cutting_list(auction, staff.get("/slabs/{auction.id}/cutting-list"))
+      var bills = List<BillSent>()
+      for buyer, pieces in won {
+        check_own_bids(auction, buyer, buyers[buyer].get("/slabs/{auction.id}/bids"), pieces)
+        if pieces.is_empty() { continue }
+        total_cents = pieces.sum(piece => piece.price_cents)
+        bills.push(BillSent { slab_id: auction.id, buyer: buyer_names[buyer], pieces, total_cents })
+      }
+
+      expect bills_in(staff.get("/slabs/{auction.id}/bills")).sorted_by(bill => bill.buyer[..])
+        == bills
+      owed += bills
+    }
+
+    for buyer, name in buyer_names {
+      expect all_bills(buyers[buyer]) == owed.filter(bill => bill.buyer == name).reversed()
+    }
   })
 }
 

@@ -1,7 +1,8 @@
 import random
 import ./bid { Bid, max_bids_per_slab }
 import ./cutting { cutting_list }
-import ./samples { flawed_slab, plain_bid, plain_slab, tiny_bid, tiny_slab }
+import ./model { model_best, model_leftover }
+import ./samples { flawed_slab, plain_bid, plain_slab, tiny_bids, tiny_slab }
 import ./slab { Stretch }
 
 fn offers_of(bids: [Bid]) -> List<Offer> {
@@ -86,46 +87,7 @@ test "slivers that could go almost anywhere are settled exactly" {
   expect plan.sales.size == 9 and plan.max_missed_cents == 0
 }
 
-// ## A slow model, which tries every piece in every place. Worth is in thousandths of a cent.
-
-fn model_leftover(slab: Slab, from_mm: Int, to_mm: Int) -> Int {
-  if to_mm - from_mm < slab.min_leftover_mm { return 0 }
-  var worth = 0
-  for mm in from_mm..to_mm {
-    for stretch in slab.stretches {
-      if stretch.from_mm <= mm < stretch.to_mm { worth += stretch.leftover_cents_per_m }
-    }
-  }
-
-  worth
-}
-
-// The most that the wood from `start` on can earn, without the bids whose bits are set in `sold`.
-fn model_best(
-  slab: Slab,
-  bids: [Bid],
-  start: Int,
-  sold: Int,
-  edit known: Map<(Int, Int), Int>,
-) -> Int {
-  if known.get((start, sold)) is some(worth) { return worth }
-  var best = model_leftover(slab, start, slab.length_mm)
-  for i, bid in bids {
-    if (sold & (1 << i)) != 0 { continue }
-    for from_mm in start..slab.length_mm {
-      if not bid.fits(slab, from_mm) { continue }
-      rest =
-        model_best(slab, bids, from_mm + bid.length_mm + slab.kerf_mm, sold | (1 << i), edit known)
-      best = max(
-        best,
-        model_leftover(slab, start, from_mm - slab.kerf_mm) + bid.price_cents * 1000 + rest,
-      )
-    }
-  }
-
-  known[(start, sold)] = best
-  best
-}
+// ## Against the slow model
 
 fn earnings(slab: Slab, plan: Plan) -> Int {
   parts = cutting_list(slab, plan.sales) else panic("the plan can't be sawn")
@@ -134,21 +96,6 @@ fn earnings(slab: Slab, plan: Plan) -> Int {
     :leftover => model_leftover(slab, part.from_mm, part.to_mm)
     :cut | :scrap => 0
   })
-}
-
-// Some of the bids are copies, or differ only in price.
-fn tiny_bids(edit rng: random.Rng) -> List<Bid> {
-  var bids = List<Bid>()
-  for _ in 0..rng.below(9) {
-    var bid = tiny_bid(edit rng)
-    if rng.below(3) == 0 and rng.choice(bids) is some(other) {
-      bid = Bid { ..other, price_cents: other.price_cents + rng.below(2) }
-    }
-
-    bids.push(bid)
-  }
-
-  bids
 }
 
 fn expect_best_plan(slab: Slab, bids: [Bid], most: Int) {
@@ -172,10 +119,10 @@ test "the plan earns as much as the model's, and one that's cut short owns up to
   set_time_limit(120s)
   var short_plans = 0
   for seed in 0..3000 {
-    var rng = random.new(u64(seed)), known = Map<(Int, Int), Int>()
+    var rng = random.new(u64(seed))
     slab = tiny_slab(edit rng)
     bids = tiny_bids(edit rng)
-    most = model_best(slab, bids, 0, 0, edit known)
+    most = model_best(slab, bids)
     expect_best_plan(slab, bids, most)
     short_plans += try_hasty_plans(slab, bids, most)
   }
@@ -189,13 +136,13 @@ test "the plan is as good wherever the bids come among a thousand" {
   set_time_limit(120s)
   positions = [0, 31, 32, 63, 64, 96, 127, 128, 256, 511, 512, 959, 960, max_bids_per_slab - 1]
   for seed in 0..200 {
-    var rng = random.new(u64(seed)), known = Map<(Int, Int), Int>(), shuffled = copy positions
+    var rng = random.new(u64(seed)), shuffled = copy positions
     slab = tiny_slab(edit rng)
     bids = tiny_bids(edit rng)
     rng.shuffle(edit shuffled)
     var crowd = List.filled(max_bids_per_slab, plain_bid(slab.length_mm + 1, 1))
     for i, bid in bids { crowd[shuffled[i]] = bid }
-    most = model_best(slab, bids, 0, 0, edit known)
+    most = model_best(slab, bids)
     expect_best_plan(slab, crowd, most)
     _ = try_hasty_plans(slab, crowd, most)
   }

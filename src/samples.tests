@@ -82,3 +82,18 @@ pub fn tiny_bid(edit rng: random.Rng) -> Bid {
     price_cents: 1 + rng.below(20),
   }
 }
+
+// Some of the bids are copies, or differ only in price.
+pub fn tiny_bids(edit rng: random.Rng) -> List<Bid> {
+  var bids = List<Bid>()
+  for _ in 0..rng.below(9) {
+    var bid = tiny_bid(edit rng)
+    if rng.below(3) == 0 and rng.choice(bids) is some(other) {
+      bid = Bid { ..other, price_cents: other.price_cents + rng.below(2) }
+    }
+
+    bids.push(bid)
+  }
+
+  bids
+}
