@@ -393,6 +393,9 @@ test "a losing bid stays sealed after closing" {
     )
     wait(3h)
     expect staff.post("{slab}/cancel", "").status() == 409
+
+    // The outsiders' last writes need a slab that's still open, or canceling would go untried.
+    expect staff.post("/slabs", walnut.replace("03-01T12", "03-02T12")).status() == 201
   })
 }
 
@@ -466,9 +469,11 @@ fn open_auction(edit rng: random.Rng, staff: TestClient, buyers: [TestClient]) -
   id = staff.post("/slabs", lot.finish()).text_at("id")
   expect anonymous().get("/slabs/{id}").json_at("slab") == json.encode(slab)
 
+  // With fewer bidders, one of them often wins several pieces.
+  bidders = 1 + rng.below(buyers.size)
   var standing = List<SentBid>()
   for bid in tiny_bids(edit rng) {
-    buyer = rng.below(buyers.size)
+    buyer = rng.below(bidders)
     reply = buyers[buyer].post("/slabs/{id}/bids", json.encode(bid))
     if not fits_somewhere(bid, slab) {
       could_fit = fits_somewhere(Bid { ..bid, price_cents: max_price_cents }, slab)
