@@ -101,17 +101,17 @@ pub spec fn Bid.is_honored(self, slab: Slab, from_mm: Int) -> Bool {
     and @price_cents * 1000 >= exact_reserve(slab, from_mm, to_mm)
 }
 
-spec fn Bid.keeps_width(self, slab: Slab, from_mm: Int, to_mm: Int) -> Bool {
+pub spec fn Bid.keeps_width(self, slab: Slab, from_mm: Int, to_mm: Int) -> Bool {
   every mm in from_mm..to_mm { @keeps_width_at(slab, mm) }
 }
 
-spec fn Bid.keeps_width_at(self, slab: Slab, mm: Int) -> Bool {
+pub spec fn Bid.keeps_width_at(self, slab: Slab, mm: Int) -> Bool {
   every stretch in slab.stretches {
     if stretch.from_mm <= mm < stretch.to_mm { stretch.width_mm >= @min_width_mm }
   }
 }
 
-spec fn Bid.keeps_flaw_limits(self, slab: Slab, from_mm: Int, to_mm: Int) -> Bool {
+pub spec fn Bid.keeps_flaw_limits(self, slab: Slab, from_mm: Int, to_mm: Int) -> Bool {
   slab.flaws.count(flaw => is_knot_in(flaw, from_mm, to_mm)) <= @max_knots
     and (every flaw in slab.flaws {
       if is_knot_in(flaw, from_mm, to_mm) { flaw.to_mm - flaw.from_mm <= @max_knot_mm }
@@ -119,22 +119,22 @@ spec fn Bid.keeps_flaw_limits(self, slab: Slab, from_mm: Int, to_mm: Int) -> Boo
     and slab.flaws.sum(flaw => crack_mm_in(flaw, from_mm, to_mm)) <= @max_crack_mm
 }
 
-spec fn is_knot_in(flaw: Flaw, from_mm: Int, to_mm: Int) -> Bool {
+pub spec fn is_knot_in(flaw: Flaw, from_mm: Int, to_mm: Int) -> Bool {
   flaw.kind is :knot and shared_mm(flaw.from_mm, flaw.to_mm, from_mm, to_mm) > 0
 }
 
-spec fn crack_mm_in(flaw: Flaw, from_mm: Int, to_mm: Int) -> Int {
+pub spec fn crack_mm_in(flaw: Flaw, from_mm: Int, to_mm: Int) -> Int {
   if flaw.kind is :crack { shared_mm(flaw.from_mm, flaw.to_mm, from_mm, to_mm) } else { 0 }
 }
 
 // In thousandths of a cent, so that nothing is rounded.
-spec fn exact_reserve(slab: Slab, from_mm: Int, to_mm: Int) -> Int {
+pub spec fn exact_reserve(slab: Slab, from_mm: Int, to_mm: Int) -> Int {
   slab.stretches.sum(stretch => {
     stretch.reserve_cents_per_m * shared_mm(stretch.from_mm, stretch.to_mm, from_mm, to_mm)
   })
 }
 
-spec fn shared_mm(from: Int, to: Int, other_from: Int, other_to: Int) -> Int {
+pub spec fn shared_mm(from: Int, to: Int, other_from: Int, other_to: Int) -> Int {
   claim result == max(min(to, other_to) - max(from, other_from), 0)
   decreases max(to - from, 0)
 

@@ -119,6 +119,8 @@ pub fn take_back(edit state: State, key: BidKey, now: Moment) {
 
 // Refuses a bid that can't be sold any part of the slab, while its buyer can still mend it.
 fn check_can_win(slab: Slab, bid: Bid) {
+  claim succeeds == any mm in 0..slab.length_mm { bid.is_honored(slab, mm) }
+
   survey = Survey(slab)
   if survey.places(bid).has(true) { return }
   if survey.places(Bid { ..bid, price_cents: max_price_cents }).has(true) {

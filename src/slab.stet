@@ -53,3 +53,12 @@ pub proof fn has_no_gap(slab: Slab, last: Int, mm: Int) {
 
   if mm < slab.stretches[last].from_mm { has_no_gap(slab, last - 1, mm) }
 }
+
+// No millimetre is in two stretches.
+pub proof fn has_no_overlap(slab: Slab) {
+  claim every later in 0..slab.stretches.size {
+    every earlier in 0..later {
+      slab.stretches[earlier].to_mm <= slab.stretches[later].from_mm
+    }
+  }
+}
