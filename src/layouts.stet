@@ -15,6 +15,13 @@ pub data Item {
   twin: Int?,  // the latest earlier item whose bid is the same in every way
 }
 
+pub spec fn Item.stands_for(self, bid: Bid, slab: Slab) -> Bool {
+  @step_mm == bid.length_mm + slab.kerf_mm
+    and @worth == bid.price_cents * 1000
+    and @places.size == slab.length_mm
+    and every mm, is_place in @places { is_place == bid.is_honored(slab, mm) }
+}
+
 pub type Graph {
   pub readonly items: List<Item>,
   length_mm: Int,
@@ -24,6 +31,14 @@ pub type Graph {
 }
 
 pub fn Graph.new(slab: Slab, bids: [Bid]) -> Graph {
+  claim result.items.size == bids.size
+  claim every i, item in result.items { item.stands_for(bids[i], slab) }
+
+  // The search never sells an item without its twin, which would lose a sale if they differed.
+  claim every i, item in result.items {
+    if item.twin is some(twin) { 0 <= twin < i and bids[twin] == bids[i] }
+  }
+
   survey = Survey(slab)
   items = List.filled_by(bids.size, i => Item {
     step_mm: bids[i].length_mm + slab.kerf_mm,

@@ -5,7 +5,7 @@
 // clock plays no part, so the same bids always get the same plan.
 import ./bound { Bound }
 import ./cutting { Offer, Sale }
-import ./layouts { Graph, position_of }
+import ./layouts { Graph, Item, position_of }
 import ./search { Layout, Placement }
 import ./slab { Slab }
 
@@ -22,6 +22,17 @@ const eased_percents = [50, 90]
 
 // `offers` are in the order that they were made, which settles ties.
 pub fn choose(slab: Slab, offers: [Offer], effort: Int = full_effort) -> Plan {
+  // A bid that wins nothing never loses a piece that it could have had to a lower or a later one.
+  claim every i, loser in offers {
+    (any sale in result.sales { sale.offer == loser }) or every sale in result.sales {
+      if loser.bid.length_mm == sale.offer.bid.length_mm
+          and loser.bid.is_honored(slab, sale.from_mm) {
+        sale.offer.bid.price_cents > loser.bid.price_cents
+          or (sale.offer.bid.price_cents == loser.bid.price_cents and offers[..i].has(sale.offer))
+      }
+    }
+  }
+
   graph = Graph(slab, offers.map(offer => offer.bid))
   var best = Layout { placements: [], worth: graph.unsold_worth(0) }
   var bound = Bound(graph)
@@ -80,10 +91,15 @@ fn add_if_it_pays(graph: Graph, index: Int, edit layout: Layout) {
 // Gives each piece to the highest bid, and then the earliest, that could have that very piece and
 // hasn't won another. The search takes no care over ties, and may have been cut short.
 fn favor_better_bids(graph: Graph, ranking: [Int], edit layout: Layout) {
+  proved require is_ranked(graph.items, ranking)
+  claim every item in ranking { is_content(graph.items, layout.placements, item) }
+
   items = graph.items
 
   // A bid that's displaced ranks lower, so it still gets its turn.
-  for challenger in ranking {
+  for turn, challenger in ranking {
+    invariant every i in 0..turn { is_content(items, layout.placements, ranking[i]) }
+
     if layout.placements.any(each => each.item == challenger) { continue }
     item = items[challenger]
     for edit placement in layout.placements {
@@ -97,4 +113,28 @@ fn favor_better_bids(graph: Graph, ranking: [Int], edit layout: Layout) {
       }
     }
   }
+}
+
+spec fn outranks(items: [Item], a: Int, b: Int) -> Bool {
+  0 <= a < items.size
+    and 0 <= b < items.size
+    and (items[a].worth > items[b].worth or (items[a].worth == items[b].worth and a < b))
+}
+
+spec fn is_ranked(items: [Item], ranking: [Int]) -> Bool {
+  every later in 0..ranking.size {
+    every earlier in 0..later { outranks(items, ranking[earlier], ranking[later]) }
+  }
+}
+
+// The item has won a piece, or has no right to any.
+spec fn is_content(items: [Item], placements: [Placement], item: Int) -> Bool {
+  (any each in placements { each.item == item })
+    or every each in placements { not has_right_to(items, item, each) }
+}
+
+spec fn has_right_to(items: [Item], item: Int, placement: Placement) -> Bool {
+  outranks(items, item, placement.item)
+    and items[item].step_mm == items[placement.item].step_mm
+    and items[item].places.get(placement.from_mm) == true
 }
