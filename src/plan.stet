@@ -98,6 +98,7 @@ fn favor_better_bids(graph: Graph, ranking: [Int], edit layout: Layout) {
 
   // A bid that's displaced ranks lower, so it still gets its turn.
   for turn, challenger in ranking {
+    // Later turns only go to bids that rank lower, so they can't undo an earlier one.
     invariant every i in 0..turn { is_content(items, layout.placements, ranking[i]) }
 
     if layout.placements.any(each => each.item == challenger) { continue }

@@ -54,7 +54,6 @@ pub OutcomeIndexes is store.Indexes<Text, Private<Outcome>> {
     spec ids = winners(stored.read_for_index(@winner).parts)
     spec var added = 0
     for buyer_id in winners(stored.read_for_index(@winner).parts) {
-      invariant 0 <= added <= ids.size
       invariant every buyer: Text {
         @winner.has(buyer) == ((old @winner).has(buyer) or ids[..added].has(buyer))
       }

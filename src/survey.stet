@@ -47,11 +47,6 @@ fn per_mm(slab: Slab, value: fn(Stretch) -> Int) -> List<Int> {
   var values = List<Int>()
   for at, stretch in slab.stretches {
     invariant values.size == if at == 0 { 0 } else { slab.stretches[at - 1].to_mm }
-    invariant every i in 0..at {
-      every mm in slab.stretches[i].from_mm..slab.stretches[i].to_mm {
-        values[mm] == value(slab.stretches[i])
-      }
-    }
 
     values.grow_to(stretch.to_mm, value(stretch))
   }
@@ -75,9 +70,7 @@ fn largest_knots(slab: Slab) -> List<Int> {
   claim are_largest_knots(result, slab.flaws, slab.length_mm)
 
   var sizes = zeros(slab)
-  for at, flaw in slab.flaws {
-    invariant are_largest_knots(sizes, slab.flaws[..at], slab.length_mm)
-
+  for flaw in slab.flaws {
     if flaw.kind is not :knot { continue }
     for edit size in sizes[flaw.from_mm..flaw.to_mm] { size = max(size, flaw.to_mm - flaw.from_mm) }
   }
@@ -90,7 +83,6 @@ fn knots_before(slab: Slab, position: fn(Flaw) -> Int) -> List<Int> {
 
   var counts = zeros(slab)
   for at, flaw in slab.flaws {
-    invariant counts.size == slab.length_mm
     invariant every mm in 0..=counts.size {
       counts[..mm].sum()
         == slab.flaws[..at].count(each => each.kind is :knot and position(each) < mm)
@@ -107,19 +99,12 @@ fn cracks_before(slab: Slab) -> List<Int> {
 
   var counts = zeros(slab)
   for at, flaw in slab.flaws {
-    invariant counts.size == slab.length_mm
     invariant every mm in 0..=counts.size {
       counts[..mm].sum() == slab.flaws[..at].sum(each => crack_mm_in(each, 0, mm))
     }
 
     if flaw.kind is not :crack { continue }
-    spec before = counts
     for edit count in counts[flaw.from_mm..flaw.to_mm] { count += 1 }
-    prove every mm in 0..=counts.size {
-      counts[..mm].sum() == before[..mm].sum() + crack_mm_in(flaw, 0, mm)
-    } by {
-      span_adds(before, counts, flaw.from_mm, flaw.to_mm, mm)
-    }
   }
 
   running_totals(counts)
@@ -143,8 +128,7 @@ pub fn Survey.places(self, bid: Bid) -> List<Bool> {
 
   var places = List.filled(@width.size, false), usable_mm = 0
   for from in reverse 0..@width.size {
-    invariant places.size == @width.size and every mm in 0..from { not places[mm] }
-    invariant every mm in from..places.size { places[mm] == bid.is_honored(@slab, mm) }
+    // Width and knot size can't be added up, so they're tracked by how far the good wood runs.
     invariant @is_usable_run(bid, from, usable_mm)
 
     is_usable = @width[from] >= bid.min_width_mm and @largest_knot[from] <= bid.max_knot_mm

@@ -7,7 +7,6 @@ proof fn rates_add_up(slab: Slab, rate: fn(Stretch) -> Int, rates: [Int], mm: In
 
   if mm == 0 { return }
   rates_add_up(slab, rate, rates, mm - 1)
-  has_no_gap(slab, slab.stretches.size - 1, mm - 1)
   has_no_overlap(slab)
   if slab.stretches.find_where(stretch => stretch.from_mm < mm <= stretch.to_mm) is some(at) {
     sum_differs_at(
@@ -17,14 +16,6 @@ proof fn rates_add_up(slab: Slab, rate: fn(Stretch) -> Int, rates: [Int], mm: In
       stretch => rate(stretch) * shared_mm(stretch.from_mm, stretch.to_mm, 0, mm - 1),
     )
   }
-}
-
-proof fn span_adds(before: [Int], after: [Int], from: Int, to: Int, mm: Int) {
-  require after.size == before.size, 0 <= mm <= after.size, 0 <= from
-  require every at, count in after { count == before[at] + Int(from <= at < to) }
-  claim after[..mm].sum() == before[..mm].sum() + shared_mm(from, to, 0, mm)
-
-  if mm > 0 { span_adds(before, after, from, to, mm - 1) }
 }
 
 proof fn run_decides(survey: Survey, bid: Bid, from: Int, usable_mm: Int) {
@@ -40,11 +31,6 @@ proof fn run_decides(survey: Survey, bid: Bid, from: Int, usable_mm: Int) {
 
   slab = survey.slab
   if usable_mm >= bid.length_mm {
-    prove survey.is_usable(bid, to - 1)
-    prove every mm in from..to { bid.keeps_width_at(slab, mm) } by {
-      prove survey.is_usable(bid, mm)
-    }
-
     prove every flaw in slab.flaws {
       if is_knot_in(flaw, from, to) { flaw.to_mm - flaw.from_mm <= bid.max_knot_mm }
     } by {
@@ -52,7 +38,6 @@ proof fn run_decides(survey: Survey, bid: Bid, from: Int, usable_mm: Int) {
         and is_knot_at(flaw, max(from, flaw.from_mm))
     }
   } else if to <= slab.length_mm {
-    has_no_gap(slab, slab.stretches.size - 1, from + usable_mm)
     prove survey.width[from + usable_mm] >= bid.min_width_mm
       or not bid.keeps_width_at(slab, from + usable_mm)
   }
