@@ -71,28 +71,52 @@ curl -s $api/bills --oauth2-bearer $ann
 - **The limits** for a slab are 20 m, 500 stretches, 500 flaws and 1,000 bids, 20 of them from one buyer.
 
 ### What a sealed bid gives away
-A slab that has all the bids it can take refuses another with 409 `slab_full`. That tells a buyer how
-many bids the others have made, though not who made them or what they offer. Someone with enough
-accounts can learn that number at any time, by filling the slab and then withdrawing.
+- A slab that has all the bids it can take refuses another with 409 `slab_full`. That tells a buyer
+  how many bids the others have made, though not who made them or what they offer. Someone with enough
+  accounts can learn that number at any time, by filling the slab and then withdrawing.
+- An id shows when it was made. If the server's clock is set back, ids count up by one until it catches
+  up, so a gap between a buyer's own ids tells how many others were made meanwhile.
+- The plan depends on every bid. So who won, where the pieces lie and `max_missed_cents` can hint at the
+  bids that lost, though those are never shown.
 
 ## What's proved, and what isn't
 
-Proved, for every input:
-- A cutting list's pieces, cuts and leftovers add up exactly to the slab's length, with no gap or
-  overlap, and leave room for the blade.
-- Each piece on it is as long as its bid asked, meets the bid's width and flaw limits along its whole
-  length, and is priced at or above the reserve for its stretch. No bid gets two pieces.
-- A bill has just its buyer's pieces from the cutting list, at the prices that they bid.
-- Only its buyer makes or withdraws a bid, and only before closing. Only staff list or cancel a slab.
-  Its terms never change, and it gets one cutting list, which never changes.
-- A stored bid can only be opened for its own buyer, or while its slab is being closed. The store's
-  rules are exempt, since they check each sale.
+Proved, for every input. The proofs take the store and the other libraries at their word.
+- **Cutting lists.** The pieces, cuts and leftovers add up exactly to the slab's length, with no gap or
+  overlap, and leave room for the blade. Each piece is as long as its bid asked, meets the bid's width
+  and flaw limits along its whole length, and is priced at or above the reserve for its stretch. No bid
+  gets two pieces.
+- **Bills.** A bill has just its buyer's pieces from the cutting list, at the prices that they bid. The
+  list of those to bill has each winner once, and nobody else.
+- **Bidding.** A bid passes the check of its terms just if it could be sold some part of the slab. It's
+  then stored as it was made, unless bidding has ended or the buyer or the slab has no room for it.
+  Only its buyer makes or withdraws a bid, and only before closing. No slab takes over 1,000.
+- **Slabs.** Only staff list or cancel a slab. Its terms never change, and it gets one cutting list,
+  which never changes.
+- **Planning.** The planner is given all of the slab's bids and no others, in the order of their ids,
+  which the store issues in order of time. The places that it may use for a bid are just those where
+  the bid fits. No piece goes to a lower or later bid while a losing bid of that length could have had
+  it. The plan is saved with the `max_missed_cents` that the planner gave, and `is_best` is true just
+  if that's 0. Whether the planner's figure is right is only tested.
+- **Sealed bids.** A stored bid can only be opened for its own buyer, or for the planner while its slab
+  is being closed. The store's rules are exempt, since they check each sale. Whether a bid or a
+  withdrawal is refused, and why, doesn't depend on who else has bid or what they offer. It depends on
+  how many have only through `slab_full`. That proof covers `seal` and `take_back` in src/bids.stet,
+  and no other code that could count or compare stored bids.
 
 Checked at every closing: the search itself isn't proved. Its plan has to pass the proved check that
 draws up the cutting list, and each sale has to match a stored bid. If not, nothing is sold, the slab
 stays `closing`, and the server logs it and tries again.
 
-Only tested: that the plan earns the most, or is within `max_missed_cents` of it (against an exhaustive
-search of 3,000 small auctions); ties; that a bid is refused only if it can't fit; finding a buyer's
-bills, and the JSON that's sent; that no reply gives away a sealed bid; and that a slab is sold once
-despite crashes, a full disk and last-moment bids.
+Only tested:
+- That the plan earns the most, or is within `max_missed_cents` of it. It's compared with an exhaustive
+  search of 3,000 auctions of up to eight bids, and of 200 more whose bids are spread among 1,000 that
+  fit nowhere. With 65 to 1,000 bids that could all win, it's compared with a knapsack, but only on
+  short slabs that are the same all along. The largest auction is only checked for adding up and
+  selling most of the slab.
+- That a slab is kept whole if selling earns no more.
+- That each route gives the proved functions the right caller, slab and bid, and sends their answers.
+  Generated auctions go through the whole server, and its replies are checked against what was sent.
+- That no reply gives away more of a sealed bid than is listed above, on an open, a full and a closed
+  slab. How long a reply takes isn't tested.
+- That a slab is sold once despite crashes, a full disk and last-moment bids.
