@@ -144,6 +144,14 @@ test "a bid that can't win is refused, with the reason" {
   })
 }
 
+test "a low bid that comes after closing is told that bidding has ended" {
+  with_server(() => {
+    (slab, ann) = (list_walnut(log_in("yard")), sign_up("ann"))
+    wait(3h)
+    expect bid_on(slab, ann, 1000, 600, 39_999).text_at("error") == "bidding_ended"
+  })
+}
+
 test "of two bids that race for a buyer's last place, only one gets it" {
   with_server(() => {
     (slab, ann) = (list_walnut(log_in("yard")), sign_up("ann"))
