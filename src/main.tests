@@ -577,6 +577,30 @@ test "slabs that close together are each sold for the most, and billed as they w
   })
 }
 
+test "once bidding has ended, every new bid is told so, and a repeat gets its first reply" (
+  seed: u64,
+) {
+  set_time_limit(120s)
+  with_server(() => {
+    var rng = random.new(seed), accepted = List<(TestClient, Text, Text)>()
+    (staff, ann) = (log_in("yard"), sign_up("ann"))
+    slab = "/slabs/{open_auction(edit rng, staff, [ann]).id}"
+    bodies = tiny_bids(edit rng).map(bid => json.encode(bid))
+    for i, body in bodies {
+      sender = ann.with_header("idempotency-key", "bid-{i}")
+      reply = sender.post("{slab}/bids", body)
+      if reply.status() == 201 { accepted.push((sender, body, reply.body)) }
+    }
+
+    if rng.below(2) == 0 { wait(3h) } else { _ = staff.post("{slab}/cancel", "") }
+    for body in bodies {
+      expect ann.post("{slab}/bids", body).text_at("error") == "bidding_ended"
+    }
+
+    for (sender, body, first) in accepted { expect sender.post("{slab}/bids", body).body == first }
+  })
+}
+
 // The tests below find each route by themselves. If one can't make a request work, send it here.
 fn set_up_customer(name: Str) -> Customer {
   (buyer, spare, staff) = (sign_up(name), log_in(name), log_in("yard"))
