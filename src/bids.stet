@@ -62,7 +62,12 @@ fn result_of(bid_id: Str, status: Status, bill: Bill?) -> BidResult {
 fn place(caller: SignedIn<Text>, request: Request, id: Str, bid: Bid) -> Response {
   // A slab's measurements never change, so other writers needn't wait while this is worked out.
   slab = error.found(database.state().lots.get(id)).slab
-  request.compute(() => check_can_win(slab, bid))
+  request.compute(() => check_can_win(slab, bid)) catch refusal {
+    // It may be too late to mend the bid. That isn't checked first, since a repeat of a bid that
+    // was accepted has to reach the write to get its first reply.
+    check_takes_bids(database.state(), id, Clock.now())
+    fail refusal
+  }
 
   limit = settings.Given<SlabLimit>.get()
   database.write(request, caller, (state, tx) => {
