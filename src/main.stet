@@ -20,7 +20,7 @@ import ./privacy
 import ./results
 import ./state { database, staff_role }
 
-// There's no other way to look inside a stored bid or cutting list, whatever routes are added.
+// These are the only ways to open a stored bid or cutting list, whatever routes are added.
 claim never uses private_rows.read_as except [
   access.own_bid,
   access.own_bill,
@@ -28,6 +28,9 @@ claim never uses private_rows.read_as except [
   access.whole_outcome,
   state.State.rules,
 ]
+
+// An index can also look inside a row, and any route can search it. So bids have none.
+claim never uses private_rows.Private.read_for_index except [state.OutcomeIndexes.add_keys]
 
 // While a slab is being closed, its bids are opened for the planner and for no route.
 claim never uses access.unseal except [closing.make_plan]
