@@ -1,48 +1,14 @@
 // Runs the largest auction that the limits allow through the built server, and kills the server
 // while it's planning the cuts.
 import exec
-import json { Json }
+import json
 import random
-import settings
 import tasks
 import time
 import web
-
-data Login is Json { name: Text, password: Text }
-data Session is Json { token: Text }
-data Listed is Json { id: Text, status: Text }
-data Placed is Json { id: Text }
-data Part is Json { kind: Text, length_mm: Int }
-data CuttingList is Json { parts: List<Part>, sales_cents: Int }
-data Bill is Json { total_cents: Int }
-data Bills is Json { bills: List<Bill> }
+import ./yard { Bills, CuttingList, Listed, Placed, signed_in, start, wait_past }
 
 const length_mm = 20_000
-const password = "a long password"
-
-fn start() -> exec.Child {
-  program = settings.program("PROGRAM") else panic("PROGRAM isn't set")
-  options = exec.Start {
-    output: :pipe,
-    env: [
-      exec.Variable { name: "STAFF_NAME", value: "yard" },
-      exec.Variable { name: "STAFF_PASSWORD", value: password },
-    ],
-    overrides: exec.any_environment(),
-  }
-
-  :started(server) = exec.start(program, options) else panic("the server didn't start")
-  if Exec.stream(server, :output)?.next() is none { panic("the server didn't start") }
-  server
-}
-
-fn signed_in(path: Url, name: Str) -> web.Client {
-  url = settings.url("URL") else panic("URL isn't set")
-  var client = web.Client { site: web.site(url) }
-  token = client.post_json<Session>(path, json.encode(Login { name, password })).token
-  client.auth = web.bearer_from_secret(copy token, url)
-  client
-}
 
 fn largest_slab(closes_at: Moment) -> Text {
   stretches = List.filled_by(500, i => {
@@ -82,15 +48,6 @@ fn place_bids(buyer: web.Client, slab_id: Str, seed: Int) {
       .put("price_cents", piece_mm * (40 + rng.below(30)))
     _ = buyer.post_json<Placed>("/slabs/{slab_id}/bids", bid.finish())
   }
-}
-
-fn wait_past(status: Str, staff: web.Client, slab_id: Str) {
-  for _ in 0..3000 {
-    if staff.get_json<Listed>("/slabs/{slab_id}").status != status { return }
-    _ = tasks.sleep(100ms)
-  }
-
-  panic("the slab is still {status}")
 }
 
 fn main() {
