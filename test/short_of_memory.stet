@@ -1,0 +1,47 @@
+// Closes a slab on a server that hasn't the memory for a full search.
+import exec
+import json
+import time
+import web
+import ./yard { Bills, CuttingList, Listed, Placed, signed_in, start, wait_past }
+
+fn list_slab(staff: web.Client, length_mm: Int) -> Text {
+  lot: Text = """
+    \{"name": "Plain", "closes_at": "{time.format(Clock.now() + 15s)}", "slab": \{
+      "length_mm": {length_mm}, "kerf_mm": 4, "min_leftover_mm": 500, "flaws": [],
+      "stretches": [\{"from_mm": 0, "to_mm": {length_mm}, "width_mm": 500,
+        "reserve_cents_per_m": 10000, "leftover_cents_per_m": 10000}]}}
+    """
+  staff.post_json<Listed>("/slabs", lot).id
+}
+
+fn place_bid(buyer: web.Client, slab_id: Str, length_mm: Int, price_cents: Int) {
+  bid = json.object()
+    .put("length_mm", length_mm)
+    .put("min_width_mm", 1)
+    .put("max_knots", 0)
+    .put("max_crack_mm", 0)
+    .put("price_cents", price_cents)
+  _ = buyer.post_json<Placed>("/slabs/{slab_id}/bids", bid.finish())
+}
+
+// Waits for the slab to close, and returns what its pieces were sold for.
+fn sales_of(staff: web.Client, slab_id: Str) -> Int {
+  wait_past("open", staff, slab_id)
+  wait_past("closing", staff, slab_id)
+  list = staff.get_json<CuttingList>("/slabs/{slab_id}/cutting-list")
+  if list.sales_cents == 0 { panic("nothing was sold") }
+  list.sales_cents
+}
+
+fn main() {
+  server = start([exec.Variable { name: "STET_MEMORY", value: "64M" }])
+  (staff, ann) = (signed_in("/login", "yard"), signed_in("/join", "ann"))
+  slab_id = list_slab(staff, 3000)
+  for i in 0..20 { place_bid(ann, slab_id, 1 + i, 1000 + i) }
+
+  sales_cents = sales_of(staff, slab_id)
+  billed_cents = ann.get_json<Bills>("/bills").bills.sum(bill => bill.total_cents)
+  if billed_cents != sales_cents { panic("the bills don't match the sales") }
+  if exec.stop(server, :term, 10s) is not :exited(0) { panic("the server didn't stop cleanly") }
+}
