@@ -1,6 +1,7 @@
-// Closes a slab on a server that hasn't the memory for a full search.
+// Closes slabs on a server that hasn't the memory for a full search.
 import exec
 import json
+import random
 import time
 import web
 import ./yard { Bills, CuttingList, Listed, Placed, signed_in, start, wait_past }
@@ -25,6 +26,20 @@ fn place_bid(buyer: web.Client, slab_id: Str, length_mm: Int, price_cents: Int) 
   _ = buyer.post_json<Placed>("/slabs/{slab_id}/bids", bid.finish())
 }
 
+// Short pieces have the most layouts to choose among.
+fn open_hard_auction(staff: web.Client, buyers: [web.Client], seed: Int) -> Text {
+  var rng = random.new(u64(seed))
+  slab_id = list_slab(staff, 2000 + rng.below(18_001))
+  for buyer in buyers[..1 + rng.below(buyers.size)] {
+    for _ in 0..20 {
+      length_mm = 1 + rng.below(100)
+      place_bid(buyer, slab_id, length_mm, 10 * length_mm + rng.below(1000))
+    }
+  }
+
+  slab_id
+}
+
 // Waits for the slab to close, and returns what its pieces were sold for.
 fn sales_of(staff: web.Client, slab_id: Str) -> Int {
   wait_past("open", staff, slab_id)
@@ -36,12 +51,20 @@ fn sales_of(staff: web.Client, slab_id: Str) -> Int {
 
 fn main() {
   server = start([exec.Variable { name: "STET_MEMORY", value: "64M" }])
-  (staff, ann) = (signed_in("/login", "yard"), signed_in("/join", "ann"))
-  slab_id = list_slab(staff, 3000)
-  for i in 0..20 { place_bid(ann, slab_id, 1 + i, 1000 + i) }
+  staff = signed_in("/login", "yard")
+  buyers = List.filled_by(4, i => signed_in("/join", "buyer{i}"))
 
-  sales_cents = sales_of(staff, slab_id)
-  billed_cents = ann.get_json<Bills>("/bills").bills.sum(bill => bill.total_cents)
+  // One buyer's bids are enough to need 100 MB.
+  slab_id = list_slab(staff, 3000)
+  for i in 0..20 { place_bid(buyers[0], slab_id, 1 + i, 1000 + i) }
+
+  var slab_ids: List<Text> = [slab_id], sales_cents = 0, billed_cents = 0
+  for seed in 0..4 { slab_ids.push(open_hard_auction(staff, buyers, seed)) }
+  for id in slab_ids { sales_cents += sales_of(staff, id) }
+  for buyer in buyers {
+    billed_cents += buyer.get_json<Bills>("/bills").bills.sum(bill => bill.total_cents)
+  }
+
   if billed_cents != sales_cents { panic("the bills don't match the sales") }
   if exec.stop(server, :term, 10s) is not :exited(0) { panic("the server didn't stop cleanly") }
 }
