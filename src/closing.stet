@@ -24,6 +24,8 @@ const planning_options = jobs.Options {
   give_up: :not_ever,
 }
 
+const max_halvings = 5
+
 pub fn add_work(edit router: http.Router<Text>, effort: Int) {
   router.background(() => jobs.when_due(database, s => s.lots.times(it => it.closes), stop_bidding))
   router.background(
@@ -53,6 +55,10 @@ fn make_plan(job: jobs.Job<Text>, effort: Int) -> Plan {
     }
   }
 
+  claim before plan.choose(_, _, given) {
+    if job.earlier_tries == 0 { given == effort }
+  }
+
   claim if succeeds {
     any plan.choose(_, _, _) returned chosen { chosen == result }
   }
@@ -60,9 +66,15 @@ fn make_plan(job: jobs.Job<Text>, effort: Int) -> Plan {
   state = database.state()
   lot = state.lots.get(job.value) else panic("a slab is never removed")
   offers = access.unseal(state, job.value) else panic("a slab is closing until its plan is saved")
-  cores.compute(() => plan.choose(lot.slab, offers, effort))
+  cores.compute(() => plan.choose(lot.slab, offers, effort_after(job.earlier_tries, effort)))
     else fail error.unavailable("planning was stopped")
 }
+
+// A search that ran out of memory or time would do so again, so each try gets half the effort. That
+// stops where it would save little more, or a passing shortage could leave a slab with a poor plan.
+fn effort_after(failed_tries: Int, effort: Int) -> Int { effort >> min(failed_tries, max_halvings) }
+
+expect [0, 1, 5, 1000].map(tries => effort_after(tries, 3200)) == [3200, 1600, 100, 100]
 
 fn save_plan(edit state: State, edit _tx: Tx, id: Text, chosen: Plan) {
   // What's saved is the plan's cutting list, and all that the plan may miss.

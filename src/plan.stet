@@ -2,7 +2,7 @@
 //
 // That's at least as hard as the knapsack problem, so no method is always quick. The search is
 // widened until it shows that nothing earns more, or until a fixed amount of work is spent. The
-// clock plays no part, so the same bids always get the same plan.
+// clock plays no part, so the same bids and effort always get the same plan.
 import ./bound { Bound }
 import ./cutting { Offer, Sale }
 import ./layouts { Graph, Item, position_of }
