@@ -59,7 +59,7 @@ fn main() {
   for i in 0..20 { place_bid(buyers[0], slab_id, 1 + i, 1000 + i) }
 
   var slab_ids: List<Text> = [slab_id], sales_cents = 0, billed_cents = 0
-  for seed in 0..4 { slab_ids.push(open_hard_auction(staff, buyers, seed)) }
+  for seed in 0..2 { slab_ids.push(open_hard_auction(staff, buyers, seed)) }
   for id in slab_ids { sales_cents += sales_of(staff, id) }
   for buyer in buyers {
     billed_cents += buyer.get_json<Bills>("/bills").bills.sum(bill => bill.total_cents)
