@@ -6,7 +6,7 @@ import time
 import server/access_test { Customer }
 import server/request_search
 import server/scenarios {
-  Reply, TestClient, anonymous, as_user, becomes_true, kill, move_clock, start, wait,
+  Reply, TestClient, anonymous, as_user, becomes_true, checkpoint, kill, move_clock, start, wait,
 }
 import server/two_worlds
 import ./bid { Bid, max_price_cents }
@@ -30,8 +30,11 @@ fn with_three_bids_per_slab(scene: fn()) {
   scenarios.run(main, settings: usual_settings + ["MAX_BIDS_PER_SLAB=3"], scene)
 }
 
-fn sign_up(name: Str) -> TestClient {
-  as_user(name).with_login(anonymous().post("/join", "name={name}&password={name}+password", :form))
+fn sign_up(name: Str) -> TestClient { sign_up_with_id(name).0 }
+
+fn sign_up_with_id(name: Str) -> (TestClient, Text) {
+  reply = anonymous().post("/join", "name={name}&password={name}+password", :form)
+  (as_user(name).with_login(reply), reply.text_at("id"))
 }
 
 fn log_in(name: Str) -> TestClient {
@@ -173,6 +176,16 @@ test "neither another buyer nor staff can tell that Ann has bid" {
       outsiders: [bo, staff, anonymous()],
       () => bid_on(slab, ann, 1000, 600, 50_000),
     )
+  })
+}
+
+test "the log doesn't say that Ann has bid" {
+  with_server(() => {
+    slab = list_walnut(log_in("yard"))
+    (ann, anns_id) = sign_up_with_id("ann")
+    since = checkpoint()
+    expect bid_on(slab, ann, 1000, 600, 50_000).status() == 201
+    expect not since.was_logged(anns_id)
   })
 }
 
