@@ -6,7 +6,8 @@ import time
 import server/access_test { Customer }
 import server/request_search
 import server/scenarios {
-  Reply, TestClient, anonymous, as_user, becomes_true, checkpoint, kill, move_clock, start, wait,
+  Reply, TestClient, anonymous, as_user, becomes_true, checkpoint, kill, move_clock, served_routes,
+  start, wait,
 }
 import server/two_worlds
 import ./bid { Bid, max_price_cents }
@@ -186,6 +187,40 @@ test "the log doesn't say that Ann has bid" {
     since = checkpoint()
     expect bid_on(slab, ann, 1000, 600, 50_000).status() == 201
     expect not since.was_logged(anns_id)
+  })
+}
+
+test "whatever a buyer sends, the log names them only for trying a staff route, and has no bid" {
+  with_server(() => {
+    staff = log_in("yard")
+    slab_id = staff.post("/slabs", walnut).text_at("id")
+    (ann, anns_id) = sign_up_with_id("ann")
+    since = checkpoint()
+    placed = bid_on("/slabs/{slab_id}", ann, 1000, 600, 987_654_321)
+    (bid_id, body) = (placed.text_at("id"), placed.json_at("bid"))
+
+    // Each is sent before closing and after it, with a good bid and with bad ones.
+    for _ in 0..2 {
+      for (method, pattern) in served_routes() {
+        if not pattern.starts_with("/slabs") { continue }
+        path = pattern.replace(":id", slab_id).replace(":bid_id", bid_id)
+        for width in [":600,", ":9000,", ":0,"] {
+          _ = ann.call(
+            method,
+            path,
+            if method == "POST" { body.replace(":600,", width) } else { "" },
+          )
+        }
+      }
+
+      wait(3h)
+    }
+
+    expect results_of(ann, "/slabs/{slab_id}") == ["won"]
+    for secret in [bid_id, "987654321"] { expect since.places_reached(secret) == [] }
+    for line in since.log_lines().filter(line => line.contains(anns_id)) {
+      expect line.contains("role_too_low") and not line.contains("/bids")
+    }
   })
 }
 
