@@ -27,6 +27,7 @@ fn create(caller: Staff<Text>, request: Request, new: NewLot) -> Response {
     id = tx.new_id()
     lot = Lot { name: new.name, slab: new.slab, closes_at: new.closes_at }
     state.lots.insert(id, lot)
+    tx.log_after_commit("{tx.user_id} listed slab {id}")
     Created(response_for(id, lot)).respond()
   })
 }
@@ -37,6 +38,7 @@ fn cancel(caller: Staff<Text>, request: Request, id: Str) -> Response {
     check_takes_bids(state, id, tx.now)
     lot = Lot { ..error.found(state.lots.get(id)), status: :canceled }
     state.lots.put(id, lot)
+    tx.log_after_commit("{tx.user_id} canceled slab {id}")
     http.json_of(200, response_for(id, lot))
   })
 }

@@ -54,7 +54,9 @@ fn main() {
   port = settings.port("PORT") else 8080
   effort = settings.int("PLANNING_EFFORT", 1, plan.max_effort) else plan.full_effort
   max_bids = settings.int("MAX_BIDS_PER_SLAB", 1, max_bids_per_slab) else max_bids_per_slab
-  http_config = http.Config { max_body: 65_536, staff_role, logged_params: ["id"] }
+
+  // A log line for each write would tell its readers who has bid. Staff's routes log their own.
+  http_config = http.Config { max_body: 65_536, staff_role, audit_before_write: false }
 
   // Check the settings first, since opening the data may upgrade it, and that can't be undone.
   http_config.validate(host)

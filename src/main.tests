@@ -469,6 +469,17 @@ test "staff may cancel a slab until closing, and then nothing is sold" {
   })
 }
 
+test "the log says which slabs staff listed and canceled" {
+  with_server(() => {
+    (staff, since) = (log_in("yard"), checkpoint())
+    id = staff.post("/slabs", walnut).text_at("id")
+    _ = staff.post("/slabs/{id}/cancel", "")
+    for action in ["listed slab", "canceled slab"] {
+      expect since.log_lines().any(line => line.contains(action) and line.contains(id))
+    }
+  })
+}
+
 test "a buyer is told what became of each bid" {
   with_server(() => {
     (staff, ann) = (log_in("yard"), sign_up("ann"))
