@@ -24,6 +24,9 @@ const planning_options = jobs.Options {
   give_up: :not_ever,
 }
 
+// A slab that's closing can't be canceled, so giving up its job would strand it for good.
+expect planning_options.give_up is :not_ever
+
 const max_halvings = 5
 
 pub fn add_work(edit router: http.Router<Text>, effort: Int) {
