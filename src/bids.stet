@@ -87,6 +87,11 @@ pub fn seal(edit state: State, key: BidKey, bid: Bid, now: Moment, limit: SlabLi
       and (old state).bids.count_in(:under(key.0)) < limit.max_bids)
 
   claim if succeeds { state.bids.row(key) == Private(key.1, bid) }
+  claim every other: BidKey {
+    if other != key {
+      identical(state.bids.row(other), (old state).bids.row(other))
+    }
+  }
 
   (lot_id, buyer_id, _) = key
   check_takes_bids(state, lot_id, now)
@@ -116,6 +121,11 @@ pub fn take_back(edit state: State, key: BidKey, now: Moment) {
       and lot.takes_bids(now))
 
   claim if succeeds { state.bids.row(key) is none }
+  claim every other: BidKey {
+    if other != key {
+      identical(state.bids.row(other), (old state).bids.row(other))
+    }
+  }
 
   if not state.bids.has(key) { fail error.not_found() }
   check_takes_bids(state, key.0, now)
