@@ -44,12 +44,14 @@ pub fn cutting_list(slab: Slab, sales: [Sale]) -> List<Part>? {
   claim if result is some(parts) { can_be_sawn(slab, parts) }
   claim if result is some(parts) { offers_in(parts) == sales.map(sale => sale.offer) }
   claim if result is some(parts) { all_differ(offers_in(parts)) }
+  claim if result is some(parts) { wastes_no_cut(parts, parts.size) }
 
   if not can_sell(slab, sales) { return none }
   var parts = List<Part>(), end: Millimetres = 0
   for at, sale in sales {
     invariant parts.sum(part => part.to_mm - part.from_mm) == end
     invariant offers_in(parts) == sales[..at].map(each => each.offer)
+    invariant wastes_no_cut(parts, parts.size) and (end == 0 or is_piece(parts, parts.size - 1))
 
     add_gap(edit parts, slab, end, sale.from_mm)
     end = sale.to_mm()
@@ -66,6 +68,9 @@ fn add_gap(edit parts: List<Part>, slab: Slab, from_mm: Millimetres, to_mm: Mill
   require from_mm == 0 or to_mm == slab.length_mm or to_mm - from_mm >= slab.kerf_mm
   proved require cover(parts, from_mm) and can_be_sawn(slab, parts)
   proved require every part in parts { is_right(slab, part) }
+  proved require wastes_no_cut(parts, parts.size)
+  proved require from_mm == 0 or is_piece(parts, parts.size - 1)
+  claim wastes_no_cut(parts, if to_mm == slab.length_mm { parts.size } else { parts.size - 1 })
   claim cover(parts, to_mm) and can_be_sawn(slab, parts)
   claim parts.sum(part => part.to_mm - part.from_mm)
     == (old parts).sum(part => part.to_mm - part.from_mm) + to_mm - from_mm
@@ -115,6 +120,17 @@ spec fn is_sawn_after(slab: Slab, parts: [Part], count: Int) -> Bool {
   every i in 0..min(count, parts.size) {
     parts[i].kind is :cut or parts[i].to_mm + slab.kerf_mm <= end_of(parts, count)
   }
+}
+
+// Each cut among the first `count` parts frees a piece, so unsold wood is never sawn up.
+spec fn wastes_no_cut(parts: [Part], count: Int) -> Bool {
+  every i in 0..min(count, parts.size) {
+    if parts[i].kind is :cut { is_piece(parts, i - 1) or is_piece(parts, i + 1) }
+  }
+}
+
+spec fn is_piece(parts: [Part], at: Int) -> Bool {
+  0 <= at < parts.size and parts[at].kind is :piece(_)
 }
 
 spec fn offers_in(parts: [Part]) -> [Offer] {
