@@ -224,6 +224,12 @@ test "the plan earns as much as a knapsack, with up to a thousand bids that coul
   }
 }
 
+test "rival bids for the same short pieces don't keep the search from the best plan" {
+  set_time_limit(120s)
+  (slab, bids) = crowded_auction(18, shortest_mm: 8)
+  expect_best_plan(slab, bids, knapsack_best(slab, bids))
+}
+
 // With a dozen pieces from one slab, even the full effort may not find the best plan.
 test "a plan for up to a thousand short pieces owns up to what it misses" {
   set_time_limit(120s)
