@@ -182,6 +182,24 @@ test "no bid loses to a lower or later one for a piece that it could have had" {
   }
 }
 
+test "a limit that rules out no place on the slab makes no difference to the plan" {
+  set_time_limit(120s)
+  for seed in 0..1000 {
+    var rng = random.new(u64(seed))
+    slab = tiny_slab(edit rng)
+    alike = tiny_bids(edit rng).map(bid => Bid { ..bid, max_knots: 500 })
+    unlike = List.filled_by(alike.size, i => Bid { ..alike[i], max_knots: u16(500 + i) })
+    for effort in [0, 1000, full_effort] {
+      expect outline(choose(slab, offers_of(alike), effort))
+        == outline(choose(slab, offers_of(unlike), effort))
+    }
+  }
+}
+
+fn outline(plan: Plan) -> (List<(Text, Int)>, Int) {
+  (plan.sales.map(sale => (sale.offer.id, Int(sale.from_mm))), plan.max_missed_cents)
+}
+
 // ## A second model, for too many bids to try in every place
 
 // On a slab that's the same all along, it's best to put the pieces side by side and keep what's
@@ -228,6 +246,20 @@ test "rival bids for the same short pieces don't keep the search from the best p
   set_time_limit(120s)
   (slab, bids) = crowded_auction(18, shortest_mm: 8)
   expect_best_plan(slab, bids, knapsack_best(slab, bids))
+}
+
+test "many bids for a few lengths take little effort, whatever their prices" {
+  set_time_limit(120s)
+  for seed in 0..40 {
+    var rng = random.new(u64(seed)), bids = List<Bid>()
+    slab = Slab { ..plain_slab(200 + rng.below(50)), min_leftover_mm: 1 + rng.below(60) }
+    for _ in 0..60 {
+      bids.push(plain_bid(10 + 3 * rng.below(3), 300 + rng.below(30)))
+    }
+
+    plan = choose(slab, offers_of(bids), effort: 2_000_000)
+    expect earnings(slab, plan) == knapsack_best(slab, bids) and plan.max_missed_cents == 0
+  }
 }
 
 // With a dozen pieces from one slab, even the full effort may not find the best plan.
