@@ -12,7 +12,7 @@ pub data Item {
   step_mm: Int,  // its length and a kerf
   worth: Int,
   places: List<Bool>,
-  twin: Int?,  // the latest earlier item whose bid is the same in every way
+  twin: Int? = none,  // the next better item that wants just the same pieces
 }
 
 pub spec fn Item.stands_for(self, bid: Bid, slab: Slab) -> Bool {
@@ -20,6 +20,11 @@ pub spec fn Item.stands_for(self, bid: Bid, slab: Slab) -> Bool {
     and @worth == bid.price_cents * 1000
     and @places.size == slab.length_mm
     and every mm, is_place in @places { is_place == bid.is_honored(slab, mm) }
+}
+
+// Two such items can swap places in any layout, whatever their prices and limits are.
+fn Item.wants_same_pieces(self, other: Item) -> Bool {
+  @step_mm == other.step_mm and @places == other.places
 }
 
 pub type Graph {
@@ -34,9 +39,16 @@ pub fn Graph.new(slab: Slab, bids: [Bid]) -> Graph {
   claim result.items.size == bids.size
   claim every i, item in result.items { item.stands_for(bids[i], slab) }
 
-  // The search never sells an item without its twin, which would lose a sale if they differed.
+  // The search never sells an item without its twin. That loses nothing, since the twin could have
+  // any of its pieces, and pays as much.
   claim every i, item in result.items {
-    if item.twin is some(twin) { 0 <= twin < i and bids[twin] == bids[i] }
+    if item.twin is some(twin) {
+      0 <= twin < bids.size
+        and bids[twin].length_mm == bids[i].length_mm
+        and result.items[twin].places == item.places
+        and (bids[twin].price_cents > bids[i].price_cents
+          or (bids[twin].price_cents == bids[i].price_cents and twin < i))
+    }
   }
 
   survey = Survey(slab)
@@ -44,16 +56,36 @@ pub fn Graph.new(slab: Slab, bids: [Bid]) -> Graph {
     step_mm: bids[i].length_mm + slab.kerf_mm,
     worth: bids[i].price_cents * 1000,
     places: survey.places(bids[i]),
-    twin: bids[..i].find_last_where(bid => bid == bids[i]),
   })
 
   Graph {
-    items,
+    items: List.filled_by(items.size, i => Item { ..items[i], twin: twin_of(items, i) }),
     length_mm: slab.length_mm,
     kerf_mm: slab.kerf_mm,
     min_leftover_mm: slab.min_leftover_mm,
     survey,
   }
+}
+
+fn twin_of(items: [Item], index: Int) -> Int? {
+  claim if result is some(found) {
+    0 <= found < items.size
+      and ranks_above(items, found, index)
+      and items[found].wants_same_pieces(items[index])
+  }
+
+  var twin: Int? = none
+  for other, item in items {
+    if not ranks_above(items, other, index) { continue }
+    if twin is some(nearest) and ranks_above(items, other, nearest) { continue }
+    if item.wants_same_pieces(items[index]) { twin = other }
+  }
+
+  twin
+}
+
+fn ranks_above(items: [Item], a: Int, b: Int) -> Bool {
+  items[a].worth > items[b].worth or (items[a].worth == items[b].worth and a < b)
 }
 
 // Stops are numbered along the slab, and every move goes to a higher number.

@@ -262,7 +262,7 @@ test "many bids for a few lengths take little effort, whatever their prices" {
   }
 }
 
-// With a dozen pieces from one slab, even the full effort may not find the best plan.
+// With a dozen pieces from one slab, even the full effort may not show that a plan is the best.
 test "a plan for up to a thousand short pieces owns up to what it misses" {
   set_time_limit(120s)
   var short_plans = 0
