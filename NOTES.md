@@ -8,14 +8,21 @@
   the leftovers that are kept. So a bid that meets the reserve can lose to the leftover it would spoil.
 - **What if the best cuts can't be found in reasonable time?** The problem is NP-hard. Here the search
   stops after a fixed amount of work, and the slab is sold by the best plan found.
-  The cutting list says whether it's known to be the best, and if not, the most that it may miss.
+  The cutting list says whether it's known to be the best, and if not, the most that it may miss. With forty
+  pieces from one slab, we've seen a plan earn 2.4% less than another that exists. The alternative
+  is to hold such a slab until staff accept the plan.
 - **Is the reserve secret?** Here buyers see it, and the leftover values too. That lets a bid that
   could never win be refused at once, while its buyer can still mend it.
 - **Who may bid?** Here anyone who signs up. Nothing checks that they can pay, and nothing stops one
-  person from using many accounts.
+  person from using many accounts, or a name that looks just like another buyer's on a bill. A few
+  accounts can also fill a small server's memory for a day, by bidding and withdrawing with
+  idempotency keys, and then everyone's bids get 507. The alternative is for staff to approve buyers,
+  or to limit each one's writes.
+- **May staff bid, and how is one dismissed?** Here they may bid like anyone, though they can also
+  cancel the sale. No route disables an account or changes a password.
 - **May the number of bids be known?** Here a slab takes at most 1,000, to limit the search, so the
   refusal `slab_full` gives their number away. Someone with 50 accounts can also fill a slab, and
-  shut others out.
+  shut others out, within a second. Approving buyers would stop that too.
 
 ## Rules that must always hold
 1. My piece is as long as I asked, and meets my width and flaw limits along its whole length.
@@ -29,6 +36,9 @@
 
 ## Other rules that a user would notice
 - A buyer's bids on one slab are independent, so any or all of them may win.
+- A piece's reserve adds up what it takes of each stretch, and leaves out the saw cuts beside it.
+- Cracks that run side by side each count toward a bid's `max_crack_mm`.
+- Once bidding has ended, a bid gets `bidding_ended`, even if it's too low or doesn't fit.
 - To change a bid, withdraw it and bid again.
 - Accounts can't be deleted, since bids and bills name them.
 - A piece never goes to a lower bid, or an equal but later one, while a losing bid of the same length

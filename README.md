@@ -13,6 +13,8 @@ choices that were made where SPEC.md is silent.
 It listens on `HOST` and `PORT` (127.0.0.1:8080), and keeps its data in `DATA` (data/). Starting it
 with a new `STAFF_NAME` adds another member of staff. `PLANNING_EFFORT` limits the search for each slab's
 cuts (40000000, and at most 100000000), and `MAX_BIDS_PER_SLAB` can lower the limit of 1,000 bids.
+The search can need 200 MB, or 450 MB at the most effort. If a try fails, as for lack of memory, the
+next has half the effort, down to a 32nd of it.
 
 This holds a ten-second auction, using GNU date:
 
@@ -78,19 +80,21 @@ curl -s $api/bills --oauth2-bearer $ann
   up, so a gap between a buyer's own ids tells how many others were made meanwhile.
 - The plan depends on every bid. So who won, where the pieces lie and `max_missed_cents` can hint at the
   bids that lost, though those are never shown.
+- The log shows who logged in, but not who bid. The files in `DATA` hold every bid unencrypted.
 
 ## What's proved, and what isn't
 
 Proved, for every input. The proofs take the store and the other libraries at their word.
-- **Cutting lists.** The pieces, cuts and leftovers add up exactly to the slab's length, with no gap or
-  overlap, and leave room for the blade. Each piece is as long as its bid asked, meets the bid's width
-  and flaw limits along its whole length, and is priced at or above the reserve for its stretch. No bid
-  gets two pieces.
+- **Cutting lists.** The pieces, cuts and leftovers add up exactly to the slab's length, with no gap
+  or overlap, and leave room for the blade. Every cut is beside a piece, so no leftover is sawn up.
+  Each piece is as long as its bid asked, meets the bid's width and flaw limits along its whole
+  length, and is priced at or above the reserve for its stretch. No bid gets two pieces.
 - **Bills.** A bill has just its buyer's pieces from the cutting list, at the prices that they bid. The
   list of those to bill has each winner once, and nobody else.
 - **Bidding.** A bid passes the check of its terms just if it could be sold some part of the slab. It's
   then stored as it was made, unless bidding has ended or the buyer or the slab has no room for it.
-  Only its buyer makes or withdraws a bid, and only before closing. No slab takes over 1,000.
+  Only its buyer makes or withdraws a bid, and only before closing. Neither touches another bid.
+  No slab takes over 1,000.
 - **Slabs.** Only staff list or cancel a slab. Its terms never change, and it gets one cutting list,
   which never changes.
 - **Planning.** The planner is given all of the slab's bids and no others, in the order of their ids,
@@ -119,4 +123,6 @@ Only tested:
   Generated auctions go through the whole server, and its replies are checked against what was sent.
 - That no reply gives away more of a sealed bid than is listed above, on an open, a full and a closed
   slab. How long a reply takes isn't tested.
+- That the log names no bidder, and that a slab closes on a server with too little memory for the
+  full search.
 - That a slab is sold once despite crashes, a full disk and last-moment bids.
