@@ -398,6 +398,42 @@ test "each winner gets one bill for their own pieces, and a loser gets none" {
   })
 }
 
+// A flawless slab that's the same all along. Returns its path.
+fn list_plain(staff: TestClient) -> Text {
+  lot = """
+    \{"name": "Plain", "closes_at": "2027-03-01T12:00:00Z", "slab": \{
+      "length_mm": 3000, "kerf_mm": 4, "min_leftover_mm": 600, "flaws": [],
+      "stretches": [\{"from_mm": 0, "to_mm": 3000, "width_mm": 600,
+        "reserve_cents_per_m": 40000, "leftover_cents_per_m": 30000}]}}
+    """
+  "/slabs/{staff.post("/slabs", lot).text_at("id")}"
+}
+
+const cyrillic_ann = "\u{430}nn"
+
+test "sales and bills tell apart two buyers whose names look alike" {
+  with_server(() => {
+    (staff, ann, twin) = (log_in("yard"), sign_up_with_id("ann"), sign_up_with_id(cyrillic_ann))
+    (slab, winners) = (list_plain(staff), [(ann, 50_000), (twin, 45_000)])
+    for ((buyer, _), cents) in winners { _ = bid_on(slab, buyer, 1000, 400, cents) }
+    wait(3h)
+
+    (list, bills) = (staff.get("{slab}/cutting-list"), staff.get("{slab}/bills"))
+    for ((buyer, id), cents) in winners {
+      expect [0, 2].any(i => {
+        list.text_at("parts.{i}.sale.buyer_id") == id
+          and list.int_at("parts.{i}.sale.price_cents") == cents
+      })
+
+      expect [0, 1].any(i => {
+        bills.text_at("bills.{i}.buyer_id") == id and bills.int_at("bills.{i}.total_cents") == cents
+      })
+
+      expect buyer.get("/bills").text_at("bills.0.buyer_id") == id
+    }
+  })
+}
+
 test "whatever fails at closing, the slab is sold once" {
   set_time_limit(5m)
   with_server(() => {
