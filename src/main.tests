@@ -554,12 +554,20 @@ test "a slab closes even if its bids are hard to plan" {
 
 // ## Generated auctions, checked against what was sent to the server
 
-const buyer_names: List<Text> = ["ann", "bo", "cy"]
+// These look alike, so only their ids can tell a reader who won.
+const buyer_names: List<Text> = ["ann", cyrillic_ann, "\u{251}nn"]
 
 data SentBid { id: Text, buyer: Int, bid: Bid }
 data Auction { id: Text, slab: Slab, bids: List<SentBid> }
 data BillLine is json.Json { bid_id: Text, from_mm: Int, to_mm: Int, price_cents: Int }
-data BillSent is json.Json { slab_id: Text, buyer: Text, pieces: List<BillLine>, total_cents: Int }
+
+data BillSent is json.Json {
+  slab_id: Text,
+  buyer: Text,
+  buyer_id: Text,
+  pieces: List<BillLine>,
+  total_cents: Int,
+}
 
 fn fits_somewhere(bid: Bid, slab: Slab) -> Bool {
   any mm in 0..slab.length_mm { bid.fits(slab, mm) }
@@ -592,7 +600,7 @@ fn open_auction(edit rng: random.Rng, staff: TestClient, buyers: [TestClient]) -
 }
 
 // Returns the pieces that each buyer won.
-fn check_cutting_list(auction: Auction, list: Reply) -> List<List<BillLine>> {
+fn check_cutting_list(auction: Auction, buyer_ids: [Text], list: Reply) -> List<List<BillLine>> {
   slab = auction.slab
   var won = List.filled(buyer_names.size, List<BillLine>()), end_mm = 0, worth = 0
   for i in 0..list.int_at("parts.size") {
@@ -607,6 +615,7 @@ fn check_cutting_list(auction: Auction, list: Reply) -> List<List<BillLine>> {
     sent = auction.bids.first_where(sent => sent.id == bid_id) else panic("that bid doesn't stand")
     expect to_mm - from_mm == sent.bid.length_mm and sent.bid.fits(slab, from_mm)
     expect list.text_at("parts.{i}.sale.buyer") == buyer_names[sent.buyer]
+    expect list.text_at("parts.{i}.sale.buyer_id") == buyer_ids[sent.buyer]
     won[sent.buyer].push(BillLine { bid_id, from_mm, to_mm, price_cents: sent.bid.price_cents })
     worth += sent.bid.price_cents * 1000
   }
@@ -646,19 +655,26 @@ test "slabs that close together are each sold for the most, and billed as they w
   set_time_limit(5m)
   with_server(() => {
     var rng = random.new(seed), auctions = List<Auction>()
-    (staff, buyers) = (log_in("yard"), buyer_names.map(name => sign_up(name)))
+    (staff, accounts) = (log_in("yard"), buyer_names.map(name => sign_up_with_id(name)))
+    (buyers, buyer_ids) = (accounts.map(account => account.0), accounts.map(account => account.1))
     for _ in 0..12 { auctions.push(open_auction(edit rng, staff, buyers)) }
     wait(3h)
 
     var owed = List<BillSent>()
     for auction in auctions {
-      won = check_cutting_list(auction, staff.get("/slabs/{auction.id}/cutting-list"))
+      won = check_cutting_list(auction, buyer_ids, staff.get("/slabs/{auction.id}/cutting-list"))
       var bills = List<BillSent>()
       for buyer, pieces in won {
         check_own_bids(auction, buyer, buyers[buyer].get("/slabs/{auction.id}/bids"), pieces)
         if pieces.is_empty() { continue }
         total_cents = pieces.sum(piece => piece.price_cents)
-        bills.push(BillSent { slab_id: auction.id, buyer: buyer_names[buyer], pieces, total_cents })
+        bills.push(BillSent {
+          slab_id: auction.id,
+          buyer: buyer_names[buyer],
+          buyer_id: buyer_ids[buyer],
+          pieces,
+          total_cents,
+        })
       }
 
       expect bills_in(staff.get("/slabs/{auction.id}/bills")).sorted_by(bill => bill.buyer[..])
