@@ -14,7 +14,7 @@
 - **Is the reserve secret?** Here buyers see it, and the leftover values too. That lets a bid that
   could never win be refused at once, while its buyer can still mend it.
 - **Who may bid?** Here anyone who signs up. Nothing checks that they can pay, and nothing stops one
-  person from using many accounts, or a name that looks just like another buyer's on a bill. A few
+  person from using many accounts. A few
   accounts can also fill a small server's memory for a day, by bidding and withdrawing with
   idempotency keys, and then everyone's bids get 507. The alternative is for staff to approve buyers,
   or to limit each one's writes.
@@ -28,7 +28,8 @@
 1. My piece is as long as I asked, and meets my width and flaw limits along its whole length.
 2. Pieces, saw cuts and leftovers add up exactly to the slab's length, and no wood is sold twice.
 3. Nothing is sold for less than the yard's reserve for that stretch.
-4. I'm billed once for each piece that I won, at the price that I bid, and for nothing else.
+4. I'm billed once for each piece that I won, at the price that I bid, and for nothing else. My sales
+   and bills have my id, so they can't be taken for someone else's.
 5. Nobody else sees my bid before closing, not even staff. Afterward staff see it only if it won.
    A full slab tells how many bids it has, but not whose they are or what they offer.
 6. No bid is made, changed or withdrawn after closing, and a cutting list never changes.

@@ -66,6 +66,8 @@ curl -s $api/bills --oauth2-bearer $ann
 - **A bid** limits the knots that are even partly in the piece (`max_knots`), the total length of crack
   in it (`max_crack_mm`), and optionally the size of any one knot (`max_knot_mm`). A winner pays what
   they bid.
+- **A bill,** like a sale on a cutting list, has its `buyer`'s name and their `buyer_id`, which is the
+  id that `/join` gave. Go by the id, since two names can look alike.
 - **The plan** earns the most in prices plus the value of kept leftovers. If the search can't show
   that, `is_best` is false, and `max_missed_cents` is the most that another plan could add. A hundred
   bids for pieces of 0.3 to 2 m are usually settled exactly within a second. Ten or more short

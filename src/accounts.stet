@@ -1,6 +1,6 @@
 // Signing up, and logging in and out. Accounts aren't deleted, since bids and bills name them.
 import server/http { Anyone, NoLimit, Request, Response, SignedIn }
-import server/members
+import server/members { Member }
 import server/verbs { Verbs }
 import ./state { database }
 
@@ -25,4 +25,8 @@ fn log_in(_: Anyone<NoLimit>, request: Request) -> Response {
 
 fn log_out(caller: SignedIn<Text>, request: Request) -> Response {
   members.log_out(request, caller, database)
+}
+
+pub fn account_of(id: Str) -> Member {
+  database.members().get(id) else panic("an account is never deleted")
 }

@@ -678,7 +678,7 @@ test "slabs that close together are each sold for the most, and billed as they w
       }
 
       expect bills_in(staff.get("/slabs/{auction.id}/bills")).sorted_by(bill => bill.buyer[..])
-        == bills
+        == bills.sorted_by(bill => bill.buyer[..])
       owed += bills
     }
 

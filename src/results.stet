@@ -2,8 +2,10 @@
 import error
 import json { Json }
 import server/http { Request, SignedIn, Staff }
+import server/members { Member }
 import server/verbs { Verbs }
 import ./access
+import ./accounts { account_of }
 import ./bid { reserve_cents }
 import ./bill { Bill, Line, bill_for, winners }
 import ./cutting { Part }
@@ -28,7 +30,13 @@ data PartResponse is Json {
   worth_cents: Int? = none,
 }
 
-data SaleResponse { bid_id: Text, buyer: Text, price_cents: Int, reserve_cents: Int }
+data SaleResponse {
+  bid_id: Text,
+  buyer: Text,
+  buyer_id: Text,
+  price_cents: Int,
+  reserve_cents: Int,
+}
 
 data CuttingListResponse is Json {
   parts: List<PartResponse>,
@@ -74,6 +82,7 @@ fn describe(slab: Slab, survey: Survey, part: Part) -> PartResponse {
     :piece(offer) => result.kind == "piece"
       and result.sale is some(shown)
       and shown.bid_id == offer.id
+      and shown.buyer_id == offer.buyer_id
       and shown.price_cents == offer.bid.price_cents
     :cut => result.kind == "cut" and result.sale is none
     :leftover => result.kind == "leftover" and result.sale is none
@@ -93,7 +102,8 @@ fn describe(slab: Slab, survey: Survey, part: Part) -> PartResponse {
     :piece(offer) => {
       sale = SaleResponse {
         bid_id: offer.id,
-        buyer: name_of(offer.buyer_id),
+        buyer: account_of(offer.buyer_id).name,
+        buyer_id: offer.buyer_id,
         price_cents: offer.bid.price_cents,
         reserve_cents: reserve_cents(slab, from_mm, to_mm),
       }
@@ -103,10 +113,23 @@ fn describe(slab: Slab, survey: Survey, part: Part) -> PartResponse {
   }
 }
 
-data BillResponse { slab_id: Text, buyer: Text, pieces: List<Line>, total_cents: Int }
+// Two buyers' names can look alike, so it's the id that says who owes.
+data BillResponse {
+  slab_id: Text,
+  buyer: Text,
+  buyer_id: Text,
+  pieces: List<Line>,
+  total_cents: Int,
+}
 
-fn response_for(slab_id: Str, buyer: Str, bill: Bill) -> BillResponse {
-  BillResponse { slab_id, buyer, pieces: bill.lines, total_cents: bill.total_cents }
+fn response_for(slab_id: Str, buyer: Member, bill: Bill) -> BillResponse {
+  BillResponse {
+    slab_id,
+    buyer: buyer.name,
+    buyer_id: buyer.id,
+    pieces: bill.lines,
+    total_cents: bill.total_cents,
+  }
 }
 
 data Bills is Json { bills: List<BillResponse> }
@@ -114,7 +137,7 @@ data Bills is Json { bills: List<BillResponse> }
 fn list_bills(caller: Staff<Text>, request: Request, id: Str) -> Bills {
   (_, outcome) = database.read(request, state => closed_slab(caller, state, id))
   bills = winners(outcome.parts)
-    .map(buyer_id => response_for(id, name_of(buyer_id), bill_for(buyer_id, outcome.parts)))
+    .map(buyer_id => response_for(id, account_of(buyer_id), bill_for(buyer_id, outcome.parts)))
   Bills { bills }
 }
 
@@ -122,7 +145,7 @@ data PageOfBills { bills: List<BillResponse>, next: Text? }
 PageOfBills is Json { writes_null = true }
 
 fn list_own_bills(caller: SignedIn<Text>, request: Request, paging: Paging) -> PageOfBills {
-  buyer = name_of(caller.id)
+  buyer = account_of(caller.id)
   database.read(request, state => {
     won = state.outcomes.all_with_key(it => it.winner, caller.id).reversed()
     page = won.page(
@@ -132,8 +155,4 @@ fn list_own_bills(caller: SignedIn<Text>, request: Request, paging: Paging) -> P
     )
     PageOfBills { bills: page.items, next: page.next }
   })
-}
-
-fn name_of(buyer_id: Str) -> Text {
-  database.members().get(buyer_id)?.name else panic("an account is never deleted")
 }
