@@ -47,6 +47,8 @@ curl -s $api/bills --oauth2-bearer $ann
 | Route | Who | What it does |
 |-|-|-|
 | `POST /join`, `/login`, `/logout` | anyone | Accounts. The first two return a bearer token |
+| `GET /me` | signed in | Their own account: its `id`, `name` and `standing` |
+| `POST /buyers/:id/approve`, `/suspend` | staff | Sets a buyer's standing, logs the change, and returns the account |
 | `GET /slabs`, `/slabs/:id` | anyone | A slab's `status` is open, closing, closed or canceled |
 | `POST /slabs` | staff | Lists a slab, which closes by itself at `closes_at` |
 | `POST /slabs/:id/cancel` | staff | Calls the sale off, before closing |
@@ -60,6 +62,7 @@ curl -s $api/bills --oauth2-bearer $ann
 `GET /slabs` and `GET /bills` take `limit`, and `from`, which is the last page's `next`. Send an
 `idempotency-key` header to make a write safe to repeat. `GET /healthz` says that the server is up.
 
+- **A standing** is `waiting` for a new buyer, and then `approved` or `suspended`. Staff's is `staff`.
 - **A slab** is measured in millimetres from its butt end, and money is in cents. Its stretches run
   end to end, each with its narrowest width. A flaw is a `knot` or a `crack`. `kerf_mm` is what one cut
   removes, and a leftover under `min_leftover_mm` is scrap, which is worth nothing.

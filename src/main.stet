@@ -13,6 +13,7 @@ import ./access
 import ./accounts
 import ./bid { max_bids_per_slab }
 import ./bids
+import ./buyers
 import ./closing
 import ./lots
 import ./plan
@@ -37,6 +38,7 @@ claim never uses access.unseal except [closing.make_plan]
 
 fn add_routes(edit router: http.Router<Text>, effort: Int) {
   accounts.add_routes(edit router)
+  buyers.add_routes(edit router)
   lots.add_routes(edit router)
   bids.add_routes(edit router)
   results.add_routes(edit router)

@@ -552,6 +552,64 @@ test "a slab closes even if its bids are hard to plan" {
   })
 }
 
+// ## Standings
+
+// `action` is "approve" or "suspend".
+fn decide(staff: TestClient, action: Str, id: Str) -> Reply {
+  staff.post("/buyers/{id}/{action}", "")
+}
+
+fn standing_of(caller: TestClient) -> Text { caller.get("/me").text_at("standing") }
+
+fn account_json(id: Str, name: Str, standing: Str) -> Text {
+  json.object().put("id", id).put("name", name).put("standing", standing).finish()
+}
+
+test "staff set a buyer's standing from any other, and it outlasts a crash" {
+  with_server(() => {
+    (staff, (ann, id)) = (log_in("yard"), sign_up_with_id("ann"))
+    expect ann.get("/me").body == account_json(id, "ann", "waiting")
+    expect standing_of(staff) == "staff" and anonymous().get("/me").status() == 401
+    for _ in 0..3 {
+      (action, standing) = each(("approve", "approved"), ("suspend", "suspended"))
+      reply = decide(staff, action, id)
+      expect reply.status() == 200 and reply.body == account_json(id, "ann", standing)
+      expect standing_of(ann) == standing
+      kill()
+      start([])
+      expect standing_of(ann) == standing
+    }
+  })
+}
+
+test "only staff set a standing, and only a buyer's" {
+  action = each("approve", "suspend")
+  with_server(() => {
+    (staff, (cy, cys_id)) = (log_in("yard"), sign_up_with_id("cy"))
+    expect decide(cy, action, cys_id).status() == 403
+    expect decide(anonymous(), action, cys_id).status() == 401
+    expect decide(staff, action, staff.get("/me").text_at("id")).status() == 404
+    expect decide(staff, action, "nobody").status() == 404
+    expect standing_of(cy) == "waiting" and standing_of(staff) == "staff"
+  })
+}
+
+test "the log has each change of standing, and who made it" {
+  with_server(() => {
+    (staff, (_, id)) = (log_in("yard"), sign_up_with_id("ann"))
+    (staff_id, since) = (staff.get("/me").text_at("id"), checkpoint())
+    for action in ["approve", "approve", "suspend", "suspend", "approve"] {
+      _ = decide(staff, action, id)
+    }
+
+    lines = since.log_lines().filter(line => line.contains(id))
+    expect lines.size == 3
+    for i, standing in ["approved", "suspended", "approved"] {
+      expect lines[i].ends_with("{json.quote(staff_id)} {standing} buyer {id}")
+    }
+  })
+}
+
 // ## Generated auctions, checked against what was sent to the server
 
 // These look alike, so only their ids can tell a reader who won.
@@ -729,6 +787,8 @@ fn set_up_customer(name: Str) -> Customer {
       "POST /slabs/:id/cancel",
       "GET /slabs/:id/cutting-list",
       "GET /slabs/:id/bills",
+      "POST /buyers/:id/approve",
+      "POST /buyers/:id/suspend",
     ],
     leavers: [(spare, spare.new_request("POST", "/logout", ""))],
   }

@@ -64,12 +64,19 @@ pub OutcomeIndexes is store.Indexes<Text, Private<Outcome>> {
   }
 }
 
+// Whether the yard lets a buyer bid. Staff have no standing.
+pub type Standing = waiting | approved | suspended
+
 pub type State {
   pub lots: store.Table<Text, Lot, store.InMemory, LotIndexes> = store.Table(),
   // by lot
   pub outcomes: store.Table<Text, Private<Outcome>, store.InMemory, OutcomeIndexes> = store.Table(),
   pub bids: store.Table<(Text, Text, Text), Private<Bid>> = store.Table(),  // by lot, buyer and id
+  pub standings: store.Table<Text, Standing> = store.Table(),               // by buyer
 }
+
+// A buyer has no row until staff have decided about them.
+pub fn State.standing_of(self, buyer_id: Str) -> Standing { @standings.get(buyer_id) else :waiting }
 
 pub State is store.Tables
 
@@ -80,7 +87,8 @@ pub State is saved_state.Stored {
   keeps_jobs = true
 
   fn rules(before: State, after: State, edit tx: Tx) {
-    State { lots, outcomes, bids } = after  // A new table won't compile until it's listed here.
+    // A new table won't compile until it's listed here.
+    State { lots, outcomes, bids, standings } = after
 
     lots_in_order = lots.all_changes(before.lots, (_, old_lot, new_lot) => {
       may_become(old_lot, new_lot, tx.role >= staff_role, tx.now)
@@ -131,6 +139,21 @@ pub State is saved_state.Stored {
 
     kept_bids_within_limit = tx.keeps_rule("a slab's bids are within the limit", bids_within_limit)
     proved require kept_bids_within_limit
+
+    only_staff_decide = standings.all_changes(before.standings, (_, _, _) => tx.role >= staff_role)
+    kept_only_staff_decide = tx.keeps_rule("only staff change a standing", only_staff_decide)
+    proved require kept_only_staff_decide
+
+    standings_change_alone = standings.all_changes(before.standings, (_, _, _) => false)
+      or (lots.all_changes(before.lots, (_, _, _) => false)
+        and outcomes.all_changes(before.outcomes, (_, _, _) => false)
+        and bids.all_changes(before.bids, (_, _, _) => false))
+
+    kept_standings_change_alone = tx.keeps_rule(
+      "a change of standing touches no slab, bid or cutting list",
+      standings_change_alone,
+    )
+    proved require kept_standings_change_alone
   }
 }
 

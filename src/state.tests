@@ -186,3 +186,33 @@ test "only staff cancel a slab, and only before closing" {
   expect not is_allowed(listed(), "yard", closing_time, state => set_status(edit state, :canceled))
   expect not is_allowed(being_closed(), "yard", early, state => set_status(edit state, :canceled))
 }
+
+test "only staff change a standing" {
+  (user_id, to) = (each("yard", "ann", "bo", ""), each(Standing.approved, Standing.suspended))
+  expect is_allowed(State {}, user_id, early, state => state.standings.put("ann", to))
+    == (user_id == "yard")
+
+  var decided = State {}
+  decided.standings.put("ann", to)
+  expect is_allowed(decided, user_id, early, state => state.standings.remove("ann"))
+    == (user_id == "yard")
+}
+
+// Each of these edits is allowed by itself.
+test "a change of standing touches no slab, bid or cutting list" {
+  var with_yards_bid = listed()
+  add_bid(edit with_yards_bid, "yard", "yard")
+  suspends = each(false, true)
+  touched = each("slab", "bid", "cutting list")
+  before = if touched == "cutting list" { being_closed() } else { with_yards_bid }
+  was_allowed = is_allowed(before, "yard", early, state => {
+    if suspends { state.standings.put("ann", :suspended) }
+    match touched {
+      "slab" => set_status(edit state, :canceled)
+      "bid" => state.bids.remove(("walnut", "yard", "1"))
+      else => sell(edit state, anns_offer())
+    }
+  })
+
+  expect was_allowed == not suspends
+}
