@@ -48,6 +48,7 @@ curl -s $api/bills --oauth2-bearer $ann
 |-|-|-|
 | `POST /join`, `/login`, `/logout` | anyone | Accounts. The first two return a bearer token |
 | `GET /me` | signed in | Their own account: its `id`, `name` and `standing` |
+| `GET /buyers` | staff | The buyers in the order that they joined, or just those with one `standing` |
 | `POST /buyers/:id/approve`, `/suspend` | staff | Sets a buyer's standing, logs the change, and returns the account |
 | `GET /slabs`, `/slabs/:id` | anyone | A slab's `status` is open, closing, closed or canceled |
 | `POST /slabs` | staff | Lists a slab, which closes by itself at `closes_at` |
@@ -59,7 +60,7 @@ curl -s $api/bills --oauth2-bearer $ann
 | `GET /slabs/:id/cutting-list` | staff | Each piece, cut, leftover and scrap, from the butt end |
 | `GET /slabs/:id/bills` | staff | Every winner's bill |
 
-`GET /slabs` and `GET /bills` take `limit`, and `from`, which is the last page's `next`. Send an
+`GET /slabs`, `/buyers` and `/bills` take `limit`, and `from`, which is the last page's `next`. Send an
 `idempotency-key` header to make a write safe to repeat. `GET /healthz` says that the server is up.
 
 - **A standing** is `waiting` for a new buyer, and then `approved` or `suspended`. Staff's is `staff`.

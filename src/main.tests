@@ -610,6 +610,73 @@ test "the log has each change of standing, and who made it" {
   })
 }
 
+data AccountSent is json.Json { id: Text, name: Text, standing: Text }
+
+// Follows `next` to the end, and returns the buyers on each page.
+fn pages_of_buyers(staff: TestClient, query: Str) -> List<List<AccountSent>> {
+  var pages = List<List<AccountSent>>(), from: Text = ""
+  loop {
+    page = staff.get("/buyers?{query}&from={from}")
+    pages.push(json.decode<List<AccountSent>>(page.json_at("buyers")))
+    if page.json_at("next") == "null" { return pages }
+    expect page.text_at("next") != from
+    from = page.text_at("next")
+  }
+}
+
+fn names_listed(staff: TestClient, query: Str) -> List<List<Text>> {
+  pages_of_buyers(staff, query).map(page => page.map(buyer => buyer.name))
+}
+
+test "staff list the buyers, or just those of one standing" {
+  with_server(() => {
+    (staff, (ann, anns_id)) = (log_in("yard"), sign_up_with_id("ann"))
+    _ = decide(staff, "approve", anns_id)
+    _ = decide(staff, "suspend", sign_up_with_id("bo").1)
+    _ = (sign_up_with_id("cy"), sign_up_with_id("di"))
+    expect names_listed(staff, "") == [["ann", "bo", "cy", "di"]]
+    expect names_listed(staff, "standing=waiting&limit=1") == [["cy"], ["di"]]
+    for query in ["standing=staff", "standing=", "standing=Waiting", "limit=0", "limit=201"] {
+      expect staff.get("/buyers?{query}").status() == 400
+    }
+
+    expect ann.get("/buyers").status() == 403
+    before = staff.get("/buyers").body
+    expect staff.get("/buyers?from=nonsense").body == before
+    start([])
+    expect staff.get("/buyers").body == before
+  })
+}
+
+test "each buyer is listed once, on full pages, wherever staff come among them" (seed: u64) {
+  set_time_limit(120s)
+  with_server(() => {
+    var rng = random.new(seed), joined = List<AccountSent>()
+    staff = log_in("yard")
+    for i in 0..rng.below(8) {
+      if rng.below(4) == 0 {
+        start(["STAFF_NAME=clerk{i}"])
+        continue
+      }
+
+      id = sign_up_with_id("buyer{i}").1
+      (action, standing) =
+        [("", "waiting"), ("approve", "approved"), ("suspend", "suspended")][rng.below(3)]
+      if action != "" { _ = decide(staff, action, id) }
+      joined.push(AccountSent { id, name: "buyer{i}", standing })
+    }
+
+    limit = 1 + rng.below(3)
+    for standing in ["", "waiting", "approved", "suspended"] {
+      wanted = joined.filter(buyer => standing == "" or buyer.standing == standing)
+      filter = if standing == "" { "" } else { "&standing={standing}" }
+      pages = pages_of_buyers(staff, "limit={limit}{filter}")
+      expect pages
+        == if wanted.is_empty() { [[]] } else { wanted.chunks(limit).map(page => copy page) }
+    }
+  })
+}
+
 // ## Generated auctions, checked against what was sent to the server
 
 // These look alike, so only their ids can tell a reader who won.
@@ -787,6 +854,7 @@ fn set_up_customer(name: Str) -> Customer {
       "POST /slabs/:id/cancel",
       "GET /slabs/:id/cutting-list",
       "GET /slabs/:id/bills",
+      "GET /buyers",
       "POST /buyers/:id/approve",
       "POST /buyers/:id/suspend",
     ],
