@@ -23,6 +23,8 @@ api=http://127.0.0.1:8080
 field() { grep -o "\"$1\":\"[^\"]*" | head -1 | cut -d'"' -f4; }
 yard=$(curl -s $api/login --json '{"name": "yard", "password": "a long password"}' | field token)
 ann=$(curl -s $api/join --json '{"name": "ann", "password": "another password"}' | field token)
+ann_id=$(curl -s $api/me --oauth2-bearer $ann | field id)
+curl -s -X POST $api/buyers/$ann_id/approve --oauth2-bearer $yard
 
 slab=$(curl -s $api/slabs --oauth2-bearer $yard --json '{
   "name": "Walnut 7", "closes_at": "'$(date -u -d '10 seconds' +%FT%TZ)'",

@@ -31,9 +31,17 @@ fn with_three_bids_per_slab(scene: fn()) {
   scenarios.run(main, settings: usual_settings + ["MAX_BIDS_PER_SLAB=3"], scene)
 }
 
+// Returns a buyer whom staff have approved.
 fn sign_up(name: Str) -> TestClient { sign_up_with_id(name).0 }
 
 fn sign_up_with_id(name: Str) -> (TestClient, Text) {
+  (buyer, id) = join(name)
+  expect decide(log_in("yard"), "approve", id).status() == 200
+  (buyer, id)
+}
+
+// Returns a buyer who's waiting, and their id.
+fn join(name: Str) -> (TestClient, Text) {
   reply = anonymous().post("/join", "name={name}&password={name}+password", :form)
   (as_user(name).with_login(reply), reply.text_at("id"))
 }
@@ -567,7 +575,7 @@ fn account_json(id: Str, name: Str, standing: Str) -> Text {
 
 test "staff set a buyer's standing from any other, and it outlasts a crash" {
   with_server(() => {
-    (staff, (ann, id)) = (log_in("yard"), sign_up_with_id("ann"))
+    (staff, (ann, id)) = (log_in("yard"), join("ann"))
     expect ann.get("/me").body == account_json(id, "ann", "waiting")
     expect standing_of(staff) == "staff" and anonymous().get("/me").status() == 401
     for _ in 0..3 {
@@ -585,7 +593,7 @@ test "staff set a buyer's standing from any other, and it outlasts a crash" {
 test "only staff set a standing, and only a buyer's" {
   action = each("approve", "suspend")
   with_server(() => {
-    (staff, (cy, cys_id)) = (log_in("yard"), sign_up_with_id("cy"))
+    (staff, (cy, cys_id)) = (log_in("yard"), join("cy"))
     expect decide(cy, action, cys_id).status() == 403
     expect decide(anonymous(), action, cys_id).status() == 401
     expect decide(staff, action, staff.get("/me").text_at("id")).status() == 404
@@ -596,7 +604,7 @@ test "only staff set a standing, and only a buyer's" {
 
 test "the log has each change of standing, and who made it" {
   with_server(() => {
-    (staff, (_, id)) = (log_in("yard"), sign_up_with_id("ann"))
+    (staff, (_, id)) = (log_in("yard"), join("ann"))
     (staff_id, since) = (staff.get("/me").text_at("id"), checkpoint())
     for action in ["approve", "approve", "suspend", "suspend", "approve"] {
       _ = decide(staff, action, id)
@@ -630,10 +638,10 @@ fn names_listed(staff: TestClient, query: Str) -> List<List<Text>> {
 
 test "staff list the buyers, or just those of one standing" {
   with_server(() => {
-    (staff, (ann, anns_id)) = (log_in("yard"), sign_up_with_id("ann"))
+    (staff, (ann, anns_id)) = (log_in("yard"), join("ann"))
     _ = decide(staff, "approve", anns_id)
-    _ = decide(staff, "suspend", sign_up_with_id("bo").1)
-    _ = (sign_up_with_id("cy"), sign_up_with_id("di"))
+    _ = decide(staff, "suspend", join("bo").1)
+    _ = (join("cy"), join("di"))
     expect names_listed(staff, "") == [["ann", "bo", "cy", "di"]]
     expect names_listed(staff, "standing=waiting&limit=1") == [["cy"], ["di"]]
     for query in ["standing=staff", "standing=", "standing=Waiting", "limit=0", "limit=201"] {
@@ -659,7 +667,7 @@ test "each buyer is listed once, on full pages, wherever staff come among them" 
         continue
       }
 
-      id = sign_up_with_id("buyer{i}").1
+      id = join("buyer{i}").1
       (action, standing) =
         [("", "waiting"), ("approve", "approved"), ("suspend", "suspended")][rng.below(3)]
       if action != "" { _ = decide(staff, action, id) }

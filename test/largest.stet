@@ -6,7 +6,7 @@ import random
 import tasks
 import time
 import web
-import ./yard { Bills, CuttingList, Listed, Placed, signed_in, start, wait_past }
+import ./yard { Bills, CuttingList, Listed, Placed, approved_buyer, signed_in, start, wait_past }
 
 const length_mm = 20_000
 
@@ -53,7 +53,7 @@ fn place_bids(buyer: web.Client, slab_id: Str, seed: Int) {
 fn main() {
   var server = start(), buyers = List<web.Client>()
   staff = signed_in("/login", "yard")
-  for i in 0..51 { buyers.push(signed_in("/join", "buyer{i}")) }
+  for i in 0..51 { buyers.push(approved_buyer(staff, "buyer{i}")) }
 
   slab_id = staff.post_json<Listed>("/slabs", largest_slab(Clock.now() + 20s)).id
   _ = tasks.map_index(50, i => place_bids(buyers[i], slab_id, i))

@@ -4,7 +4,7 @@ import json
 import random
 import time
 import web
-import ./yard { Bills, CuttingList, Listed, Placed, signed_in, start, wait_past }
+import ./yard { Bills, CuttingList, Listed, Placed, approved_buyer, signed_in, start, wait_past }
 
 fn list_slab(staff: web.Client, length_mm: Int) -> Text {
   lot: Text = """
@@ -52,7 +52,7 @@ fn sales_of(staff: web.Client, slab_id: Str) -> Int {
 fn main() {
   server = start([exec.Variable { name: "STET_MEMORY", value: "64M" }])
   staff = signed_in("/login", "yard")
-  buyers = List.filled_by(4, i => signed_in("/join", "buyer{i}"))
+  buyers = List.filled_by(4, i => approved_buyer(staff, "buyer{i}"))
 
   // One buyer's bids are enough to need 100 MB.
   slab_id = list_slab(staff, 3000)

@@ -7,6 +7,7 @@ import web
 
 data Login is Json { name: Text, password: Text }
 data Session is Json { token: Text }
+pub data Account is Json { id: Text, standing: Text }
 pub data Listed is Json { id: Text, status: Text }
 pub data Placed is Json { id: Text }
 pub data Part is Json { kind: Text, length_mm: Int }
@@ -38,6 +39,12 @@ pub fn signed_in(path: Url, name: Str) -> web.Client {
   token = client.post_json<Session>(path, json.encode(Login { name, password })).token
   client.auth = web.bearer_from_secret(copy token, url)
   client
+}
+
+pub fn approved_buyer(staff: web.Client, name: Str) -> web.Client {
+  buyer = signed_in("/join", name)
+  _ = staff.post_json<Account>("/buyers/{buyer.get_json<Account>("/me").id}/approve", "\{}")
+  buyer
 }
 
 pub fn wait_past(status: Str, staff: web.Client, slab_id: Str) {
