@@ -685,6 +685,31 @@ test "each buyer is listed once, on full pages, wherever staff come among them" 
   })
 }
 
+// ## Who may bid
+
+fn is_not_approved(reply: Reply) -> Bool {
+  reply.status() == 403 and reply.text_at("error") == "not_approved"
+}
+
+test "fifty strangers can't shut a real buyer out of a sale" {
+  set_time_limit(120s)
+  with_server(() => {
+    (slab, ann) = (list_plain(log_in("yard")), sign_up("ann"))
+    var refused = 0
+    for i in 0..50 {
+      (stranger, _) = join("stranger{i}")
+      for _ in 0..20 {
+        if is_not_approved(bid_on(slab, stranger, 3000, 400, 120_000)) { refused += 1 }
+      }
+    }
+
+    expect bid_on(slab, ann, 3000, 400, 500_000).status() == 201
+    expect refused == 1000
+    wait(3h)
+    expect ann.get("/bills").int_at("bills.0.total_cents") == 500_000
+  })
+}
+
 // ## Generated auctions, checked against what was sent to the server
 
 // These look alike, so only their ids can tell a reader who won.
