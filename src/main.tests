@@ -710,6 +710,16 @@ test "fifty strangers can't shut a real buyer out of a sale" {
   })
 }
 
+test "staff can't bid in a sale that they could cancel" {
+  with_server(() => {
+    staff = log_in("yard")
+    slab = list_plain(staff)
+    expect is_not_approved(bid_on(slab, staff, 1000, 400, 50_000))
+    wait(3h)
+    expect parts_of(staff.get("{slab}/cutting-list")) == ["leftover 0-3000"]
+  })
+}
+
 // ## Generated auctions, checked against what was sent to the server
 
 // These look alike, so only their ids can tell a reader who won.
