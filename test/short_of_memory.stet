@@ -1,35 +1,15 @@
 // Closes slabs on a server that hasn't the memory for a full search.
 import exec
-import json
 import random
-import time
 import web
-import ./yard { Bills, CuttingList, Listed, Placed, approved_buyer, signed_in, start, wait_past }
-
-fn list_slab(staff: web.Client, length_mm: Int) -> Text {
-  lot: Text = """
-    \{"name": "Plain", "closes_at": "{time.format(Clock.now() + 15s)}", "slab": \{
-      "length_mm": {length_mm}, "kerf_mm": 4, "min_leftover_mm": 500, "flaws": [],
-      "stretches": [\{"from_mm": 0, "to_mm": {length_mm}, "width_mm": 500,
-        "reserve_cents_per_m": 10000, "leftover_cents_per_m": 10000}]}}
-    """
-  staff.post_json<Listed>("/slabs", lot).id
-}
-
-fn place_bid(buyer: web.Client, slab_id: Str, length_mm: Int, price_cents: Int) {
-  bid = json.object()
-    .put("length_mm", length_mm)
-    .put("min_width_mm", 1)
-    .put("max_knots", 0)
-    .put("max_crack_mm", 0)
-    .put("price_cents", price_cents)
-  _ = buyer.post_json<Placed>("/slabs/{slab_id}/bids", bid.finish())
+import ./yard {
+  Bills, CuttingList, approved_buyer, list_slab, place_bid, signed_in, start, wait_past,
 }
 
 // Short pieces have the most layouts to choose among.
 fn open_hard_auction(staff: web.Client, buyers: [web.Client], seed: Int) -> Text {
   var rng = random.new(u64(seed))
-  slab_id = list_slab(staff, 2000 + rng.below(18_001))
+  slab_id = list_slab(staff, 2000 + rng.below(18_001), 15s)
   for buyer in buyers[..1 + rng.below(buyers.size)] {
     for _ in 0..20 {
       length_mm = 1 + rng.below(100)
@@ -55,7 +35,7 @@ fn main() {
   buyers = List.filled_by(4, i => approved_buyer(staff, "buyer{i}"))
 
   // One buyer's bids are enough to need 100 MB.
-  slab_id = list_slab(staff, 3000)
+  slab_id = list_slab(staff, 3000, 15s)
   for i in 0..20 { place_bid(buyers[0], slab_id, 1 + i, 1000 + i) }
 
   var slab_ids: List<Text> = [slab_id], sales_cents = 0, billed_cents = 0

@@ -3,6 +3,7 @@ import exec
 import json { Json }
 import settings
 import tasks
+import time
 import web
 
 data Login is Json { name: Text, password: Text }
@@ -45,6 +46,30 @@ pub fn approved_buyer(staff: web.Client, name: Str) -> web.Client {
   buyer = signed_in("/join", name)
   _ = staff.post_json<Account>("/buyers/{buyer.get_json<Account>("/me").id}/approve", "\{}")
   buyer
+}
+
+pub fn list_slab(staff: web.Client, length_mm: Int, open_for: Duration) -> Text {
+  lot: Text = """
+    \{"name": "Plain", "closes_at": "{time.format(Clock.now() + open_for)}", "slab": \{
+      "length_mm": {length_mm}, "kerf_mm": 4, "min_leftover_mm": 500, "flaws": [],
+      "stretches": [\{"from_mm": 0, "to_mm": {length_mm}, "width_mm": 500,
+        "reserve_cents_per_m": 10000, "leftover_cents_per_m": 10000}]}}
+    """
+  staff.post_json<Listed>("/slabs", lot).id
+}
+
+pub fn plain_bid(length_mm: Int, price_cents: Int) -> Text {
+  json.object()
+    .put("length_mm", length_mm)
+    .put("min_width_mm", 1)
+    .put("max_knots", 0)
+    .put("max_crack_mm", 0)
+    .put("price_cents", price_cents)
+    .finish()
+}
+
+pub fn place_bid(buyer: web.Client, slab_id: Str, length_mm: Int, price_cents: Int) {
+  _ = buyer.post_json<Placed>("/slabs/{slab_id}/bids", plain_bid(length_mm, price_cents))
 }
 
 pub fn wait_past(status: Str, staff: web.Client, slab_id: Str) {
