@@ -7,7 +7,7 @@ import server/access_test { Customer }
 import server/request_search
 import server/scenarios {
   Reply, TestClient, anonymous, as_user, becomes_true, checkpoint, kill, move_clock, served_routes,
-  start, wait,
+  start, stored_rows, wait,
 }
 import server/two_worlds
 import ./bid { Bid, max_price_cents }
@@ -717,6 +717,94 @@ test "staff can't bid in a sale that they could cancel" {
     expect is_not_approved(bid_on(slab, staff, 1000, 400, 50_000))
     wait(3h)
     expect parts_of(staff.get("{slab}/cutting-list")) == ["leftover 0-3000"]
+  })
+}
+
+// What a test has done with one account.
+data Bidder {
+  client: TestClient,
+  id: Text,
+  standing: Text,
+  accepted: List<(Text, Text)> = [],  // each bid's idempotency key and first reply
+  live_bids: List<Text> = [],
+}
+
+// Makes a new bid, which may be too low or too long, or on a slab that's full or canceled.
+fn try_bid(
+  edit rng: random.Rng,
+  edit bidder: Bidder,
+  key: Str,
+  slab: Str,
+  canceled: Str,
+  is_full: Bool,
+) {
+  (target, length_mm, cents, usual_refusal) = match rng.below(6) {
+    0 => (canceled, 1000, 50_000, "bidding_ended")
+    1 => (slab, 3001, 500_000, "does_not_fit")
+    2 => (slab, 1000, 5, "under_reserve")
+    else => (slab, 1000, 50_000, if is_full { "slab_full" } else { "" })
+  }
+
+  before = stored_rows()
+  reply = bid_on(target, bidder.client.with_header("idempotency-key", key), length_mm, 400, cents)
+  if bidder.standing != "approved" {
+    expect is_not_approved(reply) and stored_rows() == before
+  } else if usual_refusal != "" {
+    expect reply.text_at("error") == usual_refusal
+  } else {
+    bidder.accepted.push((key, reply.body))
+    bidder.live_bids.push(reply.text_at("id"))
+  }
+}
+
+test "whatever came before, a bid is taken just from an approved buyer, and others store nothing" (
+  seed: u64,
+) {
+  set_time_limit(5m)
+  with_three_bids_per_slab(() => {
+    var rng = random.new(seed), bidders = List<Bidder>()
+    staff = log_in("yard")
+    (slab, canceled) = (list_plain(staff), list_plain(staff))
+    _ = staff.post("{canceled}/cancel", "")
+    bidders.push(Bidder { client: staff, id: staff.get("/me").text_at("id"), standing: "staff" })
+    for name in ["ann", "bo", "cy"] {
+      (client, id) = join(name)
+      bidders.push(Bidder { client, id, standing: "waiting" })
+    }
+
+    for step in 0..60 {
+      is_full = bidders.sum(bidder => bidder.live_bids.size) == 3
+      edit bidder = bidders[rng.below(bidders.size)]
+      match rng.below(8) {
+        0 | 1 => {
+          (action, standing) = if rng.below(3) == 0 {
+            ("suspend", "suspended")
+          } else {
+            ("approve", "approved")
+          }
+
+          _ = decide(staff, action, bidder.id)
+          if bidder.standing != "staff" { bidder.standing = standing }
+        }
+        2 => {
+          (sender, before) = (bidder.client.with_header("idempotency-key", "{step}"), stored_rows())
+          if bidder.live_bids.pop() is some(id) {
+            expect sender.delete("{slab}/bids/{id}").status() == 204
+          } else {
+            expect sender.delete("{slab}/bids/none").status() == 404 and stored_rows() == before
+          }
+        }
+        3 => for (key, first) in bidder.accepted {
+          sender = bidder.client.with_header("idempotency-key", key)
+          expect bid_on(slab, sender, 1000, 400, 50_000).body == first
+        }
+        else => try_bid(edit rng, edit bidder, "{step}", slab, canceled, is_full)
+      }
+    }
+
+    for bidder in bidders {
+      expect results_of(bidder.client, slab).size == bidder.live_bids.size
+    }
   })
 }
 

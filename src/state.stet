@@ -78,6 +78,12 @@ pub type State {
 // A buyer has no row until staff have decided about them.
 pub fn State.standing_of(self, buyer_id: Str) -> Standing { @standings.get(buyer_id) else :waiting }
 
+pub fn State.may_bid(self, user_id: Str, role: Int) -> Bool {
+  claim result == (role < staff_role and @standings.row(user_id) == :approved)
+
+  role < staff_role and @standing_of(user_id) is :approved
+}
+
 pub State is store.Tables
 
 pub const database = saved_state.Database<State>.new()
@@ -124,6 +130,13 @@ pub State is saved_state.Stored {
 
     kept_only_own_bids = tx.keeps_rule("only its buyer makes or withdraws a bid", only_own_bids)
     proved require kept_only_own_bids
+
+    bidders_approved = bids.all_changes(before.bids, ((_, buyer, _), _, new_bid) => {
+      new_bid is none or before.may_bid(buyer, tx.role)
+    })
+
+    kept_bidders_approved = tx.keeps_rule("only an approved buyer bids", bidders_approved)
+    proved require kept_bidders_approved
 
     bids_in_time = bids.all_changes(before.bids, ((id, _, _), _, _) => {
       before.lots.get(id) is some(lot) and lot.takes_bids(tx.now)

@@ -13,6 +13,7 @@ fn walnut() -> Lot {
 fn listed() -> State {
   var state = State {}
   state.lots.insert("walnut", walnut())
+  for buyer in ["ann", "bo"] { state.standings.insert(buyer, :approved) }
   state
 }
 
@@ -58,11 +59,25 @@ test "only its buyer makes or withdraws a bid" {
   expect not is_allowed(with_bid(), "yard", early, remove_bid)
 }
 
+test "only an approved buyer bids, and anyone withdraws" {
+  (user_id, standing) = (each("cy", "yard"), each(Standing.all))
+  var state = listed()
+  if standing is not :waiting { state.standings.insert(user_id, standing) }
+  expect is_allowed(state, user_id, early, next => add_bid(edit next, user_id, user_id))
+    == (user_id == "cy" and standing is :approved)
+
+  add_bid(edit state, user_id, user_id)
+  expect is_allowed(state, user_id, early, next => next.bids.remove(("walnut", user_id, "1")))
+}
+
 test "bids don't change after closing" {
   expect is_allowed(with_bid(), "ann", closing_time - 1ms, remove_bid)
   expect not is_allowed(with_bid(), "ann", closing_time, remove_bid)
   expect not is_allowed(listed(), "ann", closing_time, state => add_bid(edit state, "ann", "ann"))
-  expect not is_allowed(State {}, "ann", early, state => add_bid(edit state, "ann", "ann"))
+
+  var unlisted = listed()
+  unlisted.lots.remove("walnut")
+  expect not is_allowed(unlisted, "ann", early, state => add_bid(edit state, "ann", "ann"))
 }
 
 test "a slab's bids are within the limit" {
