@@ -1,9 +1,9 @@
 # Bids on Part of a Slab
 
 An HTTP service that takes sealed bids for lengths of rare timber, and chooses the saw cuts that earn
-the most from each slab. Staff list a slab with its widths, flaws and reserves, and buyers bid for a
-piece of it. At closing the service produces a cutting list and the winners' bills. NOTES.md has the
-choices that were made where SPEC.md is silent.
+the most from each slab. Staff list a slab with its widths, flaws and reserves, and the buyers whom
+they've approved bid for a piece of it. At closing the service produces a cutting list and the winners'
+bills. NOTES.md has the choices that were made where SPEC.md is silent.
 
 ## Running it
 
@@ -55,7 +55,7 @@ curl -s $api/bills --oauth2-bearer $ann
 | `GET /slabs`, `/slabs/:id` | anyone | A slab's `status` is open, closing, closed or canceled |
 | `POST /slabs` | staff | Lists a slab, which closes by itself at `closes_at` |
 | `POST /slabs/:id/cancel` | staff | Calls the sale off, before closing |
-| `POST /slabs/:id/bids` | buyer | Seals a bid, or gives 422 `does_not_fit` or `under_reserve` |
+| `POST /slabs/:id/bids` | approved buyer | Seals a bid, or gives 422 `does_not_fit` or `under_reserve` |
 | `GET /slabs/:id/bids` | buyer | Their own bids, each pending, won, lost or canceled |
 | `DELETE /slabs/:id/bids/:bid_id` | buyer | Withdraws a bid, before closing |
 | `GET /bills` | buyer | Their own bills, one for each slab that they won part of |
@@ -66,6 +66,10 @@ curl -s $api/bills --oauth2-bearer $ann
 `idempotency-key` header to make a write safe to repeat. `GET /healthz` says that the server is up.
 
 - **A standing** is `waiting` for a new buyer, and then `approved` or `suspended`. Staff's is `staff`.
+  Anyone but an approved buyer gets 403 `not_approved` for a bid, and nothing is stored, not even its
+  key. Suspending stops only new bids. Those already made stand, may win and are billed, and their
+  buyer can still see them, withdraw them, and repeat one by its key to get its first reply. In data
+  from before there were standings, every buyer is `waiting`, and their bids and bills stand.
 - **A slab** is measured in millimetres from its butt end, and money is in cents. Its stretches run
   end to end, each with its narrowest width. A flaw is a `knot` or a `crack`. `kerf_mm` is what one cut
   removes, and a leftover under `min_leftover_mm` is scrap, which is worth nothing.
@@ -79,16 +83,20 @@ curl -s $api/bills --oauth2-bearer $ann
   bids for pieces of 0.3 to 2 m are usually settled exactly within a second. Ten or more short
   pieces from one slab may not be, and the hardest auction that we tried took 35 s and 200 MB.
 - **The limits** for a slab are 20 m, 500 stretches, 500 flaws and 1,000 bids, 20 of them from one buyer.
+- **Approve with care.** Nothing limits an approved buyer's writes, and each one's idempotency key is
+  kept for a day, so a few such buyers could fill a small server's memory. No route changes a password
+  or dismisses staff.
 
 ### What a sealed bid gives away
-- A slab that has all the bids it can take refuses another with 409 `slab_full`. That tells a buyer
-  how many bids the others have made, though not who made them or what they offer. Someone with enough
-  accounts can learn that number at any time, by filling the slab and then withdrawing.
+- A slab that has all the bids it can take refuses another with 409 `slab_full`. That tells an approved
+  buyer how many bids the others have made, though not who made them or what they offer. Someone with
+  enough approved accounts can learn that number at any time, by filling the slab and then withdrawing.
 - An id shows when it was made. If the server's clock is set back, ids count up by one until it catches
   up, so a gap between a buyer's own ids tells how many others were made meanwhile.
 - The plan depends on every bid. So who won, where the pieces lie and `max_missed_cents` can hint at the
   bids that lost, though those are never shown.
-- The log shows who logged in, but not who bid. The files in `DATA` hold every bid unencrypted.
+- The log shows who logged in and whose standing changed, but not who bid. The files in `DATA` hold
+  every bid unencrypted.
 
 ## What's proved, and what isn't
 
@@ -100,9 +108,11 @@ Proved, for every input. The proofs take the store and the other libraries at th
 - **Bills.** A bill has just its buyer's pieces from the cutting list, at the prices that they bid. The
   list of those to bill has each winner once, and nobody else.
 - **Bidding.** A bid passes the check of its terms just if it could be sold some part of the slab. It's
-  then stored as it was made, unless bidding has ended or the buyer or the slab has no room for it.
-  Only its buyer makes or withdraws a bid, and only before closing. Neither touches another bid.
-  No slab takes over 1,000.
+  then stored as it was made, unless its buyer isn't approved, bidding has ended, or the buyer or the
+  slab has no room for it. Only its buyer makes or withdraws a bid, and only before closing. Neither
+  touches another bid. No slab takes over 1,000.
+- **Standings.** No bid is stored for staff, or for a buyer who isn't approved at that moment. Only
+  staff change a standing, and doing so changes no slab, bid or cutting list, and so no bill.
 - **Slabs.** Only staff list or cancel a slab. Its terms never change, and it gets one cutting list,
   which never changes.
 - **Planning.** The planner is given all of the slab's bids and no others, in the order of their ids,
@@ -113,8 +123,8 @@ Proved, for every input. The proofs take the store and the other libraries at th
 - **Sealed bids.** A stored bid can only be opened for its own buyer, or for the planner while its slab
   is being closed. The store's rules are exempt, since they check each sale. Whether a bid or a
   withdrawal is refused, and why, doesn't depend on who else has bid or what they offer. It depends on
-  how many have only through `slab_full`. That proof covers `seal` and `take_back` in src/bids.stet,
-  and no other code that could count or compare stored bids.
+  how many have only through `slab_full`, and then only for an approved buyer. That proof covers `seal`
+  and `take_back` in src/bids.stet, and no other code that could count or compare stored bids.
 
 Checked at every closing: the search itself isn't proved. Its plan has to pass the proved check that
 draws up the cutting list, and each sale has to match a stored bid. If not, nothing is sold, the slab
@@ -131,6 +141,9 @@ Only tested:
   Generated auctions go through the whole server, and its replies are checked against what was sent.
 - That no reply gives away more of a sealed bid than is listed above, on an open, a full and a closed
   slab. How long a reply takes isn't tested.
+- That `not_approved` comes ahead of the other refusals, and that a refused bid or withdrawal stores no
+  idempotency key. That includes 128,000 of them on a server with 64 MB.
+- That `GET /buyers` lists each buyer once, and that each bill has the right `buyer_id`.
 - That the log names no bidder, and that a slab closes on a server with too little memory for the
   full search.
 - That a slab is sold once despite crashes, a full disk and last-moment bids.

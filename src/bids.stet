@@ -60,8 +60,15 @@ fn result_of(bid_id: Str, status: Status, bill: Bill?) -> BidResult {
 }
 
 fn place(caller: SignedIn<Text>, request: Request, id: Str, bid: Bid) -> Response {
-  // A slab's measurements never change, so other writers needn't wait while this is worked out.
   slab = error.found(database.state().lots.get(id)).slab
+
+  // Someone who may not bid is refused before any work is done for them. That takes a write, which
+  // saves nothing, so that a repeat of a bid that was accepted still gets its first reply.
+  if not database.state().may_bid(caller.id, caller.role) {
+    return database.write(request, caller, (_, _) => fail not_approved())
+  }
+
+  // A slab's measurements never change, so other writers needn't wait while this is worked out.
   request.compute(() => check_can_win(slab, bid)) catch refusal {
     // It may be too late to mend the bid. That isn't checked first, since a repeat of a bid that
     // was accepted has to reach the write to get its first reply.
@@ -72,16 +79,18 @@ fn place(caller: SignedIn<Text>, request: Request, id: Str, bid: Bid) -> Respons
   limit = settings.Given<SlabLimit>.get()
   database.write(request, caller, (state, tx) => {
     bid_id = tx.new_id()
-    seal(edit state, (id, tx.user_id, bid_id), bid, tx.now, limit)
+    seal(edit state, (id, tx.user_id, bid_id), tx.role, bid, tx.now, limit)
     Created(BidResponse { id: bid_id, bid, result: :pending }).respond()
   })
 }
 
 // privacy.stet proves what this and `take_back` can give away, so put any new refusal in them.
-pub fn seal(edit state: State, key: BidKey, bid: Bid, now: Moment, limit: SlabLimit) {
-  // A bid that's in time is accepted if there's room, and is stored as it was made.
+pub fn seal(edit state: State, key: BidKey, role: Int, bid: Bid, now: Moment, limit: SlabLimit) {
+  // An approved buyer's bid that's in time is accepted if there's room, and is stored as it was
+  // made.
   claim succeeds
-    == ((old state).lots.row(key.0) is some(lot)
+    == ((old state).may_bid(key.1, role)
+      and (old state).lots.row(key.0) is some(lot)
       and lot.takes_bids(now)
       and (old state).bids.count_in(:under((key.0, key.1))) < max_bids_per_buyer
       and (old state).bids.count_in(:under(key.0)) < limit.max_bids)
@@ -94,6 +103,7 @@ pub fn seal(edit state: State, key: BidKey, bid: Bid, now: Moment, limit: SlabLi
   }
 
   (lot_id, buyer_id, _) = key
+  if not state.may_bid(buyer_id, role) { fail not_approved() }
   check_takes_bids(state, lot_id, now)
   if state.bids.count_under((lot_id, buyer_id)) >= max_bids_per_buyer {
     fail error.conflict("You have {max_bids_per_buyer} bids on this slab.", code: "too_many_bids")
@@ -105,6 +115,10 @@ pub fn seal(edit state: State, key: BidKey, bid: Bid, now: Moment, limit: SlabLi
   }
 
   state.bids.insert(key, Private(buyer_id, bid))
+}
+
+fn not_approved() -> error.Error {
+  error.forbidden("Only a buyer whom the yard has approved may bid.", code: "not_approved")
 }
 
 fn withdraw(caller: SignedIn<Text>, request: Request, id: Str, bid_id: Str) -> Response {

@@ -265,11 +265,11 @@ test "a full slab doesn't tell who filled it, or what they bid" {
     )
 
     // These are under, at and over each secret bid.
-    for outsider in [bo, staff] {
+    for (outsider, refusal) in [(bo, "slab_full"), (staff, "not_approved")] {
       for (length_mm, width_mm, cents) in [(1000, 600, 50_000), (1400, 400, 90_000)] {
         for change in -1..=1 {
           reply = bid_on(slab, outsider, length_mm, width_mm, cents + change)
-          expect reply.text_at("error") == "slab_full"
+          expect reply.text_at("error") == refusal
         }
       }
     }

@@ -6,11 +6,11 @@ import ./bids { BidKey, SlabLimit }
 import ./state { State }
 
 // Every write that reads the table of bids. Add a case for each new one.
-pub type Write = seal(BidKey, Bid, SlabLimit) | take_back(BidKey)
+pub type Write = seal(BidKey, role: Int, Bid, SlabLimit) | take_back(BidKey)
 
 fn Write.key(self) -> BidKey {
   match self {
-    :seal(key, _, _) | :take_back(key) => key
+    :seal(key, _, _, _) | :take_back(key) => key
   }
 }
 
@@ -19,7 +19,7 @@ fn refusal_of(write: Write, state: State, now: Moment) -> error.Error? {
   {
     // allow(lost-edit): only the answer matters.
     match write {
-      :seal(key, bid, limit) => bids.seal(edit trial, key, bid, now, limit)
+      :seal(key, role, bid, limit) => bids.seal(edit trial, key, role, bid, now, limit)
       :take_back(key) => bids.take_back(edit trial, key, now)
     }
   } catch refusal {
@@ -57,7 +57,8 @@ pub fn a_rivals_bid_changes_no_refusal(
   proof_only(identical(before, after))
 }
 
-// A write can't tell that a rival has bid at all, unless that leaves the slab full.
+// A write can't tell that a rival has bid at all, unless it's an approved buyer's bid on a slab
+// that this leaves full.
 pub fn a_new_bid_changes_no_refusal(
   edit state: State,
   write: Write,
@@ -68,7 +69,8 @@ pub fn a_new_bid_changes_no_refusal(
   claim result
 
   if write.key().1 == rivals_key.1 { return proof_only(true) }
-  if write is :seal(key, _, limit)
+  if write is :seal(key, role, _, limit)
+      and state.may_bid(key.1, role)
       and key.0 == rivals_key.0
       and state.bids.count_under(key.0) + 1 >= limit.max_bids {
     return proof_only(true)
