@@ -198,6 +198,17 @@ test "the log doesn't say that Ann has bid" {
   })
 }
 
+test "the log doesn't say that someone who isn't approved has tried to bid" {
+  with_server(() => {
+    slab = list_walnut(log_in("yard"))
+    (ann, anns_id) = join("ann")
+    since = checkpoint()
+    expect is_not_approved(bid_on(slab, ann, 1000, 600, 50_000))
+    wait(1m)
+    expect not since.was_logged(anns_id)
+  })
+}
+
 test "whatever a buyer sends, the log names them only for trying a staff route, and has no bid" {
   with_server(() => {
     staff = log_in("yard")
@@ -689,6 +700,107 @@ test "each buyer is listed once, on full pages, wherever staff come among them" 
 
 fn is_not_approved(reply: Reply) -> Bool {
   reply.status() == 403 and reply.text_at("error") == "not_approved"
+}
+
+test "a buyer's bids are refused until staff approve her, and use up no key" {
+  with_server(() => {
+    (staff, (ann, id)) = (log_in("yard"), join("ann"))
+    (slab, canceled) = (list_plain(staff), list_plain(staff))
+    _ = staff.post("{canceled}/cancel", "")
+    with_key = ann.with_header("idempotency-key", "first")
+    expect standing_of(ann) == "waiting"
+    expect is_not_approved(bid_on(slab, with_key, 1000, 400, 50_000))
+    expect is_not_approved(bid_on(slab, ann, 1000, 400, 5))
+    expect is_not_approved(bid_on(slab, ann, 3001, 400, 500_000))
+    expect is_not_approved(bid_on(canceled, ann, 1000, 400, 50_000))
+
+    _ = decide(staff, "approve", id)
+    expect bid_on(slab, with_key, 1000, 400, 50_000).status() == 201
+    wait(3h)
+    expect ann.get("/bills").int_at("bills.0.total_cents") == 50_000
+  })
+}
+
+test "only an approved buyer learns that a slab is full" {
+  scenarios.run(main, settings: usual_settings + ["MAX_BIDS_PER_SLAB=1"], () => {
+    (staff, (waiting, _), (suspended, id)) = (log_in("yard"), join("cy"), join("di"))
+    _ = decide(staff, "suspend", id)
+    (full, empty) = (list_plain(staff), list_plain(staff))
+    expect bid_on(full, sign_up("ann"), 1000, 400, 50_000).status() == 201
+    refused = bid_on(full, sign_up("bo"), 1000, 400, 50_000)
+    expect refused.status() == 409 and refused.text_at("error") == "slab_full"
+    for outsider in [waiting, suspended, staff] {
+      reply = bid_on(full, outsider, 1000, 400, 50_000)
+      expect is_not_approved(reply)
+      expect reply.body == bid_on(empty, outsider, 1000, 400, 50_000).body
+    }
+  })
+}
+
+test "suspending a buyer stops only her new bids" {
+  with_server(() => {
+    (staff, (ann, id)) = (log_in("yard"), sign_up_with_id("ann"))
+    (slab, with_key) = (list_plain(staff), ann.with_header("idempotency-key", "first"))
+    first = bid_on(slab, with_key, 1000, 400, 50_000)
+    second = bid_on(slab, ann, 500, 400, 30_000).text_at("id")
+    bids = ann.get("{slab}/bids").body
+    expect decide(staff, "suspend", id).body == account_json(id, "ann", "suspended")
+    expect ann.get("{slab}/bids").body == bids
+    expect is_not_approved(bid_on(slab, ann, 1000, 400, 60_000))
+    repeat = bid_on(slab, with_key, 1000, 400, 50_000)
+    expect repeat.status() == 201 and repeat.body == first.body
+    expect ann.delete("{slab}/bids/{second}").status() == 204
+
+    wait(3h)
+    expect results_of(ann, slab) == ["won"]
+    expect ann.get("/bills").int_at("bills.0.total_cents") == 50_000
+    _ = decide(staff, "approve", id)
+    other = staff.post("/slabs", walnut.replace("03-01T12", "03-02T12")).text_at("id")
+    expect bid_on("/slabs/{other}", ann, 1000, 400, 50_000).status() == 201
+  })
+}
+
+test "a suspended buyer with no room left is told that she isn't approved" {
+  with_server(() => {
+    (staff, (ann, id)) = (log_in("yard"), sign_up_with_id("ann"))
+    slab = list_plain(staff)
+    for _ in 0..20 { _ = bid_on(slab, ann, 100, 400, 9000) }
+    expect bid_on(slab, ann, 100, 400, 9000).text_at("error") == "too_many_bids"
+    _ = decide(staff, "suspend", id)
+    expect is_not_approved(bid_on(slab, ann, 100, 400, 9000))
+  })
+}
+
+test "bids that race with a change of standing count just if they were accepted" {
+  (was, action) = each(("approve", "suspend"), ("suspend", "approve"))
+  with_server(() => {
+    (staff, (ann, id)) = (log_in("yard"), join("ann"))
+    slab = list_plain(staff)
+    _ = decide(staff, was, id)
+    statuses = simulate(only: [], () => tasks.map_index(4, i => match i {
+      0 => decide(staff, action, id).status()
+      1 => bid_on(slab, ann, 1000, 400, 5).status()
+      else => bid_on(slab, ann, 1000, 400, 50_000).status()
+    }))
+
+    expect statuses is [200, 403 | 422, 201 | 403, 201 | 403]
+    expect results_of(ann, slab).size == statuses.count(status => status == 201)
+  })
+}
+
+test "staff can't tell that Ann has bid by listing, suspending or approving her" {
+  set_time_limit(5m)
+  two_worlds.run(with_server, worlds => {
+    (staff, (ann, id), _) = (log_in("yard"), sign_up_with_id("ann"), sign_up("bo"))
+    slab = list_plain(staff)
+    _ = worlds.secretly(owner: ann, outsiders: [staff], () => bid_on(slab, ann, 1000, 400, 50_000))
+    for action in ["suspend", "approve"] {
+      _ = decide(staff, action, id)
+      for query in ["limit=1", "standing=approved", "standing=suspended"] {
+        _ = pages_of_buyers(staff, query)
+      }
+    }
+  })
 }
 
 test "fifty strangers can't shut a real buyer out of a sale" {
