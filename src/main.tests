@@ -7,7 +7,7 @@ import server/access_test { Customer }
 import server/request_search
 import server/scenarios {
   Reply, TestClient, anonymous, as_user, becomes_true, checkpoint, kill, move_clock, served_routes,
-  start, stored_rows, wait,
+  start, stored_rows, wait, write_file,
 }
 import server/two_worlds
 import ./bid { Bid, max_price_cents }
@@ -829,6 +829,41 @@ test "staff can't bid in a sale that they could cancel" {
     expect is_not_approved(bid_on(slab, staff, 1000, 400, 50_000))
     wait(3h)
     expect parts_of(staff.get("{slab}/cutting-list")) == ["leftover 0-3000"]
+  })
+}
+
+// The last build without standings wrote these files on 2027-01-09. Ann won a piece of one slab for
+// 45,000, and has bid 50,000 for 1,000 mm of another, which closes at noon the next day.
+const old_state_0: [u8] = embed "../test/before_standings/state.0"
+const old_state_1: [u8] = embed "../test/before_standings/state.1"
+
+test "in data from before standings, a buyer is waiting, and her bids and bills stand" {
+  scenarios.run(main, autostart: false, settings: usual_settings, () => {
+    write_file("data/state.0", old_state_0)
+    write_file("data/state.1", old_state_1)
+    move_clock(-50 * 24h)
+    start([])
+
+    // A scene can't check a real password hash, so these use the sessions that are in the files.
+    staff =
+      as_user("yard").with_header("authorization", "Bearer [REDACTED]")
+    ann = as_user("ann").with_header("authorization", "Bearer [REDACTED]")
+    anns_id = "m06649e528ff14c6bd1b20dd08e04a321"
+    sold = "/slabs/06649e52900ed8f7aab3c44d3d18fa81"
+    open = "/slabs/06649e529012c194868d2a550724e044"
+
+    expect ann.get("/me").body == account_json(anns_id, "ann", "waiting")
+    expect names_listed(staff, "standing=waiting") == [["ann"]]
+    expect is_not_approved(bid_on(open, ann, 1000, 400, 60_000))
+    expect ann.get("/bills").text_at("bills.0.buyer_id") == anns_id
+    expect staff.get("{sold}/bills").text_at("bills.0.buyer_id") == anns_id
+    expect staff.get("{sold}/cutting-list").text_at("parts.0.sale.buyer_id") == anns_id
+    expect results_of(ann, open) == ["pending"]
+
+    wait(3h)
+    expect results_of(ann, open) == ["won"]
+    expect all_bills(ann).map(bill => bill.total_cents) == [50_000, 45_000]
+    expect decide(staff, "approve", anns_id).text_at("standing") == "approved"
   })
 }
 
