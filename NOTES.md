@@ -4,6 +4,10 @@
 - **Should staff's own bids from before standings still count?** Here they stand like anyone's, and
   may win, though staff can make no more. To be rid of one, its maker withdraws it, or staff cancel
   the slab and list it again. That's also the only cure for a slab that strangers had already filled.
+- **May a waiting buyer's withdrawal of an old bid keep its idempotency key?** Here it does, so that
+  it's still safe to repeat. That's the one thing such an account can store by bidding or withdrawing
+  (rule 10), and only once for each bid from before standings, which it removes.
+- **What stops staff from bidding under another name?** Only the log, which says who approved whom.
 
 ## Rules that must always hold
 1. My piece is as long as I asked, and meets my width and flaw limits along its whole length.

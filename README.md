@@ -90,7 +90,7 @@ curl -s $api/bills --oauth2-bearer $ann
 ### What a sealed bid gives away
 - A slab that has all the bids it can take refuses another with 409 `slab_full`. That tells an approved
   buyer how many bids the others have made, though not who made them or what they offer. Someone with
-  enough approved accounts can learn that number at any time, by filling the slab and then withdrawing.
+  enough approved accounts can learn that number at any time, by filling the slab and withdrawing.
 - An id shows when it was made. If the server's clock is set back, ids count up by one until it catches
   up, so a gap between a buyer's own ids tells how many others were made meanwhile.
 - The plan depends on every bid. So who won, where the pieces lie and `max_missed_cents` can hint at the
@@ -143,7 +143,8 @@ Only tested:
   slab. How long a reply takes isn't tested.
 - That `not_approved` comes ahead of the other refusals, and that a refused bid or withdrawal stores no
   idempotency key. That includes 128,000 of them on a server with 64 MB.
-- That `GET /buyers` lists each buyer once, and that each bill has the right `buyer_id`.
+- That `GET /buyers` lists each buyer once, and doesn't tell who has bid.
+- That each bill has the right `buyer_id`, and that data from before standings still opens.
 - That the log names no bidder, and that a slab closes on a server with too little memory for the
   full search.
 - That a slab is sold once despite crashes, a full disk and last-moment bids.
