@@ -4,13 +4,16 @@
 // toll each time, and every bid's toll is refunded once. A real layout sells each bid at most once,
 // so it's worth no more than it would be there. That holds for any tolls that aren't negative, so
 // tuning them only affects how fast the search is.
-import ./layouts { Graph, Move }
+//
+// A group is refunded just the most that a real layout could pay for it, which is one toll if at
+// most one of its bids wins.
+import ./layouts { Graph, ItemGroup, Move }
 
 pub type Bound {
   tolls: List<Int>,
-  refund: Int,            // the sum of the tolls
+  refund: Int,            // the most that a real layout pays in tolls
   rest: List<Int>,        // the best score from each stop onward, in the easier problem
-  times_sold: List<Int>,  // how often each item is sold on that problem's best path
+  times_sold: List<Int>,  // how often each item, or a rival in its group, is on the best path
 }
 
 // A layout's score is its worth less its tolls.
@@ -37,6 +40,7 @@ pub fn Bound.eased(self, graph: Graph, percent: Int) -> Bound {
 }
 
 fn with_tolls(graph: Graph, take tolls: List<Int>) -> Bound {
+  for group in graph.groups { level(group, edit tolls) }
   last = graph.last_stop()
   var rest = List.filled(last + 1, 0)
   var next = List.filled(last + 1, last)
@@ -55,11 +59,43 @@ fn with_tolls(graph: Graph, take tolls: List<Int>) -> Bound {
 
   var times_sold = List.filled(tolls.size, 0), at = 0
   while at != last {
-    if sold[at] is some(item) { times_sold[item] += 1 }
+    if sold[at] is some(item) {
+      if graph.group_of(item, :at_most_one) is some(group) {
+        for each in group.items { times_sold[each] += 1 }
+      } else {
+        times_sold[item] += 1
+      }
+    }
+
     at = next[at]
   }
 
-  Bound { refund: tolls.sum(), tolls, rest, times_sold }
+  Bound { refund: refund_of(graph, tolls), tolls, rest, times_sold }
+}
+
+// Raises a group's tolls as far as that leaves its refund the same, which can only lower the bound.
+fn level(group: ItemGroup, edit tolls: List<Int>) {
+  refund = group_refund(group, tolls)
+  if group.kind is :at_most_one {
+    for item in group.items { tolls[item] = refund }
+  }
+}
+
+fn refund_of(graph: Graph, tolls: [Int]) -> Int {
+  var refund = graph.groups.sum(group => group_refund(group, tolls))
+  for index, item in graph.items {
+    if item.group is none { refund += tolls[index] }
+  }
+
+  refund
+}
+
+fn group_refund(group: ItemGroup, tolls: [Int]) -> Int {
+  own = group.items.map(item => tolls[item])
+  match group.kind {
+    :all_or_none => own.sum()
+    :at_most_one => own.max() else panic("a group has bids")
+  }
 }
 
 const max_rounds = 200

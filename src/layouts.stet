@@ -4,6 +4,8 @@
 // stop a leftover is under way that's already long enough to keep. Every piece and leftover is
 // followed by a kerf, so the last stop is one kerf past the slab's end.
 import ./bid { Bid }
+import ./cutting { Offer }
+import ./group { Group, Kind }
 import ./slab { Slab }
 import ./survey { Survey }
 
@@ -12,8 +14,12 @@ pub data Item {
   step_mm: Int,  // its length and a kerf
   worth: Int,
   places: List<Bool>,
+  group: Int?,        // an index in the graph's groups
   twin: Int? = none,  // the next better item that wants just the same pieces
 }
+
+// A group, as the search sees it.
+pub data ItemGroup { kind: Kind, items: List<Int> }
 
 pub spec fn Item.stands_for(self, bid: Bid, slab: Slab) -> Bool {
   @step_mm == bid.length_mm + slab.kerf_mm
@@ -24,47 +30,65 @@ pub spec fn Item.stands_for(self, bid: Bid, slab: Slab) -> Bool {
 
 // Two such items can swap places in any layout, whatever their prices and limits are.
 fn Item.wants_same_pieces(self, other: Item) -> Bool {
-  @step_mm == other.step_mm and @places == other.places
+  @step_mm == other.step_mm and @group == other.group and @places == other.places
 }
 
 pub type Graph {
   pub readonly items: List<Item>,
+  pub readonly groups: List<ItemGroup>,
   length_mm: Int,
   kerf_mm: Int,
   min_leftover_mm: Int,
   survey: Survey,
 }
 
-pub fn Graph.new(slab: Slab, bids: [Bid]) -> Graph {
-  claim result.items.size == bids.size
-  claim every i, item in result.items { item.stands_for(bids[i], slab) }
+pub fn Graph.new(slab: Slab, offers: [Offer], groups: [Group]) -> Graph {
+  claim result.items.size == offers.size
+  claim every i, item in result.items { item.stands_for(offers[i].bid, slab) }
 
   // The search never sells an item without its twin. That loses nothing, since the twin could have
-  // any of its pieces, and pays as much.
+  // any of its pieces, pays as much, and is in the same group or none.
   claim every i, item in result.items {
     if item.twin is some(twin) {
-      0 <= twin < bids.size
-        and bids[twin].length_mm == bids[i].length_mm
+      0 <= twin < offers.size
+        and offers[twin].bid.length_mm == offers[i].bid.length_mm
         and result.items[twin].places == item.places
-        and (bids[twin].price_cents > bids[i].price_cents
-          or (bids[twin].price_cents == bids[i].price_cents and twin < i))
+        and result.items[twin].group == item.group
+        and (offers[twin].bid.price_cents > offers[i].bid.price_cents
+          or (offers[twin].bid.price_cents == offers[i].bid.price_cents and twin < i))
     }
   }
 
   survey = Survey(slab)
-  items = List.filled_by(bids.size, i => Item {
-    step_mm: bids[i].length_mm + slab.kerf_mm,
-    worth: bids[i].price_cents * 1000,
-    places: survey.places(bids[i]),
+  items = List.filled_by(offers.size, i => Item {
+    step_mm: offers[i].bid.length_mm + slab.kerf_mm,
+    worth: offers[i].bid.price_cents * 1000,
+    places: survey.places(offers[i].bid),
+    group: groups.find_where(group => group.bid_ids.has(offers[i].id)),
   })
 
   Graph {
     items: List.filled_by(items.size, i => Item { ..items[i], twin: twin_of(items, i) }),
+    groups: groups.map(group => item_group(group, offers)),
     length_mm: slab.length_mm,
     kerf_mm: slab.kerf_mm,
     min_leftover_mm: slab.min_leftover_mm,
     survey,
   }
+}
+
+fn item_group(group: Group, offers: [Offer]) -> ItemGroup {
+  members = group.bid_ids.map(id => {
+    offers.find_where(offer => offer.id == id) else panic("a group is stored whole")
+  })
+
+  ItemGroup { kind: group.kind, items: members }
+}
+
+// The item's group, if it's in one of this kind.
+pub fn Graph.group_of(self, item: Int, kind: Kind) -> read ItemGroup? {
+  group = @groups[try @items[item].group]
+  if group.kind == kind { group } else { none }
 }
 
 fn twin_of(items: [Item], index: Int) -> Int? {

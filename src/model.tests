@@ -1,6 +1,7 @@
 // A slow model of the best plan, which tries every piece in every place. It shares only the proved
 // `Bid.fits` with the planner. Worth is in thousandths of a cent.
 import ./bid { Bid }
+import ./group { Kind }
 import ./slab { Slab }
 
 pub fn model_leftover(slab: Slab, from_mm: Int, to_mm: Int) -> Int {
@@ -15,31 +16,43 @@ pub fn model_leftover(slab: Slab, from_mm: Int, to_mm: Int) -> Int {
   worth
 }
 
-pub fn model_best(slab: Slab, bids: [Bid]) -> Int {
-  var known = Map<(Int, Int), Int>()
-  best_from(slab, bids, 0, 0, edit known)
+// A group, by its bids' positions in a list of bids.
+pub data Tie { kind: Kind, bids: List<Int> }
+
+// Bit `i` of `sold` is set if bid number `i` wins.
+pub fn breaks_no_group(ties: [Tie], sold: Int) -> Bool {
+  ties.all(tie => {
+    won = tie.bids.count(i => (sold & (1 << i)) != 0)
+    if tie.kind is :all_or_none { won == 0 or won == tie.bids.size } else { won < 2 }
+  })
+}
+
+pub fn model_best(slab: Slab, bids: [Bid], ties: [Tie] = []) -> Int {
+  var known = Map<(Int, Int), Int?>()
+  best_from(slab, bids, ties, 0, 0, edit known) else panic("selling nothing breaks no group")
 }
 
 // The most that the wood from `start` on can earn, without the bids whose bits are set in `sold`.
+// It's none if every way to go on breaks a group.
 fn best_from(
   slab: Slab,
   bids: [Bid],
+  ties: [Tie],
   start: Int,
   sold: Int,
-  edit known: Map<(Int, Int), Int>,
-) -> Int {
+  edit known: Map<(Int, Int), Int?>,
+) -> Int? {
   if known.get((start, sold)) is some(worth) { return worth }
-  var best = model_leftover(slab, start, slab.length_mm)
+  var best: Int? = none
+  if breaks_no_group(ties, sold) { best = model_leftover(slab, start, slab.length_mm) }
   for i, bid in bids {
     if (sold & (1 << i)) != 0 { continue }
     for from_mm in start..slab.length_mm {
       if not bid.fits(slab, from_mm) { continue }
-      rest =
-        best_from(slab, bids, from_mm + bid.length_mm + slab.kerf_mm, sold | (1 << i), edit known)
-      best = max(
-        best,
-        model_leftover(slab, start, from_mm - slab.kerf_mm) + bid.price_cents * 1000 + rest,
-      )
+      next_mm = from_mm + bid.length_mm + slab.kerf_mm
+      rest = best_from(slab, bids, ties, next_mm, sold | (1 << i), edit known) else continue
+      worth = model_leftover(slab, start, from_mm - slab.kerf_mm) + bid.price_cents * 1000 + rest
+      best = max(best else worth, worth)
     }
   }
 

@@ -5,11 +5,13 @@
 // clock plays no part, so the same bids and effort always get the same plan.
 import ./bound { Bound }
 import ./cutting { Offer, Sale }
+import ./group { Group, Kind }
 import ./layouts { Graph, Item, position_of }
 import ./search { Layout, Placement }
 import ./slab { Slab }
 
-// No other plan earns over `max_missed_cents` more than this one, so it's the best if that's 0.
+// No other plan that breaks no group earns over `max_missed_cents` more than this one, so it's the
+// best if that's 0.
 pub data Plan { sales: List<Sale>, max_missed_cents: Int }
 
 // Effort is counted in layouts looked at. Time and memory grow in step with it.
@@ -21,19 +23,25 @@ const max_eased_width = 16
 const eased_percents = [50, 90]
 
 // `offers` are in the order that they were made, which settles ties.
-pub fn choose(slab: Slab, offers: [Offer], effort: Int = full_effort) -> Plan {
+pub fn choose(
+  slab: Slab,
+  offers: [Offer],
+  effort: Int = full_effort,
+  groups: [Group] = [],
+) -> Plan {
   // A bid that wins nothing never loses a piece that it could have had to a lower or a later one.
   claim every i, loser in offers {
-    (any sale in result.sales { sale.offer == loser }) or every sale in result.sales {
+    (any sale in result.sales { sale.offer == loser }) or every at, sale in result.sales {
       if loser.bid.length_mm == sale.offer.bid.length_mm
-          and loser.bid.is_honored(slab, sale.from_mm) {
+          and loser.bid.is_honored(slab, sale.from_mm)
+          and every group in groups { lets_pass(group, result.sales, at, loser) } {
         sale.offer.bid.price_cents > loser.bid.price_cents
           or (sale.offer.bid.price_cents == loser.bid.price_cents and offers[..i].has(sale.offer))
       }
     }
   }
 
-  graph = Graph(slab, offers.map(offer => offer.bid))
+  graph = Graph(slab, offers, groups)
   var best = Layout { placements: [], worth: graph.unsold_worth(0) }
   var bound = Bound(graph)
   var ceiling = bound.hope(0), width = 1
@@ -61,9 +69,26 @@ pub fn choose(slab: Slab, offers: [Offer], effort: Int = full_effort) -> Plan {
   }
 }
 
+// Handing just the piece of sale number `at` to the loser would leave this group unbroken.
+spec fn lets_pass(group: Group, sales: [Sale], at: Int, loser: Offer) -> Bool {
+  match group.kind {
+    :all_or_none => every i, sale in sales {
+      if i == at {
+        not group.bid_ids.has(loser.id) and not group.bid_ids.has(sale.offer.id)
+      }
+    }
+    :at_most_one => every i, sale in sales {
+      if i != at {
+        not group.bid_ids.has(loser.id) or not group.bid_ids.has(sale.offer.id)
+      }
+    }
+  }
+}
+
 // A search that was cut short may have passed over a bid that there's still room for.
 fn add_if_it_pays(graph: Graph, index: Int, edit layout: Layout) {
   if layout.placements.any(each => each.item == index) { return }
+  if rival_at(graph, layout.placements, index) is not none { return }
   item = graph.items[index]
   var best_gain = 0, best_mm = 0, best_gap = 0, start = 0
   for gap in 0..=layout.placements.size {
@@ -88,32 +113,47 @@ fn add_if_it_pays(graph: Graph, index: Int, edit layout: Layout) {
   layout.worth += best_gain
 }
 
+// Which of the placements went to the item's `at_most_one` group.
+fn rival_at(graph: Graph, placements: [Placement], item: Int) -> Int? {
+  _ = try graph.group_of(item, :at_most_one)
+  placements.find_where(each => graph.items[each.item].group == graph.items[item].group)
+}
+
 // Gives each piece to the highest bid, and then the earliest, that could have that very piece and
 // hasn't won another. The search takes no care over ties, and may have been cut short.
 fn favor_better_bids(graph: Graph, ranking: [Int], edit layout: Layout) {
-  proved require is_ranked(graph.items, ranking)
-  claim every item in ranking { is_content(graph.items, layout.placements, item) }
+  claim every item in ranking { is_content(graph, layout.placements, item) }
 
-  items = graph.items
-
-  // A bid that's displaced ranks lower, so it still gets its turn.
-  for turn, challenger in ranking {
-    // Later turns only go to bids that rank lower, so they can't undo an earlier one.
-    invariant every i in 0..turn { is_content(items, layout.placements, ranking[i]) }
-
-    if layout.placements.any(each => each.item == challenger) { continue }
-    item = items[challenger]
-    for edit placement in layout.placements {
-      holder = items[placement.item]
-      is_better =
-        item.worth > holder.worth or (item.worth == holder.worth and challenger < placement.item)
-      if is_better and item.step_mm == holder.step_mm and item.places[placement.from_mm] {
-        layout.worth += item.worth - holder.worth
-        placement.item = challenger
-        break
-      }
+  // A bid that's displaced frees the rest of its `at_most_one` group, whose turns may have passed.
+  // So this goes on until nothing changes. That comes, since a piece only goes to a better bid.
+  loop {
+    var has_changed = false
+    for challenger in ranking {
+      at = piece_due_to(graph, layout.placements, challenger) else continue
+      layout.worth += graph.items[challenger].worth - graph.items[layout.placements[at].item].worth
+      layout.placements[at].item = challenger
+      has_changed = true
     }
+
+    if not has_changed { return }
   }
+}
+
+// The first of the placements that the challenger has a better right to than its holder.
+fn piece_due_to(graph: Graph, placements: [Placement], challenger: Int) -> Int? {
+  claim if result is none { is_content(graph, placements, challenger) }
+
+  if placements.any(each => each.item == challenger) { return none }
+  (item, rival) = (graph.items[challenger], rival_at(graph, placements, challenger))
+  for at, placement in placements {
+    if rival is not none and rival != at { continue }
+    holder = graph.items[placement.item]
+    is_better =
+      item.worth > holder.worth or (item.worth == holder.worth and challenger < placement.item)
+    if is_better and item.step_mm == holder.step_mm and item.places[placement.from_mm] { return at }
+  }
+
+  none
 }
 
 spec fn outranks(items: [Item], a: Int, b: Int) -> Bool {
@@ -122,16 +162,21 @@ spec fn outranks(items: [Item], a: Int, b: Int) -> Bool {
     and (items[a].worth > items[b].worth or (items[a].worth == items[b].worth and a < b))
 }
 
-spec fn is_ranked(items: [Item], ranking: [Int]) -> Bool {
-  every later in 0..ranking.size {
-    every earlier in 0..later { outranks(items, ranking[earlier], ranking[later]) }
+// The item has won a piece, or has no right to any that it could be handed.
+spec fn is_content(graph: Graph, placements: [Placement], item: Int) -> Bool {
+  (any each in placements { each.item == item }) or every at, each in placements {
+    not has_right_to(graph.items, item, each) or has_rival_elsewhere(graph, placements, at, item)
   }
 }
 
-// The item has won a piece, or has no right to any.
-spec fn is_content(items: [Item], placements: [Placement], item: Int) -> Bool {
-  (any each in placements { each.item == item })
-    or every each in placements { not has_right_to(items, item, each) }
+spec fn has_rival_elsewhere(graph: Graph, placements: [Placement], at: Int, item: Int) -> Bool {
+  is_in(graph, item, :at_most_one) and any i, each in placements {
+    i != at and graph.items.get(each.item)?.group == graph.items.get(item)?.group
+  }
+}
+
+spec fn is_in(graph: Graph, item: Int, kind: Kind) -> Bool {
+  graph.items.get(item)?.group is some(index) and graph.groups.get(index)?.kind == kind
 }
 
 spec fn has_right_to(items: [Item], item: Int, placement: Placement) -> Bool {

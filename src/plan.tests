@@ -1,8 +1,8 @@
 import random
 import ./bid { Bid, max_bids_per_slab }
 import ./cutting { cutting_list }
-import ./model { model_best, model_leftover }
-import ./samples { flawed_slab, plain_bid, plain_slab, tiny_bids, tiny_slab }
+import ./model { Tie, breaks_no_group, model_best, model_leftover }
+import ./samples { flawed_slab, plain_bid, plain_slab, tiny_bids, tiny_slab, tiny_ties }
 import ./slab { Stretch }
 
 fn offers_of(bids: [Bid]) -> List<Offer> {
@@ -272,4 +272,90 @@ test "a plan for up to a thousand short pieces owns up to what it misses" {
   }
 
   expect short_plans > 0
+}
+
+// ## Groups
+
+fn groups_of(ties: [Tie]) -> List<Group> {
+  ties.map(tie => Group { kind: tie.kind, bid_ids: tie.bids.map(i => "{i}") })
+}
+
+fn position(sale: Sale) -> Int { sale.offer.id.to_int() else panic("an id is a position") }
+
+// The winners, as the model has them.
+fn sold_bits(plan: Plan) -> Int { plan.sales.sum(sale => 1 << position(sale)) }
+
+fn expect_no_piece_is_due(slab: Slab, bids: [Bid], ties: [Tie], plan: Plan) {
+  sold = sold_bits(plan)
+  for i, loser in bids {
+    if (sold & (1 << i)) != 0 { continue }
+    for sale in plan.sales {
+      if loser.length_mm == sale.offer.bid.length_mm
+          and loser.fits(slab, sale.from_mm)
+          and breaks_no_group(ties, sold - (1 << position(sale)) + (1 << i)) {
+        expect (-sale.offer.bid.price_cents, position(sale)) < (-loser.price_cents, i)
+      }
+    }
+  }
+}
+
+test "with groups, a plan breaks none, is fair, and earns the model's best or owns up to missing it" {
+  set_time_limit(120s)
+  var short_plans = 0, costly_groups = 0
+  for seed in 0..4000 {
+    var rng = random.new(u64(seed))
+    (slab, bids) = (tiny_slab(edit rng), tiny_bids(edit rng))
+    ties = tiny_ties(edit rng, bids.size, [:at_most_one])
+    most = model_best(slab, bids, ties)
+    if most < model_best(slab, bids) { costly_groups += 1 }
+    for effort in [0, 100, 1000, full_effort] {
+      plan = choose(slab, offers_of(bids), effort, groups_of(ties))
+      earned = earnings(slab, plan)
+      expect breaks_no_group(ties, sold_bits(plan))
+      expect earned <= most <= earned + plan.max_missed_cents * 1000
+      expect effort < full_effort or plan.max_missed_cents == 0
+      expect plan.sales.is_empty() or earned > model_leftover(slab, 0, slab.length_mm)
+      expect_no_piece_is_due(slab, bids, ties, plan)
+      if earned < most { short_plans += 1 }
+    }
+  }
+
+  expect short_plans > 0 and costly_groups > 500
+}
+
+test "a bid gets its piece once the other bid of its group has lost one" {
+  bids = [(500, 9000), (300, 8000), (300, 7000), (500, 6000)].map(
+    ((length_mm, cents)) => plain_bid(length_mm, cents)
+  )
+  ties = [Tie { kind: :at_most_one, bids: [0, 2] }]
+  graph = Graph(plain_slab(804), offers_of(bids), groups_of(ties))
+  var layout = Layout {
+    placements: [Placement { item: 3, from_mm: 0 }, Placement { item: 2, from_mm: 504 }],
+    worth: 13_000_000,
+  }
+
+  favor_better_bids(graph, [0, 1, 2, 3], edit layout)
+  expect layout.placements.map(each => each.item) == [0, 1] and layout.worth == 17_000_000
+}
+
+// The figure is from the last planner that had no groups.
+test "slabs without groups get the plans that they always did" {
+  set_time_limit(120s)
+  var digest: u64 = 0
+  for seed in 0..1040 {
+    var rng = random.new(u64(seed))
+    (slab, bids) = if seed < 40 {
+      crowded_auction(seed, shortest_mm: 8)
+    } else {
+      (tiny_slab(edit rng), tiny_bids(edit rng))
+    }
+
+    for effort in [0, 1000, 100_000] {
+      for byte in "{outline(choose(slab, offers_of(bids), effort))}".bytes {
+        digest = digest *% 31 +% u64(byte)
+      }
+    }
+  }
+
+  expect digest == 6920036516185023659
 }

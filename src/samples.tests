@@ -1,6 +1,8 @@
 // Slabs and bids for the other tests to use.
 import random
 import ./bid { Bid }
+import ./group { Kind }
+import ./model { Tie }
 import ./slab { Flaw, Slab, Stretch }
 
 // A flawless slab that's 500 mm wide, with a 4 mm kerf. Its reserve is 10 cents a millimetre, and
@@ -96,4 +98,17 @@ pub fn tiny_bids(edit rng: random.Rng) -> List<Bid> {
   }
 
   bids
+}
+
+// Puts most of `count` bids in groups of these kinds, which are usually small.
+pub fn tiny_ties(edit rng: random.Rng, count: Int, kinds: [Kind] = Kind.all) -> List<Tie> {
+  var left = List.filled_by(count, i => i), ties = List<Tie>()
+  rng.shuffle(edit left)
+  while left.size >= 2 and rng.below(5) > 0 {
+    size = 2 + rng.below(1 + rng.below(left.size - 1))
+    bids = left.split_off(left.size - size).sorted()
+    ties.push(Tie { kind: kinds[rng.below(kinds.size)], bids })
+  }
+
+  ties
 }

@@ -1,4 +1,4 @@
-// Looks for the best path through the graph that sells each item at most once.
+// Looks for the best path through the graph that sells each item at most once, and breaks no group.
 //
 // It goes along the slab, and at each stop keeps the best layout so far for each set of items sold.
 // It drops a layout that the bound shows can't beat the best one known, which loses nothing. Where
@@ -6,7 +6,7 @@
 // earned.
 import ./bid { max_bids_per_slab }
 import ./bound { Bound }
-import ./layouts { Graph, Move, position_of }
+import ./layouts { Graph, ItemGroup, Move, position_of }
 
 pub data Placement { item: Int, from_mm: Int }
 
@@ -128,13 +128,15 @@ fn Search.note_finish(edit self, label: Label, worth: Int) {
   @best_trail = label.trail
 }
 
-// Returns none if the move sells an item that's already sold. Twins are only sold in order, or a
-// buyer who wanted ten legs would multiply the sets by a thousand.
+// Returns none if the move sells an item that's already sold, or a second of an `at_most_one`
+// group. Twins are only sold in order, or a buyer who wanted ten legs would multiply the sets by a
+// thousand.
 fn Search.set_after(edit self, graph: Graph, bound: Bound, set: i32, move: Move) -> i32? {
   item = move.item else return set
   var members = @sets[set].members
   if has(members, item) { return none }
   if graph.items[item].twin is some(twin) and not has(members, twin) { return none }
+  if graph.group_of(item, :at_most_one) is some(group) and has_any(members, group) { return none }
   add(edit members, item)
   if @set_ids.get(members) is some(id) { return id }
 
@@ -146,6 +148,10 @@ fn Search.set_after(edit self, graph: Graph, bound: Bound, set: i32, move: Move)
 }
 
 fn has(members: Members, item: Int) -> Bool { ((members[item / 64] >> (item % 64)) & 1) == 1 }
+
+fn has_any(members: Members, group: ItemGroup) -> Bool {
+  group.items.any(item => has(members, item))
+}
 
 fn add(edit members: Members, item: Int) {
   // No two items share a bit, in any word.
