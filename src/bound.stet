@@ -6,7 +6,8 @@
 // tuning them only affects how fast the search is.
 //
 // A group is refunded just the most that a real layout could pay for it, which is one toll if at
-// most one of its bids wins.
+// most one of its bids wins. An `all_or_none` group pays all of its tolls or none, so some of those
+// may be negative, and let a bid that pays well carry one that doesn't.
 import ./layouts { Graph, ItemGroup, Move }
 
 pub type Bound {
@@ -76,8 +77,12 @@ fn with_tolls(graph: Graph, take tolls: List<Int>) -> Bound {
 // Raises a group's tolls as far as that leaves its refund the same, which can only lower the bound.
 fn level(group: ItemGroup, edit tolls: List<Int>) {
   refund = group_refund(group, tolls)
-  if group.kind is :at_most_one {
-    for item in group.items { tolls[item] = refund }
+  match group.kind {
+    :at_most_one => for item in group.items { tolls[item] = refund }
+    :all_or_none => {
+      spare = refund - group.items.sum(item => tolls[item])
+      for item in group.items { tolls[item] += spare / group.items.size }
+    }
   }
 }
 
@@ -93,9 +98,15 @@ fn refund_of(graph: Graph, tolls: [Int]) -> Int {
 fn group_refund(group: ItemGroup, tolls: [Int]) -> Int {
   own = group.items.map(item => tolls[item])
   match group.kind {
-    :all_or_none => own.sum()
+    :all_or_none => max(own.sum(), 0)
     :at_most_one => own.max() else panic("a group has bids")
   }
+}
+
+// The rest of a group can carry a bid by no more than they're worth.
+fn least_toll(graph: Graph, item: Int) -> Int {
+  group = graph.group_of(item, :all_or_none) else return 0
+  graph.items[item].worth - group.items.sum(each => graph.items[each].worth)
 }
 
 const max_rounds = 200
@@ -112,7 +123,7 @@ pub fn Bound.tighten(edit self, graph: Graph, target: Int, effort: Int) {
     for item, edit each in direction {
       // Keeping some of the last direction stops the tolls from zigzagging.
       each = 0.7 * each + 0.3 * F64(trial.times_sold[item] - 1)
-      if each < 0.0 and trial.tolls[item] == 0 { each = 0.0 }
+      if each < 0.0 and trial.tolls[item] == least_toll(graph, item) { each = 0.0 }
     }
 
     norm = direction.sum(each => each * each)
@@ -120,7 +131,7 @@ pub fn Bound.tighten(edit self, graph: Graph, target: Int, effort: Int) {
     step = pace * F64(@hope(0) - target) / norm
     trial = with_tolls(graph, List.filled_by(@tolls.size, item => {
       // A toll that's above the item's worth would only raise the refund.
-      (F64(trial.tolls[item]) + step * direction[item]).to_int_clamped(0, graph.items[item].worth)
+      (F64(trial.tolls[item]) + step * direction[item]).to_int_clamped(least_toll(graph, item), graph.items[item].worth)
     }))
 
     if trial.hope(0) < @hope(0) {

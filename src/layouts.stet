@@ -6,6 +6,7 @@
 import ./bid { Bid }
 import ./cutting { Offer }
 import ./group { Group, Kind }
+import ./packing { latest_starts }
 import ./slab { Slab }
 import ./survey { Survey }
 
@@ -18,8 +19,8 @@ pub data Item {
   twin: Int? = none,  // the next better item that wants just the same pieces
 }
 
-// A group, as the search sees it.
-pub data ItemGroup { kind: Kind, items: List<Int> }
+// A group, as the search sees it. Only an `all_or_none` group has `latest_starts`, by subset.
+pub data ItemGroup { kind: Kind, items: List<Int>, step_mm: Int, latest_starts: List<Int?> }
 
 pub spec fn Item.stands_for(self, bid: Bid, slab: Slab) -> Bool {
   @step_mm == bid.length_mm + slab.kerf_mm
@@ -69,7 +70,7 @@ pub fn Graph.new(slab: Slab, offers: [Offer], groups: [Group]) -> Graph {
 
   Graph {
     items: List.filled_by(items.size, i => Item { ..items[i], twin: twin_of(items, i) }),
-    groups: groups.map(group => item_group(group, offers)),
+    groups: groups.map(group => item_group(slab, survey, offers, group)),
     length_mm: slab.length_mm,
     kerf_mm: slab.kerf_mm,
     min_leftover_mm: slab.min_leftover_mm,
@@ -77,12 +78,18 @@ pub fn Graph.new(slab: Slab, offers: [Offer], groups: [Group]) -> Graph {
   }
 }
 
-fn item_group(group: Group, offers: [Offer]) -> ItemGroup {
+fn item_group(slab: Slab, survey: Survey, offers: [Offer], group: Group) -> ItemGroup {
   members = group.bid_ids.map(id => {
     offers.find_where(offer => offer.id == id) else panic("a group is stored whole")
   })
 
-  ItemGroup { kind: group.kind, items: members }
+  bids = members.map(i => offers[i].bid)
+  ItemGroup {
+    kind: group.kind,
+    items: members,
+    step_mm: bids.sum(bid => bid.length_mm + slab.kerf_mm),
+    latest_starts: if group.kind is :all_or_none { latest_starts(slab, survey, bids) } else { [] },
+  }
 }
 
 // The item's group, if it's in one of this kind.

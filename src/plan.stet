@@ -85,12 +85,23 @@ spec fn lets_pass(group: Group, sales: [Sale], at: Int, loser: Offer) -> Bool {
   }
 }
 
-// A search that was cut short may have passed over a bid that there's still room for.
+// A search that was cut short may have passed over a bid that there's still room for. It's added
+// along with any that it's tied to.
 fn add_if_it_pays(graph: Graph, index: Int, edit layout: Layout) {
   if layout.placements.any(each => each.item == index) { return }
   if rival_at(graph, layout.placements, index) is not none { return }
+  var trial = copy layout
+  for item in graph.group_of(index, :all_or_none)?.items else [index] {
+    if not add_where_best(graph, item, edit trial) { return }
+  }
+
+  if trial.worth > layout.worth { layout = trial }
+}
+
+// Returns false if there's no room for the item.
+fn add_where_best(graph: Graph, index: Int, edit layout: Layout) -> Bool {
   item = graph.items[index]
-  var best_gain = 0, best_mm = 0, best_gap = 0, start = 0
+  var best_gain: Int? = none, best_mm = 0, best_gap = 0, start = 0
   for gap in 0..=layout.placements.size {
     following = layout.placements.get(gap)
     next = following?.from_mm else position_of(graph.last_stop())
@@ -98,7 +109,7 @@ fn add_if_it_pays(graph: Graph, index: Int, edit layout: Layout) {
       if not item.places[from_mm] { continue }
       spared = graph.gap_worth(start, from_mm) + graph.gap_worth(from_mm + item.step_mm, next)
       gain = item.worth + spared - graph.gap_worth(start, next)
-      if gain > best_gain {
+      if best_gain is none or (best_gain is some(most) and gain > most) {
         best_gain = gain
         best_mm = from_mm
         best_gap = gap
@@ -108,9 +119,9 @@ fn add_if_it_pays(graph: Graph, index: Int, edit layout: Layout) {
     if following is some(placement) { start = next + graph.items[placement.item].step_mm }
   }
 
-  if best_gain == 0 { return }
+  layout.worth += best_gain else return false
   layout.placements.insert(best_gap, Placement { item: index, from_mm: best_mm })
-  layout.worth += best_gain
+  true
 }
 
 // Which of the placements went to the item's `at_most_one` group.
@@ -144,9 +155,11 @@ fn piece_due_to(graph: Graph, placements: [Placement], challenger: Int) -> Int? 
   claim if result is none { is_content(graph, placements, challenger) }
 
   if placements.any(each => each.item == challenger) { return none }
+  if graph.group_of(challenger, :all_or_none) is not none { return none }
   (item, rival) = (graph.items[challenger], rival_at(graph, placements, challenger))
   for at, placement in placements {
     if rival is not none and rival != at { continue }
+    if graph.group_of(placement.item, :all_or_none) is not none { continue }
     holder = graph.items[placement.item]
     is_better =
       item.worth > holder.worth or (item.worth == holder.worth and challenger < placement.item)
@@ -165,7 +178,10 @@ spec fn outranks(items: [Item], a: Int, b: Int) -> Bool {
 // The item has won a piece, or has no right to any that it could be handed.
 spec fn is_content(graph: Graph, placements: [Placement], item: Int) -> Bool {
   (any each in placements { each.item == item }) or every at, each in placements {
-    not has_right_to(graph.items, item, each) or has_rival_elsewhere(graph, placements, at, item)
+    not has_right_to(graph.items, item, each)
+      or is_in(graph, item, :all_or_none)
+      or is_in(graph, each.item, :all_or_none)
+      or has_rival_elsewhere(graph, placements, at, item)
   }
 }
 

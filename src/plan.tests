@@ -305,7 +305,7 @@ test "with groups, a plan breaks none, is fair, and earns the model's best or ow
   for seed in 0..4000 {
     var rng = random.new(u64(seed))
     (slab, bids) = (tiny_slab(edit rng), tiny_bids(edit rng))
-    ties = tiny_ties(edit rng, bids.size, [:at_most_one])
+    ties = tiny_ties(edit rng, bids.size)
     most = model_best(slab, bids, ties)
     if most < model_best(slab, bids) { costly_groups += 1 }
     for effort in [0, 100, 1000, full_effort] {

@@ -100,14 +100,14 @@ pub fn tiny_bids(edit rng: random.Rng) -> List<Bid> {
   bids
 }
 
-// Puts most of `count` bids in groups of these kinds, which are usually small.
-pub fn tiny_ties(edit rng: random.Rng, count: Int, kinds: [Kind] = Kind.all) -> List<Tie> {
+// Puts most of `count` bids in groups of both kinds, which are usually small.
+pub fn tiny_ties(edit rng: random.Rng, count: Int) -> List<Tie> {
   var left = List.filled_by(count, i => i), ties = List<Tie>()
   rng.shuffle(edit left)
   while left.size >= 2 and rng.below(5) > 0 {
     size = 2 + rng.below(1 + rng.below(left.size - 1))
     bids = left.split_off(left.size - size).sorted()
-    ties.push(Tie { kind: kinds[rng.below(kinds.size)], bids })
+    ties.push(Tie { kind: Kind.all[rng.below(2)], bids })
   }
 
   ties

@@ -4,6 +4,9 @@
 // It drops a layout that the bound shows can't beat the best one known, which loses nothing. Where
 // more than `width` are left it keeps the most promising, and notes what the others might have
 // earned.
+//
+// A layout that has sold part of an `all_or_none` group owes the rest. It's only a plan once it owes
+// nothing, and is dropped as soon as there's no room left to pay.
 import ./bid { max_bids_per_slab }
 import ./bound { Bound }
 import ./layouts { Graph, ItemGroup, Move, position_of }
@@ -31,8 +34,13 @@ data Trail { item: i32, from_mm: i32, previous: i32 }
 const member_words = (max_bids_per_slab + 63) / 64
 type Members = [u64; member_words]
 
-// `kept_at` is the last stop that kept a layout for this set.
-data ItemSet { members: Members, tolls: Int = 0, kept_at: Int = 0 }
+data ItemSet {
+  members: Members,
+  tolls: Int = 0,
+  kept_at: i32 = 0,  // the last stop that kept a layout for this set
+  owed_mm: i32 = 0,  // the length of the pieces that it owes, with their kerfs
+  due_mm: i32,       // After this position, they can't all be sold.
+}
 
 // The best layout that a move has yet to bring: label number `rank` of the stop that it's from.
 data Arrival { score: Int, move: Move, rank: Int }
@@ -58,7 +66,7 @@ pub fn run(graph: Graph, bound: Bound, take known: Layout, width: Int, effort: I
   var search = Search {
     labels: [[Label { score: 0, set: 0, trail: 0 }]],
     trails: [Trail { item: 0, from_mm: 0, previous: 0 }],
-    sets: [ItemSet { members: [0; member_words] }],
+    sets: [ItemSet { members: [0; member_words], due_mm: i32(position_of(graph.last_stop())) }],
     best_worth: known.worth,
     effort_left: effort,
   }
@@ -89,13 +97,13 @@ fn Search.reach(edit self, graph: Graph, bound: Bound, stop: Int, width: Int) {
     @expect_arrival(bound, move, rank + 1, hope)
     earlier = @labels[move.from][rank]
     set = @set_after(graph, bound, earlier.set, move) else continue
-    if @sets[set].kept_at == stop { continue }
+    if @sets[set].kept_at == stop or position_of(stop) > @sets[set].due_mm { continue }
     if kept.size == width {
       @best_dropped = max(@best_dropped, score + hope)
       break
     }
 
-    @sets[set].kept_at = stop
+    @sets[set].kept_at = i32(stop)
     @effort_left -= label_cost
     var label = Label { score, set, trail: earlier.trail }
     if move.item is some(item) {
@@ -106,7 +114,9 @@ fn Search.reach(edit self, graph: Graph, bound: Bound, stop: Int, width: Int) {
         previous: earlier.trail,
       })
 
-      @note_finish(label, score + @sets[set].tolls + graph.unsold_worth(stop))
+      if @sets[set].owed_mm == 0 {
+        @note_finish(label, score + @sets[set].tolls + graph.unsold_worth(stop))
+      }
     }
 
     kept.push(label)
@@ -137,14 +147,39 @@ fn Search.set_after(edit self, graph: Graph, bound: Bound, set: i32, move: Move)
   if has(members, item) { return none }
   if graph.items[item].twin is some(twin) and not has(members, twin) { return none }
   if graph.group_of(item, :at_most_one) is some(group) and has_any(members, group) { return none }
+
+  var owed_mm: Int = @sets[set].owed_mm
+  if graph.group_of(item, :all_or_none) is some(group) {
+    if not has_any(members, group) { owed_mm += group.step_mm }
+    if position_of(move.from) + owed_mm > position_of(graph.last_stop()) { return none }
+    owed_mm -= graph.items[item].step_mm
+  }
+
   add(edit members, item)
   if @set_ids.get(members) is some(id) { return id }
 
   id = i32(@sets.size)
-  @sets.push(ItemSet { members, tolls: @sets[set].tolls + bound.toll(move) })
+  @sets.push(ItemSet { members, tolls: @sets[set].tolls + bound.toll(move), owed_mm: i32(owed_mm), due_mm: i32(due_mm(graph, members, owed_mm)) })
   @set_ids[members] = id
   @effort_left -= set_cost
   id
+}
+
+// Past this position, either the owed pieces are too long together, or one group's can't be placed.
+fn due_mm(graph: Graph, members: Members, owed_mm: Int) -> Int {
+  var due = position_of(graph.last_stop()) - owed_mm
+  if owed_mm == 0 { return due }
+  for group in graph.groups {
+    if group.kind is not :all_or_none or not has_any(members, group) { continue }
+    var unsold = 0
+    for i, item in group.items {
+      if not has(members, item) { unsold |= 1 << i }
+    }
+
+    due = min(due, group.latest_starts[unsold] else return -1)
+  }
+
+  due
 }
 
 fn has(members: Members, item: Int) -> Bool { ((members[item / 64] >> (item % 64)) & 1) == 1 }
