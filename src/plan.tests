@@ -359,3 +359,77 @@ test "slabs without groups get the plans that they always did" {
 
   expect digest == 6920036516185023659
 }
+
+// Forty bids for 0.4 to 2.4 m, of which twenty are in groups of both kinds.
+fn grouped_auction(seed: Int) -> (List<Bid>, List<Tie>) {
+  var rng = random.new(u64(seed)), bids = List<Bid>(), ties = List<Tie>(), order = List<Int>()
+  for i in 0..40 {
+    length_mm = 400 + rng.below(2001)
+    bids.push(plain_bid(length_mm, 13 * length_mm + rng.below(10 * length_mm)))
+    order.push(i)
+  }
+
+  for size in [2, 2, 2, 3, 3, 4, 4] {
+    ties.push(Tie { kind: Kind.all[rng.below(2)], bids: order.split_off(order.size - size) })
+  }
+
+  (bids, ties)
+}
+
+// The knapsack again, where each group adds one of its choices, or nothing.
+fn grouped_knapsack_best(slab: Slab, bids: [Bid], ties: [Tie]) -> Int {
+  lone = List.filled_by(bids.size, i => i).filter(i => not ties.any(tie => tie.bids.has(i)))
+  room_mm = slab.length_mm + slab.kerf_mm
+  var sales = List.filled(room_mm + 1, 0)  // the most that bids pay for up to each length
+  for tie in ties + lone.map(i => Tie { kind: :all_or_none, bids: [i] }) {
+    before = copy sales
+    choices: List<List<Int>> = if tie.kind is :all_or_none {
+      [tie.bids]
+    } else {
+      tie.bids.map(i => [i])
+    }
+
+    for won in choices {
+      step_mm = won.sum(i => bids[i].length_mm + slab.kerf_mm)
+      worth = won.sum(i => bids[i].price_cents * 1000)
+      for used_mm in step_mm..=room_mm {
+        sales[used_mm] = max(sales[used_mm], before[used_mm - step_mm] + worth)
+      }
+    }
+  }
+
+  var best = 0
+  for used_mm, worth in sales {
+    best = max(best, worth + model_leftover(slab, used_mm, slab.length_mm))
+  }
+
+  best
+}
+
+test "forty bids on a 6 m slab, half of them in groups, are settled exactly" {
+  set_time_limit(120s)
+  (slab, (bids, ties)) = (plain_slab(6000), grouped_auction(each(0..6)))
+  plan = choose(slab, offers_of(bids), groups: groups_of(ties))
+  expect plan.max_missed_cents == 0 and breaks_no_group(ties, sold_bits(plan))
+  expect earnings(slab, plan) == grouped_knapsack_best(slab, bids, ties)
+}
+
+test "with up to a thousand bids in groups, a plan breaks none and owns up to what it misses" {
+  set_time_limit(120s)
+  for seed in 0..24 {
+    (slab, bids) = crowded_auction(seed, shortest_mm: 8)
+    var rng = random.new(u64(seed)), order = List.filled_by(bids.size, i => i), ties = List<Tie>()
+    rng.shuffle(edit order)
+    while order.size >= 8 {
+      size = 2 + rng.below(7)
+      ties.push(Tie { kind: Kind.all[rng.below(2)], bids: order.split_off(order.size - size) })
+    }
+
+    (groups, most) = (groups_of(ties), grouped_knapsack_best(slab, bids, ties))
+    for effort in [0, 1000, 100_000] {
+      plan = choose(slab, offers_of(bids), effort, groups)
+      expect groups.all(group => group.allows(plan.sales))
+      expect earnings(slab, plan) <= most <= earnings(slab, plan) + plan.max_missed_cents * 1000
+    }
+  }
+}
