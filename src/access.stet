@@ -4,6 +4,7 @@ import server/private_rows { Private }
 import ./bid { Bid }
 import ./bill { Bill, bill_for }
 import ./cutting { Offer }
+import ./group { Group }
 import ./state { Outcome, State, yard }
 
 // Returns none unless it's the caller's own bid. Staff get no exception.
@@ -66,6 +67,16 @@ spec fn is_stored(state: State, lot_id: Str, offer: Offer) -> Bool {
 
 spec fn has_offer(offers: [Offer], buyer_id: Str, id: Str) -> Bool {
   any offer in offers { offer.buyer_id == buyer_id and offer.id == id }
+}
+
+// A slab's groups. Returns none unless the slab is being closed.
+pub fn unseal_groups(state: State, lot_id: Str) -> List<Group>? {
+  claim (result is not none) == (state.lots.row(lot_id)?.status == :closing)
+
+  if state.lots.get(lot_id)?.status != :closing { return none }
+  state.groups.all().under(lot_id).values().map(stored => {
+    stored.read(private_rows.read_as(stored.owner)) else panic("its owner can read a row")
+  })
 }
 
 // Only staff see every winner and price.

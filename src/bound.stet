@@ -131,7 +131,10 @@ pub fn Bound.tighten(edit self, graph: Graph, target: Int, effort: Int) {
     step = pace * F64(@hope(0) - target) / norm
     trial = with_tolls(graph, List.filled_by(@tolls.size, item => {
       // A toll that's above the item's worth would only raise the refund.
-      (F64(trial.tolls[item]) + step * direction[item]).to_int_clamped(least_toll(graph, item), graph.items[item].worth)
+      (F64(trial.tolls[item]) + step * direction[item]).to_int_clamped(
+        least_toll(graph, item),
+        graph.items[item].worth,
+      )
     }))
 
     if trial.hope(0) < @hope(0) {

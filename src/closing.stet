@@ -51,26 +51,35 @@ fn stop_bidding(edit state: State, edit tx: Tx, id: Str) {
 }
 
 fn make_plan(job: jobs.Job<Text>, effort: Int) -> Plan {
-  // The planner gets the slab and its bids just as they were unsealed, and its plan isn't altered.
-  claim before plan.choose(slab, offers, _) {
+  // The planner gets the slab, its bids and its groups just as they were unsealed, and its plan
+  // isn't altered.
+  claim before plan.choose(slab, offers, _, _) {
     any access.unseal(state, lot_id) returned unsealed {
       lot_id == job.value and state.lots.row(lot_id)?.slab == slab and unsealed == offers
     }
   }
 
-  claim before plan.choose(_, _, given) {
+  claim before plan.choose(_, _, _, groups) {
+    any access.unseal_groups(_, lot_id) returned unsealed {
+      lot_id == job.value and unsealed == groups
+    }
+  }
+
+  claim before plan.choose(_, _, given, _) {
     if job.earlier_tries == 0 { given == effort }
   }
 
   claim if succeeds {
-    any plan.choose(_, _, _) returned chosen { chosen == result }
+    any plan.choose(_, _, _, _) returned chosen { chosen == result }
   }
 
   state = database.state()
   lot = state.lots.get(job.value) else panic("a slab is never removed")
   offers = access.unseal(state, job.value) else panic("a slab is closing until its plan is saved")
-  cores.compute(() => plan.choose(lot.slab, offers, effort_after(job.earlier_tries, effort)))
-    else fail error.unavailable("planning was stopped")
+  groups = access.unseal_groups(state, job.value) else panic("it's the same slab")
+  cores.compute(
+    () => plan.choose(lot.slab, offers, effort_after(job.earlier_tries, effort), groups)
+  ) else fail error.unavailable("planning was stopped")
 }
 
 // A search that ran out of memory or time would do so again, so each try gets half the effort. That

@@ -5,8 +5,12 @@ import ./cutting { Sale }
 pub type Kind = all_or_none | at_most_one
 pub Kind is Json
 
+pub const min_group_size = 2
+pub const max_group_size = 8
+
 // The bids are in the order that they were sent. No bid is in two groups.
 pub data Group { kind: Kind, bid_ids: List<Text> }
+  where min_group_size <= bid_ids.size <= max_group_size
 
 // Every plan has to pass this, for each of its slab's groups.
 pub fn Group.allows(self, sales: [Sale]) -> Bool {

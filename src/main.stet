@@ -21,20 +21,22 @@ import ./privacy
 import ./results
 import ./state { database, staff_role }
 
-// These are the only ways to open a stored bid or cutting list, whatever routes are added.
+// These are the only ways to open a stored bid, group or cutting list, whatever routes are added.
 claim never uses private_rows.read_as except [
   access.own_bid,
   access.own_bill,
   access.unseal,
+  access.unseal_groups,
   access.whole_outcome,
   state.State.rules,
 ]
 
-// An index can also look inside a row, and any route can search it. So bids have none.
+// An index can also look inside a row, and any route can search it. So bids and groups have none.
 claim never uses private_rows.Private.read_for_index except [state.OutcomeIndexes.add_keys]
 
-// While a slab is being closed, its bids are opened for the planner and for no route.
+// While a slab is being closed, its bids and groups are opened for the planner and for no route.
 claim never uses access.unseal except [closing.make_plan]
+claim never uses access.unseal_groups except [closing.make_plan]
 
 fn add_routes(edit router: http.Router<Text>, effort: Int) {
   accounts.add_routes(edit router)

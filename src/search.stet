@@ -5,8 +5,8 @@
 // more than `width` are left it keeps the most promising, and notes what the others might have
 // earned.
 //
-// A layout that has sold part of an `all_or_none` group owes the rest. It's only a plan once it owes
-// nothing, and is dropped as soon as there's no room left to pay.
+// A layout that has sold part of an `all_or_none` group owes the rest. It's only a plan once it
+// owes nothing, and is dropped as soon as there's no room left to pay.
 import ./bid { max_bids_per_slab }
 import ./bound { Bound }
 import ./layouts { Graph, ItemGroup, Move, position_of }
@@ -159,7 +159,13 @@ fn Search.set_after(edit self, graph: Graph, bound: Bound, set: i32, move: Move)
   if @set_ids.get(members) is some(id) { return id }
 
   id = i32(@sets.size)
-  @sets.push(ItemSet { members, tolls: @sets[set].tolls + bound.toll(move), owed_mm: i32(owed_mm), due_mm: i32(due_mm(graph, members, owed_mm)) })
+  @sets.push(ItemSet {
+    members,
+    tolls: @sets[set].tolls + bound.toll(move),
+    owed_mm: i32(owed_mm),
+    due_mm: i32(due_mm(graph, members, owed_mm)),
+  })
+
   @set_ids[members] = id
   @effort_left -= set_cost
   id

@@ -6,6 +6,7 @@ import server/store
 import ./bid { Bid, max_bids_per_slab }
 import ./bill { winners }
 import ./cutting { Part, cutting_list }
+import ./group { Group }
 import ./slab { Slab }
 
 pub const staff_role = 1
@@ -72,7 +73,8 @@ pub type State {
   // by lot
   pub outcomes: store.Table<Text, Private<Outcome>, store.InMemory, OutcomeIndexes> = store.Table(),
   pub bids: store.Table<(Text, Text, Text), Private<Bid>> = store.Table(),  // by lot, buyer and id
-  pub standings: store.Table<Text, Standing> = store.Table(),               // by buyer
+  pub groups: store.Table<(Text, Text, Text), Private<Group>> = store.Table(),  // the same
+  pub standings: store.Table<Text, Standing> = store.Table(),  // by buyer
 }
 
 // A buyer has no row until staff have decided about them.
@@ -94,7 +96,7 @@ pub State is saved_state.Stored {
 
   fn rules(before: State, after: State, edit tx: Tx) {
     // A new table won't compile until it's listed here.
-    State { lots, outcomes, bids, standings } = after
+    State { lots, outcomes, bids, groups, standings } = after
 
     lots_in_order = lots.all_changes(before.lots, (_, old_lot, new_lot) => {
       may_become(old_lot, new_lot, tx.role >= staff_role, tx.now)
@@ -124,6 +126,14 @@ pub State is saved_state.Stored {
 
     tx.guard_rule("a cutting list suits its slab, and sells only what was bid for", sales_are_real)
 
+    groups_are_kept = outcomes.all_changes(before.outcomes, (id, _, stored) => {
+      stored is some(row)
+        and row.read(private_rows.read_as(yard)) is some(outcome)
+        and after.keeps_groups(id, outcome)
+    })
+
+    tx.guard_rule("a cutting list breaks no group", groups_are_kept)
+
     only_own_bids = bids.all_changes(before.bids, ((_, buyer, _), _, new_bid) => {
       buyer == tx.user_id and (new_bid is none or new_bid?.owner == buyer)
     })
@@ -152,6 +162,34 @@ pub State is saved_state.Stored {
 
     kept_bids_within_limit = tx.keeps_rule("a slab's bids are within the limit", bids_within_limit)
     proved require kept_bids_within_limit
+
+    only_own_groups = groups.all_changes(before.groups, ((id, buyer, _), _, new_group) => {
+      buyer == tx.user_id
+        and (new_group is none or new_group?.owner == buyer)
+        and before.lots.get(id) is some(lot)
+        and lot.takes_bids(tx.now)
+    })
+
+    kept_only_own_groups =
+      tx.keeps_rule("only its buyer makes or withdraws a group, before closing", only_own_groups)
+    proved require kept_only_own_groups
+
+    groups_are_whole = groups.all_changes(before.groups, ((id, buyer, _), old_group, new_group) => {
+      match (old_group, new_group) {
+        (none, some(made)) => opened(made).bid_ids.all(bid_id => {
+          not before.bids.has((id, buyer, bid_id))
+            and bids.has((id, buyer, bid_id))
+            and after.times_grouped(id, buyer, bid_id) == 1
+        })
+        (some(gone), none) => opened(gone).bid_ids.all(bid_id => not bids.has((id, buyer, bid_id)))
+        else => false
+      }
+    })
+      and bids.all_changes(before.bids, ((id, buyer, bid_id), old_bid, _) => {
+        old_bid is none or after.times_grouped(id, buyer, bid_id) == 0
+      })
+
+    tx.guard_rule("a group is stored whole and withdrawn whole", groups_are_whole)
 
     only_staff_decide = standings.all_changes(before.standings, (_, _, _) => tx.role >= staff_role)
     kept_only_staff_decide = tx.keeps_rule("only staff change a standing", only_staff_decide)
@@ -188,4 +226,19 @@ fn State.bears_out(self, id: Str, outcome: Outcome) -> Bool {
     offer = sale.offer
     @bids.get((id, offer.buyer_id, offer.id)) == Private(offer.buyer_id, offer.bid)
   })
+}
+
+fn State.keeps_groups(self, id: Str, outcome: Outcome) -> Bool {
+  sales = outcome.parts.filter_map(part => part.sale())
+  @groups.all().under(id).values().all(stored => opened(stored).allows(sales))
+}
+
+fn State.times_grouped(self, lot_id: Str, buyer_id: Str, bid_id: Str) -> Int {
+  own = @groups.all().under((lot_id, buyer_id)).values()
+  own.sum(stored => opened(stored).bid_ids.count(id => id == bid_id))
+}
+
+// Only the rules may use this, as main.stet claims.
+fn opened(stored: Private<Group>) -> Group {
+  stored.read(private_rows.read_as(stored.owner)) else panic("its owner can read a row")
 }

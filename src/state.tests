@@ -1,6 +1,7 @@
 // These tests break each rule in `State.rules` on purpose. The routes never do, so nothing else
 // would notice if a rule were weakened or removed.
 import ./cutting { Offer, Sale }
+import ./group { Kind }
 import ./samples { plain_bid, plain_slab }
 
 const early = Moment.epoch()
@@ -230,4 +231,91 @@ test "a change of standing touches no slab, bid or cutting list" {
   })
 
   expect was_allowed == not suspends
+}
+
+// ## Groups
+
+fn add_anns_bids(edit state: State, ids: [Str]) {
+  for id in ids {
+    state.bids.put(("walnut", "ann", id), Private("ann", plain_bid(500, 9000)))
+  }
+}
+
+fn put_group(
+  edit state: State,
+  id: Str,
+  bid_ids: List<Text>,
+  kind: Kind = :all_or_none,
+  owner: Str = "ann",
+) {
+  state.groups.put(("walnut", "ann", id), Private(owner, Group { kind, bid_ids }))
+}
+
+fn add_group(edit state: State, kind: Kind = :all_or_none, owner: Str = "ann") {
+  add_anns_bids(edit state, ["1", "2"])
+  put_group(edit state, "g", ["1", "2"], kind, owner)
+}
+
+fn with_group(kind: Kind = :all_or_none) -> State {
+  var state = listed()
+  add_group(edit state, kind)
+  state
+}
+
+fn remove_group(edit state: State) {
+  state.groups.remove(("walnut", "ann", "g"))
+  for id in ["1", "2"] { state.bids.remove(("walnut", "ann", id)) }
+}
+
+test "only its buyer makes or withdraws a group, before closing" {
+  (user_id, now) = (each("ann", "bo", "yard"), each(closing_time - 1ms, closing_time))
+  may_change = user_id == "ann" and now < closing_time
+  expect is_allowed(listed(), user_id, now, state => add_group(edit state)) == may_change
+  expect is_allowed(with_group(), user_id, now, remove_group) == may_change
+  expect not is_allowed(listed(), user_id, now, state => add_group(edit state, owner: "bo"))
+}
+
+test "a group is stored with all of its bids, which are new and in no other" {
+  bid_ids = each<List<Text>>(["2", "3"], ["2", "4"], ["1", "2"], ["2", "2"])
+  has_second = each(false, true)
+  was_allowed = is_allowed(with_bid(), "ann", early, state => {
+    add_anns_bids(edit state, ["2", "3"])
+    put_group(edit state, "g", bid_ids)
+    if has_second { put_group(edit state, "h", bid_ids) }
+  })
+
+  expect was_allowed == (bid_ids == ["2", "3"] and not has_second)
+}
+
+test "a group is withdrawn with all of its bids, and never changes" {
+  gone = [each(false, true), each(false, true), each(false, true)]
+  was_allowed = is_allowed(with_group(), "ann", early, state => {
+    if gone[0] { state.groups.remove(("walnut", "ann", "g")) }
+    if gone[1] { state.bids.remove(("walnut", "ann", "1")) }
+    if gone[2] { state.bids.remove(("walnut", "ann", "2")) }
+  })
+
+  expect was_allowed == (gone[0] == gone[1] and gone[1] == gone[2])
+  expect not is_allowed(with_group(), "ann", early, state => add_group(edit state, :at_most_one))
+  expect not is_allowed(with_group(), "ann", early, state => {
+    state.bids.put(("walnut", "ann", "1"), Private("ann", plain_bid(500, 8000)))
+  })
+}
+
+test "a cutting list breaks no group" {
+  (kind, count) = (each(Kind.all), each(0..=2))
+  var state = with_group(kind)
+  set_status(edit state, :closing)
+  sales = List.filled_by(count, i => Sale {
+    offer: Offer { id: "{i + 1}", buyer_id: "ann", bid: plain_bid(500, 9000) },
+    from_mm: 504 * i,
+  })
+
+  parts = cutting_list(plain_slab(2000), sales) else panic("they fit")
+  was_allowed = is_allowed(state, "", closing_time, next => {
+    next.outcomes.put("walnut", Private(yard, Outcome { parts, max_missed_cents: 0 }))
+    set_status(edit next, :closed)
+  })
+
+  expect was_allowed == (count != if kind is :all_or_none { 1 } else { 2 })
 }
