@@ -14,6 +14,13 @@ pub fn own_bid(caller: SignedIn<Text>, stored: Private<Bid>) -> Bid? {
   stored.read(private_rows.read_as(caller.id))
 }
 
+// The same for a group.
+pub fn own_group(caller: SignedIn<Text>, stored: Private<Group>) -> Group? {
+  claim (result is not none) == (stored.owner == caller.id)
+
+  stored.read(private_rows.read_as(caller.id))
+}
+
 // A slab's bids, in the order that they were made. Returns none unless the slab is being closed.
 pub fn unseal(state: State, lot_id: Str) -> List<Offer>? {
   claim (result is not none) == (state.lots.row(lot_id)?.status == :closing)

@@ -4,16 +4,18 @@ import json { Json }
 import settings
 import server/http { Created, Reply, Request, Response, SignedIn }
 import server/private_rows { Private }
+import server/saved_state { Tx }
 import server/verbs { Verbs }
 import ./access
 import ./bid { Bid, max_bids_per_slab, max_price_cents }
 import ./bill { Bill }
+import ./group { Kind }
 import ./lots { check_takes_bids }
 import ./slab { Slab }
 import ./state { State, Status, database }
 import ./survey { Survey }
 
-const max_bids_per_buyer = 20  // on one slab
+pub const max_bids_per_buyer = 20  // on one slab
 
 // The most bids that a slab takes, which main provides.
 pub data SlabLimit { max_bids: Int } where 1 <= max_bids <= max_bids_per_slab
@@ -28,9 +30,18 @@ pub fn add_routes(edit router: http.Router<Text>) {
 
 pub type BidKey = (Text, Text, Text)  // the ids of its lot, its buyer and itself
 
-type BidResult = pending | won | lost | canceled
+pub type BidResult = pending | won | lost | canceled
 
-data BidResponse is Json { id: Text, bid: Bid, result: BidResult }
+pub data BidResponse {
+  id: Text,
+  bid: Bid,
+  result: BidResult,
+  group_id: Text? = none,
+  group_kind: Kind? = none,
+}
+
+pub BidResponse is Json
+
 data BidsResponse is Json { bids: List<BidResponse> }
 
 fn list(caller: SignedIn<Text>, request: Request, id: Str) -> BidsResponse {
@@ -41,11 +52,31 @@ fn list(caller: SignedIn<Text>, request: Request, id: Str) -> BidsResponse {
     for row in state.bids.all().under((id, caller.id)) {
       bid = access.own_bid(caller, row.value()) else panic("a bid's key names its owner")
       (_, _, bid_id) = row.key()
-      bids.push(BidResponse { id: bid_id, bid, result: result_of(bid_id, status, bill) })
+      group = group_of(caller, state, row.key())
+      bids.push(BidResponse {
+        id: bid_id,
+        bid,
+        result: result_of(bid_id, status, bill),
+        group_id: group?.id,
+        group_kind: group?.kind,
+      })
     }
 
     BidsResponse { bids }
   })
+}
+
+data Membership { id: Text, kind: Kind }
+
+// The group that this bid of the caller's is in.
+fn group_of(caller: SignedIn<Text>, state: State, key: BidKey) -> Membership? {
+  (lot_id, buyer_id, bid_id) = key
+  for row in state.groups.all().under((lot_id, buyer_id)) {
+    group = access.own_group(caller, row.value()) else panic("a group's key names its owner")
+    if group.bid_ids.has(bid_id) { return Membership { id: row.key().2, kind: group.kind } }
+  }
+
+  none
 }
 
 fn result_of(bid_id: Str, status: Status, bill: Bill?) -> BidResult {
@@ -60,6 +91,27 @@ fn result_of(bid_id: Str, status: Status, bill: Bill?) -> BidResult {
 }
 
 fn place(caller: SignedIn<Text>, request: Request, id: Str, bid: Bid) -> Response {
+  submit(
+    caller,
+    request,
+    id,
+    slab => check_can_win(Survey(slab), bid),
+    (state, tx, limit) => {
+      bid_id = tx.new_id()
+      seal(edit state, (id, tx.user_id, bid_id), tx.role, bid, tx.now, limit)
+      Created(BidResponse { id: bid_id, bid, result: :pending }).respond()
+    },
+  )
+}
+
+// A lone bid and a group both go through this, so they're refused in the same order.
+pub inline fn submit(
+  caller: SignedIn<Text>,
+  request: Request,
+  id: Str,
+  check_terms: fn(Slab) fails error.Error,
+  save: fn(edit State, edit Tx, SlabLimit) -> Response fails error.Error,
+) -> Response {
   slab = error.found(database.state().lots.get(id)).slab
 
   // Someone who may not bid is refused before any work is done for them. That takes a write, which
@@ -69,7 +121,7 @@ fn place(caller: SignedIn<Text>, request: Request, id: Str, bid: Bid) -> Respons
   }
 
   // A slab's measurements never change, so other writers needn't wait while this is worked out.
-  request.compute(() => check_can_win(slab, bid)) catch refusal {
+  request.compute(() => check_terms(slab)) catch refusal {
     // It may be too late to mend the bid. That isn't checked first, since a repeat of a bid that
     // was accepted has to reach the write to get its first reply.
     check_takes_bids(database.state(), id, Clock.now())
@@ -77,11 +129,7 @@ fn place(caller: SignedIn<Text>, request: Request, id: Str, bid: Bid) -> Respons
   }
 
   limit = settings.Given<SlabLimit>.get()
-  database.write(request, caller, (state, tx) => {
-    bid_id = tx.new_id()
-    seal(edit state, (id, tx.user_id, bid_id), tx.role, bid, tx.now, limit)
-    Created(BidResponse { id: bid_id, bid, result: :pending }).respond()
-  })
+  database.write(request, caller, (state, tx) => save(edit state, edit tx, limit))
 }
 
 // privacy.stet proves what this and `take_back` can give away, so put any new refusal in them.
@@ -103,18 +151,35 @@ pub fn seal(edit state: State, key: BidKey, role: Int, bid: Bid, now: Moment, li
   }
 
   (lot_id, buyer_id, _) = key
+  check_has_room(state, lot_id, buyer_id, role, 1, now, limit)
+  state.bids.insert(key, Private(buyer_id, bid))
+}
+
+// Refuses unless the buyer may make `count` more bids on this slab now.
+pub fn check_has_room(
+  state: State,
+  lot_id: Str,
+  buyer_id: Str,
+  role: Int,
+  count: Int,
+  now: Moment,
+  limit: SlabLimit,
+) {
   if not state.may_bid(buyer_id, role) { fail not_approved() }
   check_takes_bids(state, lot_id, now)
-  if state.bids.count_under((lot_id, buyer_id)) >= max_bids_per_buyer {
-    fail error.conflict("You have {max_bids_per_buyer} bids on this slab.", code: "too_many_bids")
+  own_count = state.bids.count_under((lot_id, buyer_id))
+  if own_count + count > max_bids_per_buyer {
+    fail error.conflict("You have {own_count} bids on this slab.", code: "too_many_bids")
   }
 
   // This tells a buyer something about other people's bids, as README.md explains.
-  if state.bids.count_under(lot_id) >= limit.max_bids {
+  if state.bids.count_under(lot_id) + count > limit.max_bids {
+    if count > 1 {
+      fail error.conflict("This slab can't take that many bids.", code: "slab_full")
+    }
+
     fail error.conflict("This slab can't take any more bids.", code: "slab_full")
   }
-
-  state.bids.insert(key, Private(buyer_id, bid))
 }
 
 fn not_approved() -> error.Error {
@@ -123,16 +188,17 @@ fn not_approved() -> error.Error {
 
 fn withdraw(caller: SignedIn<Text>, request: Request, id: Str, bid_id: Str) -> Response {
   database.write(request, caller, (state, tx) => {
-    take_back(edit state, (id, tx.user_id, bid_id), tx.now)
+    take_back(edit state, caller, (id, tx.user_id, bid_id), tx.now)
     http.empty(204)
   })
 }
 
-pub fn take_back(edit state: State, key: BidKey, now: Moment) {
+pub fn take_back(edit state: State, caller: SignedIn<Text>, key: BidKey, now: Moment) {
   claim succeeds
     == ((old state).bids.row(key) is not none
       and (old state).lots.row(key.0) is some(lot)
-      and lot.takes_bids(now))
+      and lot.takes_bids(now)
+      and group_of(caller, old state, key) is none)
 
   claim if succeeds { state.bids.row(key) is none }
   claim every other: BidKey {
@@ -143,14 +209,17 @@ pub fn take_back(edit state: State, key: BidKey, now: Moment) {
 
   if not state.bids.has(key) { fail error.not_found() }
   check_takes_bids(state, key.0, now)
+  if group_of(caller, state, key) is not none {
+    fail error.conflict("This bid can only be withdrawn with its group.", code: "in_group")
+  }
+
   state.bids.remove(key)
 }
 
 // Refuses a bid that can't be sold any part of the slab, while its buyer can still mend it.
-fn check_can_win(slab: Slab, bid: Bid) {
-  claim succeeds == any mm in 0..slab.length_mm { bid.is_honored(slab, mm) }
+pub fn check_can_win(survey: Survey, bid: Bid) {
+  claim succeeds == any mm in 0..survey.slab.length_mm { bid.is_honored(survey.slab, mm) }
 
-  survey = Survey(slab)
   if survey.places(bid).has(true) { return }
   if survey.places(Bid { ..bid, price_cents: max_price_cents }).has(true) {
     fail error.new(

@@ -15,6 +15,7 @@ import ./bid { max_bids_per_slab }
 import ./bids
 import ./buyers
 import ./closing
+import ./groups
 import ./lots
 import ./plan
 import ./privacy
@@ -25,6 +26,7 @@ import ./state { database, staff_role }
 claim never uses private_rows.read_as except [
   access.own_bid,
   access.own_bill,
+  access.own_group,
   access.unseal,
   access.unseal_groups,
   access.whole_outcome,
@@ -43,6 +45,7 @@ fn add_routes(edit router: http.Router<Text>, effort: Int) {
   buyers.add_routes(edit router)
   lots.add_routes(edit router)
   bids.add_routes(edit router)
+  groups.add_routes(edit router)
   results.add_routes(edit router)
   closing.add_work(edit router, effort)
   router.health("/healthz", () => true)

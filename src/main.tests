@@ -417,11 +417,11 @@ test "each winner gets one bill for their own pieces, and a loser gets none" {
   })
 }
 
-// A flawless slab that's the same all along. Returns its path.
-fn list_plain(staff: TestClient) -> Text {
+// A slab that's the same all along, but for any flaws. Returns its path.
+fn list_plain(staff: TestClient, flaws: Str = "") -> Text {
   lot = """
     \{"name": "Plain", "closes_at": "2027-03-01T12:00:00Z", "slab": \{
-      "length_mm": 3000, "kerf_mm": 4, "min_leftover_mm": 600, "flaws": [],
+      "length_mm": 3000, "kerf_mm": 4, "min_leftover_mm": 600, "flaws": [{flaws}],
       "stretches": [\{"from_mm": 0, "to_mm": 3000, "width_mm": 600,
         "reserve_cents_per_m": 40000, "leftover_cents_per_m": 30000}]}}
     """
@@ -955,6 +955,149 @@ test "whatever came before, a bid is taken just from an approved buyer, and othe
   })
 }
 
+// ## Groups
+
+// Each piece is a length and a price, for clear wood that's 400 mm wide.
+fn group_on(slab: Str, buyer: TestClient, kind: Str, pieces: [(Int, Int)]) -> Reply {
+  bids = pieces.map(((length_mm, price_cents)) => {
+    Bid { length_mm, min_width_mm: 400, max_knots: 0, max_crack_mm: 0, price_cents }
+  })
+
+  buyer.post("{slab}/groups", json.object().put("kind", kind).put("bids", bids).finish())
+}
+
+fn refusal_in(reply: Reply) -> Text { "{reply.status()} {reply.text_at("error")}" }
+
+test "the reply to a group shows its bids as a lone bid's would, in the order sent" {
+  kind = each("all_or_none", "at_most_one")
+  with_server(() => {
+    (slab, ann) = (list_plain(log_in("yard")), sign_up("ann"))
+    lone = bid_on(slab, ann, 900, 400, 50_000)
+    reply = group_on(slab, ann, kind, [(900, 50_000), (900, 50_000)])
+    ids = [lone.text_at("id"), reply.text_at("bids.0.id"), reply.text_at("bids.1.id")]
+    shown = ids[1..].map(id => lone.body.replace(ids[0], id)).join(",")
+    expect reply.status() == 201 and ids[0] < ids[1] < ids[2] and not ids.has(reply.text_at("id"))
+    expect reply.body == "\{\"id\":{reply.json_at("id")},\"kind\":\"{kind}\",\"bids\":[{shown}]}"
+  })
+}
+
+test "all or none is refused just if the pieces can't be sold together, in any order" {
+  with_server(() => {
+    (staff, ann) = (log_in("yard"), sign_up("ann"))
+    (slab, too_long) = (list_plain(staff), [(1498, 60_000), (1499, 60_000)])
+    expect group_on(slab, ann, "all_or_none", [(1498, 60_000), (1498, 60_000)]).status() == 201
+    expect refusal_in(group_on(slab, ann, "all_or_none", too_long)) == "422 does_not_fit_together"
+    expect group_on(slab, ann, "at_most_one", too_long).status() == 201
+
+    knotty = list_plain(staff, flaws: `{"kind": "knot", "from_mm": 1000, "to_mm": 1040}`)
+    expect refusal_in(group_on(knotty, ann, "all_or_none", [(1200, 60_000), (1200, 60_000)]))
+      == "422 does_not_fit_together"
+    expect group_on(knotty, ann, "all_or_none", [(1900, 90_000), (1000, 50_000)]).status() == 201
+    wait(3h)
+    expect results_of(ann, knotty) == ["won", "won"]
+  })
+}
+
+test "a group is refused as a lone bid is, for its first bad bid, and leaves nothing behind" {
+  kind = each("all_or_none", "at_most_one")
+  with_server(() => {
+    (staff, (cy, _)) = (log_in("yard"), join("cy"))
+    ann = sign_up("ann").with_header("idempotency-key", "first")
+    (slab, canceled) = (list_plain(staff), list_plain(staff))
+    _ = staff.post("{canceled}/cancel", "")
+    (pieces, before) = ([(1000, 90_000), (1000, 39_999), (3001, 200_000)], stored_rows())
+
+    low = group_on(slab, ann, kind, pieces)
+    expect refusal_in(low) == "422 under_reserve" and low.text_at("field") == "bids[1]"
+    long = group_on(slab, ann, kind, pieces.reversed())
+    expect refusal_in(long) == "422 does_not_fit" and long.text_at("field") == "bids[0]"
+    for sent in [pieces[..], [(100, 9000), (100, 9000)][..], [(2000, 90_000), (2000, 90_000)][..]] {
+      for outsider in [cy.with_header("idempotency-key", "first"), staff] {
+        expect is_not_approved(group_on(slab, outsider, kind, sent))
+        expect is_not_approved(group_on(canceled, outsider, kind, sent))
+      }
+
+      expect refusal_in(group_on(canceled, ann, kind, sent)) == "409 bidding_ended"
+      expect group_on("/slabs/nothing", ann, kind, sent).status() == 404
+    }
+
+    for size in [0, 1, 9] {
+      expect group_on(slab, ann, kind, List.filled(size, (100, 9000))).status() == 400
+    }
+
+    expect group_on(slab, ann, "some", [(100, 9000), (100, 9000)]).status() == 400
+    expect stored_rows() == before
+    expect group_on(slab, ann, kind, List.filled(8, (100, 9000))).status() == 201
+  })
+}
+
+test "each bid of a group counts toward its buyer's twenty" {
+  with_server(() => {
+    (slab, ann) = (list_plain(log_in("yard")), sign_up("ann"))
+    for _ in 0..17 { _ = bid_on(slab, ann, 100, 400, 9000) }
+    expect refusal_in(group_on(slab, ann, "all_or_none", List.filled(4, (900, 50_000))))
+      == "422 does_not_fit_together"
+    expect refusal_in(group_on(slab, ann, "at_most_one", List.filled(4, (900, 50_000))))
+      == "409 too_many_bids"
+    expect results_of(ann, slab).size == 17
+    expect group_on(slab, ann, "at_most_one", List.filled(3, (900, 50_000))).status() == 201
+    expect refusal_in(bid_on(slab, ann, 100, 400, 9000)) == "409 too_many_bids"
+  })
+}
+
+test "each bid of a group counts toward the slab's limit" {
+  with_three_bids_per_slab(() => {
+    (slab, ann, bo) = (list_plain(log_in("yard")), sign_up("ann"), sign_up("bo"))
+    for _ in 0..2 { _ = bid_on(slab, bo, 100, 400, 9000) }
+    expect refusal_in(group_on(slab, ann, "at_most_one", [(100, 9000), (100, 9000)]))
+      == "409 slab_full"
+    expect bid_on(slab, ann, 100, 400, 9000).status() == 201
+  })
+}
+
+test "of groups that race for a slab's last places, one gets them" {
+  with_three_bids_per_slab(() => {
+    (slab, buyers) = (list_plain(log_in("yard")), [sign_up("ann"), sign_up("bo"), sign_up("cy")])
+    statuses = simulate(only: [], () => tasks.map_index(3, i => {
+      group_on(slab, buyers[i], "all_or_none", [(100, 9000), (100, 9000)]).status()
+    }))
+
+    expect statuses.sorted() == [201, 409, 409]
+    for i, buyer in buyers {
+      expect results_of(buyer, slab).size == if statuses[i] == 201 { 2 } else { 0 }
+    }
+  })
+}
+
+test "a group is safe to repeat, outlasts a crash, and its bids can't be withdrawn alone" {
+  kind = each("all_or_none", "at_most_one")
+  with_server(() => {
+    (staff, ann, bo) = (log_in("yard"), sign_up("ann"), sign_up("bo"))
+    (slab, pieces) = (list_plain(staff), [(500, 30_000), (600, 40_000)])
+    with_key = ann.with_header("idempotency-key", "first")
+    first = group_on(slab, with_key, kind, pieces)
+    expect group_on(slab, with_key, kind, pieces).body == first.body
+    lone = bid_on(slab, ann, 500, 400, 30_000)
+    kill()
+    start([])
+
+    listed = ann.get("{slab}/bids")
+    expect listed.int_at("bids.size") == 3 and listed.json_at("bids.2") == lone.body
+    for i in 0..2 {
+      expect listed.text_at("bids.{i}.group_id") == first.text_at("id")
+      expect listed.text_at("bids.{i}.group_kind") == kind
+      path = "{slab}/bids/{first.text_at("bids.{i}.id")}"
+      expect refusal_in(ann.delete(path)) == "409 in_group"
+      expect bo.delete(path).status() == 404 and staff.delete(path).status() == 404
+    }
+
+    expect ann.delete("{slab}/bids/{lone.text_at("id")}").status() == 204
+    wait(3h)
+    expect refusal_in(ann.delete("{slab}/bids/{first.text_at("bids.0.id")}")) == "409 bidding_ended"
+    expect group_on(slab, with_key, kind, pieces).body == first.body
+  })
+}
+
 // ## Generated auctions, checked against what was sent to the server
 
 // These look alike, so only their ids can tell a reader who won.
@@ -1118,7 +1261,11 @@ test "once bidding has ended, every new bid is told so, and a repeat gets its fi
 // The tests below find each route by themselves. If one can't make a request work, send it here.
 fn set_up_customer(name: Str) -> Customer {
   (buyer, spare, staff) = (sign_up(name), log_in(name), log_in("yard"))
-  _ = bid_on(list_walnut(staff), buyer, 1000, 600, 50_000)
+  slab = list_walnut(staff)
+  _ = bid_on(slab, buyer, 1000, 600, 50_000)
+  for kind in ["all_or_none", "at_most_one"] {
+    _ = group_on(slab, buyer, kind, [(500, 30_000), (600, 40_000)])
+  }
 
   // A second slab closes, so that the buyer has a bill.
   soon = walnut.replace("2027-03-01T12:00:00Z", time.format(Clock.now() + 10s))
@@ -1149,6 +1296,7 @@ test "each route keeps buyers apart" {
     :shared("GET /slabs/:id"),
     :shared_input("GET /slabs/:id/bids", "id"),
     :shared_input("POST /slabs/:id/bids", "id"),
+    :shared_input("POST /slabs/:id/groups", "id"),
   ])
 }
 

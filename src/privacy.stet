@@ -1,5 +1,6 @@
 // Proves what a buyer's writes can tell them about other people's bids. Nothing calls this code.
 import error
+import server/http { SignedIn }
 import server/private_rows { Private }
 import ./bid { Bid }
 import ./bids { BidKey, SlabLimit }
@@ -14,13 +15,13 @@ fn Write.key(self) -> BidKey {
   }
 }
 
-fn refusal_of(write: Write, state: State, now: Moment) -> error.Error? {
+fn refusal_of(caller: SignedIn<Text>, write: Write, state: State, now: Moment) -> error.Error? {
   var trial = copy state
   {
     // allow(lost-edit): only the answer matters.
     match write {
       :seal(key, role, bid, limit) => bids.seal(edit trial, key, role, bid, now, limit)
-      :take_back(key) => bids.take_back(edit trial, key, now)
+      :take_back(key) => bids.take_back(edit trial, caller, key, now)
     }
   } catch refusal {
     return refusal
@@ -33,6 +34,7 @@ fn refusal_of(write: Write, state: State, now: Moment) -> error.Error? {
 // but the writer. So it can't tell who has bid, or what they offer.
 pub fn a_rivals_bid_changes_no_refusal(
   edit state: State,
+  caller: SignedIn<Text>,
   write: Write,
   now: Moment,
   rivals_key: BidKey,
@@ -44,7 +46,7 @@ pub fn a_rivals_bid_changes_no_refusal(
   if write.key().1 == rivals_key.1 or write.key().1 == other_key.1 { return proof_only(true) }
   if not state.bids.has(rivals_key) or other_key.0 != rivals_key.0 { return proof_only(true) }
 
-  before = refusal_of(write, state, now)
+  before = refusal_of(caller, write, state, now)
   state.bids.remove(rivals_key)
   if state.bids.has(other_key) { return proof_only(true) }
   state.bids.put(other_key, Private(other_key.1, other_bid))
@@ -53,7 +55,7 @@ pub fn a_rivals_bid_changes_no_refusal(
   prove state.bids.count_in(:under((write.key().0, write.key().1)))
     == (old state).bids.count_in(:under((write.key().0, write.key().1)))
   prove identical(state.bids.row(write.key()), (old state).bids.row(write.key()))
-  after = refusal_of(write, state, now)
+  after = refusal_of(caller, write, state, now)
   proof_only(identical(before, after))
 }
 
@@ -61,6 +63,7 @@ pub fn a_rivals_bid_changes_no_refusal(
 // that this leaves full.
 pub fn a_new_bid_changes_no_refusal(
   edit state: State,
+  caller: SignedIn<Text>,
   write: Write,
   now: Moment,
   rivals_key: BidKey,
@@ -76,8 +79,8 @@ pub fn a_new_bid_changes_no_refusal(
     return proof_only(true)
   }
 
-  before = refusal_of(write, state, now)
+  before = refusal_of(caller, write, state, now)
   state.bids.put(rivals_key, Private(rivals_key.1, rivals_bid))
-  after = refusal_of(write, state, now)
+  after = refusal_of(caller, write, state, now)
   proof_only(identical(before, after))
 }

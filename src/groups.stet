@@ -1,0 +1,93 @@
+// The routes for a buyer's own sealed groups of bids.
+import error
+import json { Json }
+import server/http { Created, Reply, Request, Response, SignedIn }
+import server/private_rows { Private }
+import server/verbs { Verbs }
+import ./bid { Bid }
+import ./bids { BidKey, BidResponse, SlabLimit, check_can_win, check_has_room, submit }
+import ./group { Group, Kind, max_group_size, min_group_size }
+import ./packing { fit_together }
+import ./slab { Slab }
+import ./state { State }
+import ./survey { Survey }
+
+pub fn add_routes(edit router: http.Router<Text>) {
+  // allow(mass-assignment): a Bid is all the buyer's to say. Its owner is kept beside it.
+  router.write("POST /slabs/:id/groups", place)
+}
+
+pub type GroupKey = (Text, Text, Text)  // the ids of its lot, its buyer and itself
+
+type GroupBids = List<Bid>
+  where min_group_size <= it.size <= max_group_size, "must have 2 to 8 bids"
+
+pub data NewGroup { kind: Kind, bids: GroupBids }
+pub NewGroup is Json
+
+data GroupResponse is Json { id: Text, kind: Kind, bids: List<BidResponse> }
+
+fn place(caller: SignedIn<Text>, request: Request, id: Str, new: NewGroup) -> Response {
+  submit(
+    caller,
+    request,
+    id,
+    slab => check_terms(slab, new),
+    (state, tx, limit) => {
+      group_id = tx.new_id()
+      var bid_ids = List<Text>()
+      for _ in new.bids { bid_ids.push(tx.new_id()) }
+      seal(edit state, (id, tx.user_id, group_id), tx.role, new, bid_ids, tx.now, limit)
+      bids = List.filled_by(bid_ids.size, i => BidResponse {
+        id: bid_ids[i],
+        bid: new.bids[i],
+        result: :pending,
+      })
+
+      Created(GroupResponse { id: group_id, kind: new.kind, bids }).respond()
+    },
+  )
+}
+
+// Refuses a group that could never win as its buyer meant, while they can still mend it.
+fn check_terms(slab: Slab, new: NewGroup) {
+  claim if succeeds {
+    every bid in new.bids {
+      any mm in 0..slab.length_mm { bid.is_honored(slab, mm) }
+    }
+  }
+
+  survey = Survey(slab)
+  for i, bid in new.bids {
+    check_can_win(survey, bid) catch refusal { fail error.with_field(refusal, "bids[{i}]") }
+  }
+
+  if new.kind is :all_or_none and not fit_together(slab, survey, new.bids) {
+    fail error.new(
+      422,
+      "These pieces can't all be sold from this slab at once.",
+      code: "does_not_fit_together",
+    )
+  }
+}
+
+// privacy.stet proves what this can give away, so put any new refusal in it.
+pub fn seal(
+  edit state: State,
+  key: GroupKey,
+  role: Int,
+  new: NewGroup,
+  bid_ids: List<Text>,
+  now: Moment,
+  limit: SlabLimit,
+) {
+  require bid_ids.size == new.bids.size
+
+  (lot_id, buyer_id, _) = key
+  check_has_room(state, lot_id, buyer_id, role, new.bids.size, now, limit)
+  for i, bid in new.bids {
+    state.bids.insert((lot_id, buyer_id, bid_ids[i]), Private(buyer_id, bid))
+  }
+
+  state.groups.insert(key, Private(buyer_id, Group { kind: new.kind, bid_ids }))
+}
