@@ -4,17 +4,20 @@ import json { Json }
 import server/http { Created, Reply, Request, Response, SignedIn }
 import server/private_rows { Private }
 import server/verbs { Verbs }
+import ./access
 import ./bid { Bid }
 import ./bids { BidKey, BidResponse, SlabLimit, check_can_win, check_has_room, submit }
 import ./group { Group, Kind, max_group_size, min_group_size }
+import ./lots { check_takes_bids }
 import ./packing { fit_together }
 import ./slab { Slab }
-import ./state { State }
+import ./state { State, database }
 import ./survey { Survey }
 
 pub fn add_routes(edit router: http.Router<Text>) {
   // allow(mass-assignment): a Bid is all the buyer's to say. Its owner is kept beside it.
   router.write("POST /slabs/:id/groups", place)
+  router.write("DELETE /slabs/:id/groups/:group_id", withdraw)
 }
 
 pub type GroupKey = (Text, Text, Text)  // the ids of its lot, its buyer and itself
@@ -71,7 +74,7 @@ fn check_terms(slab: Slab, new: NewGroup) {
   }
 }
 
-// privacy.stet proves what this can give away, so put any new refusal in it.
+// privacy.stet proves what this and `take_back` can give away, so put any new refusal in them.
 pub fn seal(
   edit state: State,
   key: GroupKey,
@@ -90,4 +93,20 @@ pub fn seal(
   }
 
   state.groups.insert(key, Private(buyer_id, Group { kind: new.kind, bid_ids }))
+}
+
+fn withdraw(caller: SignedIn<Text>, request: Request, id: Str, group_id: Str) -> Response {
+  database.write(request, caller, (state, tx) => {
+    take_back(edit state, caller, (id, tx.user_id, group_id), tx.now)
+    http.empty(204)
+  })
+}
+
+pub fn take_back(edit state: State, caller: SignedIn<Text>, key: GroupKey, now: Moment) {
+  (lot_id, buyer_id, _) = key
+  stored = error.found(state.groups.get(key))
+  check_takes_bids(state, lot_id, now)
+  group = access.own_group(caller, stored) else panic("a group's key names its owner")
+  for bid_id in group.bid_ids { state.bids.remove((lot_id, buyer_id, bid_id)) }
+  state.groups.remove(key)
 }

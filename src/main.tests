@@ -1098,6 +1098,82 @@ test "a group is safe to repeat, outlasts a crash, and its bids can't be withdra
   })
 }
 
+fn group_path(slab: Str, made: Reply) -> Text { "{slab}/groups/{made.text_at("id")}" }
+
+test "only its buyer withdraws a group, even if she's suspended, and only until bidding ends" {
+  kind = each("all_or_none", "at_most_one")
+  with_server(() => {
+    (staff, (ann, id), bo) = (log_in("yard"), sign_up_with_id("ann"), sign_up("bo"))
+    slabs = [list_plain(staff), list_plain(staff), list_plain(staff)]
+    (with_key, pieces) =
+      (ann.with_header("idempotency-key", "first"), [(500, 30_000), (600, 40_000)])
+    first = group_on(slabs[0], with_key, kind, pieces)
+    early = group_path(slabs[0], first)
+    late = slabs[1..].map(slab => group_path(slab, group_on(slab, ann, kind, pieces)))
+    _ = staff.post("{slabs[1]}/cancel", "")
+    expect bo.delete(early).status() == 404 and staff.delete(early).status() == 404
+    expect ann.delete(early.replace("/groups/", "/bids/")).status() == 404
+    expect ann.delete("{slabs[0]}/groups/{first.text_at("bids.0.id")}").status() == 404
+    expect ann.delete(group_path(slabs[2], first)).status() == 404
+
+    _ = decide(staff, "suspend", id)
+    expect group_on(slabs[0], with_key, kind, pieces).body == first.body
+    expect is_not_approved(group_on(slabs[0], ann, kind, pieces))
+    for _ in 0..2 {
+      expect ann.with_header("idempotency-key", "undo").delete(early).status() == 204
+    }
+
+    expect results_of(ann, slabs[0]).is_empty() and ann.delete(early).status() == 404
+
+    wait(3h)
+    for path in late {
+      expect refusal_in(ann.delete(path)) == "409 bidding_ended" and bo.delete(path).status() == 404
+    }
+  })
+}
+
+test "whatever fails, a group is stored whole and withdrawn whole" {
+  set_time_limit(5m)
+  with_server(() => {
+    (slab, ann) = (list_plain(log_in("yard")), sign_up("ann"))
+    old_group = group_path(slab, group_on(slab, ann, "all_or_none", List.filled(2, (500, 30_000))))
+    ends = simulate(() => tasks.map_index(2, i => {
+      if i == 0 {
+        group_on(slab, ann, "all_or_none", List.filled(3, (400, 30_000))).end
+      } else {
+        ann.delete(old_group).end
+      }
+    }))
+
+    wait(3h)
+    expect becomes_true(15m, () => ann.get(slab).text_at("status") == "closed")
+    results = results_of(ann, slab)
+    expect results.size is 0 | 2 | 3 | 5 and results.all(result => result == "won")
+    if ends[0] is :status(201) { expect results.size is 3 | 5 }
+    if ends[1] is :status(204) { expect results.size is 0 | 3 }
+  })
+}
+
+test "a group or its withdrawal at the last moment counts whole, just if it was accepted" {
+  with_server(() => {
+    (slab, ann, bo) = (list_plain(log_in("yard")), sign_up("ann"), sign_up("bo"))
+    pieces = [(500, 30_000), (600, 40_000)]
+    bos_group = group_path(slab, group_on(slab, bo, "all_or_none", pieces))
+    wait(time_to_closing() - each(50ms, 2ms, 1ms, 0ms))
+    statuses = simulate(only: [], () => tasks.map_index(2, i => {
+      if i == 0 {
+        group_on(slab, ann, "all_or_none", pieces).status()
+      } else {
+        bo.delete(bos_group).status()
+      }
+    }))
+
+    wait(1m)
+    expect (statuses[0], results_of(ann, slab).join(" ")) is (201, "won won") | (409, "")
+    expect (statuses[1], results_of(bo, slab).join(" ")) is (204, "") | (409, "won won")
+  })
+}
+
 // ## Generated auctions, checked against what was sent to the server
 
 // These look alike, so only their ids can tell a reader who won.
