@@ -1,4 +1,5 @@
 // The routes for a buyer's own sealed groups of bids.
+import codec
 import error
 import json { Json }
 import server/http { Created, Reply, Request, Response, SignedIn }
@@ -38,8 +39,7 @@ fn place(caller: SignedIn<Text>, request: Request, id: Str, new: NewGroup) -> Re
     slab => check_terms(slab, new),
     (state, tx, limit) => {
       group_id = tx.new_id()
-      var bid_ids = List<Text>()
-      for _ in new.bids { bid_ids.push(tx.new_id()) }
+      bid_ids = ids_made_with(group_id, new.bids.size)
       seal(edit state, (id, tx.user_id, group_id), tx.role, new, bid_ids, tx.now, limit)
       bids = List.filled_by(bid_ids.size, i => BidResponse {
         id: bid_ids[i],
@@ -50,6 +50,15 @@ fn place(caller: SignedIn<Text>, request: Request, id: Str, new: NewGroup) -> Re
       Created(GroupResponse { id: group_id, kind: new.kind, bids }).respond()
     },
   )
+}
+
+// An id is 14 hex digits for its time, and then 9 random bytes. The store's would count up within
+// one change, so a winner's id would tell staff how many bids of its group came before it. These
+// share the group's time instead, so each looks like a lone bid's, and they're still in order.
+fn ids_made_with(group_id: Str, count: Int) -> List<Text> {
+  var ids = List<Text>()
+  for _ in 0..count { ids.push("{group_id[..14]}{codec.hex(Random.bytes(9))}") }
+  ids.sorted()
 }
 
 // Refuses a group that could never win as its buyer meant, while they can still mend it.

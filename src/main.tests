@@ -185,16 +185,22 @@ test "neither another buyer nor staff can tell that Ann has bid" {
       outsiders: [bo, staff, anonymous()],
       () => bid_on(slab, ann, 1000, 600, 50_000),
     )
+
+    try_groups(slab, [bo, staff, anonymous()])
   })
 }
 
-test "the log doesn't say that Ann has bid" {
+test "the log doesn't say that Ann has bid, alone or in a group" {
   with_server(() => {
     slab = list_walnut(log_in("yard"))
     (ann, anns_id) = sign_up_with_id("ann")
     since = checkpoint()
     expect bid_on(slab, ann, 1000, 600, 50_000).status() == 201
-    expect not since.was_logged(anns_id)
+    made = group_on(slab, ann, "all_or_none", [(500, 30_000), (600, 40_000)])
+    expect group_on(slab, ann, "all_or_none", [(500, 30_000), (600, 5)]).status() == 422
+    expect ann.delete("{slab}/bids/{made.text_at("bids.0.id")}").status() == 409
+    expect ann.delete(group_path(slab, made)).status() == 204
+    expect not since.was_logged(anns_id) and not since.was_logged(made.text_at("id"))
   })
 }
 
@@ -274,6 +280,8 @@ test "a full slab doesn't tell who filled it, or what they bid" {
       () => bid_on(slab, ann, 1000, 600, 50_000),
       () => bid_on(slab, cy, 1400, 400, 90_000),
     )
+
+    try_groups(slab, [bo, staff, anonymous()])
 
     // These are under, at and over each secret bid.
     for (outsider, refusal) in [(bo, "slab_full"), (staff, "not_approved")] {
@@ -502,6 +510,7 @@ test "a losing bid stays sealed after closing" {
       outsiders: [bo, staff, anonymous()],
       () => bid_on(slab, ann, 1000, 600, 50_000),
     )
+    try_groups(slab, [bo, staff, anonymous()])
     wait(3h)
     expect staff.post("{slab}/cancel", "").status() == 409
 
@@ -794,6 +803,7 @@ test "staff can't tell that Ann has bid by listing, suspending or approving her"
     (staff, (ann, id), _) = (log_in("yard"), sign_up_with_id("ann"), sign_up("bo"))
     slab = list_plain(staff)
     _ = worlds.secretly(owner: ann, outsiders: [staff], () => bid_on(slab, ann, 1000, 400, 50_000))
+    try_groups(slab, [staff])
     for action in ["suspend", "approve"] {
       _ = decide(staff, action, id)
       for query in ["limit=1", "standing=approved", "standing=suspended"] {
@@ -1174,6 +1184,77 @@ test "a group or its withdrawal at the last moment counts whole, just if it was 
   })
 }
 
+test "a grouped bid's id has no count of the others, and sorts between earlier and later bids" {
+  with_server(() => {
+    (slab, ann) = (list_plain(log_in("yard")), sign_up("ann"))
+
+    // While the clock is behind, the store's ids are as close together as they can be.
+    move_clock(-1h)
+    earlier = bid_on(slab, ann, 100, 400, 9000).text_at("id")
+    made = group_on(slab, ann, "at_most_one", List.filled(8, (100, 9000)))
+    later = bid_on(slab, ann, 100, 400, 9000).text_at("id")
+    ids = List.filled_by(8, i => made.text_at("bids.{i}.id"))
+    expect ([earlier] + ids + [later]).is_sorted()
+    expect ids.all(id => id.size == later.size and id[..14] == ids[0][..14])
+    expect (earlier[..14].parse_digits(16) else 0) + 2 == later[..14].parse_digits(16)
+  })
+}
+
+// The tests in two worlds can't make up a group, so each outsider sends some in the scene.
+fn try_groups(slab: Str, outsiders: [TestClient]) {
+  for outsider in outsiders {
+    for kind in ["all_or_none", "at_most_one"] {
+      made = group_on(slab, outsider, kind, [(1000, 50_000), (1400, 90_000)])
+      if made.status() == 201 {
+        expect outsider.delete(group_path(slab, made)).status() == 204
+      }
+    }
+  }
+}
+
+test "nobody else can tell that Ann has a group, before closing or after it has lost" {
+  set_time_limit(5m)
+  (kind, has_closed) = (each("all_or_none", "at_most_one"), each(false, true))
+  two_worlds.run(with_server, worlds => {
+    (staff, ann, bo) = (log_in("yard"), sign_up("ann"), sign_up("bo"))
+    slab = list_plain(staff)
+    _ = bid_on(slab, bo, 3000, 400, 500_000)
+    _ = bo.delete("{slab}/bids/{bid_on(slab, bo, 800, 400, 40_000).text_at("id")}")
+    _ = worlds.secretly(
+      owner: ann,
+      outsiders: [bo, staff, anonymous()],
+      () => group_on(slab, ann, kind, [(1000, 50_000), (1400, 90_000)]),
+    )
+
+    try_groups(slab, [bo, staff, anonymous()])
+    if has_closed {
+      wait(3h)
+      expect staff.post("{slab}/cancel", "").status() == 409
+      expect staff.post("/slabs", walnut.replace("03-01T12", "03-02T12")).status() == 201
+    }
+  })
+}
+
+test "a slab with no room for a group doesn't tell whose bids it has, or how they're grouped" {
+  set_time_limit(5m)
+  two_worlds.run(with_three_bids_per_slab, worlds => {
+    (staff, ann, bo, cy) = (log_in("yard"), sign_up("ann"), sign_up("bo"), sign_up("cy"))
+    slab = list_plain(staff)
+    _ = bo.delete("{slab}/bids/{bid_on(slab, bo, 800, 400, 40_000).text_at("id")}")
+    _ = worlds.secretly_either(
+      owner: ann,
+      outsiders: [bo, staff, anonymous()],
+      () => group_on(slab, ann, "all_or_none", [(1000, 50_000), (1400, 90_000)]),
+      () => {
+        _ = bid_on(slab, cy, 500, 400, 30_000)
+        bid_on(slab, cy, 600, 400, 40_000)
+      },
+    )
+
+    try_groups(slab, [bo, staff, anonymous()])
+  })
+}
+
 // ## Generated auctions, checked against what was sent to the server
 
 // These look alike, so only their ids can tell a reader who won.
@@ -1337,13 +1418,12 @@ test "once bidding has ended, every new bid is told so, and a repeat gets its fi
 // The tests below find each route by themselves. If one can't make a request work, send it here.
 fn set_up_customer(name: Str) -> Customer {
   (buyer, spare, staff) = (sign_up(name), log_in(name), log_in("yard"))
-  slab = list_walnut(staff)
-  _ = bid_on(slab, buyer, 1000, 600, 50_000)
+  _ = bid_on(list_walnut(staff), buyer, 1000, 600, 50_000)
   for kind in ["all_or_none", "at_most_one"] {
-    _ = group_on(slab, buyer, kind, [(500, 30_000), (600, 40_000)])
+    _ = group_on(list_walnut(staff), buyer, kind, [(500, 30_000), (600, 40_000)])
   }
 
-  // A second slab closes, so that the buyer has a bill.
+  // Another slab closes, so that the buyer has a bill.
   soon = walnut.replace("2027-03-01T12:00:00Z", time.format(Clock.now() + 10s))
   _ = bid_on("/slabs/{staff.post("/slabs", soon).text_at("id")}", buyer, 1000, 600, 50_000)
   wait(15s)
