@@ -11,7 +11,8 @@ import server/scenarios {
 }
 import server/two_worlds
 import ./bid { Bid, max_price_cents }
-import ./model { model_best, model_leftover }
+import ./group { Kind }
+import ./model { Tie, breaks_no_group, can_all_be_sold, model_best, model_leftover }
 import ./samples { tiny_bids, tiny_slab }
 import ./slab { Slab }
 
@@ -868,7 +869,7 @@ test "in data from before standings, a buyer is waiting, and her bids and bills 
     expect ann.get("/bills").text_at("bills.0.buyer_id") == anns_id
     expect staff.get("{sold}/bills").text_at("bills.0.buyer_id") == anns_id
     expect staff.get("{sold}/cutting-list").text_at("parts.0.sale.buyer_id") == anns_id
-    expect results_of(ann, open) == ["pending"]
+    expect results_of(ann, open) == ["pending"] and not ann.get("{open}/bids").contains("group")
 
     wait(3h)
     expect results_of(ann, open) == ["won"]
@@ -1255,13 +1256,111 @@ test "a slab with no room for a group doesn't tell whose bids it has, or how the
   })
 }
 
+// Ann sends a group, and then each rival a lone bid. `results` are hers and then theirs.
+data GroupSale {
+  kind: Text,
+  pieces: List<(Int, Int)>,
+  rivals: List<(Int, Int)>,
+  results: Text,
+  sales_cents: Int,
+  leftovers_cents: Int = 0,
+}
+
+fn group_sales() -> List<GroupSale> {
+  legs = GroupSale {
+    kind: "all_or_none",
+    pieces: List.filled(4, (700, 35_000)),
+    rivals: [],
+    results: "",
+    sales_cents: 0,
+  }
+
+  tops = GroupSale { ..legs, kind: "at_most_one", pieces: [(1200, 70_000), (1500, 80_000)] }
+  [
+    GroupSale {
+      ..legs,
+      rivals: [(1500, 100_000)],
+      results: "lost lost lost lost won",
+      sales_cents: 100_000,
+      leftovers_cents: 44_880,
+    },
+    GroupSale {
+      ..legs,
+      rivals: [(1500, 95_000)],
+      results: "won won won won lost",
+      sales_cents: 140_000,
+    },
+    GroupSale { ..tops, results: "lost won", sales_cents: 80_000, leftovers_cents: 44_880 },
+    GroupSale { ..tops, rivals: [(1700, 85_000)], results: "won lost won", sales_cents: 155_000 },
+    GroupSale {
+      ..tops,
+      pieces: [(1400, 70_000), (1400, 70_000)],
+      rivals: [(1400, 60_000)],
+      results: "won lost won",
+      sales_cents: 130_000,
+    },
+    GroupSale {
+      ..legs,
+      pieces: [(1400, 90_000), (1400, 56_000)],
+      rivals: [(1400, 70_000)],
+      results: "won won lost",
+      sales_cents: 146_000,
+    },
+    GroupSale {
+      ..legs,
+      pieces: [(1400, 65_000), (1400, 65_000)],
+      rivals: [(1400, 60_000), (1500, 80_000)],
+      results: "lost lost won won",
+      sales_cents: 140_000,
+    },
+  ]
+}
+
+test "the yard's earnings settle each group, and a search that's cut short breaks none" {
+  (sale, effort) = (each(group_sales()), each(1, 300_000))
+  with_server(() => {
+    start(["PLANNING_EFFORT={effort}"])
+    (staff, ann, rivals) = (log_in("yard"), sign_up("ann"), [sign_up("bo"), sign_up("cy")])
+    slab = list_plain(staff)
+    made = group_on(slab, ann, sale.kind, sale.pieces)
+    for i, (length_mm, cents) in sale.rivals { _ = bid_on(slab, rivals[i], length_mm, 400, cents) }
+    wait(3h)
+
+    (list, anns_results) = (staff.get("{slab}/cutting-list"), results_of(ann, slab))
+    won = anns_results.count(result => result == "won")
+    expect if sale.kind == "all_or_none" { won == 0 or won == sale.pieces.size } else { won <= 1 }
+    earned_cents = list.int_at("sales_cents") + list.int_at("leftovers_cents")
+    most_cents = sale.sales_cents + sale.leftovers_cents
+    expect earned_cents <= most_cents <= earned_cents + list.int_at("max_missed_cents")
+    if effort > 1 {
+      results = anns_results + rivals.flat_map(rival => results_of(rival, slab))
+      expect results.join(" ") == sale.results and list.json_at("is_best") == "true"
+      expect list.int_at("sales_cents") == sale.sales_cents
+    }
+
+    var owed_cents = 0, hidden: List<Text> = ["group", sale.kind, made.text_at("id")]
+    for i, result in anns_results {
+      if result == "won" {
+        owed_cents += sale.pieces[i].1
+      } else {
+        hidden.push(made.text_at("bids.{i}.id"))
+      }
+    }
+
+    expect all_bills(ann).map(bill => bill.total_cents) == if won == 0 { [] } else { [owed_cents] }
+    for shown in [list, staff.get("{slab}/bills"), ann.get("/bills")] {
+      expect not hidden.any(text => shown.contains(text))
+    }
+  })
+}
+
 // ## Generated auctions, checked against what was sent to the server
 
 // These look alike, so only their ids can tell a reader who won.
 const buyer_names: List<Text> = ["ann", cyrillic_ann, "\u{251}nn"]
 
 data SentBid { id: Text, buyer: Int, bid: Bid }
-data Auction { id: Text, slab: Slab, bids: List<SentBid> }
+data Auction { id: Text, slab: Slab, bids: List<SentBid>, ties: List<Tie> = [] }
 data BillLine is json.Json { bid_id: Text, from_mm: Int, to_mm: Int, price_cents: Int }
 
 data BillSent is json.Json {
@@ -1302,10 +1401,37 @@ fn open_auction(edit rng: random.Rng, staff: TestClient, buyers: [TestClient]) -
   Auction { id, slab, bids: standing }
 }
 
+// Adds some groups, and withdraws a few of them again.
+fn add_groups(edit rng: random.Rng, edit auction: Auction, buyers: [TestClient]) {
+  (slab, path) = (auction.slab, "/slabs/{auction.id}")
+  for _ in 0..rng.below(4) {
+    (buyer, kind) = (rng.below(buyers.size), Kind.all[rng.below(2)])
+    bids = tiny_bids(edit rng)
+      .filter(bid => fits_somewhere(bid, slab))
+      .first_items(2 + rng.below(2))
+      .map(bid => bid)
+    if bids.size < 2 or auction.bids.size + bids.size > 10 { continue }
+    reply = buyers[buyer].post(
+      "{path}/groups",
+      json.object().put("kind", kind).put("bids", bids).finish(),
+    )
+    if kind is :all_or_none and not can_all_be_sold(slab, bids, (1 << bids.size) - 1, 0) {
+      expect refusal_in(reply) == "422 does_not_fit_together"
+    } else if rng.below(5) == 0 {
+      expect buyers[buyer].delete(group_path(path, reply)).status() == 204
+    } else {
+      auction.ties.push(Tie { kind, bids: List.filled_by(bids.size, i => auction.bids.size + i) })
+      for i, bid in bids {
+        auction.bids.push(SentBid { id: reply.text_at("bids.{i}.id"), buyer, bid })
+      }
+    }
+  }
+}
+
 // Returns the pieces that each buyer won.
 fn check_cutting_list(auction: Auction, buyer_ids: [Text], list: Reply) -> List<List<BillLine>> {
   slab = auction.slab
-  var won = List.filled(buyer_names.size, List<BillLine>()), end_mm = 0, worth = 0
+  var won = List.filled(buyer_names.size, List<BillLine>()), end_mm = 0, worth = 0, sold = 0
   for i in 0..list.int_at("parts.size") {
     (from_mm, to_mm) = (list.int_at("parts.{i}.from_mm"), list.int_at("parts.{i}.to_mm"))
     expect from_mm == end_mm
@@ -1315,7 +1441,9 @@ fn check_cutting_list(auction: Auction, buyer_ids: [Text], list: Reply) -> List<
     if kind != "piece" { continue }
 
     bid_id = list.text_at("parts.{i}.sale.bid_id")
-    sent = auction.bids.first_where(sent => sent.id == bid_id) else panic("that bid doesn't stand")
+    at = auction.bids.find_where(sent => sent.id == bid_id) else panic("that bid doesn't stand")
+    sent = auction.bids[at]
+    sold |= 1 << at
     expect to_mm - from_mm == sent.bid.length_mm and sent.bid.fits(slab, from_mm)
     expect list.text_at("parts.{i}.sale.buyer") == buyer_names[sent.buyer]
     expect list.text_at("parts.{i}.sale.buyer_id") == buyer_ids[sent.buyer]
@@ -1324,7 +1452,8 @@ fn check_cutting_list(auction: Auction, buyer_ids: [Text], list: Reply) -> List<
   }
 
   expect end_mm == slab.length_mm and list.json_at("is_best") == "true"
-  expect worth == model_best(slab, auction.bids.map(sent => sent.bid))
+  expect worth == model_best(slab, auction.bids.map(sent => sent.bid), auction.ties)
+  expect breaks_no_group(auction.ties, sold)
   won
 }
 
@@ -1361,6 +1490,7 @@ test "slabs that close together are each sold for the most, and billed as they w
     (staff, accounts) = (log_in("yard"), buyer_names.map(name => sign_up_with_id(name)))
     (buyers, buyer_ids) = (accounts.map(account => account.0), accounts.map(account => account.1))
     for _ in 0..12 { auctions.push(open_auction(edit rng, staff, buyers)) }
+    for edit auction in auctions[..8] { add_groups(edit rng, edit auction, buyers) }
     wait(3h)
 
     var owed = List<BillSent>()

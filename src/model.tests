@@ -59,3 +59,19 @@ fn best_from(
   known[(start, sold)] = best
   best
 }
+
+// Whether all of the bids in `subset` can be sold from `start` on, trying each in every place.
+pub fn can_all_be_sold(slab: Slab, bids: [Bid], subset: Int, start: Int) -> Bool {
+  if subset == 0 { return true }
+  for i, bid in bids {
+    if (subset & (1 << i)) == 0 { continue }
+    for mm in start..slab.length_mm {
+      if bid.fits(slab, mm)
+          and can_all_be_sold(slab, bids, subset - (1 << i), mm + bid.length_mm + slab.kerf_mm) {
+        return true
+      }
+    }
+  }
+
+  false
+}

@@ -1,4 +1,5 @@
 import random
+import ./model { can_all_be_sold }
 import ./samples { flawed_slab, plain_bid, plain_slab, tiny_bids, tiny_slab }
 
 fn fit(slab: Slab, bids: [Bid]) -> Bool { fit_together(slab, Survey(slab), bids) }
@@ -13,22 +14,6 @@ test "pieces may come in any order, but each has to meet its own reserve where i
   expect fit(flawed_slab(), each([wide, cheap], [cheap, wide]))
   expect not fit(flawed_slab(), [cheap, cheap])
   expect fit(flawed_slab(), [cheap, plain_bid(1000, 40_000)])
-}
-
-// Whether all of the bids in `subset` can be sold from `start` on, trying each in every place.
-fn can_all_be_sold(slab: Slab, bids: [Bid], subset: Int, start: Int) -> Bool {
-  if subset == 0 { return true }
-  for i, bid in bids {
-    if (subset & (1 << i)) == 0 { continue }
-    for mm in start..slab.length_mm {
-      if bid.fits(slab, mm)
-          and can_all_be_sold(slab, bids, subset - (1 << i), mm + bid.length_mm + slab.kerf_mm) {
-        return true
-      }
-    }
-  }
-
-  false
 }
 
 test "each subset's latest start is the last that an exhaustive search can sell it from" {
