@@ -433,3 +433,21 @@ test "with up to a thousand bids in groups, a plan breaks none and owns up to wh
     }
   }
 }
+
+test "most of a slab is sold even if every piece needs seven others, and the search is cut short" {
+  set_time_limit(120s)
+  var rng = random.new(u64(each(0..3))), bids = List<Bid>()
+  for _ in 0..200 {
+    length_mm = 10 + rng.below(191)
+    bids.push(plain_bid(length_mm, 13 * length_mm + rng.below(10 * length_mm)))
+  }
+
+  groups = groups_of(List.filled_by(25, i => Tie {
+    kind: :all_or_none,
+    bids: List.filled_by(8, j => 8 * i + j),
+  }))
+
+  plan = choose(plain_slab(2000), offers_of(bids), each(1, 1_000_000), groups)
+  expect groups.all(group => group.allows(plan.sales))
+  expect plan.sales.sum(sale => sale.offer.bid.length_mm) > 1500
+}
