@@ -34,13 +34,12 @@ data Trail { item: i32, from_mm: i32, previous: i32 }
 const member_words = (max_bids_per_slab + 63) / 64
 type Members = [u64; member_words]
 
-data ItemSet {
-  members: Members,
-  tolls: Int = 0,
-  kept_at: i32 = 0,  // the last stop that kept a layout for this set
-  owed_mm: i32 = 0,  // the length of the pieces that it owes, with their kerfs
-  due_mm: i32,       // After this position, they can't all be sold.
-}
+// The pieces that a set owes are `owed_mm` long, with their kerfs. Past `due_mm`, either they're
+// too long together, or one group's can't be placed.
+data Debt { owed_mm: i32, due_mm: i32 }
+
+// `kept_at` is the last stop that kept a layout for this set.
+data ItemSet { members: Members, debt: Debt, tolls: Int = 0, kept_at: Int = 0 }
 
 // The best layout that a move has yet to bring: label number `rank` of the stop that it's from.
 data Arrival { score: Int, move: Move, rank: Int }
@@ -59,18 +58,26 @@ type Search {
   effort_left: Int,
 }
 
+fn Search.new(graph: Graph, best_worth: Int, effort: Int) -> Search {
+  Search {
+    labels: [[Label { score: 0, set: 0, trail: 0 }]],
+    trails: [Trail { item: 0, from_mm: 0, previous: 0 }],
+    sets: [
+      ItemSet {
+        members: [0; member_words],
+        debt: Debt { owed_mm: 0, due_mm: i32(position_of(graph.last_stop())) },
+      },
+    ],
+    best_worth,
+    effort_left: effort,
+  }
+}
+
 // Tries to improve on `known`. Once its effort is spent, it finishes with a width of 1.
 pub fn run(graph: Graph, bound: Bound, take known: Layout, width: Int, effort: Int) -> Found {
   require graph.items.size <= max_bids_per_slab
 
-  var search = Search {
-    labels: [[Label { score: 0, set: 0, trail: 0 }]],
-    trails: [Trail { item: 0, from_mm: 0, previous: 0 }],
-    sets: [ItemSet { members: [0; member_words], due_mm: i32(position_of(graph.last_stop())) }],
-    best_worth: known.worth,
-    effort_left: effort,
-  }
-
+  var search = Search(graph, known.worth, effort)
   for stop in 1..=graph.last_stop() {
     search.reach(graph, bound, stop, if search.effort_left > 0 { width } else { 1 })
   }
@@ -96,14 +103,14 @@ fn Search.reach(edit self, graph: Graph, bound: Bound, stop: Int, width: Int) {
     @effort_left -= 1
     @expect_arrival(bound, move, rank + 1, hope)
     earlier = @labels[move.from][rank]
-    set = @set_after(graph, bound, earlier.set, move) else continue
-    if @sets[set].kept_at == stop or position_of(stop) > @sets[set].due_mm { continue }
+    set = @set_after(graph, bound, earlier.set, move, position_of(stop)) else continue
+    if @sets[set].kept_at == stop { continue }
     if kept.size == width {
       @best_dropped = max(@best_dropped, score + hope)
       break
     }
 
-    @sets[set].kept_at = i32(stop)
+    @sets[set].kept_at = stop
     @effort_left -= label_cost
     var label = Label { score, set, trail: earlier.trail }
     if move.item is some(item) {
@@ -114,7 +121,7 @@ fn Search.reach(edit self, graph: Graph, bound: Bound, stop: Int, width: Int) {
         previous: earlier.trail,
       })
 
-      if @sets[set].owed_mm == 0 {
+      if @sets[set].debt.owed_mm == 0 {
         @note_finish(label, score + @sets[set].tolls + graph.unsold_worth(stop))
       }
     }
@@ -139,53 +146,62 @@ fn Search.note_finish(edit self, label: Label, worth: Int) {
 }
 
 // Returns none if the move sells an item that's already sold, or a second of an `at_most_one`
-// group. Twins are only sold in order, or a buyer who wanted ten legs would multiply the sets by a
-// thousand.
-fn Search.set_after(edit self, graph: Graph, bound: Bound, set: i32, move: Move) -> i32? {
-  item = move.item else return set
+// group, or ends too late to pay what's owed. Twins are only sold in order, or a buyer who wanted
+// ten legs would multiply the sets by a thousand.
+fn Search.set_after(
+  edit self,
+  graph: Graph,
+  bound: Bound,
+  set: i32,
+  move: Move,
+  to_mm: Int,
+) -> i32? {
+  item = move.item else return if to_mm <= @sets[set].debt.due_mm { set } else { none }
   var members = @sets[set].members
   if has(members, item) { return none }
   if graph.items[item].twin is some(twin) and not has(members, twin) { return none }
   if graph.group_of(item, :at_most_one) is some(group) and has_any(members, group) { return none }
-
-  var owed_mm: Int = @sets[set].owed_mm
-  if graph.group_of(item, :all_or_none) is some(group) {
-    if not has_any(members, group) { owed_mm += group.step_mm }
-    if position_of(move.from) + owed_mm > position_of(graph.last_stop()) { return none }
-    owed_mm -= graph.items[item].step_mm
-  }
-
   add(edit members, item)
+
+  // A set that's too late isn't stored. There can be a thousand at each stop, even at a width of 1.
+  debt = @sets[set].debt.after(graph, members, item)
+  if to_mm > debt.due_mm { return none }
   if @set_ids.get(members) is some(id) { return id }
 
   id = i32(@sets.size)
-  @sets.push(ItemSet {
-    members,
-    tolls: @sets[set].tolls + bound.toll(move),
-    owed_mm: i32(owed_mm),
-    due_mm: i32(due_mm(graph, members, owed_mm)),
-  })
-
+  @sets.push(ItemSet { members, tolls: @sets[set].tolls + bound.toll(move), debt })
   @set_ids[members] = id
   @effort_left -= set_cost
   id
 }
 
-// Past this position, either the owed pieces are too long together, or one group's can't be placed.
-fn due_mm(graph: Graph, members: Members, owed_mm: Int) -> Int {
-  var due = position_of(graph.last_stop()) - owed_mm
-  if owed_mm == 0 { return due }
-  for group in graph.groups {
-    if group.kind is not :all_or_none or not has_any(members, group) { continue }
-    var unsold = 0
-    for i, item in group.items {
-      if not has(members, item) { unsold |= 1 << i }
+// The debt once `item` has joined the members.
+fn Debt.after(self, graph: Graph, members: Members, item: Int) -> Debt {
+  group = graph.group_of(item, :all_or_none) else return self
+  is_first = group.items.count(each => has(members, each)) == 1
+  owed_mm = @owed_mm + (if is_first { group.step_mm } else { 0 }) - graph.items[item].step_mm
+  var due_mm = position_of(graph.last_stop()) - owed_mm
+  if is_first {
+    due_mm = min(min(due_mm, @due_mm), group_due_mm(group, members))
+  } else {
+    for each in graph.groups {
+      if each.kind is :all_or_none and has_any(members, each) {
+        due_mm = min(due_mm, group_due_mm(each, members))
+      }
     }
-
-    due = min(due, group.latest_starts[unsold] else return -1)
   }
 
-  due
+  Debt { owed_mm: i32(owed_mm), due_mm: i32(due_mm) }
+}
+
+// The latest position from which the rest of the group can be sold, or -1 if there's none.
+fn group_due_mm(group: ItemGroup, members: Members) -> Int {
+  var unsold = 0
+  for i, item in group.items {
+    if not has(members, item) { unsold |= 1 << i }
+  }
+
+  group.latest_starts[unsold] else -1
 }
 
 fn has(members: Members, item: Int) -> Bool { ((members[item / 64] >> (item % 64)) & 1) == 1 }
