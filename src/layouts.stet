@@ -47,6 +47,15 @@ pub fn Graph.new(slab: Slab, offers: [Offer], groups: [Group]) -> Graph {
   claim result.items.size == offers.size
   claim every i, item in result.items { item.stands_for(offers[i].bid, slab) }
 
+  // An item is only held back by a group that its bid is in.
+  claim result.groups.size == groups.size
+  claim every i, group in result.groups { group.kind == groups[i].kind }
+  claim every i, item in result.items {
+    if item.group is some(index) {
+      0 <= index < groups.size and groups[index].bid_ids.has(offers[i].id)
+    }
+  }
+
   // The search never sells an item without its twin. That loses nothing, since the twin could have
   // any of its pieces, pays as much, and is in the same group or none.
   claim every i, item in result.items {
@@ -79,6 +88,8 @@ pub fn Graph.new(slab: Slab, offers: [Offer], groups: [Group]) -> Graph {
 }
 
 fn item_group(slab: Slab, survey: Survey, offers: [Offer], group: Group) -> ItemGroup {
+  claim result.kind == group.kind
+
   members = group.bid_ids.map(id => {
     offers.find_where(offer => offer.id == id) else panic("a group is stored whole")
   })
