@@ -80,6 +80,18 @@ spec fn has_offer(offers: [Offer], buyer_id: Str, id: Str) -> Bool {
 pub fn unseal_groups(state: State, lot_id: Str) -> List<Group>? {
   claim (result is not none) == (state.lots.row(lot_id)?.status == :closing)
 
+  // These are all of the slab's groups, and as many as it has.
+  claim if result is some(groups) { groups.size == state.groups.count_in(:under(lot_id)) }
+  claim if result is some(groups) {
+    every buyer_id: Text {
+      every id: Text {
+        if state.groups.row((lot_id, buyer_id, id)) is some(row) {
+          any group in groups { row.read(private_rows.read_as(row.owner)) == group }
+        }
+      }
+    }
+  }
+
   if state.lots.get(lot_id)?.status != :closing { return none }
   state.groups.all().under(lot_id).values().map(stored => {
     stored.read(private_rows.read_as(stored.owner)) else panic("its owner can read a row")

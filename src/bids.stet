@@ -9,7 +9,7 @@ import server/verbs { Verbs }
 import ./access
 import ./bid { Bid, max_bids_per_slab, max_price_cents }
 import ./bill { Bill }
-import ./group { Kind }
+import ./group { Group, Kind }
 import ./lots { check_takes_bids }
 import ./slab { Slab }
 import ./state { State, Status, database }
@@ -70,13 +70,25 @@ data Membership { id: Text, kind: Kind }
 
 // The group that this bid of the caller's is in.
 fn group_of(caller: SignedIn<Text>, state: State, key: BidKey) -> Membership? {
+  claim (result is none) == every group_id: Text {
+    not holds(caller, state.groups.row((key.0, key.1, group_id)), key.2)
+  }
+
   (lot_id, buyer_id, bid_id) = key
   for row in state.groups.all().under((lot_id, buyer_id)) {
     group = access.own_group(caller, row.value()) else panic("a group's key names its owner")
+    prove group.bid_ids.has(bid_id)
+      == holds(caller, state.groups.row((lot_id, buyer_id, row.key().2)), bid_id)
     if group.bid_ids.has(bid_id) { return Membership { id: row.key().2, kind: group.kind } }
   }
 
   none
+}
+
+spec fn holds(caller: SignedIn<Text>, row: Private<Group>?, bid_id: Str) -> Bool {
+  row is some(stored)
+    and access.own_group(caller, stored) is some(group)
+    and group.bid_ids.has(bid_id)
 }
 
 fn result_of(bid_id: Str, status: Status, bill: Bill?) -> BidResult {
@@ -198,7 +210,9 @@ pub fn take_back(edit state: State, caller: SignedIn<Text>, key: BidKey, now: Mo
     == ((old state).bids.row(key) is not none
       and (old state).lots.row(key.0) is some(lot)
       and lot.takes_bids(now)
-      and group_of(caller, old state, key) is none)
+      and every group_id: Text {
+        not holds(caller, (old state).groups.row((key.0, key.1, group_id)), key.2)
+      })
 
   claim if succeeds { state.bids.row(key) is none }
   claim every other: BidKey {

@@ -7,7 +7,9 @@ import server/private_rows { Private }
 import server/verbs { Verbs }
 import ./access
 import ./bid { Bid }
-import ./bids { BidKey, BidResponse, SlabLimit, check_can_win, check_has_room, submit }
+import ./bids {
+  BidKey, BidResponse, SlabLimit, check_can_win, check_has_room, max_bids_per_buyer, submit,
+}
 import ./group { Group, Kind, max_group_size, min_group_size }
 import ./lots { check_takes_bids }
 import ./packing { fit_together }
@@ -95,6 +97,28 @@ pub fn seal(
 ) {
   require bid_ids.size == new.bids.size
 
+  // A group is accepted just if a lone bid would be, and there's room for all of its bids.
+  claim succeeds
+    == ((old state).may_bid(key.1, role)
+      and (old state).lots.row(key.0) is some(lot)
+      and lot.takes_bids(now)
+      and (old state).bids.count_in(:under((key.0, key.1))) + new.bids.size <= max_bids_per_buyer
+      and (old state).bids.count_in(:under(key.0)) + new.bids.size <= limit.max_bids)
+
+  // It's stored whole, as it was made, or nothing is.
+  claim if fails { identical(state, old state) }
+  claim if succeeds {
+    state.groups.row(key) == Private(key.1, Group { kind: new.kind, bid_ids })
+  }
+
+  claim if succeeds {
+    every i, bid in new.bids {
+      state.bids.row((key.0, key.1, bid_ids[i])) == Private(key.1, bid)
+    }
+  }
+
+  claim touches_only(old state, state, key, bid_ids)
+
   (lot_id, buyer_id, _) = key
   check_has_room(state, lot_id, buyer_id, role, new.bids.size, now, limit)
   for i, bid in new.bids {
@@ -112,10 +136,37 @@ fn withdraw(caller: SignedIn<Text>, request: Request, id: Str, group_id: Str) ->
 }
 
 pub fn take_back(edit state: State, caller: SignedIn<Text>, key: GroupKey, now: Moment) {
+  claim succeeds
+    == ((old state).groups.row(key) is not none
+      and (old state).lots.row(key.0) is some(lot)
+      and lot.takes_bids(now))
+
+  // It's withdrawn whole, or nothing is.
+  claim if fails { identical(state, old state) }
+  claim if succeeds {
+    (old state).groups.row(key) is some(was)
+      and access.own_group(caller, was) is some(gone)
+      and state.groups.row(key) is none
+      and (every id in gone.bid_ids { state.bids.row((key.0, key.1, id)) is none })
+      and touches_only(old state, state, key, gone.bid_ids)
+  }
+
   (lot_id, buyer_id, _) = key
   stored = error.found(state.groups.get(key))
   check_takes_bids(state, lot_id, now)
   group = access.own_group(caller, stored) else panic("a group's key names its owner")
   for bid_id in group.bid_ids { state.bids.remove((lot_id, buyer_id, bid_id)) }
   state.groups.remove(key)
+}
+
+// No other group has changed, and no bid but these.
+spec fn touches_only(before: State, after: State, key: GroupKey, bid_ids: [Text]) -> Bool {
+  (every other: GroupKey {
+    if other != key { identical(after.groups.row(other), before.groups.row(other)) }
+  })
+    and every other: BidKey {
+      if other.0 != key.0 or other.1 != key.1 or not bid_ids.has(other.2) {
+        identical(after.bids.row(other), before.bids.row(other))
+      }
+    }
 }
