@@ -173,19 +173,19 @@ pub fn check_has_room(
   lot_id: Str,
   buyer_id: Str,
   role: Int,
-  count: Int,
+  count: Size,
   now: Moment,
   limit: SlabLimit,
 ) {
   if not state.may_bid(buyer_id, role) { fail not_approved() }
   check_takes_bids(state, lot_id, now)
   own_count = state.bids.count_under((lot_id, buyer_id))
-  if own_count + count > max_bids_per_buyer {
+  if own_count > max_bids_per_buyer - count {
     fail error.conflict("You have {own_count} bids on this slab.", code: "too_many_bids")
   }
 
   // This tells a buyer something about other people's bids, as README.md explains.
-  if state.bids.count_under(lot_id) + count > limit.max_bids {
+  if state.bids.count_under(lot_id) > limit.max_bids - count {
     if count > 1 {
       fail error.conflict("This slab can't take that many bids.", code: "slab_full")
     }

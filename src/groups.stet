@@ -105,6 +105,10 @@ pub fn seal(
       and (old state).bids.count_in(:under((key.0, key.1))) + new.bids.size <= max_bids_per_buyer
       and (old state).bids.count_in(:under(key.0)) + new.bids.size <= limit.max_bids)
 
+  claim if fails refusal {
+    check_has_room(old state, key.0, key.1, role, new.bids.size, now, limit) fails refusal
+  }
+
   // It's stored whole, as it was made, or nothing is.
   claim if fails { identical(state, old state) }
   claim if succeeds {
