@@ -12,7 +12,7 @@ import ./bids {
 }
 import ./group { Group, Kind, max_group_size, min_group_size }
 import ./lots { check_takes_bids }
-import ./packing { fit_together }
+import ./packing { can_sell_all, fit_together }
 import ./slab { Slab }
 import ./state { State, database }
 import ./survey { Survey }
@@ -65,11 +65,10 @@ fn ids_made_with(group_id: Str, count: Int) -> List<Text> {
 
 // Refuses a group that could never win as its buyer meant, while they can still mend it.
 fn check_terms(slab: Slab, new: NewGroup) {
-  claim if succeeds {
-    every bid in new.bids {
+  claim succeeds
+    == ((every bid in new.bids {
       any mm in 0..slab.length_mm { bid.is_honored(slab, mm) }
-    }
-  }
+    }) and (new.kind is :at_most_one or can_sell_all(slab, new.bids, (1 << new.bids.size) - 1, 0)))
 
   survey = Survey(slab)
   for i, bid in new.bids {

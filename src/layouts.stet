@@ -88,6 +88,7 @@ pub fn Graph.new(slab: Slab, offers: [Offer], groups: [Group]) -> Graph {
 }
 
 fn item_group(slab: Slab, survey: Survey, offers: [Offer], group: Group) -> ItemGroup {
+  proved require survey.slab == slab
   claim result.kind == group.kind
 
   members = group.bid_ids.map(id => {
