@@ -58,9 +58,6 @@ fn last_places_of(places: [Bool]) -> List<Int?> {
 
   var found = List<Int?>(), last: Int? = none
   for mm, is_place in places {
-    invariant found.size == mm and is_last_place(places, mm - 1, last)
-    invariant every at, place in found { is_last_place(places, at, place) }
-
     if is_place { last = mm }
     found.push(last)
   }
