@@ -1,7 +1,9 @@
 # Notes
 
 ## Open questions about the spec
-None.
+- **May staff guess that winning bids were grouped?** A bid's id shows when it was made, so the winners
+  of one `all_or_none` group have ids with the same time. We kept that, since ids settle ties. The ids
+  don't show a group's size, or whether any of its bids lost.
 
 ## Rules that must always hold
 1. My piece is as long as I asked, and meets my width and flaw limits along its whole length.
@@ -38,18 +40,19 @@ The owner has settled these:
 - Only the log shows staff approving an account of their own.
 - A buyer's groups and lone bids are independent of each other, so any or all of them may win.
 - A piece never goes to a lower bid, or an equal but later one, while a losing bid of the same length
-  could have had it. That includes that handing over just that piece would break no group. A group's
-  bids count as made in the order sent.
+  could have had it, and handing over just that piece would break no group. A group's bids count as
+  made in the order sent.
 
 These are our own choices:
-- A bid that's malformed gets 400, and one on an unknown slab gets 404, whoever is signed in. One
-  that reuses the key of a different write may get 409 `key_reused`. Otherwise `not_approved` is first.
+- A bid or group that's malformed gets 400, and one on an unknown slab gets 404, whoever is signed
+  in. One that reuses the key of a different write may get 409 `key_reused`. Otherwise `not_approved`
+  is first.
 - Setting the standing that a buyer already has changes nothing, and isn't logged.
 - `GET /buyers?standing=` with an empty value gets 400.
 - A piece's reserve adds up what it takes of each stretch, and leaves out the saw cuts beside it.
 - Cracks that run side by side each count toward a bid's `max_crack_mm`.
-- Once bidding has ended, an approved buyer's bid gets `bidding_ended`, even if it's too low or
-  doesn't fit.
+- Once bidding has ended, an approved buyer's bid or group gets `bidding_ended`, even if it's too low
+  or doesn't fit.
 - To change a bid or a group, withdraw it and bid again.
 - A group also gets `does_not_fit_together` if its pieces only fit together where one of them would be
   under the reserve.

@@ -2,8 +2,8 @@
 
 An HTTP service that takes sealed bids for lengths of rare timber, and chooses the saw cuts that earn
 the most from each slab. Staff list a slab with its widths, flaws and reserves, and the buyers whom
-they've approved bid for a piece of it. At closing the service produces a cutting list and the winners'
-bills. NOTES.md has the choices that were made where SPEC.md is silent.
+they've approved bid for pieces of it, singly or in groups. At closing the service produces a cutting
+list and the winners' bills. NOTES.md has the choices that were made where SPEC.md is silent.
 
 ## Running it
 
@@ -39,6 +39,16 @@ slab=$(curl -s $api/slabs --oauth2-bearer $yard --json '{
 curl -s $api/slabs/$slab/bids --oauth2-bearer $ann --json '{"length_mm": 1000,
   "min_width_mm": 600, "max_knots": 0, "max_crack_mm": 0, "price_cents": 50000}'
 
+# Both of these legs, or neither.
+curl -s $api/slabs/$slab/groups --oauth2-bearer $ann --json '{"kind": "all_or_none", "bids": [
+  {"length_mm": 400, "min_width_mm": 400, "max_knots": 0, "max_crack_mm": 0, "price_cents": 18000},
+  {"length_mm": 400, "min_width_mm": 400, "max_knots": 0, "max_crack_mm": 0, "price_cents": 18000}]}'
+
+# Either of these shelves, but not both.
+curl -s $api/slabs/$slab/groups --oauth2-bearer $ann --json '{"kind": "at_most_one", "bids": [
+  {"length_mm": 700, "min_width_mm": 400, "max_knots": 1, "max_crack_mm": 0, "price_cents": 32000},
+  {"length_mm": 900, "min_width_mm": 400, "max_knots": 1, "max_crack_mm": 0, "price_cents": 40000}]}'
+
 sleep 12
 curl -s $api/slabs/$slab/cutting-list --oauth2-bearer $yard
 curl -s $api/bills --oauth2-bearer $ann
@@ -56,8 +66,10 @@ curl -s $api/bills --oauth2-bearer $ann
 | `POST /slabs` | staff | Lists a slab, which closes by itself at `closes_at` |
 | `POST /slabs/:id/cancel` | staff | Calls the sale off, before closing |
 | `POST /slabs/:id/bids` | approved buyer | Seals a bid, or gives 422 `does_not_fit` or `under_reserve` |
-| `GET /slabs/:id/bids` | buyer | Their own bids, each pending, won, lost or canceled |
-| `DELETE /slabs/:id/bids/:bid_id` | buyer | Withdraws a bid, before closing |
+| `POST /slabs/:id/groups` | approved buyer | Seals a group of 2 to 8 bids, and returns its `id`, `kind` and `bids` |
+| `GET /slabs/:id/bids` | buyer | Their own bids, each pending, won, lost or canceled. A grouped one has `group_id` and `group_kind` |
+| `DELETE /slabs/:id/bids/:bid_id` | buyer | Withdraws a bid before closing, or gives 409 `in_group` |
+| `DELETE /slabs/:id/groups/:group_id` | buyer | Withdraws a whole group, before closing |
 | `GET /bills` | buyer | Their own bills, one for each slab that they won part of |
 | `GET /slabs/:id/cutting-list` | staff | Each piece, cut, leftover and scrap, from the butt end |
 | `GET /slabs/:id/bills` | staff | Every winner's bill |
@@ -76,27 +88,42 @@ curl -s $api/bills --oauth2-bearer $ann
 - **A bid** limits the knots that are even partly in the piece (`max_knots`), the total length of crack
   in it (`max_crack_mm`), and optionally the size of any one knot (`max_knot_mm`). A winner pays what
   they bid.
+- **A group** is `all_or_none`, so that all of its bids win or none does, or `at_most_one`. The yard's
+  earnings decide, and the pieces needn't be neighbors. It's accepted whole or not at all, and refused
+  as a lone bid is. `does_not_fit` and `under_reserve` name the first bid that fails, in a `field` such
+  as `bids[1]`. Then an `all_or_none` group gets 422 `does_not_fit_together` if its pieces can't all be
+  sold at once. Each bid counts toward the limits, and without room for all it's 409 `too_many_bids` or
+  `slab_full`. Cutting lists and bills show no groups. Bids from before there were groups stand alone.
 - **A bill,** like a sale on a cutting list, has its `buyer`'s name and their `buyer_id`, which is the
   id that `/join` gave. Go by the id, since two names can look alike.
-- **The plan** earns the most in prices plus the value of kept leftovers. If the search can't show
-  that, `is_best` is false, and `max_missed_cents` is the most that another plan could add. A hundred
-  bids for pieces of 0.3 to 2 m are usually settled exactly within a second. Ten or more short
-  pieces from one slab may not be, and the hardest auction that we tried took 35 s and 200 MB.
+- **The plan** earns the most in prices plus the value of kept leftovers, of any that breaks no group.
+  If the search can't show that, `is_best` is false, and `max_missed_cents` is the most that another
+  such plan could add. A hundred bids for pieces of 0.3 to 2 m are usually settled exactly within a
+  second. Ten or more short pieces from one slab may not be, and the hardest auction that we tried took
+  35 s and 200 MB.
+- **With groups,** we measured 400 random auctions of 40 bids for 0.4 to 2.4 m on a 6 m slab, with and
+  without knots, and half of the bids in groups of both kinds. All 400 were settled exactly, in 0.16 s
+  on average and 0.8 s at worst. A 20 m slab with 1,000 bids for 0.1 to 2 m, in 125 groups of eight of
+  both kinds, took about 10 s and 160 MB, and sold over 19.9 m. Its `max_missed_cents` was about 0.3% of
+  its sales. With only `all_or_none` groups it took up to 21 s, and that figure was 11 to 14%. With a
+  thousand such bids for under 0.3 m, it was 30 to 45%.
 - **The limits** for a slab are 20 m, 500 stretches, 500 flaws and 1,000 bids, 20 of them from one buyer.
 - **Approve with care.** Nothing limits an approved buyer's writes, and each one's idempotency key is
   kept for a day, so a few such buyers could fill a small server's memory. No route changes a password
   or dismisses staff.
 
 ### What a sealed bid gives away
-- A slab that has all the bids it can take refuses another with 409 `slab_full`. That tells an approved
-  buyer how many bids the others have made, though not who made them or what they offer. Someone with
-  enough approved accounts can learn that number at any time, by filling the slab and withdrawing.
+- A slab that has no room for a bid or a group refuses it with 409 `slab_full`. That can tell an
+  approved buyer how many bids the others have made, though not who made them, what they offer or how
+  they're grouped. Someone with enough approved accounts can learn that number at any time, by filling
+  the slab and withdrawing.
 - An id shows when it was made. If the server's clock is set back, ids count up by one until it catches
-  up, so a gap between a buyer's own ids tells how many others were made meanwhile.
+  up, so a gap between a buyer's own ids tells how many others were made meanwhile. A group's bids
+  share one time, so staff can guess that several winners were sent together.
 - The plan depends on every bid. So who won, where the pieces lie and `max_missed_cents` can hint at the
   bids that lost, though those are never shown.
 - The log shows who logged in and whose standing changed, but not who bid. The files in `DATA` hold
-  every bid unencrypted.
+  every bid and group unencrypted.
 
 ## What's proved, and what isn't
 
@@ -111,24 +138,34 @@ Proved, for every input. The proofs take the store and the other libraries at th
   then stored as it was made, unless its buyer isn't approved, bidding has ended, or the buyer or the
   slab has no room for it. Only its buyer makes or withdraws a bid, and only before closing. Neither
   touches another bid. No slab takes over 1,000.
+- **Groups.** A group passes the check of its terms just if each bid does, and if it's `all_or_none`, its
+  pieces can all be sold at once in some order. It's then stored with all of its bids, as they were made,
+  unless its buyer isn't approved, bidding has ended, or there's no room for them all. Withdrawing it
+  removes all of its bids, and none of them can be withdrawn alone. Neither touches another bid or
+  group, and a refusal changes nothing. Only its buyer makes or withdraws a group, and only before
+  closing. The check of a plan against a group passes just if the plan doesn't break it.
 - **Standings.** No bid is stored for staff, or for a buyer who isn't approved at that moment. Only
   staff change a standing, and doing so changes no slab, bid or cutting list, and so no bill.
 - **Slabs.** Only staff list or cancel a slab. Its terms never change, and it gets one cutting list,
   which never changes.
 - **Planning.** The planner is given all of the slab's bids and no others, in the order of their ids,
-  which the store issues in order of time. The places that it may use for a bid are just those where
-  the bid fits. No piece goes to a lower or later bid while a losing bid of that length could have had
-  it. The plan is saved with the `max_missed_cents` that the planner gave, and `is_best` is true just
-  if that's 0. Whether the planner's figure is right is only tested.
-- **Sealed bids.** A stored bid can only be opened for its own buyer, or for the planner while its slab
-  is being closed. The store's rules are exempt, since they check each sale. Whether a bid or a
-  withdrawal is refused, and why, doesn't depend on who else has bid or what they offer. It depends on
-  how many have only through `slab_full`, and then only for an approved buyer. That proof covers `seal`
-  and `take_back` in src/bids.stet, and no other code that could count or compare stored bids.
+  and all of its groups. The places that it may use for a bid are just those where the bid fits. No
+  piece goes to a lower or later bid while a losing bid of that length could have had it without
+  breaking a group. The plan is saved with the `max_missed_cents` that the planner gave, and `is_best`
+  is true just if that's 0. Whether the planner's figure is right is only tested, as is that a group's
+  bids get their ids in the order that they were made.
+- **Sealed bids.** A stored bid or group can only be opened for its own buyer, or for the planner while
+  its slab is being closed. The store's rules are exempt, since they check each change. Whether a bid, a
+  group or a withdrawal is refused, and why, doesn't depend on who else has bid, what they offer or how
+  they've grouped it. It depends on how many have only through `slab_full`, and then only for an
+  approved buyer. That proof covers `seal` and `take_back` in src/bids.stet and src/groups.stet, and no
+  other code that could count or compare stored bids.
 
 Checked at every closing: the search itself isn't proved. Its plan has to pass the proved check that
-draws up the cutting list, and each sale has to match a stored bid. If not, nothing is sold, the slab
-stays `closing`, and the server logs it and tries again.
+draws up the cutting list, and the proved check of each stored group, and each sale has to match a
+stored bid. If not, nothing is sold, the slab stays `closing`, and the server logs it and tries again.
+
+Checked at every change to the data: no route stores or removes only part of a group.
 
 Only tested:
 - That the plan earns the most, or is within `max_missed_cents` of it. It's compared with an exhaustive
@@ -136,15 +173,19 @@ Only tested:
   fit nowhere. With 65 to 1,000 bids that could all win, it's compared with a knapsack, but only on
   short slabs that are the same all along. The largest auction is only checked for adding up and
   selling most of the slab.
+- The same with groups, and that the search breaks none however short it's cut. It's compared with an
+  exhaustive search of 4,000 auctions of up to eight bids, and with a knapsack for 40 to 1,000 bids on
+  plain slabs. The largest auction of groups is only checked for breaking none and selling most of the slab.
 - That a slab is kept whole if selling earns no more.
 - That each route gives the proved functions the right caller, slab and bid, and sends their answers.
   Generated auctions go through the whole server, and its replies are checked against what was sent.
-- That no reply gives away more of a sealed bid than is listed above, on an open, a full and a closed
-  slab. How long a reply takes isn't tested.
-- That `not_approved` comes ahead of the other refusals, and that a refused bid or withdrawal stores no
-  idempotency key. That includes 128,000 of them on a server with 64 MB.
+- That no reply gives away more of a sealed bid or group than is listed above, on an open, a full and a
+  closed slab. How long a reply takes isn't tested.
+- The order of refusals, the `field` that a group's names, and that a refused bid, group or withdrawal
+  stores no idempotency key. That includes 128,000 bids and withdrawals on a server with 64 MB.
 - That `GET /buyers` lists each buyer once, and doesn't tell who has bid.
 - That each bill has the right `buyer_id`, and that data from before standings still opens.
 - That the log names no bidder, and that a slab closes on a server with too little memory for the
   full search.
-- That a slab is sold once despite crashes, a full disk and last-moment bids.
+- That a slab is sold once despite crashes, a full disk and last-moment bids, and that a group stays
+  whole through those.
