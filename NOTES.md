@@ -1,13 +1,17 @@
 # Notes
 
 ## Open questions about the spec
-- **May staff guess that winning bids were grouped?** A bid's id shows when it was made, so the winners
-  of one `all_or_none` group have ids with the same time. We kept that, since ids settle ties. The ids
-  don't show a group's size, or whether any of its bids lost.
+- **May a leftover be relisted twice?** The ticket doesn't say, but two slabs for one leftover would
+  sell its wood twice, against rule 2. So a second try gets 409 `already_relisted`, unless the slab that
+  the first made was canceled. If that slab closed and sold nothing, staff relist it, from 0, and not the
+  old leftover.
+- **Which leftovers have already been typed in by hand?** Nothing links such a slab to the one that it
+  came from, so the service would let its leftover be relisted as well. Staff have to avoid that.
 
 ## Rules that must always hold
 1. My piece is as long as I asked, and meets my width and flaw limits along its whole length.
-2. Pieces, saw cuts and leftovers add up exactly to the slab's length, and no wood is sold twice.
+2. Pieces, saw cuts and leftovers add up exactly to the slab's length, and no wood is sold twice,
+   even by relisting it.
 3. Nothing is sold for less than the yard's reserve for that stretch.
 4. I'm billed once for each piece that I won, at the price that I bid, and for nothing else. My sales
    and bills have my id, so they can't be taken for someone else's.
@@ -25,6 +29,8 @@
     however short the search is cut.
 12. A group is stored whole and withdrawn whole, even across a crash or at the moment of closing.
 13. My groups are as sealed as my bids. Staff are shown no group, and no bid of one that lost.
+14. Every millimetre of a relisted slab has the width, prices and flaws that it had on the old one.
+15. Only staff relist.
 
 ## Other rules that a user would notice
 The owner has settled these:
@@ -42,6 +48,8 @@ The owner has settled these:
 - A piece never goes to a lower bid, or an equal but later one, while a losing bid of the same length
   could have had it, and handing over just that piece would break no group. A group's bids count as
   made in the order sent.
+- Staff may guess from their ids that winning bids were sent together.
+- On a relisted slab, a knot that was sawn through counts at the size that's left.
 
 These are our own choices:
 - A bid or group that's malformed gets 400, and one on an unknown slab gets 404, whoever is signed
@@ -63,3 +71,8 @@ These are our own choices:
 - If selling earns exactly as much as keeping the slab whole, it's kept.
 - A slab's terms and closing time never change. Staff mend a mistake by canceling it before closing,
   and listing it again. Its bids are then never opened.
+- A relisting is refused for its caller first, then its body or `already_past`, an unknown slab,
+  `not_closed`, `no_such_leftover` and last `already_relisted`.
+- Any whole number at which no leftover starts gets `no_such_leftover`, even one that's off the slab.
+- A slab that's shorter than its own shortest leftover is all scrap if it sells nothing, so it can't be
+  relisted.
