@@ -46,6 +46,34 @@ fn run_end_to_end(stretches: [Stretch], length_mm: Int) -> Bool {
     and every i in 1..stretches.size { stretches[i].from_mm == stretches[i - 1].to_mm }
 }
 
+// The wood from `from_mm` to `to_mm` as a slab of its own, which is measured from `from_mm`.
+pub fn Slab.section(self, from_mm: Millimetres, to_mm: Millimetres) -> Slab {
+  require from_mm < to_mm <= @length_mm
+
+  stretches = @stretches.filter_map(stretch => {
+    (start, end) = try trimmed(stretch.from_mm, stretch.to_mm, from_mm, to_mm)
+    Stretch { ..stretch, from_mm: start, to_mm: end }
+  })
+
+  flaws = @flaws.filter_map(flaw => {
+    (start, end) = try trimmed(flaw.from_mm, flaw.to_mm, from_mm, to_mm)
+    Flaw { ..flaw, from_mm: start, to_mm: end }
+  })
+
+  Slab { ..self, length_mm: to_mm - from_mm, stretches, flaws }
+}
+
+// Where a span lies in a section, measured from the section's start. It's none if they only touch.
+fn trimmed(
+  from: Millimetres,
+  to: Millimetres,
+  section_from: Millimetres,
+  section_to: Millimetres,
+) -> (Millimetres, Millimetres)? {
+  (start, end) = (max(from, section_from), min(to, section_to))
+  if start < end { (start - section_from, end - section_from) } else { none }
+}
+
 // Every millimetre before the end of stretch number `last` is in some stretch.
 pub proof fn has_no_gap(slab: Slab, last: Int, mm: Int) {
   require 0 <= last < slab.stretches.size, 0 <= mm < slab.stretches[last].to_mm
