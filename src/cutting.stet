@@ -18,6 +18,11 @@ pub fn Part.sale(self) -> Sale? {
   if @kind is :piece(offer) { Sale { offer, from_mm: @from_mm } } else { none }
 }
 
+// Where the leftover that starts at `from_mm` ends, if there is one. Scrap doesn't count.
+pub fn leftover_end(parts: [Part], from_mm: Int) -> Millimetres? {
+  parts.first_where(part => part.kind is :leftover and part.from_mm == from_mm)?.to_mm
+}
+
 // Whether these sales, in order along the slab, may all be made.
 pub fn can_sell(slab: Slab, sales: [Sale]) -> Bool {
   every i, sale in sales {

@@ -5,7 +5,7 @@ import server/saved_state { Tx }
 import server/store
 import ./bid { Bid, max_bids_per_slab }
 import ./bill { winners }
-import ./cutting { Part, cutting_list }
+import ./cutting { Part, cutting_list, leftover_end }
 import ./group { Group }
 import ./slab { Slab }
 
@@ -17,8 +17,16 @@ pub type Name = Text where not it.is_blank() and it.size <= 200, "must have 1 to
 pub type Status = open | closing | closed | canceled
 pub Status is Json
 
+pub type LeftoverKey = (Text, Int)  // the id of its lot, and where it starts on that slab
+
 // A slab that's been put up for sale.
-pub data Lot { name: Name, slab: Slab, closes_at: Moment, status: Status = :open }
+pub data Lot {
+  name: Name,
+  slab: Slab,
+  closes_at: Moment,
+  status: Status = :open,
+  source: LeftoverKey? = none,  // if it was relisted, and not typed in
+}
 
 // The status may lag behind the clock, and the clock may be set back, so this needs both.
 pub fn Lot.takes_bids(self, now: Moment) -> Bool {
@@ -27,11 +35,14 @@ pub fn Lot.takes_bids(self, now: Moment) -> Bool {
   @status is :open and now < @closes_at
 }
 
-pub data LotIndexes { closes: store.Due }
+pub data LotIndexes { closes: store.Due, source: store.Index<LeftoverKey> }
 
 pub LotIndexes is store.Indexes<Text, Lot> {
   fn add_keys(edit self, _id: Text, lot: Lot) {
     if lot.status is :open { @closes.add(lot.closes_at) }
+
+    // Two lots for one leftover would sell its wood twice. A canceled lot never sells any.
+    if lot.source is some(key) and lot.status is not :canceled { @source.add_unique(key) }
   }
 }
 
@@ -107,6 +118,14 @@ pub State is saved_state.Stored {
       lots_in_order,
     )
     proved require kept_lots_in_order
+
+    sources_are_real = lots.all_changes(before.lots, (_, old_lot, new_lot) => {
+      old_lot is not none
+        or new_lot?.source is not some(key)
+        or before.leftover(key) == new_lot?.slab
+    })
+
+    tx.guard_rule("a relisted slab is a leftover, as it was measured", sources_are_real)
 
     outcomes_are_final = outcomes.all_changes(before.outcomes, (id, old_outcome, _) => {
       old_outcome is none
@@ -217,6 +236,14 @@ fn may_become(old_lot: Lot?, new_lot: Lot?, is_staff: Bool, now: Moment) -> Bool
     (:closing, :closed) => true
     (from, to) => from == to
   }
+}
+
+// Only the rules may use this, as main.stet claims.
+fn State.leftover(self, key: LeftoverKey) -> Slab? {
+  (lot_id, from_mm) = key
+  outcome = try (try @outcomes.get(lot_id)).read(private_rows.read_as(yard))
+  to_mm = try leftover_end(outcome.parts, from_mm)
+  (try @lots.get(lot_id)).slab.section(from_mm, to_mm)
 }
 
 fn State.bears_out(self, id: Str, outcome: Outcome) -> Bool {

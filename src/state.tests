@@ -319,3 +319,49 @@ test "a cutting list breaks no group" {
 
   expect was_allowed == (count != if kind is :all_or_none { 1 } else { 2 })
 }
+
+// ## Relisting
+
+// Ann has won the first 1,000 mm, which leaves 996 from 1,004.
+fn with_leftover() -> State {
+  var state = being_closed()
+  sell(edit state, anns_offer())
+  state
+}
+
+fn rest_of_walnut() -> Lot {
+  Lot { ..walnut(), slab: plain_slab(996), source: ("walnut", 1004) }
+}
+
+fn may_list(before: State, user_id: Str, lot: Lot) -> Bool {
+  is_allowed(before, user_id, early, state => state.lots.insert("rest", lot))
+}
+
+test "only staff relist, and a slab's source never changes" {
+  user_id = each("yard", "ann", "")
+  expect may_list(with_leftover(), user_id, rest_of_walnut()) == (user_id == "yard")
+
+  var relisted = with_leftover()
+  relisted.lots.insert("rest", rest_of_walnut())
+  unlinked = Lot { ..rest_of_walnut(), source: none }
+  expect not is_allowed(relisted, user_id, early, state => state.lots.put("rest", unlinked))
+}
+
+test "a relisted slab is a leftover, as it was measured" {
+  expect not may_list(being_closed(), "yard", rest_of_walnut())
+  for forged in [
+    Lot { ..rest_of_walnut(), slab: plain_slab(997) },
+    Lot { ..rest_of_walnut(), slab: Slab { ..plain_slab(996), kerf_mm: 3 } },
+    Lot { ..rest_of_walnut(), source: ("oak", 1004) },
+    Lot { ..rest_of_walnut(), source: ("walnut", 0), slab: plain_slab(1000) },
+  ] {
+    expect not may_list(with_leftover(), "yard", forged)
+  }
+}
+
+test "the store takes a second slab for a leftover only if the first was canceled" {
+  var state = with_leftover()
+  status = each(Status.all)
+  state.lots.insert("rest", Lot { ..rest_of_walnut(), status })
+  expect state.lots.has_conflict("again", rest_of_walnut()) == (status is not :canceled)
+}
