@@ -3,13 +3,16 @@ import error
 import json { Json }
 import server/http { Anyone, Created, Reply, Request, Response, Staff }
 import server/verbs { Verbs }
+import ./access
+import ./cutting { leftover_end }
 import ./slab { Slab }
-import ./state { Lot, Name, State, Status, database }
+import ./state { LeftoverKey, Lot, Name, Outcome, State, Status, database }
 
 pub fn add_routes(edit router: http.Router<Text>) {
   router.read("GET /slabs", list)
   router.read("GET /slabs/:id", show)
   router.write("POST /slabs/:id/cancel", cancel)
+  router.write("POST /slabs/:id/relist", relist)
   router.with(http.Options { max_body: 512 << 10 }, group => group.write("POST /slabs", create))
 }
 
@@ -23,13 +26,50 @@ data NewLot is Json { name: Name, closes_at: Moment, slab: Slab }
 
 fn create(caller: Staff<Text>, request: Request, new: NewLot) -> Response {
   database.write(request, caller, (state, tx) => {
-    error.check(tx.now < new.closes_at, "closes_at has already passed.", code: "already_past")
+    check_not_past(new.closes_at, tx.now)
     id = tx.new_id()
     lot = Lot { name: new.name, slab: new.slab, closes_at: new.closes_at }
     state.lots.insert(id, lot)
     tx.log_after_commit("{tx.user_id} listed slab {id}")
     Created(response_for(id, lot)).respond()
   })
+}
+
+fn check_not_past(closes_at: Moment, now: Moment) {
+  error.check(now < closes_at, "closes_at has already passed.", code: "already_past")
+}
+
+data Relisting is Json { from_mm: Int, name: Name, closes_at: Moment }
+
+fn relist(caller: Staff<Text>, request: Request, id: Str, new: Relisting) -> Response {
+  database.write(request, caller, (state, tx) => {
+    check_not_past(new.closes_at, tx.now)
+    lot = lot_for_leftover(caller, state, id, new)
+    new_id = tx.new_id()
+    state.lots.insert(new_id, lot)
+    tx.log_after_commit("{tx.user_id} relisted slab {id} from {new.from_mm} mm as slab {new_id}")
+    Created(response_for(new_id, lot)).respond()
+  })
+}
+
+fn lot_for_leftover(caller: Staff<Text>, state: State, id: Str, new: Relisting) -> Lot {
+  (slab, outcome) = closed_slab(caller, state, id)
+  to_mm = leftover_end(outcome.parts, new.from_mm)
+    else fail error.new(422, "No leftover starts there.", code: "no_such_leftover")
+
+  source: LeftoverKey = (id, new.from_mm)
+  if state.lots.find(it => it.source, source) is not none {
+    fail error.conflict("This leftover has already been relisted.", code: "already_relisted")
+  }
+
+  Lot { name: new.name, slab: slab.section(new.from_mm, to_mm), closes_at: new.closes_at, source }
+}
+
+pub fn closed_slab(caller: Staff<Text>, state: State, id: Str) -> (Slab, Outcome) {
+  lot = error.found(state.lots.get(id))
+  stored =
+    state.outcomes.get(id) else fail error.conflict("This slab hasn't closed.", code: "not_closed")
+  (lot.slab, access.whole_outcome(caller, stored))
 }
 
 // A slab's terms can't be changed under its bidders, so this is how staff mend a mistake.

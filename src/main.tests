@@ -14,7 +14,7 @@ import ./bid { Bid, max_price_cents }
 import ./group { Kind }
 import ./model { Tie, breaks_no_group, can_all_be_sold, model_best, model_leftover }
 import ./samples { tiny_bids, tiny_slab }
-import ./slab { Slab }
+import ./slab { Flaw, Slab, Stretch }
 
 with scenarios
 
@@ -1354,6 +1354,220 @@ test "the yard's earnings settle each group, and a search that's cut short break
   })
 }
 
+// ## Relisting
+
+fn stretch(
+  from_mm: Int,
+  to_mm: Int,
+  width_mm: Int,
+  reserve_cents_per_m: Int = 40_000,
+  leftover_cents_per_m: Int = 30_000,
+) -> Stretch {
+  Stretch { from_mm, to_mm, width_mm, reserve_cents_per_m, leftover_cents_per_m }
+}
+
+fn knot(from_mm: Int, to_mm: Int) -> Flaw { Flaw { kind: :knot, from_mm, to_mm } }
+
+fn crack(from_mm: Int, to_mm: Int) -> Flaw { Flaw { kind: :crack, from_mm, to_mm } }
+
+fn slab_of(stretches: List<Stretch>, flaws: List<Flaw> = []) -> Slab {
+  length_mm = stretches[stretches.size - 1].to_mm
+  Slab { length_mm, kerf_mm: 4, min_leftover_mm: 600, stretches, flaws }
+}
+
+fn slab_in(reply: Reply) -> Slab { json.decode<Slab>(reply.json_at("slab")) }
+
+fn path_of(listed: Reply) -> Text { "/slabs/{listed.text_at("id")}" }
+
+fn count_slabs() -> Int { anonymous().get("/slabs").int_at("slabs.size") }
+
+// The slab is open for an hour, as a relisted one is. Returns its path.
+fn list_slab(staff: TestClient, slab: Slab) -> Text {
+  lot = json.object().put("name", "Walnut 7").put("closes_at", time.format(Clock.now() + 1h))
+  path_of(staff.post("/slabs", lot.put("slab", slab).finish()))
+}
+
+fn relist(
+  slab: Str,
+  caller: TestClient,
+  from_mm: Int,
+  name: Str = "Walnut 7, rest",
+  open_for: Duration = 1h,
+) -> Reply {
+  body = json.object()
+    .put("from_mm", from_mm)
+    .put("name", name)
+    .put("closes_at", time.format(Clock.now() + open_for))
+  caller.post("{slab}/relist", body.finish())
+}
+
+const wide_piece = Bid {
+  length_mm: 1000,
+  min_width_mm: 700,
+  max_knots: 1,
+  max_crack_mm: 100,
+  price_cents: 60_000,
+}
+
+// Ann will win the first 1,000 mm, and the rest will be a leftover from 1,004.
+fn offer_tapered(staff: TestClient, ann: TestClient) -> Text {
+  stretches: List<Stretch> = [
+    stretch(0, 1000, 700),
+    stretch(1000, 1800, 600, 30_000, 24_000),
+    stretch(1800, 3000, 450, 20_000, 15_000),
+  ]
+  slab = list_slab(staff, slab_of(stretches, [knot(1500, 1540), knot(400, 430), crack(900, 1100)]))
+  expect ann.post("{slab}/bids", json.encode(wide_piece)).status() == 201
+  slab
+}
+
+test "a leftover is relisted as a new slab, which outlasts a crash" {
+  with_server(() => {
+    (staff, ann) = (log_in("yard"), sign_up("ann"))
+    slab = offer_tapered(staff, ann)
+    wait(2h)
+    (list, since) = (staff.get("{slab}/cutting-list"), checkpoint())
+    expect parts_of(list) == ["piece 0-1000", "cut 1000-1004", "leftover 1004-3000"]
+
+    body = `{"from_mm": 1004, "name": "Walnut 7, rest", "closes_at": "2027-03-08T12:00:00Z"}`
+    rest = staff.post("{slab}/relist", body)
+    expect rest.status() == 201 and path_of(rest) != slab and rest.text_at("status") == "open"
+    expect rest.text_at("name") == "Walnut 7, rest"
+    expect time.parse(rest.text_at("closes_at")) == time.parse("2027-03-08T12:00:00Z")
+    expect slab_in(rest) == slab_of(
+      [stretch(0, 796, 600, 30_000, 24_000), stretch(796, 1996, 450, 20_000, 15_000)],
+      [knot(496, 536), crack(0, 96)],
+    )
+    expect since.log_lines().any(line => {
+      line.contains("relisted slab") and line.contains(rest.text_at("id"))
+    })
+
+    kill()
+    start([])
+    expect count_slabs() == 2 and anonymous().get(path_of(rest)).body == rest.body
+    expect results_of(ann, path_of(rest)).is_empty() and results_of(ann, slab) == ["won"]
+    expect staff.get("{slab}/cutting-list").body == list.body
+  })
+}
+
+test "a relisted slab is sold like any other, and its own leftover is relisted" {
+  with_server(() => {
+    (staff, bo) = (log_in("yard"), sign_up("bo"))
+    slab = offer_tapered(staff, sign_up("ann"))
+    wait(2h)
+    rest = path_of(relist(slab, staff, 1004))
+    expect refusal_in(bid_on(rest, bo, 700, 600, 90_000)) == "422 does_not_fit"
+    expect refusal_in(bid_on(rest, bo, 1200, 450, 23_999)) == "422 under_reserve"
+    expect bid_on(rest, bo, 1200, 450, 30_000).status() == 201
+
+    wait(2h)
+    expect parts_of(staff.get("{rest}/cutting-list"))
+      == ["leftover 0-792", "cut 792-796", "piece 796-1996"]
+    expect all_bills(bo).map(bill => "/slabs/{bill.slab_id} {bill.total_cents}") == ["{rest} 30000"]
+    expect slab_in(relist(rest, staff, 0))
+      == slab_of([stretch(0, 792, 600, 30_000, 24_000)], [knot(496, 536), crack(0, 96)])
+  })
+}
+
+test "each of a slab's leftovers is relisted, with what's left of its knots" {
+  with_server(() => {
+    (staff, ann) = (log_in("yard"), sign_up("ann"))
+    slab = list_slab(
+      staff,
+      slab_of(
+        [stretch(0, 1000, 500), stretch(1000, 2000, 700), stretch(2000, 3000, 500)],
+        [knot(996, 1000), knot(1990, 2030)],
+      ),
+    )
+
+    _ = ann.post("{slab}/bids", json.encode(Bid { ..wide_piece, max_crack_mm: 0 }))
+    wait(2h)
+    expect slab_in(relist(slab, staff, 0)) == slab_of([stretch(0, 996, 500)])
+    far_end = relist(slab, staff, 2004)
+    expect slab_in(far_end) == slab_of([stretch(0, 996, 500)], [knot(0, 26)])
+
+    bid = Bid { ..wide_piece, length_mm: 996, min_width_mm: 500 }
+    statuses = [25, 26].map(max_knot_mm => {
+      ann.post("{path_of(far_end)}/bids", json.encode(Bid { ..bid, max_knot_mm })).status()
+    })
+
+    expect statuses == [422, 201]
+  })
+}
+
+test "the largest slab is relisted whole if it sold nothing" {
+  with_server(() => {
+    staff = log_in("yard")
+    slab = list_slab(
+      staff,
+      slab_of(
+        List.filled_by(500, i => stretch(40 * i, 40 * i + 40, 900 - i)),
+        List.filled_by(500, i => if i % 2 == 0 { knot(i, i + 30) } else { crack(39 * i, 20_000) }),
+      ),
+    )
+
+    wait(2h)
+    expect relist(slab, staff, 0).json_at("slab") == staff.get(slab).json_at("slab")
+  })
+}
+
+test "a piece, a cut, scrap or a place off the slab can't be relisted" {
+  with_server(() => {
+    (staff, ann) = (log_in("yard"), sign_up("ann"))
+    slab = list_slab(staff, slab_of([stretch(0, 2600, 700), stretch(2600, 3000, 500)]))
+    stub = list_slab(staff, slab_of([stretch(0, 599, 700)]))
+    _ = bid_on(slab, ann, 2600, 700, 120_000)
+    wait(2h)
+    expect parts_of(staff.get("{slab}/cutting-list"))
+      == ["piece 0-2600", "cut 2600-2604", "scrap 2604-3000"]
+    for from_mm in [0, 2600, 2604, 3000, -1, 20_001, Int.max_value()] {
+      expect refusal_in(relist(slab, staff, from_mm)) == "422 no_such_leftover"
+    }
+
+    expect refusal_in(relist(stub, staff, 0)) == "422 no_such_leftover" and count_slabs() == 2
+  })
+}
+
+test "only staff relist, and only from a closed slab, and a refusal lists nothing" {
+  with_server(() => {
+    (staff, ann) = (log_in("yard"), sign_up("ann"))
+    (slab, canceled) = (offer_tapered(staff, ann), list_plain(staff))
+    _ = staff.post("{canceled}/cancel", "")
+    expect refusal_in(relist(slab, staff, 1004)) == "409 not_closed"
+
+    wait(3h)
+    expect relist(slab, ann, 1004).status() == 403
+    expect relist(slab, anonymous(), 1004).status() == 401
+    expect relist(slab, staff, 1004, name: " ").status() == 400
+    expect refusal_in(relist(slab, staff, 1004, open_for: -24h)) == "400 already_past"
+    expect refusal_in(relist(slab, staff, 1005)) == "422 no_such_leftover"
+    expect refusal_in(relist(canceled, staff, 0)) == "409 not_closed"
+    expect relist("/slabs/nothing", staff, 0).status() == 404
+    expect refusal_in(relist("/slabs/nothing", staff, 0, open_for: -24h)) == "400 already_past"
+    expect count_slabs() == 2
+    expect relist(slab, staff, 1004).status() == 201 and count_slabs() == 3
+  })
+}
+
+test "a leftover is relisted again only if its slab was canceled" {
+  with_server(() => {
+    (staff, ann) = (log_in("yard"), sign_up("ann"))
+    slab = offer_tapered(staff, ann)
+    wait(2h)
+    mistake = path_of(relist(slab, staff, 1004))
+    start([])
+    expect refusal_in(relist(slab, staff, 1004)) == "409 already_relisted"
+    expect staff.post("{mistake}/cancel", "").status() == 200
+    expect refusal_in(relist(mistake, staff, 0)) == "409 not_closed"
+
+    rest = path_of(relist(slab, staff, 1004))
+    if each(false, true) { expect bid_on(rest, ann, 1200, 450, 30_000).status() == 201 }
+    wait(2h)
+    expect refusal_in(relist(slab, staff, 1004)) == "409 already_relisted"
+    expect relist(rest, staff, 0).status() == 201 and count_slabs() == 4
+  })
+}
+
 // ## Generated auctions, checked against what was sent to the server
 
 // These look alike, so only their ids can tell a reader who won.
@@ -1563,6 +1777,7 @@ fn set_up_customer(name: Str) -> Customer {
     staff_only: [
       "POST /slabs",
       "POST /slabs/:id/cancel",
+      "POST /slabs/:id/relist",
       "GET /slabs/:id/cutting-list",
       "GET /slabs/:id/bills",
       "GET /buyers",

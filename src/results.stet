@@ -1,5 +1,4 @@
 // The routes that show how a slab was sold.
-import error
 import json { Json }
 import server/http { Request, SignedIn, Staff }
 import server/members { Member }
@@ -9,9 +8,9 @@ import ./accounts { account_of }
 import ./bid { reserve_cents }
 import ./bill { Bill, Line, bill_for, winners }
 import ./cutting { Part }
-import ./lots { Paging }
+import ./lots { Paging, closed_slab }
 import ./slab { Slab }
-import ./state { Outcome, State, database }
+import ./state { Outcome, database }
 import ./survey { Survey }
 
 pub fn add_routes(edit router: http.Router<Text>) {
@@ -65,13 +64,6 @@ fn describe_outcome(slab: Slab, survey: Survey, outcome: Outcome) -> CuttingList
     is_best: outcome.max_missed_cents == 0,
     max_missed_cents: outcome.max_missed_cents,
   }
-}
-
-fn closed_slab(caller: Staff<Text>, state: State, id: Str) -> (Slab, Outcome) {
-  lot = error.found(state.lots.get(id))
-  stored =
-    state.outcomes.get(id) else fail error.conflict("This slab hasn't closed.", code: "not_closed")
-  (lot.slab, access.whole_outcome(caller, stored))
 }
 
 fn describe(slab: Slab, survey: Survey, part: Part) -> PartResponse {
