@@ -13,7 +13,7 @@ import server/two_worlds
 import ./bid { Bid, max_price_cents }
 import ./group { Kind }
 import ./model { Tie, breaks_no_group, can_all_be_sold, model_best, model_leftover }
-import ./samples { tiny_bids, tiny_slab }
+import ./samples { tiny_bid, tiny_bids, tiny_slab }
 import ./slab { Flaw, Slab, Stretch }
 
 with scenarios
@@ -187,7 +187,7 @@ test "neither another buyer nor staff can tell that Ann has bid" {
       () => bid_on(slab, ann, 1000, 600, 50_000),
     )
 
-    try_groups(slab, [bo, staff, anonymous()])
+    try_writes(slab, [bo, staff, anonymous()])
   })
 }
 
@@ -282,7 +282,7 @@ test "a full slab doesn't tell who filled it, or what they bid" {
       () => bid_on(slab, cy, 1400, 400, 90_000),
     )
 
-    try_groups(slab, [bo, staff, anonymous()])
+    try_writes(slab, [bo, staff, anonymous()])
 
     // These are under, at and over each secret bid.
     for (outsider, refusal) in [(bo, "slab_full"), (staff, "not_approved")] {
@@ -511,9 +511,11 @@ test "a losing bid stays sealed after closing" {
       outsiders: [bo, staff, anonymous()],
       () => bid_on(slab, ann, 1000, 600, 50_000),
     )
-    try_groups(slab, [bo, staff, anonymous()])
+    try_writes(slab, [bo, staff, anonymous()])
     wait(3h)
     expect staff.post("{slab}/cancel", "").status() == 409
+    expect [bo, staff, anonymous()].map(outsider => relist(slab, outsider, 1004).status())
+      == [403, 201, 401]
 
     // The outsiders' last writes need a slab that's still open, or canceling would go untried.
     expect staff.post("/slabs", walnut.replace("03-01T12", "03-02T12")).status() == 201
@@ -804,7 +806,7 @@ test "staff can't tell that Ann has bid by listing, suspending or approving her"
     (staff, (ann, id), _) = (log_in("yard"), sign_up_with_id("ann"), sign_up("bo"))
     slab = list_plain(staff)
     _ = worlds.secretly(owner: ann, outsiders: [staff], () => bid_on(slab, ann, 1000, 400, 50_000))
-    try_groups(slab, [staff])
+    try_writes(slab, [staff])
     for action in ["suspend", "approve"] {
       _ = decide(staff, action, id)
       for query in ["limit=1", "standing=approved", "standing=suspended"] {
@@ -848,7 +850,7 @@ test "staff can't bid in a sale that they could cancel" {
 const old_state_0: [u8] = embed "../test/before_standings/state.0"
 const old_state_1: [u8] = embed "../test/before_standings/state.1"
 
-test "in data from before standings, a buyer is waiting, and her bids and bills stand" {
+test "in data from before standings, a buyer waits, her bids and bills stand, and staff relist" {
   scenarios.run(main, autostart: false, settings: usual_settings, () => {
     write_file("data/state.0", old_state_0)
     write_file("data/state.1", old_state_1)
@@ -870,6 +872,9 @@ test "in data from before standings, a buyer is waiting, and her bids and bills 
     expect staff.get("{sold}/bills").text_at("bills.0.buyer_id") == anns_id
     expect staff.get("{sold}/cutting-list").text_at("parts.0.sale.buyer_id") == anns_id
     expect results_of(ann, open) == ["pending"] and not ann.get("{open}/bids").contains("group")
+
+    expect parts_of(staff.get("{sold}/cutting-list")).last() == "leftover 1004-3000"
+    expect slab_in(relist(sold, staff, 1004)) == slab_in(ann.get(sold)).section(1004, 3000)
 
     wait(3h)
     expect results_of(ann, open) == ["won"]
@@ -1201,9 +1206,11 @@ test "a grouped bid's id has no count of the others, and sorts between earlier a
   })
 }
 
-// The tests in two worlds can't make up a group, so each outsider sends some in the scene.
-fn try_groups(slab: Str, outsiders: [TestClient]) {
+// The tests in two worlds can't make up a group or a relisting, so each outsider sends some in the
+// scene.
+fn try_writes(slab: Str, outsiders: [TestClient]) {
   for outsider in outsiders {
+    _ = relist(slab, outsider, 0)
     for kind in ["all_or_none", "at_most_one"] {
       made = group_on(slab, outsider, kind, [(1000, 50_000), (1400, 90_000)])
       if made.status() == 201 {
@@ -1227,7 +1234,7 @@ test "nobody else can tell that Ann has a group, before closing or after it has 
       () => group_on(slab, ann, kind, [(1000, 50_000), (1400, 90_000)]),
     )
 
-    try_groups(slab, [bo, staff, anonymous()])
+    try_writes(slab, [bo, staff, anonymous()])
     if has_closed {
       wait(3h)
       expect staff.post("{slab}/cancel", "").status() == 409
@@ -1252,7 +1259,7 @@ test "a slab with no room for a group doesn't tell whose bids it has, or how the
       },
     )
 
-    try_groups(slab, [bo, staff, anonymous()])
+    try_writes(slab, [bo, staff, anonymous()])
   })
 }
 
@@ -1568,6 +1575,85 @@ test "a leftover is relisted again only if its slab was canceled" {
   })
 }
 
+test "of requests that race for one leftover, only one relists it" {
+  with_server(() => {
+    staff = log_in("yard")
+    slab = offer_tapered(staff, sign_up("ann"))
+    wait(2h)
+    replies = simulate(only: [], () => tasks.map_index(3, _ => relist(slab, staff, 1004)))
+    expect replies.filter(reply => reply.status() != 201).map(refusal_in)
+      == ["409 already_relisted", "409 already_relisted"]
+    expect count_slabs() == 2
+  })
+}
+
+test "whatever fails, a relisting that's repeated by its key lists one slab" {
+  set_time_limit(5m)
+  with_server(() => {
+    staff = log_in("yard")
+    slab = offer_tapered(staff, sign_up("ann"))
+    wait(2h)
+    sender = staff.with_header("idempotency-key", "rest")
+    body = `{"from_mm": 1004, "name": "Rest", "closes_at": "2027-03-08T12:00:00Z"}`
+    first = simulate(() => sender.post("{slab}/relist", body))
+
+    expect becomes_true(15m, () => sender.post("{slab}/relist", body).end is :status(201))
+    if first.end is :status(201) { expect sender.post("{slab}/relist", body).body == first.body }
+    expect refusal_in(relist(slab, staff, 1004)) == "409 already_relisted" and count_slabs() == 2
+  })
+}
+
+// A slab that's been listed, and where it starts on the one that was typed in.
+data Offcut { path: Text, offset_mm: Int }
+
+// Has staff try to relist each part of a closed slab, and marks the wood that it sold.
+fn relist_parts(staff: TestClient, offcut: Offcut, edit times_sold: List<Int>) -> List<Offcut> {
+  list = staff.get("{offcut.path}/cutting-list")
+  if list.status() == 409 { return [] }
+  var relisted = List<Offcut>()
+  for i in 0..list.int_at("parts.size") {
+    (from_mm, to_mm) = (list.int_at("parts.{i}.from_mm"), list.int_at("parts.{i}.to_mm"))
+    if list.text_at("parts.{i}.kind") == "piece" {
+      for mm in from_mm..to_mm { times_sold[offcut.offset_mm + mm] += 1 }
+    }
+
+    reply = relist(offcut.path, staff, from_mm)
+    if reply.status() == 201 {
+      expect slab_in(reply).length_mm == to_mm - from_mm
+      relisted.push(Offcut { path: path_of(reply), offset_mm: offcut.offset_mm + from_mm })
+    }
+  }
+
+  relisted
+}
+
+test "however often staff relist and cancel, no wood is sold twice or measured wrong" (seed: u64) {
+  set_time_limit(5m)
+  with_server(() => {
+    var rng = random.new(seed)
+    (staff, ann, whole) = (log_in("yard"), sign_up("ann"), tiny_slab(edit rng))
+    var offcuts: List<Offcut> = [Offcut { path: list_slab(staff, whole), offset_mm: 0 }]
+    var open = copy offcuts
+    for _ in 0..5 {
+      for offcut in open {
+        slab = slab_in(ann.get(offcut.path))
+        expect slab == whole.section(offcut.offset_mm, offcut.offset_mm + slab.length_mm)
+        for _ in 0..rng.below(3) {
+          _ = ann.post("{offcut.path}/bids", json.encode(tiny_bid(edit rng)))
+        }
+
+        if offcuts.size > 1 and rng.below(4) == 0 { _ = staff.post("{offcut.path}/cancel", "") }
+      }
+
+      wait(2h)
+      var times_sold = List.filled(whole.length_mm, 0)
+      open = offcuts.flat_map(offcut => relist_parts(staff, offcut, edit times_sold))
+      expect times_sold.all(times => times <= 1)
+      offcuts += open
+    }
+  })
+}
+
 // ## Generated auctions, checked against what was sent to the server
 
 // These look alike, so only their ids can tell a reader who won.
@@ -1767,10 +1853,12 @@ fn set_up_customer(name: Str) -> Customer {
     _ = group_on(list_walnut(staff), buyer, kind, [(500, 30_000), (600, 40_000)])
   }
 
-  // Another slab closes, so that the buyer has a bill.
+  // Another slab closes, so that the buyer has a bill and staff have a leftover to relist.
   soon = walnut.replace("2027-03-01T12:00:00Z", time.format(Clock.now() + 10s))
-  _ = bid_on("/slabs/{staff.post("/slabs", soon).text_at("id")}", buyer, 1000, 600, 50_000)
+  sold = path_of(staff.post("/slabs", soon))
+  _ = bid_on(sold, buyer, 1000, 600, 50_000)
   wait(15s)
+  expect staff.post("{path_of(relist(sold, staff, 1004))}/cancel", "").status() == 200
   Customer {
     people: [buyer],
     staff: [staff],
