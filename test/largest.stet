@@ -1,7 +1,7 @@
 // Runs the largest auction that the limits allow through the built server, and kills the server
-// while it's planning the cuts.
+// while it's planning the cuts. Then relists a slab of that size that sold nothing.
 import exec
-import json
+import json { Json }
 import random
 import tasks
 import time
@@ -50,11 +50,27 @@ fn place_bids(buyer: web.Client, slab_id: Str, seed: Int) {
   }
 }
 
+data Measured is Json { slab: json.RawJson }
+
+fn relist_whole(staff: web.Client, slab_id: Str) {
+  wait_past("open", staff, slab_id)
+  wait_past("closing", staff, slab_id)
+  body = json.object()
+    .put("from_mm", 0)
+    .put("name", "Giant again")
+    .put("closes_at", time.format(Clock.now() + 1h))
+  relisted = staff.post_json<Measured>("/slabs/{slab_id}/relist", body.finish())
+  if json.encode(relisted) != json.encode(staff.get_json<Measured>("/slabs/{slab_id}")) {
+    panic("the relisted slab isn't the same")
+  }
+}
+
 fn main() {
   var server = start(), buyers = List<web.Client>()
   staff = signed_in("/login", "yard")
   for i in 0..51 { buyers.push(approved_buyer(staff, "buyer{i}")) }
 
+  unsold_id = staff.post_json<Listed>("/slabs", largest_slab(Clock.now() + 10s)).id
   slab_id = staff.post_json<Listed>("/slabs", largest_slab(Clock.now() + 20s)).id
   _ = tasks.map_index(50, i => place_bids(buyers[i], slab_id, i))
   var is_full = false
@@ -77,5 +93,6 @@ fn main() {
   }
 
   if billed_cents != list.sales_cents { panic("the bills don't match the sales") }
+  relist_whole(staff, unsold_id)
   if exec.stop(server, :term, 10s) is not :exited(0) { panic("the server didn't stop cleanly") }
 }
