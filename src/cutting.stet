@@ -20,6 +20,14 @@ pub fn Part.sale(self) -> Sale? {
 
 // Where the leftover that starts at `from_mm` ends, if there is one. Scrap doesn't count.
 pub fn leftover_end(parts: [Part], from_mm: Int) -> Millimetres? {
+  claim (result is not none)
+    == any part in parts { part.kind is :leftover and part.from_mm == from_mm }
+  claim if result is some(to_mm) {
+    any part in parts {
+      part.kind is :leftover and part.from_mm == from_mm and part.to_mm == to_mm
+    }
+  }
+
   parts.first_where(part => part.kind is :leftover and part.from_mm == from_mm)?.to_mm
 }
 

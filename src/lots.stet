@@ -5,7 +5,7 @@ import server/http { Anyone, Created, Reply, Request, Response, Staff }
 import server/verbs { Verbs }
 import ./access
 import ./cutting { leftover_end }
-import ./slab { Slab }
+import ./slab { Millimetres, Slab }
 import ./state { LeftoverKey, Lot, Name, Outcome, State, Status, database }
 
 pub fn add_routes(edit router: http.Router<Text>) {
@@ -53,6 +53,21 @@ fn relist(caller: Staff<Text>, request: Request, id: Str, new: Relisting) -> Res
 }
 
 fn lot_for_leftover(caller: Staff<Text>, state: State, id: Str, new: Relisting) -> Lot {
+  // A leftover can be relisted just if no other slab may sell it, or has.
+  claim succeeds
+    == (end_of_leftover(caller, state, id, new.from_mm) is not none
+      and every other_id: Text { not sells(state.lots.row(other_id), id, new.from_mm) })
+
+  claim if succeeds {
+    state.lots.row(id) is some(lot)
+      and end_of_leftover(caller, state, id, new.from_mm) is some(end_mm)
+      and result.slab == lot.slab.section(new.from_mm, end_mm)
+      and result.source == (id, new.from_mm)
+      and result.name == new.name
+      and result.closes_at == new.closes_at
+      and result.status is :open
+  }
+
   (slab, outcome) = closed_slab(caller, state, id)
   to_mm = leftover_end(outcome.parts, new.from_mm)
     else fail error.new(422, "No leftover starts there.", code: "no_such_leftover")
@@ -63,6 +78,15 @@ fn lot_for_leftover(caller: Staff<Text>, state: State, id: Str, new: Relisting) 
   }
 
   Lot { name: new.name, slab: slab.section(new.from_mm, to_mm), closes_at: new.closes_at, source }
+}
+
+spec fn end_of_leftover(caller: Staff<Text>, state: State, id: Str, from_mm: Int) -> Millimetres? {
+  if state.lots.row(id) is none { return none }
+  leftover_end(access.whole_outcome(caller, try state.outcomes.row(id)).parts, from_mm)
+}
+
+spec fn sells(row: Lot?, id: Str, from_mm: Int) -> Bool {
+  row is some(lot) and lot.source == (id, from_mm) and lot.status is not :canceled
 }
 
 pub fn closed_slab(caller: Staff<Text>, state: State, id: Str) -> (Slab, Outcome) {

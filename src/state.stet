@@ -125,7 +125,9 @@ pub State is saved_state.Stored {
         or before.leftover(key) == new_lot?.slab
     })
 
-    tx.guard_rule("a relisted slab is a leftover, as it was measured", sources_are_real)
+    kept_sources_are_real =
+      tx.keeps_rule("a relisted slab is a leftover, as it was measured", sources_are_real)
+    proved require kept_sources_are_real
 
     outcomes_are_final = outcomes.all_changes(before.outcomes, (id, old_outcome, _) => {
       old_outcome is none
