@@ -3,7 +3,8 @@
 An HTTP service that takes sealed bids for lengths of rare timber, and chooses the saw cuts that earn
 the most from each slab. Staff list a slab with its widths, flaws and reserves, and the buyers whom
 they've approved bid for pieces of it, singly or in groups. At closing the service produces a cutting
-list and the winners' bills. NOTES.md has the choices that were made where SPEC.md is silent.
+list and the winners' bills, and staff can relist a leftover as a new slab. NOTES.md has the choices
+that were made where SPEC.md is silent.
 
 ## Running it
 
@@ -28,11 +29,11 @@ curl -s -X POST $api/buyers/$ann_id/approve --oauth2-bearer $yard
 
 slab=$(curl -s $api/slabs --oauth2-bearer $yard --json '{
   "name": "Walnut 7", "closes_at": "'$(date -u -d '10 seconds' +%FT%TZ)'",
-  "slab": {"length_mm": 3000, "kerf_mm": 4, "min_leftover_mm": 600,
+  "slab": {"length_mm": 4000, "kerf_mm": 4, "min_leftover_mm": 600,
     "stretches": [
       {"from_mm": 0, "to_mm": 1800, "width_mm": 700,
        "reserve_cents_per_m": 40000, "leftover_cents_per_m": 30000},
-      {"from_mm": 1800, "to_mm": 3000, "width_mm": 450,
+      {"from_mm": 1800, "to_mm": 4000, "width_mm": 450,
        "reserve_cents_per_m": 20000, "leftover_cents_per_m": 15000}],
     "flaws": [{"kind": "knot", "from_mm": 1500, "to_mm": 1540}]}}' | field id)
 
@@ -54,6 +55,13 @@ curl -s $api/slabs/$slab/cutting-list --oauth2-bearer $yard
 curl -s $api/bills --oauth2-bearer $ann
 ```
 
+That cutting list has a leftover from 1,004 mm. This puts it up for sale for a week:
+
+```sh
+curl -s $api/slabs/$slab/relist --oauth2-bearer $yard --json '{"from_mm": 1004,
+  "name": "Walnut 7, rest", "closes_at": "'$(date -u -d '7 days' +%FT%TZ)'"}'
+```
+
 ## The API
 
 | Route | Who | What it does |
@@ -65,6 +73,7 @@ curl -s $api/bills --oauth2-bearer $ann
 | `GET /slabs`, `/slabs/:id` | anyone | A slab's `status` is open, closing, closed or canceled |
 | `POST /slabs` | staff | Lists a slab, which closes by itself at `closes_at` |
 | `POST /slabs/:id/cancel` | staff | Calls the sale off, before closing |
+| `POST /slabs/:id/relist` | staff | Lists the leftover that starts at `from_mm` as a new slab, with a `name` and `closes_at` |
 | `POST /slabs/:id/bids` | approved buyer | Seals a bid, or gives 422 `does_not_fit` or `under_reserve` |
 | `POST /slabs/:id/groups` | approved buyer | Seals a group of 2 to 8 bids, and returns its `id`, `kind` and `bids` |
 | `GET /slabs/:id/bids` | buyer | Their own bids, each pending, won, lost or canceled. A grouped one has `group_id` and `group_kind` |
@@ -85,6 +94,13 @@ curl -s $api/bills --oauth2-bearer $ann
 - **A slab** is measured in millimetres from its butt end, and money is in cents. Its stretches run
   end to end, each with its narrowest width. A flaw is a `knot` or a `crack`. `kerf_mm` is what one cut
   removes, and a leftover under `min_leftover_mm` is scrap, which is worth nothing.
+- **A relisted slab** is measured from the leftover's start, and keeps the old kerf and shortest
+  leftover. It has the stretches and flaws that are at least partly in the leftover, in the old order
+  and trimmed to its ends, so a knot that was sawn through counts at the size that's left. It opens with
+  no bids, and is then like any other. A slab that sold nothing is relisted whole, from 0. The refusals
+  are 409 `not_closed` for a slab that's open, closing or canceled, 422 `no_such_leftover`, and 409
+  `already_relisted`, unless the slab that was made from that leftover has been canceled. The service
+  can't tell that a leftover has been typed in by hand as well.
 - **A bid** limits the knots that are even partly in the piece (`max_knots`), the total length of crack
   in it (`max_crack_mm`), and optionally the size of any one knot (`max_knot_mm`). A winner pays what
   they bid.
@@ -122,6 +138,8 @@ curl -s $api/bills --oauth2-bearer $ann
   share one time, so staff can guess that several winners were sent together.
 - The plan depends on every bid. So who won, where the pieces lie and `max_missed_cents` can hint at the
   bids that lost, though those are never shown.
+- A relisted slab is public, so anyone can compare it with the old one, and guess how long the pieces
+  beside it were.
 - The log shows who logged in and whose standing changed, but not who bid. The files in `DATA` hold
   every bid and group unencrypted.
 
@@ -148,6 +166,10 @@ Proved, for every input. The proofs take the store and the other libraries at th
   staff change a standing, and doing so changes no slab, bid or cutting list, and so no bill.
 - **Slabs.** Only staff list or cancel a slab. Its terms never change, and it gets one cutting list,
   which never changes.
+- **Relisting.** Only staff relist. The new slab is as long as a leftover on the old one's cutting list,
+  and has the old kerf and shortest leftover. Every millimetre has the width, prices and flaws that it
+  had, and the flaws keep their order, each at the size that's left. A leftover passes the check for
+  relisting just if every slab that's been relisted from it was canceled.
 - **Planning.** The planner is given all of the slab's bids and no others, in the order of their ids,
   and all of its groups. The places that it may use for a bid are just those where the bid fits. No
   piece goes to a lower or later bid while a losing bid of that length could have had it without
@@ -165,7 +187,8 @@ Checked at every closing: the search itself isn't proved. Its plan has to pass t
 draws up the cutting list, and the proved check of each stored group, and each sale has to match a
 stored bid. If not, nothing is sold, the slab stays `closing`, and the server logs it and tries again.
 
-Checked at every change to the data: no route stores or removes only part of a group.
+Checked at every change to the data: no route stores or removes only part of a group, and no two slabs
+that aren't canceled are relisted from one leftover.
 
 Only tested:
 - That the plan earns the most, or is within `max_missed_cents` of it. It's compared with an exhaustive
@@ -184,6 +207,8 @@ Only tested:
 - The order of refusals, the `field` that a group's names, and that a refused bid, group or withdrawal
   stores no idempotency key. That includes 128,000 bids and withdrawals on a server with 64 MB.
 - That `GET /buyers` lists each buyer once, and doesn't tell who has bid.
+- The codes and order of a relisting's refusals, that it starts with no bids, and that no wood is sold
+  twice along a chain of relistings, or relisted twice in a race or across a crash.
 - That each bill has the right `buyer_id`, and that data from before standings still opens.
 - That the log names no bidder, and that a slab closes on a server with too little memory for the
   full search.
