@@ -145,47 +145,48 @@ curl -s $api/slabs/$slab/relist --oauth2-bearer $yard --json '{"from_mm": 1004,
 
 ## What's proved, and what isn't
 
-Proved, for every input. The proofs take the store and the other libraries at their word.
+The rules below are proved for every input, taking the store and the other libraries at their word. They
+share one gap. It's only tested that each route runs the right checks, on the right caller, slab and bid,
+and sends their answers.
 - **Cutting lists.** The pieces, cuts and leftovers add up exactly to the slab's length, with no gap
   or overlap, and leave room for the blade. Every cut is beside a piece, so no leftover is sawn up.
   Each piece is as long as its bid asked, meets the bid's width and flaw limits along its whole
   length, and is priced at or above the reserve for its stretch. No bid gets two pieces.
-- **Bills.** A bill has just its buyer's pieces from the cutting list, at the prices that they bid. The
-  list of those to bill has each winner once, and nobody else.
-- **Bidding.** A bid passes the check of its terms just if it could be sold some part of the slab. It's
-  then stored as it was made, unless its buyer isn't approved, bidding has ended, or the buyer or the
-  slab has no room for it. Only its buyer makes or withdraws a bid, and only before closing. Neither
-  touches another bid. No slab takes over 1,000.
-- **Groups.** A group passes the check of its terms just if each bid does, and if it's `all_or_none`, its
-  pieces can all be sold at once in some order. It's then stored with all of its bids, as they were made,
-  unless its buyer isn't approved, bidding has ended, or there's no room for them all. Withdrawing it
-  removes all of its bids, and none of them can be withdrawn alone. Neither touches another bid or
-  group, and a refusal changes nothing. Only its buyer makes or withdraws a group, and only before
-  closing. The check of a plan against a group passes just if the plan doesn't break it.
+- **Bills.** A bill has just its buyer's pieces from the cutting list, at the prices that they bid. Each
+  of a slab's winners is billed once, and nobody else is.
+- **Bidding.** A bid is accepted, and stored as it was made, if some part of the slab could be sold for
+  it, its buyer is approved, bidding is open, and both the buyer and the slab have room for another bid.
+  Otherwise it's refused. Only its buyer makes or withdraws a bid, and only before closing. Doing so
+  changes no other bid. No slab takes over 1,000.
+- **Groups.** A group is accepted on the same terms, for every one of its bids. An `all_or_none` group's
+  pieces also have to fit on the slab together. A group is stored whole or not at all, and withdrawn
+  whole, so none of its bids can be withdrawn alone. Only its buyer makes or withdraws it, and only
+  before closing. Doing so changes no other bid or group.
 - **Standings.** No bid is stored for staff, or for a buyer who isn't approved at that moment. Only
   staff change a standing, and doing so changes no slab, bid or cutting list, and so no bill.
-- **Slabs.** Only staff list or cancel a slab. Its terms never change, and it gets one cutting list,
-  which never changes.
-- **Relisting.** Only staff relist. The new slab is as long as a leftover on the old one's cutting list,
-  and has the old kerf and shortest leftover. Every millimetre has the width, prices and flaws that it
-  had, and the flaws keep their order, each at the size that's left. A leftover passes the check for
-  relisting just if every slab that's been relisted from it was canceled.
-- **Planning.** The planner is given all of the slab's bids and no others, in the order of their ids,
-  and all of its groups. The places that it may use for a bid are just those where the bid fits. No
-  piece goes to a lower or later bid while a losing bid of that length could have had it without
-  breaking a group. The plan is saved with the `max_missed_cents` that the planner gave, and `is_best`
-  is true just if that's 0. Whether the planner's figure is right is only tested, as is that a group's
-  bids get their ids in the order that they were made.
-- **Sealed bids.** A stored bid or group can only be opened for its own buyer, or for the planner while
-  its slab is being closed. The store's rules are exempt, since they check each change. Whether a bid, a
-  group or a withdrawal is refused, and why, doesn't depend on who else has bid, what they offer or how
-  they've grouped it. It depends on how many have only through `slab_full`, and then only for an
-  approved buyer. That proof covers `seal` and `take_back` in src/bids.stet and src/groups.stet, and no
-  other code that could count or compare stored bids.
+- **Slabs.** Only staff list or cancel a slab, and its terms never change. It gets at most one cutting
+  list, which never changes. That it does get one after its closing time is only tested.
+- **Relisting.** Only staff relist. The new slab is as long as the leftover, and has the old kerf and
+  shortest leftover. Every millimetre has the width, prices and flaws that it had. The flaws keep their
+  order, each at the size that's left. A leftover can be relisted again only if every slab that was
+  relisted from it was canceled. Nothing stops the same wood from being typed in with `POST /slabs` too.
+- **Planning.** The planner is given all of the slab's bids and groups, no other slab's bids, and every
+  place where each bid fits. A piece never goes to a lower bid, or an equal but later one, while a
+  losing bid of the same length could have had it, and handing over just that piece would break no
+  group. "Later" goes by the bids' ids, and it's only tested that a group's are in order. The plan is
+  saved with the planner's `max_missed_cents`, and `is_best` is true just if that's 0. Whether that
+  figure is right, and so whether the plan earns the most, is only tested.
+- **Sealed bids.** A stored bid's or group's terms can be read only for its own buyer, for the planner
+  at closing, and by the store's own checks. Winning bids are then copied to the cutting list, which
+  staff see. Refusing a bid, a group or a withdrawal tells nothing of who else has bid, what they offer
+  or how they've grouped it. Only `slab_full` depends on how many bids they've made, and only an
+  approved buyer gets it. It's only tested that other replies don't show who has bid, or how many have.
 
-Checked at every closing: the search itself isn't proved. Its plan has to pass the proved check that
-draws up the cutting list, and the proved check of each stored group, and each sale has to match a
-stored bid. If not, nothing is sold, the slab stays `closing`, and the server logs it and tries again.
+Checked at every closing, since the search itself isn't proved: the plan has to follow the rules for
+cutting lists above, each sale has to match a stored bid, and no group may be broken. So nobody wins
+part of an `all_or_none` group, or two bids of an `at_most_one` group. The checks of the cutting list and
+of each group are proved right. If a check fails, nothing is sold, the slab stays `closing`, and the
+server logs it and tries again.
 
 Checked at every change to the data: no route stores or removes only part of a group, and no two slabs
 that aren't canceled are relisted from one leftover.
@@ -200,8 +201,8 @@ Only tested:
   exhaustive search of 4,000 auctions of up to eight bids, and with a knapsack for 40 to 1,000 bids on
   plain slabs. The largest auction of groups is only checked for breaking none and selling most of the slab.
 - That a slab is kept whole if selling earns no more.
-- That each route gives the proved functions the right caller, slab and bid, and sends their answers.
-  Generated auctions go through the whole server, and its replies are checked against what was sent.
+- The routes. Generated auctions go through the whole server, and its replies are checked against what
+  was sent.
 - That no reply gives away more of a sealed bid or group than is listed above, on an open, a full and a
   closed slab. How long a reply takes isn't tested.
 - The order of refusals, the `field` that a group's names, and that a refused bid, group or withdrawal
