@@ -37,3 +37,40 @@ README.md or NOTES.md names each of these gaps, but each could hurt someone. The
    gets 422 `no_such_leftover`, so it has to be typed in again.
 5. **Should an approved buyer's writes be limited?** One buyer made 100,000 bids and withdrawals with keys
    in 33 s, and none was refused. That did no harm here (66 MB), but each key is kept for a day.
+
+## 2027-01-09, a second look (0a9480b)
+
+No bug was found. This tried what the review above didn't, all on the built server.
+
+- **Plans.** 260 auctions of table and chair sets, and 122 of 100 to 1,000 lone bids, against a knapsack.
+  Each was the best or within `max_missed_cents` of it, and the worst lost 2.6%. 94 more mixed short pieces
+  with long rival bids and groups, to make the search slow. The slowest took 32 s, and 68 s at the most effort.
+- **While it plans.** On one core, 500 bids on another slab were all taken, each within 0.3 s. Six clean
+  restarts during one search changed nothing in its totals. With 64 to 160 MB, a slab of about 1,000 bids
+  still closed. At 64 MB, one of 624 bids on another slab got 500 `unsure` meanwhile.
+- **Many slabs.** 5,000 closed at one moment, across five restarts, and each was billed once, at its price.
+- **Upgrades.** Data from the builds before standings, groups and relisting, with slabs in every status.
+  Bids, bills and keys carried over, and leftovers were relisted. Those builds then refuse the newer data.
+- **The disk.** When writes failed, groups got 507 and were stored whole or not at all, and the slab closed
+  once there was room. `DATA` works through a link. If it's moved, deleted or replaced in use, bids get 503.
+- **Callers.** Misspelled, repeated and null fields, one key on two slabs or from two buyers, a buyer's name
+  as `STAFF_NAME`, 3,000 password guesses, and whether a reply's headers show that someone has bid.
+
+### For the owner to decide
+These add to the five above. The worst is first.
+
+6. **Should a server take more bids than it has the memory to plan?** With `STET_MEMORY=48M`, a plain 20 m
+   slab took 1,000 bids and then stayed `closing`. Every try ran out of memory, even at the least effort,
+   and canceling got 409 `bidding_ended`. It's logged, and a restart with more memory closed the slab. But
+   that plan had a 32nd of the effort, since the failed tries still counted.
+7. **Should more effort be able to earn less?** Take the slab from question 3. For each i from 0 to 849, bid
+   for 300 + 2i mm, at 45 cents a millimetre plus 50 × (37i mod 100) cents. With a `PLANNING_EFFORT` of
+   1250000 the plan earns 1,084,580, which is the best. With the default, or the most, it earns 1,082,080.
+   Another auction earned 1.2% less at the most effort than at 1250000. Each plan had its warning.
+8. **Is the warning given too often to be useful?** `is_best` was false for 112 of the 260 auctions of sets,
+   though only 10 of those could have earned more. README.md says that a hundred bids of 0.3 to 2 m are
+   usually settled exactly within a second. That held on a 4 m slab, and about held on 6 m. On 10 m it took
+   2 to 7 s, and on 20 m none of 21 was settled exactly.
+9. **Should a buyer be able to accept any amount of crack?** `max_crack_mm` stops at 20,000, but cracks that
+   run side by side add up. On a 12 m slab with two cracks from end to end, a bid for all of it gets
+   `does_not_fit` with 20,000, and 400 with 24,000.
