@@ -1654,6 +1654,107 @@ test "however often staff relist and cancel, no wood is sold twice or measured w
   })
 }
 
+// ## Leftovers that are typed in again
+
+fn plain(length_mm: Int) -> Slab { slab_of([stretch(0, length_mm, 600)]) }
+
+// Lists `slab` as the leftover that starts at `from_mm` on the slab at `source`.
+fn type_in(
+  source: Str,
+  caller: TestClient,
+  from_mm: Int,
+  slab: Slab,
+  open_for: Duration = 1h,
+) -> Reply {
+  leftover = json.object().put("slab_id", source.trim_prefix("/slabs/")).put("from_mm", from_mm)
+  body = json.object()
+    .put("name", "Walnut 7, typed")
+    .put("closes_at", time.format(Clock.now() + open_for))
+    .put("slab", slab)
+    .object("leftover", leftover)
+  caller.post("/slabs", body.finish())
+}
+
+test "a leftover that's typed in again has its new terms, and can't be listed a second time" {
+  with_server(() => {
+    (staff, ann) = (log_in("yard"), sign_up("ann"))
+    slab = list_slab(staff, plain(3000))
+    wait(2h)
+    expect staff.post("{path_of(relist(slab, staff, 0))}/cancel", "").status() == 200
+
+    mended = slab_of([stretch(0, 1000, 700, 32_000), stretch(1000, 2990, 600, 32_000)])
+    since = checkpoint()
+    typed = type_in(slab, staff, 0, mended)
+    expect typed.status() == 201 and slab_in(typed) == mended and not typed.contains("slab_id")
+    expect since.log_lines().any(line => {
+      line.contains(typed.text_at("id")) and line.contains(slab.trim_prefix("/slabs/"))
+    })
+
+    for _ in 0..2 {
+      expect refusal_in(relist(slab, staff, 0)) == "409 already_relisted"
+      expect refusal_in(type_in(slab, staff, 0, mended)) == "409 already_relisted"
+      kill()
+      start([])
+    }
+
+    rest = path_of(typed)
+    expect anonymous().get(rest).body == typed.body
+    expect bid_on(rest, ann, 1000, 700, 35_000).status() == 201
+    wait(2h)
+    expect parts_of(staff.get("{rest}/cutting-list"))
+      == ["piece 0-1000", "cut 1000-1004", "leftover 1004-2990"]
+    expect slab_in(relist(rest, staff, 1004)) == slab_of([stretch(0, 1986, 600, 32_000)])
+  })
+}
+
+test "a typed leftover is refused as a relisting is, and last for being too long" {
+  with_server(() => {
+    (staff, ann) = (log_in("yard"), sign_up("ann"))
+    (slab, too_long) = (list_slab(staff, plain(3000)), plain(3001))
+    expect refusal_in(type_in(slab, staff, 0, plain(3000))) == "409 not_closed"
+    expect refusal_in(type_in(slab, staff, 1, too_long)) == "409 not_closed"
+
+    wait(2h)
+    before = stored_rows()
+    expect type_in(slab, anonymous(), 0, too_long).status() == 401
+    expect type_in(slab, ann, 0, too_long).status() == 403
+    for leftover in [`{"slab_id": "nothing"}`, `{"from_mm": 0}`, `{}`] {
+      body = walnut.replace(`"slab":`, "\"leftover\": {leftover}, \"slab\":")
+      expect staff.post("/slabs", body).status() == 400
+    }
+
+    expect refusal_in(type_in("nothing", staff, 1, too_long, open_for: -1h)) == "400 already_past"
+    for id in ["nothing", ""] { expect type_in(id, staff, 1, too_long).status() == 404 }
+    for from_mm in [1, -1, 3000, Int.max_value()] {
+      expect refusal_in(type_in(slab, staff, from_mm, too_long)) == "422 no_such_leftover"
+    }
+
+    expect refusal_in(type_in(slab, staff, 0, too_long)) == "422 longer_than_leftover"
+    expect stored_rows() == before and count_slabs() == 1
+
+    typed = type_in(slab, staff, 0, plain(3000))
+    expect typed.status() == 201 and staff.post("{path_of(typed)}/cancel", "").status() == 200
+    expect relist(slab, staff, 0).status() == 201
+    expect refusal_in(type_in(slab, staff, 0, too_long)) == "409 already_relisted"
+  })
+}
+
+test "of relistings and typed slabs that race for one leftover, only one gets it" {
+  set_time_limit(120s)
+  with_server(() => {
+    staff = log_in("yard")
+    slab = list_slab(staff, plain(3000))
+    wait(2h)
+    replies = simulate(only: [], () => tasks.map_index(8, i => {
+      if i % 2 == 0 { type_in(slab, staff, 0, plain(2990)) } else { relist(slab, staff, 0) }
+    }))
+
+    expect replies.filter(reply => reply.status() != 201).map(refusal_in)
+      == List.filled(7, "409 already_relisted")
+    expect count_slabs() == 2
+  })
+}
+
 // ## Generated auctions, checked against what was sent to the server
 
 // These look alike, so only their ids can tell a reader who won.
