@@ -1755,6 +1755,84 @@ test "of relistings and typed slabs that race for one leftover, only one gets it
   })
 }
 
+data PartSent is json.Json { kind: Text, from_mm: Int, length_mm: Int }
+
+// What a test knows of a slab. `source` is the leftover that it was listed for.
+data Listing { offcut: Offcut, source: (Text, Int)? = none, is_canceled: Bool = false }
+
+// Has staff relist or type in one part of a closed slab, and expects the one right answer.
+fn try_listing(
+  edit rng: random.Rng,
+  staff: TestClient,
+  edit listings: List<Listing>,
+  offcut: Offcut,
+  part: PartSent,
+) {
+  source: (Text, Int) = (offcut.path, part.from_mm)
+  is_typed = rng.below(3) > 0
+  length_mm = if is_typed { max(part.length_mm + 1 - rng.below(4), 1) } else { part.length_mm }
+  terms = Slab { ..slab_of([stretch(0, length_mm, 3, 0, 0)]), kerf_mm: 1, min_leftover_mm: 2 }
+  reply = if is_typed {
+    type_in(offcut.path, staff, part.from_mm, terms)
+  } else {
+    relist(offcut.path, staff, part.from_mm)
+  }
+
+  if part.kind != "leftover" {
+    expect refusal_in(reply) == "422 no_such_leftover"
+  } else if listings.any(other => other.source == source and not other.is_canceled) {
+    expect refusal_in(reply) == "409 already_relisted"
+  } else if length_mm > part.length_mm {
+    expect refusal_in(reply) == "422 longer_than_leftover"
+  } else {
+    expect slab_in(reply).length_mm == length_mm and (not is_typed or slab_in(reply) == terms)
+    is_canceled = rng.below(3) == 0
+    if is_canceled {
+      expect staff.post("{path_of(reply)}/cancel", "").status() == 200
+    }
+
+    listed = Offcut { path: path_of(reply), offset_mm: offcut.offset_mm + part.from_mm }
+    listings.push(Listing { offcut: listed, source, is_canceled })
+  }
+}
+
+test "whether it's relisted or typed in, one slab holds a leftover, and no wood is sold twice" (
+  seed: u64,
+) {
+  set_time_limit(5m)
+  with_server(() => {
+    var rng = random.new(seed), closed_count = 0
+    (staff, ann, whole) = (log_in("yard"), sign_up("ann"), tiny_slab(edit rng))
+    var listings: List<Listing> = [
+      Listing { offcut: Offcut { path: list_slab(staff, whole), offset_mm: 0 } },
+    ]
+
+    for _ in 0..4 {
+      for listing in listings[closed_count..] {
+        for _ in 0..rng.below(3) {
+          _ = ann.post("{listing.offcut.path}/bids", json.encode(tiny_bid(edit rng)))
+        }
+      }
+
+      wait(2h)
+      closed_count = listings.size
+      var times_sold = List.filled(whole.length_mm, 0)
+      for Listing { offcut, .. } in listings.filter(listing => not listing.is_canceled) {
+        list = staff.get("{offcut.path}/cutting-list")
+        for part in json.decode<List<PartSent>>(list.json_at("parts")) {
+          if part.kind == "piece" {
+            for mm in 0..part.length_mm { times_sold[offcut.offset_mm + part.from_mm + mm] += 1 }
+          }
+
+          for _ in 0..rng.below(3) { try_listing(edit rng, staff, edit listings, offcut, part) }
+        }
+      }
+
+      expect times_sold.all(times => times <= 1)
+    }
+  })
+}
+
 // ## Generated auctions, checked against what was sent to the server
 
 // These look alike, so only their ids can tell a reader who won.
