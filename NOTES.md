@@ -1,17 +1,12 @@
 # Notes
 
 ## Open questions about the spec
-- **May a leftover be relisted twice?** The ticket doesn't say, but two slabs for one leftover would
-  sell its wood twice, against rule 2. So a second try gets 409 `already_relisted`, unless the slab that
-  the first made was canceled. If that slab closed and sold nothing, staff relist it, from 0, and not the
-  old leftover.
-- **Which leftovers have already been typed in by hand?** Nothing links such a slab to the one that it
-  came from, so the service would let its leftover be relisted as well. Staff have to avoid that.
+None.
 
 ## Rules that must always hold
 1. My piece is as long as I asked, and meets my width and flaw limits along its whole length.
 2. Pieces, saw cuts and leftovers add up exactly to the slab's length, and no wood is sold twice,
-   even by relisting it.
+   even by relisting it or typing it in as a `leftover`.
 3. Nothing is sold for less than the yard's reserve for that stretch.
 4. I'm billed once for each piece that I won, at the price that I bid, and for nothing else. My sales
    and bills have my id, so they can't be taken for someone else's.
@@ -31,6 +26,8 @@
 13. My groups are as sealed as my bids. Staff are shown no group, and no bid of one that lost.
 14. Every millimetre of a relisted slab has the width, prices and flaws that it had on the old one.
 15. Only staff relist.
+16. At most one slab that isn't canceled holds a leftover, whether it was relisted or typed in, and it's
+    never longer than that leftover.
 
 ## Other rules that a user would notice
 The owner has settled these:
@@ -50,6 +47,10 @@ The owner has settled these:
   made in the order sent.
 - Staff may guess from their ids that winning bids were sent together.
 - On a relisted slab, a knot that was sawn through counts at the size that's left.
+- A leftover that a slab holds gets 409 `already_relisted`, until that slab is canceled. If that slab
+  closed and sold nothing, staff relist it, from 0, and not the old leftover.
+- A slab that closes as all scrap can't be relisted, as when it's shorter than its own shortest leftover
+  and sells nothing.
 
 These are our own choices:
 - A bid or group that's malformed gets 400, and one on an unknown slab gets 404, whoever is signed
@@ -73,6 +74,5 @@ These are our own choices:
   and listing it again. Its bids are then never opened.
 - A relisting is refused for its caller first, then its body or `already_past`, an unknown slab,
   `not_closed`, `no_such_leftover` and last `already_relisted`.
+- A `leftover` that's null counts as left out.
 - Any whole number at which no leftover starts gets `no_such_leftover`, even one that's off the slab.
-- A slab that's shorter than its own shortest leftover is all scrap if it sells nothing, so it can't be
-  relisted.

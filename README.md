@@ -71,7 +71,7 @@ curl -s $api/slabs/$slab/relist --oauth2-bearer $yard --json '{"from_mm": 1004,
 | `GET /buyers` | staff | The buyers in the order that they joined, or just those with one `standing` |
 | `POST /buyers/:id/approve`, `/suspend` | staff | Sets a buyer's standing, logs the change, and returns the account |
 | `GET /slabs`, `/slabs/:id` | anyone | A slab's `status` is open, closing, closed or canceled |
-| `POST /slabs` | staff | Lists a slab, which closes by itself at `closes_at` |
+| `POST /slabs` | staff | Lists a slab, which closes by itself at `closes_at`. It may name the `leftover` that it is |
 | `POST /slabs/:id/cancel` | staff | Calls the sale off, before closing |
 | `POST /slabs/:id/relist` | staff | Lists the leftover that starts at `from_mm` as a new slab, with a `name` and `closes_at` |
 | `POST /slabs/:id/bids` | approved buyer | Seals a bid, or gives 422 `does_not_fit` or `under_reserve` |
@@ -99,8 +99,13 @@ curl -s $api/slabs/$slab/relist --oauth2-bearer $yard --json '{"from_mm": 1004,
   and trimmed to its ends, so a knot that was sawn through counts at the size that's left. It opens with
   no bids, and is then like any other. A slab that sold nothing is relisted whole, from 0. The refusals
   are 409 `not_closed` for a slab that's open, closing or canceled, 422 `no_such_leftover`, and 409
-  `already_relisted`, unless the slab that was made from that leftover has been canceled. The service
-  can't tell that a leftover has been typed in by hand as well.
+  `already_relisted`, if a slab that isn't canceled holds that leftover.
+- **A leftover that's typed in again,** to change its reserve or mend a measurement, goes to `POST /slabs`
+  with `"leftover": {"slab_id": "…", "from_mm": 1004}`. The new slab has the terms that were typed. Even
+  if it's shorter, it holds that whole leftover as a relisted slab does, until it's canceled. The refusals
+  are a relisting's, and then 422 `longer_than_leftover`. **Without `leftover` nothing is linked,** so the
+  service can't stop that wood from being listed and sold twice. That goes for every slab that was typed
+  in before there was such a field.
 - **A bid** limits the knots that are even partly in the piece (`max_knots`), the total length of crack
   in it (`max_crack_mm`), and optionally the size of any one knot (`max_knot_mm`). A winner pays what
   they bid.
@@ -168,8 +173,9 @@ and sends their answers.
   list, which never changes. That it does get one after its closing time is only tested.
 - **Relisting.** Only staff relist. The new slab is as long as the leftover, and has the old kerf and
   shortest leftover. Every millimetre has the width, prices and flaws that it had. The flaws keep their
-  order, each at the size that's left. A leftover can be relisted again only if every slab that was
-  relisted from it was canceled. Nothing stops the same wood from being typed in with `POST /slabs` too.
+  order, each at the size that's left. A slab that's typed in as a `leftover` has the terms that were
+  typed, and is no longer than that leftover. A leftover can be relisted or typed in only if every slab
+  that held it was canceled. Nothing stops the same wood from being typed in without `leftover`.
 - **Planning.** The planner is given all of the slab's bids and groups, no other slab's bids, and every
   place where each bid fits. A piece never goes to a lower bid, or an equal but later one, while a
   losing bid of the same length could have had it, and handing over just that piece would break no
@@ -189,7 +195,7 @@ of each group are proved right. If a check fails, nothing is sold, the slab stay
 server logs it and tries again.
 
 Checked at every change to the data: no route stores or removes only part of a group, and no two slabs
-that aren't canceled are relisted from one leftover.
+that aren't canceled hold one leftover.
 
 Only tested:
 - That the plan earns the most, or is within `max_missed_cents` of it. It's compared with an exhaustive
@@ -208,8 +214,8 @@ Only tested:
 - The order of refusals, the `field` that a group's names, and that a refused bid, group or withdrawal
   stores no idempotency key. That includes 128,000 bids and withdrawals on a server with 64 MB.
 - That `GET /buyers` lists each buyer once, and doesn't tell who has bid.
-- The codes and order of a relisting's refusals, that it starts with no bids, and that no wood is sold
-  twice along a chain of relistings, or relisted twice in a race or across a crash.
+- The codes and order of the refusals for relisting or typing in a leftover, that the new slab starts with
+  no bids, and that no wood is sold twice along a chain of them, or listed twice in a race or across a crash.
 - That each bill has the right `buyer_id`, and that data from before standings still opens.
 - That the log names no bidder, and that a slab closes on a server with too little memory for the
   full search.

@@ -2038,6 +2038,7 @@ fn set_up_customer(name: Str) -> Customer {
   _ = bid_on(sold, buyer, 1000, 600, 50_000)
   wait(15s)
   expect staff.post("{path_of(relist(sold, staff, 1004))}/cancel", "").status() == 200
+  expect staff.post("{path_of(type_in(sold, staff, 1004, plain(900)))}/cancel", "").status() == 200
   Customer {
     people: [buyer],
     staff: [staff],

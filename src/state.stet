@@ -25,7 +25,8 @@ pub data Lot {
   slab: Slab,
   closes_at: Moment,
   status: Status = :open,
-  source: LeftoverKey? = none,  // if it was relisted, and not typed in
+  source: LeftoverKey? = none,  // the leftover that it holds, until it's canceled
+  is_retyped: Bool = false,     // Its terms were typed in, and not copied from its source.
 }
 
 // The status may lag behind the clock, and the clock may be set back, so this needs both.
@@ -121,6 +122,7 @@ pub State is saved_state.Stored {
 
     sources_are_real = lots.all_changes(before.lots, (_, old_lot, new_lot) => {
       old_lot is not none
+        or new_lot?.is_retyped == true
         or new_lot?.source is not some(key)
         or before.leftover(key) == new_lot?.slab
     })
@@ -128,6 +130,17 @@ pub State is saved_state.Stored {
     kept_sources_are_real =
       tx.keeps_rule("a relisted slab is a leftover, as it was measured", sources_are_real)
     proved require kept_sources_are_real
+
+    sources_suffice = lots.all_changes(before.lots, (_, old_lot, new_lot) => {
+      old_lot is not none
+        or new_lot is not some(lot)
+        or lot.source is not some(key)
+        or (before.leftover(key) is some(wood) and lot.slab.length_mm <= wood.length_mm)
+    })
+
+    kept_sources_suffice =
+      tx.keeps_rule("a slab is no longer than the leftover that it holds", sources_suffice)
+    proved require kept_sources_suffice
 
     outcomes_are_final = outcomes.all_changes(before.outcomes, (id, old_outcome, _) => {
       old_outcome is none

@@ -359,9 +359,21 @@ test "a relisted slab is a leftover, as it was measured" {
   }
 }
 
+test "a slab that's typed in has any terms, but is no longer than the leftover that it holds" {
+  typed = Lot { ..rest_of_walnut(), is_retyped: true }
+  length_mm = each(1, 996, 997)
+  mended = Lot { ..typed, slab: Slab { ..plain_slab(length_mm), kerf_mm: 3 } }
+  expect may_list(with_leftover(), "yard", mended) == (length_mm <= 996)
+  expect not may_list(being_closed(), "yard", typed)
+  for source in [("oak", 1004), ("walnut", 0)] {
+    expect not may_list(with_leftover(), "yard", Lot { ..typed, source })
+  }
+}
+
 test "the store takes a second slab for a leftover only if the first was canceled" {
   var state = with_leftover()
   status = each(Status.all)
-  state.lots.insert("rest", Lot { ..rest_of_walnut(), status })
-  expect state.lots.has_conflict("again", rest_of_walnut()) == (status is not :canceled)
+  state.lots.insert("rest", Lot { ..rest_of_walnut(), status, is_retyped: each(false, true) })
+  again = Lot { ..rest_of_walnut(), is_retyped: each(false, true) }
+  expect state.lots.has_conflict("again", again) == (status is not :canceled)
 }
