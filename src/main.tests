@@ -47,9 +47,10 @@ fn join(name: Str) -> (TestClient, Text) {
   (as_user(name).with_login(reply), reply.text_at("id"))
 }
 
-fn log_in(name: Str) -> TestClient {
-  as_user(name)
-    .with_login(anonymous().post("/login", "name={name}&password={name}+password", :form))
+fn log_in(name: Str) -> TestClient { as_user(name).with_login(try_to_log_in(name)) }
+
+fn try_to_log_in(name: Str) -> Reply {
+  anonymous().post("/login", "name={name}&password={name}+password", :form)
 }
 
 // A scene begins at about 09:00 on the day that this closes.
@@ -1830,6 +1831,59 @@ test "whether it's relisted or typed in, one slab holds a leftover, and no wood 
 
       expect times_sold.all(times => times <= 1)
     }
+  })
+}
+
+// ## Dismissing staff
+
+// A start with these adds a member of staff, whose password is the one that `log_in` sends.
+fn staff_settings(name: Str) -> List<Text> {
+  ["STAFF_NAME={name}", "STAFF_PASSWORD={name} password"]
+}
+
+test "dismissed staff are shut out for good, and their slabs and approvals stand" {
+  with_server(() => {
+    (yard, ann) = (log_in("yard"), sign_up("ann"))
+    (yards_id, slab) = (yard.get("/me").text_at("id"), list_plain(yard))
+    expect bid_on(slab, ann, 1000, 400, 50_000).status() == 201
+
+    since = checkpoint()
+    start(["DISMISS_STAFF=yard"] + staff_settings("office"))
+    expect yard.get("/me").status() == 401 and yard.post("{slab}/cancel", "").status() == 401
+    expect since.log_lines().any(line => line.contains("dismissed") and line.contains(yards_id))
+    expect refusal_in(try_to_log_in("yard")) == "403 shut_out"
+    office = log_in("office")
+    expect standing_of(office) == "staff" and standing_of(ann) == "approved"
+
+    before = stored_rows()
+    start([])
+    expect stored_rows() == before
+
+    start(["DISMISS_STAFF="] + staff_settings("yard"))
+    expect yard.get("/me").status() == 401
+    expect refusal_in(try_to_log_in("yard")) == "403 shut_out"
+    expect anonymous().post("/join", "name=yard&password=a+new+password", :form).status() == 409
+
+    wait(3h)
+    expect results_of(ann, slab) == ["won"]
+    expect ann.get("/bills").int_at("bills.0.total_cents") == 50_000
+    expect office.get("{slab}/bills").int_at("bills.0.total_cents") == 50_000
+    expect names_listed(office, "") == [["ann"]]
+  })
+}
+
+test "the server won't start to dismiss a name that isn't staff's, and changes nothing" {
+  name = each("ann", "yrad", "office", " ")
+  with_server(() => {
+    (yard, ann) = (log_in("yard"), sign_up("ann"))
+    kill()
+    since = checkpoint()
+    start(["DISMISS_STAFF={name}"] + staff_settings("office"))
+    expect since.exit_codes() == [2] and since.was_logged("DISMISS_STAFF")
+
+    start(["DISMISS_STAFF="] + staff_settings("yard"))
+    expect standing_of(yard) == "staff" and standing_of(ann) == "approved"
+    expect try_to_log_in("office").status() == 401
   })
 }
 
