@@ -1887,6 +1887,39 @@ test "the server won't start to dismiss a name that isn't staff's, and changes n
   })
 }
 
+fn yard_data() -> List<scenarios.StoredRow> {
+  ["lots", "outcomes", "bids", "groups", "standings"].flat_map(table => stored_rows(table))
+}
+
+test "every route treats dismissed staff as strangers, and the yard's data stays as it was" {
+  set_time_limit(120s)
+  name = each("yard", "YARD")
+  with_server(() => {
+    (ann, anns_id) = sign_up_with_id("ann")
+    sessions = [log_in("yard"), log_in("yard").with_header("idempotency-key", "first")]
+    sold = offer_tapered(sessions[0], ann)
+    wait(2h)
+    open = list_walnut(sessions[1])
+    expect group_on(open, ann, "all_or_none", [(500, 30_000), (600, 40_000)]).status() == 201
+    (before, bills) = (yard_data(), ann.get("/bills").body)
+
+    start(["DISMISS_STAFF={name}"])
+    scenarios.power_loss()
+    start(["DISMISS_STAFF="])
+
+    // The second session's `POST /slabs` repeats one that was accepted.
+    for (method, pattern) in served_routes() {
+      for id in [anns_id[..], sold.trim_prefix("/slabs/"), open.trim_prefix("/slabs/")] {
+        (path, body) = (pattern.replace(":id", id), if method == "POST" { walnut } else { "" })
+        status = anonymous().call(method, path, body).status()
+        for session in sessions { expect session.call(method, path, body).status() == status }
+      }
+    }
+
+    expect before.size == 7 and yard_data() == before and ann.get("/bills").body == bills
+  })
+}
+
 // ## Generated auctions, checked against what was sent to the server
 
 // These look alike, so only their ids can tell a reader who won.
