@@ -28,6 +28,8 @@ None.
 15. Only staff relist.
 16. At most one slab that isn't canceled holds a leftover, whether it was relisted or typed in, and it's
     never longer than that leftover.
+17. Dismissed staff can do nothing that needs signing in, and dismissing them changes no slab, bid,
+    standing or bill.
 
 ## Other rules that a user would notice
 The owner has settled these:
@@ -67,7 +69,9 @@ These are our own choices:
   under the reserve.
 - Once bidding has ended, withdrawing one bid of a group gets `bidding_ended`, and not `in_group`.
 - The reply to a new group gives its id and kind once, and not again with each bid.
-- Accounts can't be deleted, since bids and bills name them.
+- Accounts can't be deleted, since bids and bills name them. So a dismissed name stays taken.
+- `DISMISS_STAFF` ignores case, as logging in does, and is logged at every start that has it. It may name
+  the last member of staff, but not one whom that same start would add.
 - Other ties between plans are settled arbitrarily, but the same way every time.
 - If selling earns exactly as much as keeping the slab whole, it's kept.
 - A slab's terms and closing time never change. Staff mend a mistake by canceling it before closing,

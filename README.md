@@ -17,6 +17,15 @@ cuts (40000000, and at most 100000000), and `MAX_BIDS_PER_SLAB` can lower the li
 The search can need 200 MB, or 450 MB at the most effort. If a try fails, as for lack of memory, the
 next has half the effort, down to a 32nd of it.
 
+**`STAFF_PASSWORD` never changes a password.** It's only used the first time that its `STAFF_NAME` is. To
+replace an account whose password has leaked, dismiss it, and add one under a name that nobody has:
+
+    DISMISS_STAFF=yard STAFF_NAME=office STAFF_PASSWORD='a new long password' tmp/main
+
+That shuts "yard" out for good before any request is served, and logs it. Their tokens get 401, and their
+password gets 403 `shut_out`. Their slabs and approvals stand, so look those over. The setting is safe to
+leave on or to take off, and empty means unset. A name that isn't staff's stops the server from starting.
+
 This holds a ten-second auction, using GNU date:
 
 ```sh
@@ -130,8 +139,7 @@ curl -s $api/slabs/$slab/relist --oauth2-bearer $yard --json '{"from_mm": 1004,
   thousand such bids for under 0.3 m, it was 30 to 45%.
 - **The limits** for a slab are 20 m, 500 stretches, 500 flaws and 1,000 bids, 20 of them from one buyer.
 - **Approve with care.** Nothing limits an approved buyer's writes, and each one's idempotency key is
-  kept for a day, so a few such buyers could fill a small server's memory. No route changes a password
-  or dismisses staff.
+  kept for a day, so a few such buyers could fill a small server's memory. No route changes a password.
 
 ### What a sealed bid gives away
 - A slab that has no room for a bid or a group refuses it with 409 `slab_full`. That can tell an
@@ -213,6 +221,8 @@ Only tested:
   closed slab. How long a reply takes isn't tested.
 - The order of refusals, the `field` that a group's names, and that a refused bid, group or withdrawal
   stores no idempotency key. That includes 128,000 bids and withdrawals on a server with 64 MB.
+- That every route treats dismissed staff as strangers, and that dismissing them changes no slab, bid,
+  standing or bill.
 - That `GET /buyers` lists each buyer once, and doesn't tell who has bid.
 - The codes and order of the refusals for relisting or typing in a leftover, that the new slab starts with
   no bids, and that no wood is sold twice along a chain of them, or listed twice in a race or across a crash.

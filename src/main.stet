@@ -40,6 +40,10 @@ claim never uses private_rows.Private.read_for_index except [state.OutcomeIndexe
 claim never uses access.unseal except [closing.make_plan]
 claim never uses access.unseal_groups except [closing.make_plan]
 
+// Nothing lets dismissed staff back in, and only dismissal may edit any account that it likes.
+claim never uses members.enable
+claim never uses members.allowed_by_app except [accounts.dismiss_staff]
+
 fn add_routes(edit router: http.Router<Text>, effort: Int) {
   accounts.add_routes(edit router)
   buyers.add_routes(edit router)
@@ -61,6 +65,7 @@ fn main() {
   port = settings.port("PORT") else 8080
   effort = settings.int("PLANNING_EFFORT", 1, plan.max_effort) else plan.full_effort
   max_bids = settings.int("MAX_BIDS_PER_SLAB", 1, max_bids_per_slab) else max_bids_per_slab
+  dismissed = settings.text("DISMISS_STAFF")
 
   // A log line for each write would tell its readers who has bid. Staff's routes log their own.
   http_config = http.Config { max_body: 65_536, staff_role, audit_before_write: false }
@@ -69,6 +74,8 @@ fn main() {
   http_config.validate(host)
   with saved_state.Store = database.open(),
       settings.Given = settings.give(bids.SlabLimit { max_bids }) {
+    // This comes first, so that a start that's refused adds nobody.
+    if dismissed is some(name) { accounts.dismiss_staff(name) }
     members.add_admin_from_env("STAFF_NAME", "STAFF_PASSWORD", database, role: staff_role)
     cores.each(config.core_count(port), _ => {
       http.serve(

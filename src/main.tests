@@ -1855,6 +1855,7 @@ test "dismissed staff are shut out for good, and their slabs and approvals stand
     office = log_in("office")
     expect standing_of(office) == "staff" and standing_of(ann) == "approved"
 
+    kill()  // A clean stop would save when each session was last used.
     before = stored_rows()
     start([])
     expect stored_rows() == before
@@ -1916,7 +1917,7 @@ test "every route treats dismissed staff as strangers, and the yard's data stays
       }
     }
 
-    expect before.size == 7 and yard_data() == before and ann.get("/bills").body == bills
+    expect before.size == 8 and yard_data() == before and ann.get("/bills").body == bills
   })
 }
 
