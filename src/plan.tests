@@ -3,7 +3,7 @@ import ./bid { Bid, max_bids_per_slab }
 import ./cutting { cutting_list }
 import ./model { Tie, breaks_no_group, model_best, model_leftover }
 import ./samples { flawed_slab, plain_bid, plain_slab, tiny_bids, tiny_slab, tiny_ties }
-import ./slab { Stretch }
+import ./slab { Flaw, Stretch }
 
 fn offers_of(bids: [Bid]) -> List<Offer> {
   List.filled_by(bids.size, i => Offer { id: "{i}", buyer_id: "ann", bid: bids[i] })
@@ -450,4 +450,44 @@ test "most of a slab is sold even if every piece needs seven others, and the sea
   plan = choose(plain_slab(2000), offers_of(bids), each(1, 1_000_000), groups)
   expect groups.all(group => group.allows(plan.sales))
   expect plan.sales.sum(sale => sale.offer.bid.length_mm) > 1500
+}
+
+// ## The way by hand
+
+// Two hundred `all_or_none` pairs, in which a short piece that pays well carries a longer one.
+fn plan_for_pairs(slab: Slab, effort: Int) -> Plan {
+  bids = List.filled_by(400, i => {
+    if i % 2 == 0 { plain_bid(100, 20_000) } else { plain_bid(98 + 2 * i, 40 * (98 + 2 * i)) }
+  })
+
+  groups = groups_of(List.filled_by(200, i => Tie { kind: :all_or_none, bids: [2 * i, 2 * i + 1] }))
+  plan = choose(slab, offers_of(bids), effort, groups)
+  expect groups.all(group => group.allows(plan.sales))
+  plan
+}
+
+fn walnut(length_mm: Int, flaws: List<Flaw>) -> Slab {
+  stretch = Stretch {
+    from_mm: 0,
+    to_mm: length_mm,
+    width_mm: 600,
+    reserve_cents_per_m: 40_000,
+    leftover_cents_per_m: 30_000,
+  }
+
+  Slab { length_mm, kerf_mm: 4, min_leftover_mm: 600, stretches: [stretch], flaws }
+}
+
+test "200 pairs on a 20 m slab earn what the first 60 do by hand" {
+  set_time_limit(5m)
+  slab = walnut(20_000, [])
+  plan = plan_for_pairs(slab, each(1, full_effort))
+  expect earnings(slab, plan) / 1000 >= 1_723_200
+  expect earnings(slab, plan) / 1000 + plan.max_missed_cents >= 1_740_960
+}
+
+test "200 pairs on a 6 m slab with a knot earn what the first 23 do by hand" {
+  set_time_limit(5m)
+  slab = walnut(6000, [Flaw { kind: :knot, from_mm: 3000, to_mm: 3040 }])
+  expect earnings(slab, plan_for_pairs(slab, each(1, full_effort))) / 1000 >= 592_480
 }
