@@ -1,5 +1,5 @@
-// A slow model of the best plan, which tries every piece in every place. It shares only the proved
-// `Bid.fits` with the planner. Worth is in thousandths of a cent.
+// Slow models of the best plan and of the way by hand, which try every piece in every place. They
+// share only the proved `Bid.fits` with the planner. Worth is in thousandths of a cent.
 import ./bid { Bid }
 import ./group { Kind }
 import ./slab { Slab }
@@ -74,4 +74,50 @@ pub fn can_all_be_sold(slab: Slab, bids: [Bid], subset: Int, start: Int) -> Bool
   }
 
   false
+}
+
+// Bid number `bid` gets the piece that begins at `from_mm`.
+pub data Piece { bid: Int, from_mm: Int }
+
+// The yard's way by hand, which no plan may earn less than. The pieces are in order along the slab.
+pub fn pieces_by_hand(slab: Slab, bids: [Bid], ties: [Tie]) -> List<Piece> {
+  sets = ties.filter(tie => tie.kind is :all_or_none).map(tie => tie.bids)
+  others = List.filled_by(bids.size, i => i).filter(i => not sets.any(set => set.has(i)))
+  var waiting = sets + others.map(i => List.filled(1, i)), sold = List<Piece>()
+  while not waiting.is_empty() {
+    var best = 0
+    for at, turn in waiting {
+      if goes_before(slab, bids, turn, waiting[best]) { best = at }
+    }
+
+    trial = with_pieces_for(slab, bids, waiting.remove(best), sold) else continue
+    has_rivals = ties.any(tie => {
+      tie.kind is :at_most_one and trial.count(piece => tie.bids.has(piece.bid)) > 1
+    })
+
+    if not has_rivals { sold = trial }
+  }
+
+  sold.sorted_by(piece => piece.from_mm)
+}
+
+fn goes_before(slab: Slab, bids: [Bid], one: [Int], other: [Int]) -> Bool {
+  lead = one.sum(i => bids[i].price_cents) * other.sum(i => bids[i].length_mm + slab.kerf_mm)
+    - other.sum(i => bids[i].price_cents) * one.sum(i => bids[i].length_mm + slab.kerf_mm)
+  lead > 0 or (lead == 0 and one[0] < other[0])
+}
+
+fn with_pieces_for(slab: Slab, bids: [Bid], turn: [Int], take pieces: List<Piece>) -> List<Piece>? {
+  for bid in turn {
+    from_mm = try List.filled_by(slab.length_mm, mm => mm).find_where(mm => {
+      pieces.all(other => {
+        mm + bids[bid].length_mm + slab.kerf_mm <= other.from_mm
+          or other.from_mm + bids[other.bid].length_mm + slab.kerf_mm <= mm
+      }) and bids[bid].fits(slab, mm)
+    })
+
+    pieces.push(Piece { bid, from_mm })
+  }
+
+  pieces
 }

@@ -1,7 +1,7 @@
 import random
 import ./bid { Bid, max_bids_per_slab }
 import ./cutting { cutting_list }
-import ./model { Tie, breaks_no_group, model_best, model_leftover }
+import ./model { Tie, breaks_no_group, model_best, model_leftover, pieces_by_hand }
 import ./samples { flawed_slab, plain_bid, plain_slab, tiny_bids, tiny_slab, tiny_ties }
 import ./slab { Flaw, Stretch }
 
@@ -414,17 +414,23 @@ test "forty bids on a 6 m slab, half of them in groups, are settled exactly" {
   expect earnings(slab, plan) == grouped_knapsack_best(slab, bids, ties)
 }
 
+// Puts all but a few of `count` bids in groups of both kinds.
+fn crowded_ties(seed: Int, count: Int) -> List<Tie> {
+  var rng = random.new(u64(seed)), order = List.filled_by(count, i => i), ties = List<Tie>()
+  rng.shuffle(edit order)
+  while order.size >= 8 {
+    size = 2 + rng.below(7)
+    ties.push(Tie { kind: Kind.all[rng.below(2)], bids: order.split_off(order.size - size) })
+  }
+
+  ties
+}
+
 test "with up to a thousand bids in groups, a plan breaks none and owns up to what it misses" {
   set_time_limit(120s)
   for seed in 0..24 {
     (slab, bids) = crowded_auction(seed, shortest_mm: 8)
-    var rng = random.new(u64(seed)), order = List.filled_by(bids.size, i => i), ties = List<Tie>()
-    rng.shuffle(edit order)
-    while order.size >= 8 {
-      size = 2 + rng.below(7)
-      ties.push(Tie { kind: Kind.all[rng.below(2)], bids: order.split_off(order.size - size) })
-    }
-
+    ties = crowded_ties(seed, bids.size)
     (groups, most) = (groups_of(ties), grouped_knapsack_best(slab, bids, ties))
     for effort in [0, 1000, 100_000] {
       plan = choose(slab, offers_of(bids), effort, groups)
@@ -490,4 +496,42 @@ test "200 pairs on a 6 m slab with a knot earn what the first 23 do by hand" {
   set_time_limit(5m)
   slab = walnut(6000, [Flaw { kind: :knot, from_mm: 3000, to_mm: 3040 }])
   expect earnings(slab, plan_for_pairs(slab, each(1, full_effort))) / 1000 >= 592_480
+}
+
+fn plan_by_hand(slab: Slab, bids: [Bid], ties: [Tie]) -> Plan {
+  offers = offers_of(bids)
+  sales = pieces_by_hand(slab, bids, ties)
+    .map(piece => { Sale { offer: offers[piece.bid], from_mm: piece.from_mm } })
+
+  Plan { sales, max_missed_cents: 0 }
+}
+
+fn expect_as_much_as_by_hand(slab: Slab, bids: [Bid], ties: [Tie]) {
+  least = earnings(slab, plan_by_hand(slab, bids, ties))
+  for effort in [0, 1000, 100_000] {
+    expect earnings(slab, choose(slab, offers_of(bids), effort, groups_of(ties))) >= least
+  }
+}
+
+test "however short the search is cut, no plan earns less than the way by hand" {
+  set_time_limit(120s)
+  for seed in 0..4000 {
+    var rng = random.new(u64(seed))
+    (slab, bids) = (tiny_slab(edit rng), tiny_bids(edit rng))
+    expect_as_much_as_by_hand(slab, bids, tiny_ties(edit rng, bids.size))
+  }
+}
+
+test "nor does one for up to a thousand bids, with or without groups and a knot" {
+  set_time_limit(120s)
+  for seed in 0..24 {
+    (clear, bids) = crowded_auction(seed, shortest_mm: 8)
+    knots: List<Flaw> = [Flaw { kind: :knot, from_mm: 40 + 3 * seed, to_mm: 42 + 3 * seed }]
+    slab = if seed < 12 { clear } else { Slab { ..clear, flaws: knots } }
+    expect_as_much_as_by_hand(
+      slab,
+      bids,
+      if seed % 3 == 0 { [] } else { crowded_ties(seed, bids.size) },
+    )
+  }
 }
