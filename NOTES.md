@@ -30,13 +30,15 @@ None.
     never longer than that leftover.
 17. Dismissed staff can do nothing that needs signing in, and dismissing them changes no slab, bid,
     standing or bill.
+18. No plan earns less than the way by hand, which README.md gives, however short the search is cut.
 
 ## Other rules that a user would notice
 The owner has settled these:
 - A bid names one slab, so someone who bids on two slabs may win on both.
 - Staff set what leftovers are worth, so a bid that meets the reserve can lose to the leftover that
   it would spoil. Buyers see those values, and the reserves.
-- A search that's cut short sells by its best plan, and says what it may miss.
+- A search that's cut short sells by its best plan, and says what it may miss. That plan is final, and
+  more effort may earn slightly less.
 - A slab that has no room for a bid or a group may tell its count of bids, to approved buyers only.
 - Ids show when they were made, with what README.md says of a clock that's set back.
 - Staff's own bids from before standings stand like anyone's, and may win.
@@ -73,6 +75,7 @@ These are our own choices:
 - `DISMISS_STAFF` ignores case, as logging in does, and is logged at every start that has it. It may name
   the last member of staff, but not one whom that same start would add.
 - Other ties between plans are settled arbitrarily, but the same way every time.
+- Plans are compared by their leftovers' exact worth, though a cutting list rounds each down to a cent.
 - If selling earns exactly as much as keeping the slab whole, it's kept.
 - A slab's terms and closing time never change. Staff mend a mistake by canceling it before closing,
   and listing it again. Its bids are then never opened.

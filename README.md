@@ -131,6 +131,10 @@ curl -s $api/slabs/$slab/relist --oauth2-bearer $yard --json '{"from_mm": 1004,
   such plan could add. A hundred bids for pieces of 0.3 to 2 m are usually settled exactly within a
   second. Ten or more short pieces from one slab may not be, and the hardest auction that we tried took
   35 s and 200 MB.
+- **At any effort, the plan earns at least what the yard would by hand.** That takes each `all_or_none`
+  group, and each other bid, by price per millimetre, highest first and earliest first in a tie. One kerf
+  counts with each piece. Each piece, in the order sent, goes as near the butt end as it may be sold. A bid
+  or group that has no room, or would break a group, is passed over.
 - **With groups,** we measured 400 random auctions of 40 bids for 0.4 to 2.4 m on a 6 m slab, with and
   without knots, and half of the bids in groups of both kinds. All 400 were settled exactly, in 0.16 s
   on average and 0.8 s at worst. A 20 m slab with 1,000 bids for 0.1 to 2 m, in 125 groups of eight of
@@ -214,6 +218,8 @@ Only tested:
 - The same with groups, and that the search breaks none however short it's cut. It's compared with an
   exhaustive search of 4,000 auctions of up to eight bids, and with a knapsack for 40 to 1,000 bids on
   plain slabs. The largest auction of groups is only checked for breaking none and selling most of the slab.
+- That no plan earns less than the way by hand. It's compared with a slow model of that on 4,000 auctions
+  of up to eight bids, and on 24 of 65 to 1,000, with searches that are cut short.
 - That a slab is kept whole if selling earns no more.
 - The routes. Generated auctions go through the whole server, and its replies are checked against what
   was sent.

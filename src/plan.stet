@@ -2,8 +2,10 @@
 //
 // That's at least as hard as the knapsack problem, so no method is always quick. The search is
 // widened until it shows that nothing earns more, or until a fixed amount of work is spent. The
-// clock plays no part, so the same bids and effort always get the same plan.
+// clock plays no part, so the same bids and effort always get the same plan. If the yard's way by
+// hand earns more than the search found, that's the plan.
 import ./bound { Bound }
+import ./by_hand
 import ./cutting { Offer, Sale }
 import ./group { Group, Kind }
 import ./layouts { Graph, Item, position_of }
@@ -63,10 +65,30 @@ pub fn choose(
   ranking = List.filled_by(offers.size, i => i).sorted_by(i => -offers[i].bid.price_cents)
   for item in ranking { add_if_it_pays(graph, item, edit best) }
   favor_better_bids(graph, ranking, edit best)
+
+  // Starting the search from this layout would change its course, and could earn less in the end.
+  placements = by_hand.lay_out(graph)
+  worth = worth_of(graph, placements)
+  if worth > worth_of(graph, best.placements) {
+    best = Layout { placements, worth }
+    favor_better_bids(graph, ranking, edit best)  // The claim above rests on this, for any layout.
+  }
+
   Plan {
     sales: best.placements.map(each => Sale { offer: offers[each.item], from_mm: each.from_mm }),
     max_missed_cents: (ceiling - best.worth).ceil_div(1000),
   }
+}
+
+// What these pieces and the leftovers between them earn.
+fn worth_of(graph: Graph, placements: [Placement]) -> Int {
+  var worth = 0, start = 0
+  for Placement { item, from_mm } in placements {
+    worth += graph.gap_worth(start, from_mm) + graph.items[item].worth
+    start = from_mm + graph.items[item].step_mm
+  }
+
+  worth + graph.gap_worth(start, position_of(graph.last_stop()))
 }
 
 // Handing just the piece of sale number `at` to the loser would leave this group unbroken.

@@ -1,7 +1,7 @@
 import random
 import ./bid { Bid, max_bids_per_slab }
 import ./cutting { cutting_list }
-import ./model { Tie, breaks_no_group, model_best, model_leftover, pieces_by_hand }
+import ./model { Piece, Tie, breaks_no_group, model_best, model_leftover, pieces_by_hand }
 import ./samples { flawed_slab, plain_bid, plain_slab, tiny_bids, tiny_slab, tiny_ties }
 import ./slab { Flaw, Stretch }
 
@@ -338,9 +338,22 @@ test "a bid gets its piece once the other bid of its group has lost one" {
   expect layout.placements.map(each => each.item) == [0, 1] and layout.worth == 17_000_000
 }
 
-// The figure is from the last planner that had no groups.
-test "slabs without groups get the plans that they always did" {
+// The figure is from a planner whose plans for these slabs were as they were before groups.
+test "slabs without groups get the plans that they always did, unless by hand earns more" {
   set_time_limit(120s)
+
+  // Each is a seed and an effort.
+  beaten = [
+    (6, 100_000),
+    (9, 100_000),
+    (34, 100_000),
+    (38, 100_000),
+    (285, 0),
+    (285, 1000),
+    (390, 0),
+    (884, 0),
+  ]
+
   var digest: u64 = 0
   for seed in 0..1040 {
     var rng = random.new(u64(seed))
@@ -351,13 +364,16 @@ test "slabs without groups get the plans that they always did" {
     }
 
     for effort in [0, 1000, 100_000] {
-      for byte in "{outline(choose(slab, offers_of(bids), effort))}".bytes {
-        digest = digest *% 31 +% u64(byte)
+      plan = choose(slab, offers_of(bids), effort)
+      if beaten.has((seed, effort)) {
+        expect plan.sales == plan_by_hand(slab, bids, []).sales
+      } else {
+        for byte in "{outline(plan)}".bytes { digest = digest *% 31 +% u64(byte) }
       }
     }
   }
 
-  expect digest == 6920036516185023659
+  expect digest == 4071025027523128168
 }
 
 // Forty bids for 0.4 to 2.4 m, of which twenty are in groups of both kinds.
@@ -508,6 +524,9 @@ fn plan_by_hand(slab: Slab, bids: [Bid], ties: [Tie]) -> Plan {
 
 fn expect_as_much_as_by_hand(slab: Slab, bids: [Bid], ties: [Tie]) {
   least = earnings(slab, plan_by_hand(slab, bids, ties))
+  placements = by_hand.lay_out(Graph(slab, offers_of(bids), groups_of(ties)))
+  expect placements.map(each => Piece { bid: each.item, from_mm: each.from_mm })
+    == pieces_by_hand(slab, bids, ties)
   for effort in [0, 1000, 100_000] {
     expect earnings(slab, choose(slab, offers_of(bids), effort, groups_of(ties))) >= least
   }
