@@ -1921,6 +1921,73 @@ test "every route treats dismissed staff as strangers, and the yard's data stays
   })
 }
 
+// ## Badly cracked slabs
+
+fn cracked(length_mm: Int, cracks: Int) -> Slab {
+  slab_of([stretch(0, length_mm, 600)], List.filled(cracks, crack(0, length_mm)))
+}
+
+fn cracked_bid(length_mm: Int, price_cents: Int, max_crack_mm: Int) -> Text {
+  json.object()
+    .put("length_mm", length_mm)
+    .put("min_width_mm", 400)
+    .put("max_knots", 0)
+    .put("max_crack_mm", max_crack_mm)
+    .put("price_cents", price_cents)
+    .finish()
+}
+
+test "a buyer can accept all the cracks that run side by side, alone or in a group" {
+  set_time_limit(120s)
+  (length_mm, cracks, cents) = each((4000, 6, 200_000), (20_000, 500, 800_000))
+  is_grouped = each(false, true)
+  with_server(() => {
+    (staff, ann) = (log_in("yard"), sign_up("ann"))
+    slab = list_slab(staff, cracked(length_mm, cracks))
+    replies = [length_mm * cracks - 1, -1, 10_000_001, length_mm * cracks].map(max_crack_mm => {
+      bid = cracked_bid(length_mm, cents, max_crack_mm)
+      if is_grouped {
+        ann.post("{slab}/groups", "\{\"kind\": \"at_most_one\", \"bids\": [{bid}, {bid}]}")
+      } else {
+        ann.post("{slab}/bids", bid)
+      }
+    })
+
+    expect replies.map(reply => reply.status()) == [422, 400, 400, 201]
+    expect replies[0].text_at("error") == "does_not_fit"
+    kill()
+    start([])
+    wait(2h)
+    expect all_bills(ann).map(bill => bill.total_cents) == [cents]
+  })
+}
+
+// The last build whose `max_crack_mm` stopped at 20,000 wrote these files on 2027-01-09. Ann has
+// two bids on a 4 m slab with six cracks, which closes at noon the next day, and staff have
+// relisted another slab.
+const small_cracks_0: [u8] = embed "../test/before_large_cracks/state.0"
+const small_cracks_1: [u8] = embed "../test/before_large_cracks/state.1"
+
+test "in old data, bids keep their limits on cracks, and a relisted slab holds its leftover" {
+  scenarios.run(main, autostart: false, settings: usual_settings, () => {
+    write_file("data/state.0", small_cracks_0)
+    write_file("data/state.1", small_cracks_1)
+    move_clock(-50 * 24h)
+    start([])
+    staff =
+      as_user("yard").with_header("authorization", "Bearer [REDACTED]")
+    ann = as_user("ann").with_header("authorization", "Bearer [REDACTED]")
+    relisted = "/slabs/0664a270d3a108bd2ec136a7a45aae4c"
+    open = "/slabs/0664a270e360482138e78da00be64230"
+
+    bids = ann.get("{open}/bids")
+    expect [0, 1].map(i => bids.int_at("bids.{i}.bid.max_crack_mm")) == [20_000, 3600]
+    expect refusal_in(type_in(relisted, staff, 0, plain(3000))) == "409 already_relisted"
+    wait(3h)
+    expect results_of(ann, open) == ["won", "won"]
+  })
+}
+
 // ## Generated auctions, checked against what was sent to the server
 
 // These look alike, so only their ids can tell a reader who won.
