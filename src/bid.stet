@@ -159,3 +159,31 @@ pub proof fn clear_wood_is_clear(bid: Bid, slab: Slab, from_mm: Millimetres) {
     flaw.to_mm <= from_mm or flaw.from_mm >= from_mm + bid.length_mm
   }
 }
+
+// However narrow, flawed or dear a piece is, the limits on a bid leave room to bid for it.
+pub proof fn any_wood_can_be_bid_for(slab: Slab, from_mm: Millimetres, length_mm: Length) {
+  require from_mm + length_mm <= slab.length_mm
+  claim any bid: Bid { bid.length_mm == length_mm and bid.is_honored(slab, from_mm) }
+
+  reserve_is_bounded(slab, slab.stretches.size, from_mm, from_mm + length_mm)
+  easiest = Bid {
+    length_mm,
+    min_width_mm: 1,
+    max_knots: u16.max_value(),
+    max_crack_mm: max_length_mm,
+    price_cents: max_price_cents,
+  }
+
+  prove easiest.is_honored(slab, from_mm)
+}
+
+// The first `count` stretches cost no more than the highest price would for each of their
+// millimetres.
+proof fn reserve_is_bounded(slab: Slab, count: Int, from_mm: Int, to_mm: Int) {
+  require 1 <= count <= slab.stretches.size
+  claim slab.stretches[..count].sum(stretch => {
+    stretch.reserve_cents_per_m * shared_mm(stretch.from_mm, stretch.to_mm, from_mm, to_mm)
+  }) <= max_price_cents * 1000 / max_length_mm * slab.stretches[count - 1].to_mm
+
+  if count > 1 { reserve_is_bounded(slab, count - 1, from_mm, to_mm) }
+}
