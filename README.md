@@ -116,8 +116,8 @@ curl -s $api/slabs/$slab/relist --oauth2-bearer $yard --json '{"from_mm": 1004,
   service can't stop that wood from being listed and sold twice. That goes for every slab that was typed
   in before there was such a field.
 - **A bid** limits the knots that are even partly in the piece (`max_knots`), the total length of crack
-  in it (`max_crack_mm`), and optionally the size of any one knot (`max_knot_mm`). A winner pays what
-  they bid.
+  in it (`max_crack_mm`, from 0 to 10,000,000), and optionally the size of any one knot (`max_knot_mm`).
+  A winner pays what they bid.
 - **A group** is `all_or_none`, so that all of its bids win or none does, or `at_most_one`. The yard's
   earnings decide, and the pieces needn't be neighbors. It's accepted whole or not at all, and refused
   as a lone bid is. `does_not_fit` and `under_reserve` name the first bid that fails, in a `field` such
@@ -174,7 +174,8 @@ and sends their answers.
 - **Bidding.** A bid is accepted, and stored as it was made, if some part of the slab could be sold for
   it, its buyer is approved, bidding is open, and both the buyer and the slab have room for another bid.
   Otherwise it's refused. Only its buyer makes or withdraws a bid, and only before closing. Doing so
-  changes no other bid. No slab takes over 1,000.
+  changes no other bid. No slab takes over 1,000. However narrow, flawed or dear a piece is, the ranges of
+  a bid's fields allow one that fits it.
 - **Groups.** A group is accepted on the same terms, for every one of its bids. An `all_or_none` group's
   pieces also have to fit on the slab together. A group is stored whole or not at all, and withdrawn
   whole, so none of its bids can be withdrawn alone. Only its buyer makes or withdraws it, and only

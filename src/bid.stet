@@ -5,14 +5,18 @@ import ./slab { Flaw, Length, Millimetres, Slab, has_no_gap, max_length_mm }
 pub const max_price_cents = 1_000_000_000
 pub const max_bids_per_slab = 1000
 
+// Cracks that run side by side add up, so there can be far more crack than slab.
+const max_total_crack_mm = 10_000_000
+
 pub type Price = Int where 1 <= it <= max_price_cents
+pub type CrackTotal = Int where 0 <= it <= max_total_crack_mm
 
 pub data Bid {
   length_mm: Length,
   min_width_mm: Length,
   max_knots: u16,                            // A knot counts if any of it is in the piece.
   max_knot_mm: Millimetres = max_length_mm,  // the whole knot's size, along the slab
-  max_crack_mm: Millimetres,                 // how much crack may be in the piece, in all
+  max_crack_mm: CrackTotal,                  // how much crack may be in the piece, in all
   price_cents: Price,
 }
 
@@ -170,7 +174,7 @@ pub proof fn any_wood_can_be_bid_for(slab: Slab, from_mm: Millimetres, length_mm
     length_mm,
     min_width_mm: 1,
     max_knots: u16.max_value(),
-    max_crack_mm: max_length_mm,
+    max_crack_mm: max_total_crack_mm,
     price_cents: max_price_cents,
   }
 
