@@ -1988,6 +1988,29 @@ test "in old data, bids keep their limits on cracks, and a relisted slab holds i
   })
 }
 
+// ## Canceled slabs
+
+test "staff who ask how a slab was sold are told whether it's still to close, or was canceled" {
+  with_server(() => {
+    staff = log_in("yard")
+    (open, canceled) = (list_plain(staff), list_plain(staff))
+    _ = staff.post("{canceled}/cancel", "")
+    for (slab, message) in [
+      (open, "This slab hasn't closed."),
+      (canceled, "This slab was canceled."),
+    ] {
+      for reply in [
+        staff.get("{slab}/cutting-list"),
+        staff.get("{slab}/bills"),
+        relist(slab, staff, 0),
+        type_in(slab, staff, 0, plain(3000)),
+      ] {
+        expect refusal_in(reply) == "409 not_closed" and reply.text_at("message") == message
+      }
+    }
+  })
+}
+
 // ## Generated auctions, checked against what was sent to the server
 
 // These look alike, so only their ids can tell a reader who won.
