@@ -2011,6 +2011,31 @@ test "staff who ask how a slab was sold are told whether it's still to close, or
   })
 }
 
+test "no route makes a canceled slab sound as if it will close, before or after its time" {
+  with_server(() => {
+    (staff, ann) = (log_in("yard"), sign_up("ann"))
+    slab = hold_auction(staff, ann, ann, ann)
+    _ = staff.post("{slab}/cancel", "")
+    wait(each(1h, 4h))
+    relisting = `{"from_mm": 0, "name": "Rest", "closes_at": "2027-03-08T12:00:00Z"}`
+    for (method, pattern) in served_routes() {
+      if pattern == "/logout" { continue }
+      path = pattern.replace("/slabs/:id", slab)
+      for caller in [staff, ann] {
+        for body in [relisting, json.encode(wide_piece)] {
+          reply = caller.call(method, path, if method == "POST" { body[..] } else { "" })
+          expect not ["hasn't closed", `"open"`, `"closing"`, `"pending"`].any(
+            words => reply.contains(words)
+          )
+          expect reply.contains("This slab was canceled.") == reply.contains("not_closed")
+        }
+      }
+    }
+
+    expect standing_of(staff) == "staff" and standing_of(ann) == "approved"  // still signed in
+  })
+}
+
 // ## Generated auctions, checked against what was sent to the server
 
 // These look alike, so only their ids can tell a reader who won.
