@@ -103,6 +103,8 @@ curl -s $api/slabs/$slab/relist --oauth2-bearer $yard --json '{"from_mm": 1004,
 - **A slab** is measured in millimetres from its butt end, and money is in cents. Its stretches run
   end to end, each with its narrowest width. A flaw is a `knot` or a `crack`. `kerf_mm` is what one cut
   removes, and a leftover under `min_leftover_mm` is scrap, which is worth nothing.
+- **A canceled slab** never closes. Its cutting list, its bills, relisting it and naming it in `leftover`
+  each get 409 `not_closed`, with "This slab was canceled."
 - **A relisted slab** is measured from the leftover's start, and keeps the old kerf and shortest
   leftover. It has the stretches and flaws that are at least partly in the leftover, in the old order
   and trimmed to its ends, so a knot that was sawn through counts at the size that's left. It opens with

@@ -134,9 +134,16 @@ spec fn sells(row: Lot?, id: Str, from_mm: Int) -> Bool {
 
 pub fn closed_slab(caller: Staff<Text>, state: State, id: Str) -> (Slab, Outcome) {
   lot = error.found(state.lots.get(id))
-  stored =
-    state.outcomes.get(id) else fail error.conflict("This slab hasn't closed.", code: "not_closed")
+  stored = state.outcomes.get(id) else fail not_closed(lot.status)
   (lot.slab, access.whole_outcome(caller, stored))
+}
+
+fn not_closed(status: Status) -> error.Error {
+  if status is :canceled {
+    return error.conflict("This slab was canceled.", code: "not_closed")
+  }
+
+  error.conflict("This slab hasn't closed.", code: "not_closed")
 }
 
 // A slab's terms can't be changed under its bidders, so this is how staff mend a mistake.
