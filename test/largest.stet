@@ -1,5 +1,6 @@
 // Runs the largest auction that the limits allow through the built server, and kills the server
-// while it's planning the cuts. Then relists a slab of that size that sold nothing.
+// while it's planning the cuts. Then relists a slab of that size that sold nothing, and types that
+// leftover in again. The server has the memory that README.md says is enough.
 import exec
 import json { Json }
 import random
@@ -9,6 +10,10 @@ import web
 import ./yard { Bills, CuttingList, Listed, Placed, approved_buyer, signed_in, start, wait_past }
 
 const length_mm = 20_000
+
+fn start_server() -> exec.Child {
+  start([exec.Variable { name: "STET_MEMORY", value: "256M" }])
+}
 
 fn largest_slab(closes_at: Moment) -> Text {
   stretches = List.filled_by(500, i => {
@@ -50,7 +55,7 @@ fn place_bids(buyer: web.Client, slab_id: Str, seed: Int) {
   }
 }
 
-data Measured is Json { slab: json.RawJson }
+data Measured is Json { id: Text, slab: json.RawJson }
 
 fn relist_whole(staff: web.Client, slab_id: Str) {
   wait_past("open", staff, slab_id)
@@ -60,13 +65,18 @@ fn relist_whole(staff: web.Client, slab_id: Str) {
     .put("name", "Giant again")
     .put("closes_at", time.format(Clock.now() + 1h))
   relisted = staff.post_json<Measured>("/slabs/{slab_id}/relist", body.finish())
-  if json.encode(relisted) != json.encode(staff.get_json<Measured>("/slabs/{slab_id}")) {
-    panic("the relisted slab isn't the same")
-  }
+  measured = json.encode(staff.get_json<Measured>("/slabs/{slab_id}").slab)
+  if json.encode(relisted.slab) != measured { panic("the relisted slab isn't the same") }
+
+  _ = staff.post_json<Listed>("/slabs/{relisted.id}/cancel", "\{}")
+  linked = largest_slab(Clock.now() + 1h)
+    .replace(`"slab":`, "\"leftover\": \{\"slab_id\": \"{slab_id}\", \"from_mm\": 0}, \"slab\":")
+  typed = staff.post_json<Measured>("/slabs", linked)
+  if json.encode(typed.slab) != measured { panic("the typed slab isn't the same") }
 }
 
 fn main() {
-  var server = start(), buyers = List<web.Client>()
+  var server = start_server(), buyers = List<web.Client>()
   staff = signed_in("/login", "yard")
   for i in 0..51 { buyers.push(approved_buyer(staff, "buyer{i}")) }
 
@@ -79,7 +89,7 @@ fn main() {
 
   wait_past("open", staff, slab_id)
   _ = exec.stop(server, :kill, 0s)
-  server = start()
+  server = start_server()
   wait_past("closing", staff, slab_id)
 
   list = staff.get_json<CuttingList>("/slabs/{slab_id}/cutting-list")
