@@ -39,6 +39,7 @@ The owner has settled these:
   it would spoil. Buyers see those values, and the reserves.
 - A search that's cut short sells by its best plan, and says what it may miss. That plan is final, and
   more effort may earn slightly less.
+- A slab stays `closing` while the server lacks the memory to plan it.
 - A slab that has no room for a bid or a group may tell its count of bids, to approved buyers only.
 - Ids show when they were made, with what README.md says of a clock that's set back.
 - Staff's own bids from before standings stand like anyone's, and may win.

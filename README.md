@@ -14,8 +14,11 @@ that were made where SPEC.md is silent.
 It listens on `HOST` and `PORT` (127.0.0.1:8080), and keeps its data in `DATA` (data/). Starting it
 with a new `STAFF_NAME` adds another member of staff. `PLANNING_EFFORT` limits the search for each slab's
 cuts (40000000, and at most 100000000), and `MAX_BIDS_PER_SLAB` can lower the limit of 1,000 bids.
-The search can need 200 MB, or 450 MB at the most effort. If a try fails, as for lack of memory, the
-next has half the effort, down to a 32nd of it.
+
+**For 1,000 bids, 256 MB is enough,** or 512 MB at the most effort, beside whatever the stored data takes.
+`STET_MEMORY` sets the limit. If a try fails, as for lack of memory, the next has half the effort, down to a
+32nd of it. That closed each 20 m slab of 1,000 bids that we tried with 64 MB, but 48 MB isn't enough. The
+slab then stays `closing` until the server has more.
 
 **`STAFF_PASSWORD` never changes a password.** It's only used the first time that its `STAFF_NAME` is. To
 replace an account whose password has leaked, dismiss it, and add one under a name that nobody has:
@@ -130,9 +133,11 @@ curl -s $api/slabs/$slab/relist --oauth2-bearer $yard --json '{"from_mm": 1004,
   id that `/join` gave. Go by the id, since two names can look alike.
 - **The plan** earns the most in prices plus the value of kept leftovers, of any that breaks no group.
   If the search can't show that, `is_best` is false, and `max_missed_cents` is the most that another
-  such plan could add. A hundred bids for pieces of 0.3 to 2 m are usually settled exactly within a
-  second. Ten or more short pieces from one slab may not be, and the hardest auction that we tried took
-  35 s and 200 MB.
+  such plan could add. How long that takes depends on how many pieces the slab has room for. A hundred
+  bids for 0.3 to 2 m were settled exactly within a second on slabs of up to 6 m. On 10 m they took 1 to 5 s
+  in our trials, and 3 to 7 s in the yard's. On 20 m they weren't settled exactly: the search stopped after
+  4 to 8 s, with a `max_missed_cents` of up to about 4% of the sales. Ten or more pieces from any slab may
+  not be settled exactly, and the hardest auction that we tried took 35 s and 200 MB.
 - **At any effort, the plan earns at least what the yard would by hand.** That takes each `all_or_none`
   group, and each other bid, by price per millimetre, highest first and earliest first in a tie. One kerf
   counts with each piece. Each piece, in the order sent, goes as near the butt end as it may be sold. A bid
@@ -141,8 +146,8 @@ curl -s $api/slabs/$slab/relist --oauth2-bearer $yard --json '{"from_mm": 1004,
   without knots, and half of the bids in groups of both kinds. All 400 were settled exactly, in 0.16 s
   on average and 0.8 s at worst. A 20 m slab with 1,000 bids for 0.1 to 2 m, in 125 groups of eight of
   both kinds, took about 10 s and 160 MB, and sold over 19.9 m. Its `max_missed_cents` was about 0.3% of
-  its sales. With only `all_or_none` groups it took up to 21 s, and that figure was 11 to 14%. With a
-  thousand such bids for under 0.3 m, it was 30 to 45%.
+  its sales. With only `all_or_none` groups it took up to 25 s, and that figure was 10 to 13%. With a
+  thousand such bids for under 0.3 m, it was about 20%.
 - **The limits** for a slab are 20 m, 500 stretches, 500 flaws and 1,000 bids, 20 of them from one buyer.
 - **Approve with care.** Nothing limits an approved buyer's writes, and each one's idempotency key is
   kept for a day, so a few such buyers could fill a small server's memory. No route changes a password.
