@@ -15,10 +15,10 @@ It listens on `HOST` and `PORT` (127.0.0.1:8080), and keeps its data in `DATA` (
 with a new `STAFF_NAME` adds another member of staff. `PLANNING_EFFORT` limits the search for each slab's
 cuts (40000000, and at most 100000000), and `MAX_BIDS_PER_SLAB` can lower the limit of 1,000 bids.
 
-**For 1,000 bids, 256 MB is enough,** or 512 MB at the most effort, beside whatever the stored data takes.
-`STET_MEMORY` sets the limit. If a try fails, as for lack of memory, the next has half the effort, down to a
-32nd of it. That closed each 20 m slab of 1,000 bids that we tried with 64 MB, but 48 MB isn't enough. The
-slab then stays `closing` until the server has more.
+**For 1,000 bids, give it 256 MB,** or 512 MB at the most effort, beside whatever the stored data takes.
+`STET_MEMORY` sets the limit. That was enough for the full search on each 20 m slab of 1,000 bids that we
+tried. If a try fails, as for lack of memory, the next has half the effort, down to a 32nd of it. With 64 MB
+those slabs closed that way, but 48 MB isn't enough. A slab then stays `closing` until the server has more.
 
 **`STAFF_PASSWORD` never changes a password.** It's only used the first time that its `STAFF_NAME` is. To
 replace an account whose password has leaked, dismiss it, and add one under a name that nobody has:
@@ -133,7 +133,7 @@ curl -s $api/slabs/$slab/relist --oauth2-bearer $yard --json '{"from_mm": 1004,
   id that `/join` gave. Go by the id, since two names can look alike.
 - **The plan** earns the most in prices plus the value of kept leftovers, of any that breaks no group.
   If the search can't show that, `is_best` is false, and `max_missed_cents` is the most that another
-  such plan could add. How long that takes depends on how many pieces the slab has room for. A hundred
+  such plan could add. The more pieces a slab has room for, the harder the search is. A hundred
   bids for 0.3 to 2 m were settled exactly within a second on slabs of up to 6 m. On 10 m they took 1 to 5 s
   in our trials, and 3 to 7 s in the yard's. On 20 m they weren't settled exactly: the search stopped after
   4 to 8 s, with a `max_missed_cents` of up to about 4% of the sales. Ten or more pieces from any slab may
