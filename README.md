@@ -102,7 +102,7 @@ curl -s $api/slabs/$slab/relist --oauth2-bearer $yard --json '{"from_mm": 1004,
   Anyone but an approved buyer gets 403 `not_approved` for a bid, and nothing is stored, not even its
   key. Suspending stops only new bids. Those already made stand, may win and are billed, and their
   buyer can still see them, withdraw them, and repeat one by its key to get its first reply. In data
-  from before there were standings, every buyer is `waiting`, and their bids and bills stand.
+  from before there were standings, every buyer is `waiting`, and all bids and bills stand, even staff's own.
 - **A slab** is measured in millimetres from its butt end, and money is in cents. Its stretches run
   end to end, each with its narrowest width. A flaw is a `knot` or a `crack`. `kerf_mm` is what one cut
   removes, and a leftover under `min_leftover_mm` is scrap, which is worth nothing.
@@ -132,8 +132,8 @@ curl -s $api/slabs/$slab/relist --oauth2-bearer $yard --json '{"from_mm": 1004,
 - **A bill,** like a sale on a cutting list, has its `buyer`'s name and their `buyer_id`, which is the
   id that `/join` gave. Go by the id, since two names can look alike.
 - **The plan** earns the most in prices plus the value of kept leftovers, of any that breaks no group.
-  If the search can't show that, `is_best` is false, and `max_missed_cents` is the most that another
-  such plan could add. The more pieces a slab has room for, the harder the search is. A hundred
+  Whenever the search hasn't shown that, `is_best` is false, even if the plan is in fact the best.
+  `max_missed_cents` is then the most that another such plan could add. The more pieces a slab has room for, the harder the search is. A hundred
   bids for 0.3 to 2 m were settled exactly within a second on slabs of up to 6 m. On 10 m they took 1 to 5 s
   in our trials, and 3 to 7 s in the yard's. On 20 m they weren't settled exactly: the search stopped after
   4 to 8 s, with a `max_missed_cents` of up to about 4% of the sales. Ten or more pieces from any slab may
