@@ -338,44 +338,6 @@ test "a bid gets its piece once the other bid of its group has lost one" {
   expect layout.placements.map(each => each.item) == [0, 1] and layout.worth == 17_000_000
 }
 
-// The figure is from a planner whose plans for these slabs were as they were before groups.
-test "slabs without groups get the plans that they always did, unless by hand earns more" {
-  set_time_limit(120s)
-
-  // Each is a seed and an effort.
-  beaten = [
-    (6, 100_000),
-    (9, 100_000),
-    (34, 100_000),
-    (38, 100_000),
-    (285, 0),
-    (285, 1000),
-    (390, 0),
-    (884, 0),
-  ]
-
-  var digest: u64 = 0
-  for seed in 0..1040 {
-    var rng = random.new(u64(seed))
-    (slab, bids) = if seed < 40 {
-      crowded_auction(seed, shortest_mm: 8)
-    } else {
-      (tiny_slab(edit rng), tiny_bids(edit rng))
-    }
-
-    for effort in [0, 1000, 100_000] {
-      plan = choose(slab, offers_of(bids), effort)
-      if beaten.has((seed, effort)) {
-        expect plan.sales == plan_by_hand(slab, bids, []).sales
-      } else {
-        for byte in "{outline(plan)}".bytes { digest = digest *% 31 +% u64(byte) }
-      }
-    }
-  }
-
-  expect digest == 4071025027523128168
-}
-
 // Forty bids for 0.4 to 2.4 m, of which twenty are in groups of both kinds.
 fn grouped_auction(seed: Int) -> (List<Bid>, List<Tie>) {
   var rng = random.new(u64(seed)), bids = List<Bid>(), ties = List<Tie>(), order = List<Int>()
@@ -553,4 +515,31 @@ test "nor does one for up to a thousand bids, with or without groups and a knot"
       if seed % 3 == 0 { [] } else { crowded_ties(seed, bids.size) },
     )
   }
+}
+
+// ## Plans that mustn't change by accident
+
+// The figure is from the planner of 2027-01-09. Only take a new one if plans are meant to change.
+test "each auction gets the plan and the `max_missed_cents` that it has had, with or without groups" {
+  set_time_limit(120s)
+  var digest: u64 = 0
+  for seed in 0..1040 {
+    var rng = random.new(u64(seed))
+    is_crowded = seed < 40
+    (slab, bids) = if is_crowded {
+      crowded_auction(seed, shortest_mm: 8)
+    } else {
+      (tiny_slab(edit rng), tiny_bids(edit rng))
+    }
+
+    ties = if is_crowded { crowded_ties(seed, bids.size) } else { tiny_ties(edit rng, bids.size) }
+    for effort in [0, 1000, 100_000] {
+      for groups in [List<Group>(), groups_of(ties)] {
+        plan = choose(slab, offers_of(bids), effort, groups)
+        for byte in "{outline(plan)}".bytes { digest = digest *% 31 +% u64(byte) }
+      }
+    }
+  }
+
+  expect digest == 3761274669797588492
 }
