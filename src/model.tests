@@ -1,5 +1,5 @@
-// Slow models of the best plan and of the way by hand, which try every piece in every place. They
-// share only the proved `Bid.fits` with the planner. Worth is in thousandths of a cent.
+// Slow models of the best plan and of the way by hand. They share only the proved `Bid.fits` with
+// the planner. Worth is in thousandths of a cent.
 import ./bid { Bid }
 import ./group { Kind }
 import ./slab { Slab }
@@ -27,6 +27,7 @@ pub fn breaks_no_group(ties: [Tie], sold: Int) -> Bool {
   })
 }
 
+// The most that a slab can earn, by trying every piece in every place.
 pub fn model_best(slab: Slab, bids: [Bid], ties: [Tie] = []) -> Int {
   var known = Map<(Int, Int), Int?>()
   best_from(slab, bids, ties, 0, 0, edit known) else panic("selling nothing breaks no group")
@@ -57,6 +58,40 @@ fn best_from(
   }
 
   known[(start, sold)] = best
+  best
+}
+
+// The most that a slab can earn if it's the same all along, for too many bids to try in every
+// place. It's then best to put the pieces side by side and keep what's left. So this is a knapsack
+// problem, where each piece takes its length and a kerf, and each group adds one of its choices, or
+// nothing.
+pub fn knapsack_best(slab: Slab, bids: [Bid], ties: [Tie] = []) -> Int {
+  lone = List.filled_by(bids.size, i => i).filter(i => not ties.any(tie => tie.bids.has(i)))
+  room_mm = slab.length_mm + slab.kerf_mm
+  var sales = List.filled(room_mm + 1, 0)  // the most that bids pay for up to each length
+  for tie in ties + lone.map(i => Tie { kind: :all_or_none, bids: [i] }) {
+    before = copy sales
+    choices: List<List<Int>> = if tie.kind is :all_or_none {
+      [tie.bids]
+    } else {
+      tie.bids.map(i => [i])
+    }
+
+    for won in choices {
+      if not won.all(i => bids[i].fits(slab, 0)) { continue }
+      step_mm = won.sum(i => bids[i].length_mm + slab.kerf_mm)
+      worth = won.sum(i => bids[i].price_cents * 1000)
+      for used_mm in step_mm..=room_mm {
+        sales[used_mm] = max(sales[used_mm], before[used_mm - step_mm] + worth)
+      }
+    }
+  }
+
+  var best = 0
+  for used_mm, worth in sales {
+    best = max(best, worth + model_leftover(slab, used_mm, slab.length_mm))
+  }
+
   best
 }
 

@@ -1,7 +1,9 @@
 import random
 import ./bid { Bid, max_bids_per_slab }
 import ./cutting { cutting_list }
-import ./model { Piece, Tie, breaks_no_group, model_best, model_leftover, pieces_by_hand }
+import ./model {
+  Piece, Tie, breaks_no_group, knapsack_best, model_best, model_leftover, pieces_by_hand,
+}
 import ./samples { flawed_slab, plain_bid, plain_slab, tiny_bids, tiny_slab, tiny_ties }
 import ./slab { Flaw, Stretch }
 
@@ -87,7 +89,7 @@ test "slivers that could go almost anywhere are settled exactly" {
   expect plan.sales.size == 9 and plan.max_missed_cents == 0
 }
 
-// ## Against the slow model
+// ## Against the exhaustive search
 
 fn earnings(slab: Slab, plan: Plan) -> Int {
   parts = cutting_list(slab, plan.sales) else panic("the plan can't be sawn")
@@ -200,27 +202,7 @@ fn outline(plan: Plan) -> (List<(Text, Int)>, Int) {
   (plan.sales.map(sale => (sale.offer.id, Int(sale.from_mm))), plan.max_missed_cents)
 }
 
-// ## A second model, for too many bids to try in every place
-
-// On a slab that's the same all along, it's best to put the pieces side by side and keep what's
-// left. So this is a knapsack problem, where each piece takes its length and a kerf.
-fn knapsack_best(slab: Slab, bids: [Bid]) -> Int {
-  room_mm = slab.length_mm + slab.kerf_mm
-  var sales = List.filled(room_mm + 1, 0)  // the most that bids pay for up to each length
-  for bid in bids.filter(bid => bid.fits(slab, 0)) {
-    step_mm = bid.length_mm + slab.kerf_mm
-    for used_mm in reverse step_mm..=room_mm {
-      sales[used_mm] = max(sales[used_mm], sales[used_mm - step_mm] + bid.price_cents * 1000)
-    }
-  }
-
-  var best = 0
-  for used_mm, worth in sales {
-    best = max(best, worth + model_leftover(slab, used_mm, slab.length_mm))
-  }
-
-  best
-}
+// ## Against the knapsack, for too many bids to try in every place
 
 // A short slab, and 65 to 1,000 bids that all fit it.
 fn crowded_auction(seed: Int, shortest_mm: Int) -> (Slab, List<Bid>) {
@@ -354,42 +336,12 @@ fn grouped_auction(seed: Int) -> (List<Bid>, List<Tie>) {
   (bids, ties)
 }
 
-// The knapsack again, where each group adds one of its choices, or nothing.
-fn grouped_knapsack_best(slab: Slab, bids: [Bid], ties: [Tie]) -> Int {
-  lone = List.filled_by(bids.size, i => i).filter(i => not ties.any(tie => tie.bids.has(i)))
-  room_mm = slab.length_mm + slab.kerf_mm
-  var sales = List.filled(room_mm + 1, 0)  // the most that bids pay for up to each length
-  for tie in ties + lone.map(i => Tie { kind: :all_or_none, bids: [i] }) {
-    before = copy sales
-    choices: List<List<Int>> = if tie.kind is :all_or_none {
-      [tie.bids]
-    } else {
-      tie.bids.map(i => [i])
-    }
-
-    for won in choices {
-      step_mm = won.sum(i => bids[i].length_mm + slab.kerf_mm)
-      worth = won.sum(i => bids[i].price_cents * 1000)
-      for used_mm in step_mm..=room_mm {
-        sales[used_mm] = max(sales[used_mm], before[used_mm - step_mm] + worth)
-      }
-    }
-  }
-
-  var best = 0
-  for used_mm, worth in sales {
-    best = max(best, worth + model_leftover(slab, used_mm, slab.length_mm))
-  }
-
-  best
-}
-
 test "forty bids on a 6 m slab, half of them in groups, are settled exactly" {
   set_time_limit(120s)
   (slab, (bids, ties)) = (plain_slab(6000), grouped_auction(each(0..6)))
   plan = choose(slab, offers_of(bids), groups: groups_of(ties))
   expect plan.max_missed_cents == 0 and breaks_no_group(ties, sold_bits(plan))
-  expect earnings(slab, plan) == grouped_knapsack_best(slab, bids, ties)
+  expect earnings(slab, plan) == knapsack_best(slab, bids, ties)
 }
 
 // Puts all but a few of `count` bids in groups of both kinds.
@@ -409,7 +361,7 @@ test "with up to a thousand bids in groups, a plan breaks none and owns up to wh
   for seed in 0..24 {
     (slab, bids) = crowded_auction(seed, shortest_mm: 8)
     ties = crowded_ties(seed, bids.size)
-    (groups, most) = (groups_of(ties), grouped_knapsack_best(slab, bids, ties))
+    (groups, most) = (groups_of(ties), knapsack_best(slab, bids, ties))
     for effort in [0, 1000, 100_000] {
       plan = choose(slab, offers_of(bids), effort, groups)
       expect groups.all(group => group.allows(plan.sales))
