@@ -12,7 +12,7 @@ import server/scenarios {
 import server/two_worlds
 import ./bid { Bid, max_price_cents }
 import ./group { Kind }
-import ./model { Tie, breaks_no_group, can_all_be_sold, model_best, model_leftover }
+import ./model { ModelGroup, breaks_no_group, can_all_be_sold, model_best, model_leftover }
 import ./samples { tiny_bid, tiny_bids, tiny_slab }
 import ./slab { Flaw, Slab, Stretch }
 
@@ -2042,7 +2042,7 @@ test "no route makes a canceled slab sound as if it will close, before or after 
 const buyer_names: List<Text> = ["ann", cyrillic_ann, "\u{251}nn"]
 
 data SentBid { id: Text, buyer: Int, bid: Bid }
-data Auction { id: Text, slab: Slab, bids: List<SentBid>, ties: List<Tie> = [] }
+data Auction { id: Text, slab: Slab, bids: List<SentBid>, groups: List<ModelGroup> = [] }
 data BillLine is json.Json { bid_id: Text, from_mm: Int, to_mm: Int, price_cents: Int }
 
 data BillSent is json.Json {
@@ -2102,7 +2102,11 @@ fn add_groups(edit rng: random.Rng, edit auction: Auction, buyers: [TestClient])
     } else if rng.below(5) == 0 {
       expect buyers[buyer].delete(group_path(path, reply)).status() == 204
     } else {
-      auction.ties.push(Tie { kind, bids: List.filled_by(bids.size, i => auction.bids.size + i) })
+      auction.groups.push(ModelGroup {
+        kind,
+        bids: List.filled_by(bids.size, i => auction.bids.size + i),
+      })
+
       for i, bid in bids {
         auction.bids.push(SentBid { id: reply.text_at("bids.{i}.id"), buyer, bid })
       }
@@ -2134,8 +2138,8 @@ fn check_cutting_list(auction: Auction, buyer_ids: [Text], list: Reply) -> List<
   }
 
   expect end_mm == slab.length_mm and list.json_at("is_best") == "true"
-  expect worth == model_best(slab, auction.bids.map(sent => sent.bid), auction.ties)
-  expect breaks_no_group(auction.ties, sold)
+  expect worth == model_best(slab, auction.bids.map(sent => sent.bid), auction.groups)
+  expect breaks_no_group(auction.groups, sold)
   won
 }
 

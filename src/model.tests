@@ -16,21 +16,21 @@ pub fn model_leftover(slab: Slab, from_mm: Int, to_mm: Int) -> Int {
   worth
 }
 
-// A group, by its bids' positions in a list of bids.
-pub data Tie { kind: Kind, bids: List<Int> }
+// A group, which names its bids by their positions in a list of bids.
+pub data ModelGroup { kind: Kind, bids: List<Int> }
 
 // Bit `i` of `sold` is set if bid number `i` wins.
-pub fn breaks_no_group(ties: [Tie], sold: Int) -> Bool {
-  ties.all(tie => {
-    won = tie.bids.count(i => (sold & (1 << i)) != 0)
-    if tie.kind is :all_or_none { won == 0 or won == tie.bids.size } else { won < 2 }
+pub fn breaks_no_group(groups: [ModelGroup], sold: Int) -> Bool {
+  groups.all(group => {
+    won = group.bids.count(i => (sold & (1 << i)) != 0)
+    if group.kind is :all_or_none { won == 0 or won == group.bids.size } else { won < 2 }
   })
 }
 
 // The most that a slab can earn, by trying every piece in every place.
-pub fn model_best(slab: Slab, bids: [Bid], ties: [Tie] = []) -> Int {
+pub fn model_best(slab: Slab, bids: [Bid], groups: [ModelGroup] = []) -> Int {
   var known = Map<(Int, Int), Int?>()
-  best_from(slab, bids, ties, 0, 0, edit known) else panic("selling nothing breaks no group")
+  best_from(slab, bids, groups, 0, 0, edit known) else panic("selling nothing breaks no group")
 }
 
 // The most that the wood from `start` on can earn, without the bids whose bits are set in `sold`.
@@ -38,20 +38,20 @@ pub fn model_best(slab: Slab, bids: [Bid], ties: [Tie] = []) -> Int {
 fn best_from(
   slab: Slab,
   bids: [Bid],
-  ties: [Tie],
+  groups: [ModelGroup],
   start: Int,
   sold: Int,
   edit known: Map<(Int, Int), Int?>,
 ) -> Int? {
   if known.get((start, sold)) is some(worth) { return worth }
   var best: Int? = none
-  if breaks_no_group(ties, sold) { best = model_leftover(slab, start, slab.length_mm) }
+  if breaks_no_group(groups, sold) { best = model_leftover(slab, start, slab.length_mm) }
   for i, bid in bids {
     if (sold & (1 << i)) != 0 { continue }
     for from_mm in start..slab.length_mm {
       if not bid.fits(slab, from_mm) { continue }
       next_mm = from_mm + bid.length_mm + slab.kerf_mm
-      rest = best_from(slab, bids, ties, next_mm, sold | (1 << i), edit known) else continue
+      rest = best_from(slab, bids, groups, next_mm, sold | (1 << i), edit known) else continue
       worth = model_leftover(slab, start, from_mm - slab.kerf_mm) + bid.price_cents * 1000 + rest
       best = max(best else worth, worth)
     }
@@ -65,16 +65,16 @@ fn best_from(
 // place. It's then best to put the pieces side by side and keep what's left. So this is a knapsack
 // problem, where each piece takes its length and a kerf, and each group adds one of its choices, or
 // nothing.
-pub fn knapsack_best(slab: Slab, bids: [Bid], ties: [Tie] = []) -> Int {
-  lone = List.filled_by(bids.size, i => i).filter(i => not ties.any(tie => tie.bids.has(i)))
+pub fn knapsack_best(slab: Slab, bids: [Bid], groups: [ModelGroup] = []) -> Int {
+  lone = List.filled_by(bids.size, i => i).filter(i => not groups.any(group => group.bids.has(i)))
   room_mm = slab.length_mm + slab.kerf_mm
   var sales = List.filled(room_mm + 1, 0)  // the most that bids pay for up to each length
-  for tie in ties + lone.map(i => Tie { kind: :all_or_none, bids: [i] }) {
+  for group in groups + lone.map(i => ModelGroup { kind: :all_or_none, bids: [i] }) {
     before = copy sales
-    choices: List<List<Int>> = if tie.kind is :all_or_none {
-      [tie.bids]
+    choices: List<List<Int>> = if group.kind is :all_or_none {
+      [group.bids]
     } else {
-      tie.bids.map(i => [i])
+      group.bids.map(i => [i])
     }
 
     for won in choices {
@@ -115,8 +115,8 @@ pub fn can_all_be_sold(slab: Slab, bids: [Bid], subset: Int, start: Int) -> Bool
 pub data Piece { bid: Int, from_mm: Int }
 
 // The yard's way by hand, which no plan may earn less than. The pieces are in order along the slab.
-pub fn pieces_by_hand(slab: Slab, bids: [Bid], ties: [Tie]) -> List<Piece> {
-  sets = ties.filter(tie => tie.kind is :all_or_none).map(tie => tie.bids)
+pub fn pieces_by_hand(slab: Slab, bids: [Bid], groups: [ModelGroup]) -> List<Piece> {
+  sets = groups.filter(group => group.kind is :all_or_none).map(group => group.bids)
   others = List.filled_by(bids.size, i => i).filter(i => not sets.any(set => set.has(i)))
   var waiting = sets + others.map(i => List.filled(1, i)), sold = List<Piece>()
   while not waiting.is_empty() {
@@ -126,8 +126,8 @@ pub fn pieces_by_hand(slab: Slab, bids: [Bid], ties: [Tie]) -> List<Piece> {
     }
 
     trial = with_pieces_for(slab, bids, waiting.remove(best), sold) else continue
-    has_rivals = ties.any(tie => {
-      tie.kind is :at_most_one and trial.count(piece => tie.bids.has(piece.bid)) > 1
+    has_rivals = groups.any(group => {
+      group.kind is :at_most_one and trial.count(piece => group.bids.has(piece.bid)) > 1
     })
 
     if not has_rivals { sold = trial }

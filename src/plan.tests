@@ -2,9 +2,9 @@ import random
 import ./bid { Bid, max_bids_per_slab }
 import ./cutting { cutting_list }
 import ./model {
-  Piece, Tie, breaks_no_group, knapsack_best, model_best, model_leftover, pieces_by_hand,
+  Piece, ModelGroup, breaks_no_group, knapsack_best, model_best, model_leftover, pieces_by_hand,
 }
-import ./samples { flawed_slab, plain_bid, plain_slab, tiny_bids, tiny_slab, tiny_ties }
+import ./samples { flawed_slab, plain_bid, plain_slab, tiny_bids, tiny_slab, tiny_groups }
 import ./slab { Flaw, Stretch }
 
 fn offers_of(bids: [Bid]) -> List<Offer> {
@@ -258,8 +258,8 @@ test "a plan for up to a thousand short pieces owns up to what it misses" {
 
 // ## Groups
 
-fn groups_of(ties: [Tie]) -> List<Group> {
-  ties.map(tie => Group { kind: tie.kind, bid_ids: tie.bids.map(i => "{i}") })
+fn as_stored(groups: [ModelGroup]) -> List<Group> {
+  groups.map(group => Group { kind: group.kind, bid_ids: group.bids.map(i => "{i}") })
 }
 
 fn position(sale: Sale) -> Int { sale.offer.id.to_int() else panic("an id is a position") }
@@ -267,14 +267,14 @@ fn position(sale: Sale) -> Int { sale.offer.id.to_int() else panic("an id is a p
 // The winners, as the model has them.
 fn sold_bits(plan: Plan) -> Int { plan.sales.sum(sale => 1 << position(sale)) }
 
-fn expect_no_piece_is_due(slab: Slab, bids: [Bid], ties: [Tie], plan: Plan) {
+fn expect_no_piece_is_due(slab: Slab, bids: [Bid], groups: [ModelGroup], plan: Plan) {
   sold = sold_bits(plan)
   for i, loser in bids {
     if (sold & (1 << i)) != 0 { continue }
     for sale in plan.sales {
       if loser.length_mm == sale.offer.bid.length_mm
           and loser.fits(slab, sale.from_mm)
-          and breaks_no_group(ties, sold - (1 << position(sale)) + (1 << i)) {
+          and breaks_no_group(groups, sold - (1 << position(sale)) + (1 << i)) {
         expect (-sale.offer.bid.price_cents, position(sale)) < (-loser.price_cents, i)
       }
     }
@@ -287,17 +287,17 @@ test "with groups, a plan breaks none, is fair, and earns the model's best or ow
   for seed in 0..4000 {
     var rng = random.new(u64(seed))
     (slab, bids) = (tiny_slab(edit rng), tiny_bids(edit rng))
-    ties = tiny_ties(edit rng, bids.size)
-    most = model_best(slab, bids, ties)
+    groups = tiny_groups(edit rng, bids.size)
+    most = model_best(slab, bids, groups)
     if most < model_best(slab, bids) { costly_groups += 1 }
     for effort in [0, 100, 1000, full_effort] {
-      plan = choose(slab, offers_of(bids), effort, groups_of(ties))
+      plan = choose(slab, offers_of(bids), effort, as_stored(groups))
       earned = earnings(slab, plan)
-      expect breaks_no_group(ties, sold_bits(plan))
+      expect breaks_no_group(groups, sold_bits(plan))
       expect earned <= most <= earned + plan.max_missed_cents * 1000
       expect effort < full_effort or plan.max_missed_cents == 0
       expect plan.sales.is_empty() or earned > model_leftover(slab, 0, slab.length_mm)
-      expect_no_piece_is_due(slab, bids, ties, plan)
+      expect_no_piece_is_due(slab, bids, groups, plan)
       if earned < most { short_plans += 1 }
     }
   }
@@ -309,8 +309,8 @@ test "a bid gets its piece once the other bid of its group has lost one" {
   bids = [(500, 9000), (300, 8000), (300, 7000), (500, 6000)].map(
     ((length_mm, cents)) => plain_bid(length_mm, cents)
   )
-  ties = [Tie { kind: :at_most_one, bids: [0, 2] }]
-  graph = Graph(plain_slab(804), offers_of(bids), groups_of(ties))
+  groups = [ModelGroup { kind: :at_most_one, bids: [0, 2] }]
+  graph = Graph(plain_slab(804), offers_of(bids), as_stored(groups))
   var layout = Layout {
     placements: [Placement { item: 3, from_mm: 0 }, Placement { item: 2, from_mm: 504 }],
     worth: 13_000_000,
@@ -321,8 +321,11 @@ test "a bid gets its piece once the other bid of its group has lost one" {
 }
 
 // Forty bids for 0.4 to 2.4 m, of which twenty are in groups of both kinds.
-fn grouped_auction(seed: Int) -> (List<Bid>, List<Tie>) {
-  var rng = random.new(u64(seed)), bids = List<Bid>(), ties = List<Tie>(), order = List<Int>()
+fn grouped_auction(seed: Int) -> (List<Bid>, List<ModelGroup>) {
+  var rng = random.new(u64(seed))
+  var bids = List<Bid>()
+  var groups = List<ModelGroup>()
+  var order = List<Int>()
   for i in 0..40 {
     length_mm = 400 + rng.below(2001)
     bids.push(plain_bid(length_mm, 13 * length_mm + rng.below(10 * length_mm)))
@@ -330,41 +333,49 @@ fn grouped_auction(seed: Int) -> (List<Bid>, List<Tie>) {
   }
 
   for size in [2, 2, 2, 3, 3, 4, 4] {
-    ties.push(Tie { kind: Kind.all[rng.below(2)], bids: order.split_off(order.size - size) })
+    groups.push(ModelGroup {
+      kind: Kind.all[rng.below(2)],
+      bids: order.split_off(order.size - size),
+    })
   }
 
-  (bids, ties)
+  (bids, groups)
 }
 
 test "forty bids on a 6 m slab, half of them in groups, are settled exactly" {
   set_time_limit(120s)
-  (slab, (bids, ties)) = (plain_slab(6000), grouped_auction(each(0..6)))
-  plan = choose(slab, offers_of(bids), groups: groups_of(ties))
-  expect plan.max_missed_cents == 0 and breaks_no_group(ties, sold_bits(plan))
-  expect earnings(slab, plan) == knapsack_best(slab, bids, ties)
+  (slab, (bids, groups)) = (plain_slab(6000), grouped_auction(each(0..6)))
+  plan = choose(slab, offers_of(bids), groups: as_stored(groups))
+  expect plan.max_missed_cents == 0 and breaks_no_group(groups, sold_bits(plan))
+  expect earnings(slab, plan) == knapsack_best(slab, bids, groups)
 }
 
 // Puts all but a few of `count` bids in groups of both kinds.
-fn crowded_ties(seed: Int, count: Int) -> List<Tie> {
-  var rng = random.new(u64(seed)), order = List.filled_by(count, i => i), ties = List<Tie>()
+fn crowded_groups(seed: Int, count: Int) -> List<ModelGroup> {
+  var rng = random.new(u64(seed))
+  var order = List.filled_by(count, i => i)
+  var groups = List<ModelGroup>()
   rng.shuffle(edit order)
   while order.size >= 8 {
     size = 2 + rng.below(7)
-    ties.push(Tie { kind: Kind.all[rng.below(2)], bids: order.split_off(order.size - size) })
+    groups.push(ModelGroup {
+      kind: Kind.all[rng.below(2)],
+      bids: order.split_off(order.size - size),
+    })
   }
 
-  ties
+  groups
 }
 
 test "with up to a thousand bids in groups, a plan breaks none and owns up to what it misses" {
   set_time_limit(120s)
   for seed in 0..24 {
     (slab, bids) = crowded_auction(seed, shortest_mm: 8)
-    ties = crowded_ties(seed, bids.size)
-    (groups, most) = (groups_of(ties), knapsack_best(slab, bids, ties))
+    groups = crowded_groups(seed, bids.size)
+    (stored, most) = (as_stored(groups), knapsack_best(slab, bids, groups))
     for effort in [0, 1000, 100_000] {
-      plan = choose(slab, offers_of(bids), effort, groups)
-      expect groups.all(group => group.allows(plan.sales))
+      plan = choose(slab, offers_of(bids), effort, stored)
+      expect stored.all(group => group.allows(plan.sales))
       expect earnings(slab, plan) <= most <= earnings(slab, plan) + plan.max_missed_cents * 1000
     }
   }
@@ -378,7 +389,7 @@ test "most of a slab is sold even if every piece needs seven others, and the sea
     bids.push(plain_bid(length_mm, 13 * length_mm + rng.below(10 * length_mm)))
   }
 
-  groups = groups_of(List.filled_by(25, i => Tie {
+  groups = as_stored(List.filled_by(25, i => ModelGroup {
     kind: :all_or_none,
     bids: List.filled_by(8, j => 8 * i + j),
   }))
@@ -396,7 +407,8 @@ fn plan_for_pairs(slab: Slab, effort: Int) -> Plan {
     if i % 2 == 0 { plain_bid(100, 20_000) } else { plain_bid(98 + 2 * i, 40 * (98 + 2 * i)) }
   })
 
-  groups = groups_of(List.filled_by(200, i => Tie { kind: :all_or_none, bids: [2 * i, 2 * i + 1] }))
+  groups =
+    as_stored(List.filled_by(200, i => ModelGroup { kind: :all_or_none, bids: [2 * i, 2 * i + 1] }))
   plan = choose(slab, offers_of(bids), effort, groups)
   expect groups.all(group => group.allows(plan.sales))
   plan
@@ -428,21 +440,21 @@ test "200 pairs on a 6 m slab with a knot earn what the first 23 do by hand" {
   expect earnings(slab, plan_for_pairs(slab, each(1, full_effort))) / 1000 >= 592_480
 }
 
-fn plan_by_hand(slab: Slab, bids: [Bid], ties: [Tie]) -> Plan {
+fn plan_by_hand(slab: Slab, bids: [Bid], groups: [ModelGroup]) -> Plan {
   offers = offers_of(bids)
-  sales = pieces_by_hand(slab, bids, ties)
+  sales = pieces_by_hand(slab, bids, groups)
     .map(piece => { Sale { offer: offers[piece.bid], from_mm: piece.from_mm } })
 
   Plan { sales, max_missed_cents: 0 }
 }
 
-fn expect_as_much_as_by_hand(slab: Slab, bids: [Bid], ties: [Tie]) {
-  least = earnings(slab, plan_by_hand(slab, bids, ties))
-  placements = by_hand.lay_out(Graph(slab, offers_of(bids), groups_of(ties)))
+fn expect_as_much_as_by_hand(slab: Slab, bids: [Bid], groups: [ModelGroup]) {
+  least = earnings(slab, plan_by_hand(slab, bids, groups))
+  placements = by_hand.lay_out(Graph(slab, offers_of(bids), as_stored(groups)))
   expect placements.map(each => Piece { bid: each.item, from_mm: each.from_mm })
-    == pieces_by_hand(slab, bids, ties)
+    == pieces_by_hand(slab, bids, groups)
   for effort in [0, 1000, 100_000] {
-    expect earnings(slab, choose(slab, offers_of(bids), effort, groups_of(ties))) >= least
+    expect earnings(slab, choose(slab, offers_of(bids), effort, as_stored(groups))) >= least
   }
 }
 
@@ -451,7 +463,7 @@ test "however short the search is cut, no plan earns less than the way by hand" 
   for seed in 0..4000 {
     var rng = random.new(u64(seed))
     (slab, bids) = (tiny_slab(edit rng), tiny_bids(edit rng))
-    expect_as_much_as_by_hand(slab, bids, tiny_ties(edit rng, bids.size))
+    expect_as_much_as_by_hand(slab, bids, tiny_groups(edit rng, bids.size))
   }
 }
 
@@ -464,7 +476,7 @@ test "nor does one for up to a thousand bids, with or without groups and a knot"
     expect_as_much_as_by_hand(
       slab,
       bids,
-      if seed % 3 == 0 { [] } else { crowded_ties(seed, bids.size) },
+      if seed % 3 == 0 { [] } else { crowded_groups(seed, bids.size) },
     )
   }
 }
@@ -484,10 +496,15 @@ test "each auction gets the plan and the `max_missed_cents` that it has had, wit
       (tiny_slab(edit rng), tiny_bids(edit rng))
     }
 
-    ties = if is_crowded { crowded_ties(seed, bids.size) } else { tiny_ties(edit rng, bids.size) }
+    groups = if is_crowded {
+      crowded_groups(seed, bids.size)
+    } else {
+      tiny_groups(edit rng, bids.size)
+    }
+
     for effort in [0, 1000, 100_000] {
-      for groups in [List<Group>(), groups_of(ties)] {
-        plan = choose(slab, offers_of(bids), effort, groups)
+      for stored in [List<Group>(), as_stored(groups)] {
+        plan = choose(slab, offers_of(bids), effort, stored)
         for byte in "{outline(plan)}".bytes { digest = digest *% 31 +% u64(byte) }
       }
     }

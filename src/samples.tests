@@ -2,7 +2,7 @@
 import random
 import ./bid { Bid }
 import ./group { Kind }
-import ./model { Tie }
+import ./model { ModelGroup }
 import ./slab { Flaw, Slab, Stretch }
 
 // A flawless slab that's 500 mm wide, with a 4 mm kerf. Its reserve is 10 cents a millimetre, and
@@ -101,14 +101,14 @@ pub fn tiny_bids(edit rng: random.Rng) -> List<Bid> {
 }
 
 // Puts most of `count` bids in groups of both kinds, which are usually small.
-pub fn tiny_ties(edit rng: random.Rng, count: Int) -> List<Tie> {
-  var left = List.filled_by(count, i => i), ties = List<Tie>()
+pub fn tiny_groups(edit rng: random.Rng, count: Int) -> List<ModelGroup> {
+  var left = List.filled_by(count, i => i), groups = List<ModelGroup>()
   rng.shuffle(edit left)
   while left.size >= 2 and rng.below(5) > 0 {
     size = 2 + rng.below(1 + rng.below(left.size - 1))
     bids = left.split_off(left.size - size).sorted()
-    ties.push(Tie { kind: Kind.all[rng.below(2)], bids })
+    groups.push(ModelGroup { kind: Kind.all[rng.below(2)], bids })
   }
 
-  ties
+  groups
 }
