@@ -13,8 +13,8 @@ import server/two_worlds
 import ./bid { Bid, max_price_cents }
 import ./group { Kind }
 import ./model { ModelGroup, breaks_no_group, can_all_be_sold, model_best, model_leftover }
-import ./samples { tiny_bid, tiny_bids, tiny_slab }
-import ./slab { Flaw, Slab, Stretch }
+import ./samples { crack, knot, slab_of, standard_slab, stretch, tiny_bid, tiny_bids, tiny_slab }
+import ./slab { Slab, Stretch }
 
 with scenarios
 
@@ -54,7 +54,7 @@ fn try_to_log_in(name: Str) -> Reply {
 }
 
 // A scene begins at about 09:00 on the day that this closes.
-const walnut = """
+const walnut_listing = """
   \{"name": "Walnut 7", "closes_at": "2027-03-01T12:00:00Z", "slab": \{
     "length_mm": 3000, "kerf_mm": 4, "min_leftover_mm": 600,
     "stretches": [
@@ -68,11 +68,13 @@ const walnut = """
   """
 
 // Returns the new slab's path.
-fn list_walnut(staff: TestClient) -> Text { "/slabs/{staff.post("/slabs", walnut).text_at("id")}" }
+fn list_walnut(staff: TestClient) -> Text {
+  "/slabs/{staff.post("/slabs", walnut_listing).text_at("id")}"
+}
 
 test "staff list a slab, which anyone can see, even after a crash" {
   with_server(() => {
-    expect sign_up("ann").post("/slabs", walnut).status() == 403
+    expect sign_up("ann").post("/slabs", walnut_listing).status() == 403
     slab = list_walnut(log_in("yard"))
     kill()
     start([])
@@ -107,7 +109,7 @@ test "a slab that's measured or dated impossibly is refused" {
       ("40000", "-1"),
       ("T12", "T08"),
     ] {
-      expect staff.post("/slabs", walnut.replace(right, wrong)).status() == 400
+      expect staff.post("/slabs", walnut_listing.replace(right, wrong)).status() == 400
     }
 
     expect anonymous().get("/slabs").int_at("slabs.size") == 0
@@ -220,7 +222,7 @@ test "the log doesn't say that someone who isn't approved has tried to bid" {
 test "whatever a buyer sends, the log names them only for trying a staff route, and has no bid" {
   with_server(() => {
     staff = log_in("yard")
-    slab_id = staff.post("/slabs", walnut).text_at("id")
+    slab_id = staff.post("/slabs", walnut_listing).text_at("id")
     (ann, anns_id) = sign_up_with_id("ann")
     since = checkpoint()
     placed = bid_on("/slabs/{slab_id}", ann, 1000, 600, 987_654_321)
@@ -519,7 +521,7 @@ test "a losing bid stays sealed after closing" {
       == [403, 201, 401]
 
     // The outsiders' last writes need a slab that's still open, or canceling would go untried.
-    expect staff.post("/slabs", walnut.replace("03-01T12", "03-02T12")).status() == 201
+    expect staff.post("/slabs", walnut_listing.replace("03-01T12", "03-02T12")).status() == 201
   })
 }
 
@@ -540,7 +542,7 @@ test "staff may cancel a slab until closing, and then nothing is sold" {
 test "the log says which slabs staff listed and canceled" {
   with_server(() => {
     (staff, since) = (log_in("yard"), checkpoint())
-    id = staff.post("/slabs", walnut).text_at("id")
+    id = staff.post("/slabs", walnut_listing).text_at("id")
     _ = staff.post("/slabs/{id}/cancel", "")
     for action in ["listed slab", "canceled slab"] {
       expect since.log_lines().any(line => line.contains(action) and line.contains(id))
@@ -768,7 +770,7 @@ test "suspending a buyer stops only her new bids" {
     expect results_of(ann, slab) == ["won"]
     expect ann.get("/bills").int_at("bills.0.total_cents") == 50_000
     _ = decide(staff, "approve", id)
-    other = staff.post("/slabs", walnut.replace("03-01T12", "03-02T12")).text_at("id")
+    other = staff.post("/slabs", walnut_listing.replace("03-01T12", "03-02T12")).text_at("id")
     expect bid_on("/slabs/{other}", ann, 1000, 400, 50_000).status() == 201
   })
 }
@@ -1239,7 +1241,7 @@ test "nobody else can tell that Ann has a group, before closing or after it has 
     if has_closed {
       wait(3h)
       expect staff.post("{slab}/cancel", "").status() == 409
-      expect staff.post("/slabs", walnut.replace("03-01T12", "03-02T12")).status() == 201
+      expect staff.post("/slabs", walnut_listing.replace("03-01T12", "03-02T12")).status() == 201
     }
   })
 }
@@ -1363,25 +1365,6 @@ test "the yard's earnings settle each group, and a search that's cut short break
 }
 
 // ## Relisting
-
-fn stretch(
-  from_mm: Int,
-  to_mm: Int,
-  width_mm: Int,
-  reserve_cents_per_m: Int = 40_000,
-  leftover_cents_per_m: Int = 30_000,
-) -> Stretch {
-  Stretch { from_mm, to_mm, width_mm, reserve_cents_per_m, leftover_cents_per_m }
-}
-
-fn knot(from_mm: Int, to_mm: Int) -> Flaw { Flaw { kind: :knot, from_mm, to_mm } }
-
-fn crack(from_mm: Int, to_mm: Int) -> Flaw { Flaw { kind: :crack, from_mm, to_mm } }
-
-fn slab_of(stretches: List<Stretch>, flaws: List<Flaw> = []) -> Slab {
-  length_mm = stretches[stretches.size - 1].to_mm
-  Slab { length_mm, kerf_mm: 4, min_leftover_mm: 600, stretches, flaws }
-}
 
 fn slab_in(reply: Reply) -> Slab { json.decode<Slab>(reply.json_at("slab")) }
 
@@ -1657,8 +1640,6 @@ test "however often staff relist and cancel, no wood is sold twice or measured w
 
 // ## Leftovers that are typed in again
 
-fn plain(length_mm: Int) -> Slab { slab_of([stretch(0, length_mm, 600)]) }
-
 // Lists `slab` as the leftover that starts at `from_mm` on the slab at `source`.
 fn type_in(
   source: Str,
@@ -1679,7 +1660,7 @@ fn type_in(
 test "a leftover that's typed in again has its new terms, and can't be listed a second time" {
   with_server(() => {
     (staff, ann) = (log_in("yard"), sign_up("ann"))
-    slab = list_slab(staff, plain(3000))
+    slab = list_slab(staff, standard_slab())
     wait(2h)
     expect staff.post("{path_of(relist(slab, staff, 0))}/cancel", "").status() == 200
 
@@ -1711,8 +1692,8 @@ test "a leftover that's typed in again has its new terms, and can't be listed a 
 test "a typed leftover is refused as a relisting is, and last for being too long" {
   with_server(() => {
     (staff, ann) = (log_in("yard"), sign_up("ann"))
-    (slab, too_long) = (list_slab(staff, plain(3000)), plain(3001))
-    expect refusal_in(type_in(slab, staff, 0, plain(3000))) == "409 not_closed"
+    (slab, too_long) = (list_slab(staff, standard_slab()), standard_slab(3001))
+    expect refusal_in(type_in(slab, staff, 0, standard_slab())) == "409 not_closed"
     expect refusal_in(type_in(slab, staff, 1, too_long)) == "409 not_closed"
 
     wait(2h)
@@ -1720,7 +1701,7 @@ test "a typed leftover is refused as a relisting is, and last for being too long
     expect type_in(slab, anonymous(), 0, too_long).status() == 401
     expect type_in(slab, ann, 0, too_long).status() == 403
     for leftover in [`{"slab_id": "nothing"}`, `{"from_mm": 0}`, `{}`] {
-      body = walnut.replace(`"slab":`, "\"leftover\": {leftover}, \"slab\":")
+      body = walnut_listing.replace(`"slab":`, "\"leftover\": {leftover}, \"slab\":")
       expect staff.post("/slabs", body).status() == 400
     }
 
@@ -1733,7 +1714,7 @@ test "a typed leftover is refused as a relisting is, and last for being too long
     expect refusal_in(type_in(slab, staff, 0, too_long)) == "422 longer_than_leftover"
     expect stored_rows() == before and count_slabs() == 1
 
-    typed = type_in(slab, staff, 0, plain(3000))
+    typed = type_in(slab, staff, 0, standard_slab())
     expect typed.status() == 201 and staff.post("{path_of(typed)}/cancel", "").status() == 200
     expect relist(slab, staff, 0).status() == 201
     expect refusal_in(type_in(slab, staff, 0, too_long)) == "409 already_relisted"
@@ -1744,10 +1725,10 @@ test "of relistings and typed slabs that race for one leftover, only one gets it
   set_time_limit(120s)
   with_server(() => {
     staff = log_in("yard")
-    slab = list_slab(staff, plain(3000))
+    slab = list_slab(staff, standard_slab())
     wait(2h)
     replies = simulate(only: [], () => tasks.map_index(8, i => {
-      if i % 2 == 0 { type_in(slab, staff, 0, plain(2990)) } else { relist(slab, staff, 0) }
+      if i % 2 == 0 { type_in(slab, staff, 0, standard_slab(2990)) } else { relist(slab, staff, 0) }
     }))
 
     expect replies.filter(reply => reply.status() != 201).map(refusal_in)
@@ -1911,7 +1892,8 @@ test "every route treats dismissed staff as strangers, and the yard's data stays
     // The second session's `POST /slabs` repeats one that was accepted.
     for (method, pattern) in served_routes() {
       for id in [anns_id[..], sold.trim_prefix("/slabs/"), open.trim_prefix("/slabs/")] {
-        (path, body) = (pattern.replace(":id", id), if method == "POST" { walnut } else { "" })
+        (path, body) =
+          (pattern.replace(":id", id), if method == "POST" { walnut_listing } else { "" })
         status = anonymous().call(method, path, body).status()
         for session in sessions { expect session.call(method, path, body).status() == status }
       }
@@ -1922,10 +1904,6 @@ test "every route treats dismissed staff as strangers, and the yard's data stays
 }
 
 // ## Badly cracked slabs
-
-fn cracked(length_mm: Int, cracks: Int) -> Slab {
-  slab_of([stretch(0, length_mm, 600)], List.filled(cracks, crack(0, length_mm)))
-}
 
 fn cracked_bid(length_mm: Int, price_cents: Int, max_crack_mm: Int) -> Text {
   json.object()
@@ -1943,7 +1921,7 @@ test "a buyer can accept all the cracks that run side by side, alone or in a gro
   is_grouped = each(false, true)
   with_server(() => {
     (staff, ann) = (log_in("yard"), sign_up("ann"))
-    slab = list_slab(staff, cracked(length_mm, cracks))
+    slab = list_slab(staff, standard_slab(length_mm, List.filled(cracks, crack(0, length_mm))))
     replies = [length_mm * cracks - 1, -1, 10_000_001, length_mm * cracks].map(max_crack_mm => {
       bid = cracked_bid(length_mm, cents, max_crack_mm)
       if is_grouped {
@@ -1982,7 +1960,7 @@ test "in old data, bids keep their limits on cracks, and a relisted slab holds i
 
     bids = ann.get("{open}/bids")
     expect [0, 1].map(i => bids.int_at("bids.{i}.bid.max_crack_mm")) == [20_000, 3600]
-    expect refusal_in(type_in(relisted, staff, 0, plain(3000))) == "409 already_relisted"
+    expect refusal_in(type_in(relisted, staff, 0, standard_slab())) == "409 already_relisted"
     wait(3h)
     expect results_of(ann, open) == ["won", "won"]
   })
@@ -2003,7 +1981,7 @@ test "staff who ask how a slab was sold are told whether it's still to close, or
         staff.get("{slab}/cutting-list"),
         staff.get("{slab}/bills"),
         relist(slab, staff, 0),
-        type_in(slab, staff, 0, plain(3000)),
+        type_in(slab, staff, 0, standard_slab()),
       ] {
         expect refusal_in(reply) == "409 not_closed" and reply.text_at("message") == message
       }
@@ -2240,12 +2218,13 @@ fn set_up_customer(name: Str) -> Customer {
   }
 
   // Another slab closes, so that the buyer has a bill and staff have a leftover to relist.
-  soon = walnut.replace("2027-03-01T12:00:00Z", time.format(Clock.now() + 10s))
+  soon = walnut_listing.replace("2027-03-01T12:00:00Z", time.format(Clock.now() + 10s))
   sold = path_of(staff.post("/slabs", soon))
   _ = bid_on(sold, buyer, 1000, 600, 50_000)
   wait(15s)
   expect staff.post("{path_of(relist(sold, staff, 1004))}/cancel", "").status() == 200
-  expect staff.post("{path_of(type_in(sold, staff, 1004, plain(900)))}/cancel", "").status() == 200
+  expect staff.post("{path_of(type_in(sold, staff, 1004, standard_slab(900)))}/cancel", "").status()
+    == 200
   Customer {
     people: [buyer],
     staff: [staff],

@@ -4,7 +4,9 @@ import ./cutting { cutting_list }
 import ./model {
   Piece, ModelGroup, breaks_no_group, knapsack_best, model_best, model_leftover, pieces_by_hand,
 }
-import ./samples { flawed_slab, plain_bid, plain_slab, tiny_bids, tiny_slab, tiny_groups }
+import ./samples {
+  flawed_slab, knot, plain_bid, plain_slab, standard_slab, tiny_bids, tiny_groups, tiny_slab,
+}
 import ./slab { Flaw, Stretch }
 
 fn offers_of(bids: [Bid]) -> List<Offer> {
@@ -414,21 +416,9 @@ fn plan_for_pairs(slab: Slab, effort: Int) -> Plan {
   plan
 }
 
-fn walnut(length_mm: Int, flaws: List<Flaw>) -> Slab {
-  stretch = Stretch {
-    from_mm: 0,
-    to_mm: length_mm,
-    width_mm: 600,
-    reserve_cents_per_m: 40_000,
-    leftover_cents_per_m: 30_000,
-  }
-
-  Slab { length_mm, kerf_mm: 4, min_leftover_mm: 600, stretches: [stretch], flaws }
-}
-
 test "200 pairs on a 20 m slab earn what the first 60 do by hand" {
   set_time_limit(5m)
-  slab = walnut(20_000, [])
+  slab = standard_slab(20_000)
   plan = plan_for_pairs(slab, each(1, full_effort))
   expect earnings(slab, plan) / 1000 >= 1_723_200
   expect earnings(slab, plan) / 1000 + plan.max_missed_cents >= 1_740_960
@@ -436,7 +426,7 @@ test "200 pairs on a 20 m slab earn what the first 60 do by hand" {
 
 test "200 pairs on a 6 m slab with a knot earn what the first 23 do by hand" {
   set_time_limit(5m)
-  slab = walnut(6000, [Flaw { kind: :knot, from_mm: 3000, to_mm: 3040 }])
+  slab = standard_slab(6000, [knot(3000, 3040)])
   expect earnings(slab, plan_for_pairs(slab, each(1, full_effort))) / 1000 >= 592_480
 }
 
@@ -471,7 +461,7 @@ test "nor does one for up to a thousand bids, with or without groups and a knot"
   set_time_limit(120s)
   for seed in 0..24 {
     (clear, bids) = crowded_auction(seed, shortest_mm: 8)
-    knots: List<Flaw> = [Flaw { kind: :knot, from_mm: 40 + 3 * seed, to_mm: 42 + 3 * seed }]
+    knots: List<Flaw> = [knot(40 + 3 * seed, 42 + 3 * seed)]
     slab = if seed < 12 { clear } else { Slab { ..clear, flaws: knots } }
     expect_as_much_as_by_hand(
       slab,

@@ -5,43 +5,49 @@ import ./group { Kind }
 import ./model { ModelGroup }
 import ./slab { Flaw, Slab, Stretch }
 
+pub fn stretch(
+  from_mm: Int,
+  to_mm: Int,
+  width_mm: Int,
+  reserve_cents_per_m: Int = 40_000,
+  leftover_cents_per_m: Int = 30_000,
+) -> Stretch {
+  Stretch { from_mm, to_mm, width_mm, reserve_cents_per_m, leftover_cents_per_m }
+}
+
+pub fn knot(from_mm: Int, to_mm: Int) -> Flaw { Flaw { kind: :knot, from_mm, to_mm } }
+
+pub fn crack(from_mm: Int, to_mm: Int) -> Flaw { Flaw { kind: :crack, from_mm, to_mm } }
+
+pub fn slab_of(stretches: List<Stretch>, flaws: List<Flaw> = []) -> Slab {
+  length_mm = stretches[stretches.size - 1].to_mm
+  Slab { length_mm, kerf_mm: 4, min_leftover_mm: 600, stretches, flaws }
+}
+
+// The slab that the yard's own examples use, which is 600 mm wide all along.
+pub fn standard_slab(length_mm: Int = 3000, flaws: List<Flaw> = []) -> Slab {
+  slab_of([stretch(0, length_mm, 600)], flaws)
+}
+
 // A flawless slab that's 500 mm wide, with a 4 mm kerf. Its reserve is 10 cents a millimetre, and
 // a leftover of at least 500 mm is worth the same.
 pub fn plain_slab(length_mm: Int) -> Slab {
-  stretch = Stretch {
-    from_mm: 0,
-    to_mm: length_mm,
-    width_mm: 500,
-    reserve_cents_per_m: 10_000,
-    leftover_cents_per_m: 10_000,
-  }
-
-  Slab { length_mm, kerf_mm: 4, min_leftover_mm: 500, stretches: [stretch], flaws: [] }
+  Slab { ..slab_of([stretch(0, length_mm, 500, 10_000, 10_000)]), min_leftover_mm: 500 }
 }
 
 // A slab that's 700 mm wide and then 450, with a knot in the middle and a crack at the far end.
+pub fn walnut() -> Slab {
+  slab_of(
+    [stretch(0, 1800, 700), stretch(1800, 3000, 450, 20_000, 15_000)],
+    [crack(2850, 3000), knot(1500, 1540)],
+  )
+}
+
+// The walnut, with a reserve that isn't a whole number of cents a millimetre.
 pub fn flawed_slab() -> Slab {
-  wide = Stretch {
-    from_mm: 0,
-    to_mm: 1800,
-    width_mm: 700,
-    reserve_cents_per_m: 40_000,
-    leftover_cents_per_m: 30_000,
-  }
-
-  narrow = Stretch {
-    from_mm: 1800,
-    to_mm: 3000,
-    width_mm: 450,
-    reserve_cents_per_m: 20_001,
-    leftover_cents_per_m: 15_000,
-  }
-
-  flaws: List<Flaw> = [
-    Flaw { kind: :crack, from_mm: 2850, to_mm: 3000 },
-    Flaw { kind: :knot, from_mm: 1500, to_mm: 1540 },
-  ]
-  Slab { length_mm: 3000, kerf_mm: 4, min_leftover_mm: 600, stretches: [wide, narrow], flaws }
+  var slab = walnut()
+  slab.stretches[1].reserve_cents_per_m = 20_001
+  slab
 }
 
 // A bid for clear wood of any width.

@@ -7,13 +7,13 @@ import ./samples { plain_bid, plain_slab }
 const early = Moment.epoch()
 const closing_time = Moment.epoch() + 1h
 
-fn walnut() -> Lot {
-  Lot { name: "Walnut", slab: plain_slab(2000), closes_at: closing_time }
+fn open_lot() -> Lot {
+  Lot { name: "Plain", slab: plain_slab(2000), closes_at: closing_time }
 }
 
 fn listed() -> State {
   var state = State {}
-  state.lots.insert("walnut", walnut())
+  state.lots.insert("lot", open_lot())
   for buyer in ["ann", "bo"] { state.standings.insert(buyer, :approved) }
   state
 }
@@ -28,22 +28,22 @@ fn is_allowed(before: State, user_id: Str, now: Moment, make_edit: fn(edit State
 }
 
 test "only staff list a slab, and its terms never change" {
-  expect is_allowed(State {}, "yard", early, state => state.lots.insert("walnut", walnut()))
-  expect not is_allowed(State {}, "ann", early, state => state.lots.insert("walnut", walnut()))
-  expect not is_allowed(listed(), "yard", early, state => state.lots.remove("walnut"))
+  expect is_allowed(State {}, "yard", early, state => state.lots.insert("lot", open_lot()))
+  expect not is_allowed(State {}, "ann", early, state => state.lots.insert("lot", open_lot()))
+  expect not is_allowed(listed(), "yard", early, state => state.lots.remove("lot"))
   for changed in [
-    Lot { ..walnut(), slab: plain_slab(1999) },
-    Lot { ..walnut(), closes_at: early },
+    Lot { ..open_lot(), slab: plain_slab(1999) },
+    Lot { ..open_lot(), closes_at: early },
   ] {
-    expect not is_allowed(listed(), "yard", early, state => state.lots.put("walnut", changed))
+    expect not is_allowed(listed(), "yard", early, state => state.lots.put("lot", changed))
   }
 }
 
 fn add_bid(edit state: State, buyer: Str, owner: Str) {
-  state.bids.insert(("walnut", buyer, "1"), Private(owner, plain_bid(1000, 20_000)))
+  state.bids.insert(("lot", buyer, "1"), Private(owner, plain_bid(1000, 20_000)))
 }
 
-fn remove_bid(edit state: State) { state.bids.remove(("walnut", "ann", "1")) }
+fn remove_bid(edit state: State) { state.bids.remove(("lot", "ann", "1")) }
 
 fn with_bid() -> State {
   var state = listed()
@@ -68,7 +68,7 @@ test "only an approved buyer bids, and anyone withdraws" {
     == (user_id == "cy" and standing is :approved)
 
   add_bid(edit state, user_id, user_id)
-  expect is_allowed(state, user_id, early, next => next.bids.remove(("walnut", user_id, "1")))
+  expect is_allowed(state, user_id, early, next => next.bids.remove(("lot", user_id, "1")))
 }
 
 test "bids don't change after closing" {
@@ -77,7 +77,7 @@ test "bids don't change after closing" {
   expect not is_allowed(listed(), "ann", closing_time, state => add_bid(edit state, "ann", "ann"))
 
   var unlisted = listed()
-  unlisted.lots.remove("walnut")
+  unlisted.lots.remove("lot")
   expect not is_allowed(unlisted, "ann", early, state => add_bid(edit state, "ann", "ann"))
 }
 
@@ -90,7 +90,7 @@ test "a slab's bids are within the limit" {
 }
 
 fn set_status(edit state: State, status: Status) {
-  state.lots.put("walnut", Lot { ..walnut(), status })
+  state.lots.put("lot", Lot { ..open_lot(), status })
 }
 
 fn being_closed() -> State {
@@ -106,7 +106,7 @@ fn anns_offer() -> Offer {
 // Closes the slab, with a cutting list that sells this offer from a slab of this length.
 fn sell(edit state: State, offer: Offer, length_mm: Int = 2000) {
   parts = cutting_list(plain_slab(length_mm), [Sale { offer, from_mm: 0 }]) else panic("it fits")
-  state.outcomes.put("walnut", Private(yard, Outcome { parts, max_missed_cents: 0 }))
+  state.outcomes.put("lot", Private(yard, Outcome { parts, max_missed_cents: 0 }))
   set_status(edit state, :closed)
 }
 
@@ -134,12 +134,12 @@ test "a slab gets one cutting list as it closes, for good" {
     max_missed_cents: 0,
   }
 
-  expect not is_allowed(sold, "yard", closing_time, state => state.outcomes.remove("walnut"))
+  expect not is_allowed(sold, "yard", closing_time, state => state.outcomes.remove("lot"))
   expect not is_allowed(
     sold,
     "yard",
     closing_time,
-    state => state.outcomes.put("walnut", Private(yard, unsold)),
+    state => state.outcomes.put("lot", Private(yard, unsold)),
   )
 }
 
@@ -161,13 +161,13 @@ test "a cutting list suits its slab, and sells only what was bid for" {
 
 test "each piece on a cutting list has to match a bid, and not just the first" {
   var state = being_closed()
-  state.bids.insert(("walnut", "bo", "2"), Private("bo", plain_bid(500, 9000)))
+  state.bids.insert(("lot", "bo", "2"), Private("bo", plain_bid(500, 9000)))
   price_cents = each(9000, 8999)
   bos_offer = Offer { id: "2", buyer_id: "bo", bid: plain_bid(500, price_cents) }
   sales = [Sale { offer: anns_offer(), from_mm: 0 }, Sale { offer: bos_offer, from_mm: 1004 }]
   parts = cutting_list(plain_slab(2000), sales) else panic("they fit")
   was_allowed = is_allowed(state, "", closing_time, next => {
-    next.outcomes.put("walnut", Private(yard, Outcome { parts, max_missed_cents: 0 }))
+    next.outcomes.put("lot", Private(yard, Outcome { parts, max_missed_cents: 0 }))
     set_status(edit next, :closed)
   })
 
@@ -225,7 +225,7 @@ test "a change of standing touches no slab, bid or cutting list" {
     if suspends { state.standings.put("ann", :suspended) }
     match touched {
       "slab" => set_status(edit state, :canceled)
-      "bid" => state.bids.remove(("walnut", "yard", "1"))
+      "bid" => state.bids.remove(("lot", "yard", "1"))
       else => sell(edit state, anns_offer())
     }
   })
@@ -237,7 +237,7 @@ test "a change of standing touches no slab, bid or cutting list" {
 
 fn add_anns_bids(edit state: State, ids: [Str]) {
   for id in ids {
-    state.bids.put(("walnut", "ann", id), Private("ann", plain_bid(500, 9000)))
+    state.bids.put(("lot", "ann", id), Private("ann", plain_bid(500, 9000)))
   }
 }
 
@@ -248,7 +248,7 @@ fn put_group(
   kind: Kind = :all_or_none,
   owner: Str = "ann",
 ) {
-  state.groups.put(("walnut", "ann", id), Private(owner, Group { kind, bid_ids }))
+  state.groups.put(("lot", "ann", id), Private(owner, Group { kind, bid_ids }))
 }
 
 fn add_group(edit state: State, kind: Kind = :all_or_none, owner: Str = "ann") {
@@ -263,8 +263,8 @@ fn with_group(kind: Kind = :all_or_none) -> State {
 }
 
 fn remove_group(edit state: State) {
-  state.groups.remove(("walnut", "ann", "g"))
-  for id in ["1", "2"] { state.bids.remove(("walnut", "ann", id)) }
+  state.groups.remove(("lot", "ann", "g"))
+  for id in ["1", "2"] { state.bids.remove(("lot", "ann", id)) }
 }
 
 test "only its buyer makes or withdraws a group, before closing" {
@@ -290,15 +290,15 @@ test "a group is stored with all of its bids, which are new and in no other" {
 test "a group is withdrawn with all of its bids, and never changes" {
   gone = [each(false, true), each(false, true), each(false, true)]
   was_allowed = is_allowed(with_group(), "ann", early, state => {
-    if gone[0] { state.groups.remove(("walnut", "ann", "g")) }
-    if gone[1] { state.bids.remove(("walnut", "ann", "1")) }
-    if gone[2] { state.bids.remove(("walnut", "ann", "2")) }
+    if gone[0] { state.groups.remove(("lot", "ann", "g")) }
+    if gone[1] { state.bids.remove(("lot", "ann", "1")) }
+    if gone[2] { state.bids.remove(("lot", "ann", "2")) }
   })
 
   expect was_allowed == (gone[0] == gone[1] and gone[1] == gone[2])
   expect not is_allowed(with_group(), "ann", early, state => add_group(edit state, :at_most_one))
   expect not is_allowed(with_group(), "ann", early, state => {
-    state.bids.put(("walnut", "ann", "1"), Private("ann", plain_bid(500, 8000)))
+    state.bids.put(("lot", "ann", "1"), Private("ann", plain_bid(500, 8000)))
   })
 }
 
@@ -313,7 +313,7 @@ test "a cutting list breaks no group" {
 
   parts = cutting_list(plain_slab(2000), sales) else panic("they fit")
   was_allowed = is_allowed(state, "", closing_time, next => {
-    next.outcomes.put("walnut", Private(yard, Outcome { parts, max_missed_cents: 0 }))
+    next.outcomes.put("lot", Private(yard, Outcome { parts, max_missed_cents: 0 }))
     set_status(edit next, :closed)
   })
 
@@ -329,8 +329,8 @@ fn with_leftover() -> State {
   state
 }
 
-fn rest_of_walnut() -> Lot {
-  Lot { ..walnut(), slab: plain_slab(996), source: ("walnut", 1004) }
+fn rest_of_lot() -> Lot {
+  Lot { ..open_lot(), slab: plain_slab(996), source: ("lot", 1004) }
 }
 
 fn may_list(before: State, user_id: Str, lot: Lot) -> Bool {
@@ -339,33 +339,33 @@ fn may_list(before: State, user_id: Str, lot: Lot) -> Bool {
 
 test "only staff relist, and a slab's source never changes" {
   user_id = each("yard", "ann", "")
-  expect may_list(with_leftover(), user_id, rest_of_walnut()) == (user_id == "yard")
+  expect may_list(with_leftover(), user_id, rest_of_lot()) == (user_id == "yard")
 
   var relisted = with_leftover()
-  relisted.lots.insert("rest", rest_of_walnut())
-  unlinked = Lot { ..rest_of_walnut(), source: none }
+  relisted.lots.insert("rest", rest_of_lot())
+  unlinked = Lot { ..rest_of_lot(), source: none }
   expect not is_allowed(relisted, user_id, early, state => state.lots.put("rest", unlinked))
 }
 
 test "a relisted slab is a leftover, as it was measured" {
-  expect not may_list(being_closed(), "yard", rest_of_walnut())
+  expect not may_list(being_closed(), "yard", rest_of_lot())
   for forged in [
-    Lot { ..rest_of_walnut(), slab: plain_slab(997) },
-    Lot { ..rest_of_walnut(), slab: Slab { ..plain_slab(996), kerf_mm: 3 } },
-    Lot { ..rest_of_walnut(), source: ("oak", 1004) },
-    Lot { ..rest_of_walnut(), source: ("walnut", 0), slab: plain_slab(1000) },
+    Lot { ..rest_of_lot(), slab: plain_slab(997) },
+    Lot { ..rest_of_lot(), slab: Slab { ..plain_slab(996), kerf_mm: 3 } },
+    Lot { ..rest_of_lot(), source: ("other", 1004) },
+    Lot { ..rest_of_lot(), source: ("lot", 0), slab: plain_slab(1000) },
   ] {
     expect not may_list(with_leftover(), "yard", forged)
   }
 }
 
 test "a slab that's typed in has any terms, but is no longer than the leftover that it holds" {
-  typed = Lot { ..rest_of_walnut(), is_retyped: true }
+  typed = Lot { ..rest_of_lot(), is_retyped: true }
   length_mm = each(1, 996, 997)
   mended = Lot { ..typed, slab: Slab { ..plain_slab(length_mm), kerf_mm: 3 } }
   expect may_list(with_leftover(), "yard", mended) == (length_mm <= 996)
   expect not may_list(being_closed(), "yard", typed)
-  for source in [("oak", 1004), ("walnut", 0)] {
+  for source in [("other", 1004), ("lot", 0)] {
     expect not may_list(with_leftover(), "yard", Lot { ..typed, source })
   }
 }
@@ -373,7 +373,7 @@ test "a slab that's typed in has any terms, but is no longer than the leftover t
 test "the store takes a second slab for a leftover only if the first was canceled" {
   var state = with_leftover()
   status = each(Status.all)
-  state.lots.insert("rest", Lot { ..rest_of_walnut(), status, is_retyped: each(false, true) })
-  again = Lot { ..rest_of_walnut(), is_retyped: each(false, true) }
+  state.lots.insert("rest", Lot { ..rest_of_lot(), status, is_retyped: each(false, true) })
+  again = Lot { ..rest_of_lot(), is_retyped: each(false, true) }
   expect state.lots.has_conflict("again", again) == (status is not :canceled)
 }
