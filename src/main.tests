@@ -13,7 +13,9 @@ import server/two_worlds
 import ./bid { Bid, max_price_cents }
 import ./group { Kind }
 import ./model { ModelGroup, breaks_no_group, can_all_be_sold, model_best, model_leftover }
-import ./samples { crack, knot, slab_of, standard_slab, stretch, tiny_bid, tiny_bids, tiny_slab }
+import ./samples {
+  crack, knot, slab_of, standard_slab, stretch, tiny_bid, tiny_bids, tiny_slab, walnut,
+}
 import ./slab { Slab, Stretch }
 
 with scenarios
@@ -53,7 +55,8 @@ fn try_to_log_in(name: Str) -> Reply {
   anonymous().post("/login", "name={name}&password={name}+password", :form)
 }
 
-// A scene begins at about 09:00 on the day that this closes.
+// This spells out the API's format, which the other tests leave to `Slab`. A scene begins at about
+// 09:00 on the day that it closes.
 const walnut_listing = """
   \{"name": "Walnut 7", "closes_at": "2027-03-01T12:00:00Z", "slab": \{
     "length_mm": 3000, "kerf_mm": 4, "min_leftover_mm": 600,
@@ -67,17 +70,40 @@ const walnut_listing = """
       \{"kind": "knot", "from_mm": 1500, "to_mm": 1540}]}}
   """
 
-// Returns the new slab's path.
-fn list_walnut(staff: TestClient) -> Text {
-  "/slabs/{staff.post("/slabs", walnut_listing).text_at("id")}"
+// How long a slab is open, however it's listed, unless a test says otherwise.
+const bidding_time = 3h
+
+// Waits until each slab that's open for the usual time has closed.
+fn wait_past_closing() { wait(bidding_time + 1m) }
+
+// What `POST /slabs` and a relisting both begin with.
+fn name_and_date(name: Str, open_for: Duration) -> json.Writer {
+  json.object().put("name", name).put("closes_at", time.format(Clock.now() + open_for))
 }
+
+// A body for `POST /slabs`, which a test may add to.
+fn listing_of(slab: Slab, open_for: Duration = bidding_time) -> json.Writer {
+  name_and_date("Walnut 7", open_for).put("slab", slab)
+}
+
+// Returns the new slab's path, by which the other helpers know it.
+fn list_slab(staff: TestClient, slab: Slab, open_for: Duration = bidding_time) -> Text {
+  path_of(staff.post("/slabs", listing_of(slab, open_for).finish()))
+}
+
+fn path_of(listed: Reply) -> Text { "/slabs/{listed.text_at("id")}" }
+
+fn id_of(slab: Str) -> Str { slab.trim_prefix("/slabs/") }
+
+fn cancel(slab: Str, caller: TestClient) -> Reply { caller.post("{slab}/cancel", "") }
 
 test "staff list a slab, which anyone can see, even after a crash" {
   with_server(() => {
     expect sign_up("ann").post("/slabs", walnut_listing).status() == 403
-    slab = list_walnut(log_in("yard"))
+    slab = path_of(log_in("yard").post("/slabs", walnut_listing))
     kill()
     start([])
+    expect slab_in(anonymous().get(slab)) == walnut()
     expect anonymous().get(slab).int_at("slab.stretches.1.width_mm") == 450
     expect anonymous().get("/slabs").text_at("slabs.0.name") == "Walnut 7"
     expect anonymous().get("/slabs/nothing").status() == 404
@@ -87,7 +113,7 @@ test "staff list a slab, which anyone can see, even after a crash" {
 test "slabs are listed newest first, in pages" {
   with_server(() => {
     staff = log_in("yard")
-    (older, newer) = (list_walnut(staff), list_walnut(staff))
+    (older, newer) = (list_slab(staff, walnut()), list_slab(staff, walnut()))
     first = anonymous().get("/slabs?limit=1")
     second = anonymous().get("/slabs?limit=1&from={first.text_at("next")}")
     expect newer.ends_with(first.text_at("slabs.0.id"))
@@ -135,14 +161,14 @@ fn bid_on(
 
 test "a buyer makes and withdraws bids until closing" {
   with_server(() => {
-    (slab, ann, bo) = (list_walnut(log_in("yard")), sign_up("ann"), sign_up("bo"))
+    (slab, ann, bo) = (list_slab(log_in("yard"), walnut()), sign_up("ann"), sign_up("bo"))
     first = bid_on(slab, ann, 1000, 600, 50_000).text_at("id")
     second = bid_on(slab, ann, 1000, 600, 60_000).text_at("id")
     expect bo.delete("{slab}/bids/{first}").status() == 404
     expect ann.delete("{slab}/bids/{first}").status() == 204
     expect ann.get("{slab}/bids").int_at("bids.size") == 1
 
-    wait(3h)
+    wait_past_closing()
     expect bid_on(slab, ann, 1000, 600, 70_000).text_at("error") == "bidding_ended"
     expect ann.delete("{slab}/bids/{second}").text_at("error") == "bidding_ended"
     expect ann.get("{slab}/bids").int_at("bids.0.bid.price_cents") == 60_000
@@ -151,7 +177,7 @@ test "a buyer makes and withdraws bids until closing" {
 
 test "a bid that can't win is refused, with the reason" {
   with_server(() => {
-    (slab, ann) = (list_walnut(log_in("yard")), sign_up("ann"))
+    (slab, ann) = (list_slab(log_in("yard"), walnut()), sign_up("ann"))
     expect bid_on(slab, ann, 1501, 600, 900_000).text_at("error") == "does_not_fit"
     expect bid_on(slab, ann, 1000, 600, 39_999).text_at("error") == "under_reserve"
     expect bid_on(slab, ann, 1000, 600, 40_000).status() == 201
@@ -162,15 +188,15 @@ test "a bid that can't win is refused, with the reason" {
 
 test "a low bid that comes after closing is told that bidding has ended" {
   with_server(() => {
-    (slab, ann) = (list_walnut(log_in("yard")), sign_up("ann"))
-    wait(3h)
+    (slab, ann) = (list_slab(log_in("yard"), walnut()), sign_up("ann"))
+    wait_past_closing()
     expect bid_on(slab, ann, 1000, 600, 39_999).text_at("error") == "bidding_ended"
   })
 }
 
 test "of two bids that race for a buyer's last place, only one gets it" {
   with_server(() => {
-    (slab, ann) = (list_walnut(log_in("yard")), sign_up("ann"))
+    (slab, ann) = (list_slab(log_in("yard"), walnut()), sign_up("ann"))
     for _ in 0..19 { expect bid_on(slab, ann, 100, 100, 9000).status() == 201 }
     statuses =
       simulate(only: [], () => tasks.map_index(2, _ => bid_on(slab, ann, 100, 100, 9000).status()))
@@ -182,7 +208,7 @@ test "neither another buyer nor staff can tell that Ann has bid" {
   set_time_limit(5m)
   two_worlds.run(with_server, worlds => {
     (staff, ann, bo) = (log_in("yard"), sign_up("ann"), sign_up("bo"))
-    slab = list_walnut(staff)
+    slab = list_slab(staff, walnut())
     _ = bid_on(slab, bo, 1000, 600, 45_000)
     _ = worlds.secretly(
       owner: ann,
@@ -196,7 +222,7 @@ test "neither another buyer nor staff can tell that Ann has bid" {
 
 test "the log doesn't say that Ann has bid, alone or in a group" {
   with_server(() => {
-    slab = list_walnut(log_in("yard"))
+    slab = list_slab(log_in("yard"), walnut())
     (ann, anns_id) = sign_up_with_id("ann")
     since = checkpoint()
     expect bid_on(slab, ann, 1000, 600, 50_000).status() == 201
@@ -210,7 +236,7 @@ test "the log doesn't say that Ann has bid, alone or in a group" {
 
 test "the log doesn't say that someone who isn't approved has tried to bid" {
   with_server(() => {
-    slab = list_walnut(log_in("yard"))
+    slab = list_slab(log_in("yard"), walnut())
     (ann, anns_id) = join("ann")
     since = checkpoint()
     expect is_not_approved(bid_on(slab, ann, 1000, 600, 50_000))
@@ -221,18 +247,17 @@ test "the log doesn't say that someone who isn't approved has tried to bid" {
 
 test "whatever a buyer sends, the log names them only for trying a staff route, and has no bid" {
   with_server(() => {
-    staff = log_in("yard")
-    slab_id = staff.post("/slabs", walnut_listing).text_at("id")
+    slab = list_slab(log_in("yard"), walnut())
     (ann, anns_id) = sign_up_with_id("ann")
     since = checkpoint()
-    placed = bid_on("/slabs/{slab_id}", ann, 1000, 600, 987_654_321)
+    placed = bid_on(slab, ann, 1000, 600, 987_654_321)
     (bid_id, body) = (placed.text_at("id"), placed.json_at("bid"))
 
     // Each is sent before closing and after it, with a good bid and with bad ones.
     for _ in 0..2 {
       for (method, pattern) in served_routes() {
         if not pattern.starts_with("/slabs") { continue }
-        path = pattern.replace(":id", slab_id).replace(":bid_id", bid_id)
+        path = pattern.replace(":id", id_of(slab)).replace(":bid_id", bid_id)
         for width in [":600,", ":9000,", ":0,"] {
           _ = ann.call(
             method,
@@ -242,10 +267,10 @@ test "whatever a buyer sends, the log names them only for trying a staff route, 
         }
       }
 
-      wait(3h)
+      wait_past_closing()
     }
 
-    expect results_of(ann, "/slabs/{slab_id}") == ["won"]
+    expect results_of(ann, slab) == ["won"]
     for secret in [bid_id, "987654321"] { expect since.places_reached(secret) == [] }
     for line in since.log_lines().filter(line => line.contains(anns_id)) {
       expect line.contains("role_too_low") and not line.contains("/bids")
@@ -256,7 +281,7 @@ test "whatever a buyer sends, the log names them only for trying a staff route, 
 test "of buyers who race for a slab's last place, one gets it, and a withdrawal frees it" {
   with_three_bids_per_slab(() => {
     (staff, buyers) = (log_in("yard"), [sign_up("ann"), sign_up("bo"), sign_up("cy")])
-    (slab, other_slab) = (list_walnut(staff), list_walnut(staff))
+    (slab, other_slab) = (list_slab(staff, walnut()), list_slab(staff, walnut()))
     first = bid_on(slab, buyers[0], 100, 100, 9000).text_at("id")
     expect bid_on(slab, buyers[1], 100, 100, 9000).status() == 201
     statuses = simulate(
@@ -276,7 +301,7 @@ test "a full slab doesn't tell who filled it, or what they bid" {
   set_time_limit(5m)
   two_worlds.run(with_three_bids_per_slab, worlds => {
     (staff, ann, bo, cy) = (log_in("yard"), sign_up("ann"), sign_up("bo"), sign_up("cy"))
-    slab = list_walnut(staff)
+    slab = list_slab(staff, walnut())
     for _ in 0..2 { expect bid_on(slab, bo, 800, 400, 30_000).status() == 201 }
     _ = worlds.secretly_either(
       owner: ann,
@@ -301,9 +326,9 @@ test "a full slab doesn't tell who filled it, or what they bid" {
 
 test "a slab closes by itself, even if the server was down at the time, and stays closed" {
   with_server(() => {
-    (slab, ann) = (list_walnut(log_in("yard")), sign_up("ann"))
+    (slab, ann) = (list_slab(log_in("yard"), walnut()), sign_up("ann"))
     _ = bid_on(slab, ann, 1000, 600, 50_000)
-    wait(2h)
+    wait(bidding_time - 1h)
     expect ann.get(slab).text_at("status") == "open"
     kill()
     wait(2h)
@@ -311,7 +336,7 @@ test "a slab closes by itself, even if the server was down at the time, and stay
     wait(1m)
     expect ann.get(slab).text_at("status") == "closed"
 
-    move_clock(-3h)
+    move_clock(-bidding_time)
     expect bid_on(slab, ann, 1000, 600, 70_000).text_at("error") == "bidding_ended"
   })
 }
@@ -319,7 +344,7 @@ test "a slab closes by itself, even if the server was down at the time, and stay
 // Ann wins the wide end and Bo the narrow one. Cy offers the most for one piece, but not enough
 // more to make up for a shorter leftover.
 fn hold_auction(staff: TestClient, ann: TestClient, bo: TestClient, cy: TestClient) -> Text {
-  slab = list_walnut(staff)
+  slab = list_slab(staff, walnut())
   expect bid_on(slab, cy, 1400, 600, 61_234).status() == 201
   expect bid_on(slab, ann, 1000, 600, 50_000).status() == 201
   expect bid_on(slab, bo, 800, 400, 30_000).status() == 201
@@ -342,7 +367,7 @@ test "staff get the cutting list once the slab has closed" {
     (staff, ann) = (log_in("yard"), sign_up("ann"))
     slab = hold_auction(staff, ann, sign_up("bo"), sign_up("cy"))
     expect staff.get("{slab}/cutting-list").text_at("error") == "not_closed"
-    wait(3h)
+    wait_past_closing()
     list = staff.get("{slab}/cutting-list")
     expect parts_of(list) == auction_parts
     expect list.text_at("parts.0.sale.buyer") == "ann"
@@ -358,11 +383,11 @@ test "if the search is cut short, the yard is told how much better other cuts co
   with_server(() => {
     start(["PLANNING_EFFORT={effort}"])
     (staff, ann) = (log_in("yard"), sign_up("ann"))
-    slab = list_walnut(staff)
+    slab = list_slab(staff, walnut())
     expect bid_on(slab, ann, 1300, 400, 67_000).status() == 201
     expect bid_on(slab, ann, 300, 400, 15_000).status() == 201
     expect bid_on(slab, ann, 1200, 600, 52_000).status() == 201
-    wait(3h)
+    wait_past_closing()
 
     // The best is to sell the first two bids, and keep 1242 mm of wide wood between them.
     most_cents = 67_000 + 15_000 + 1242 * 30
@@ -383,7 +408,7 @@ test "if the search is cut short, the yard is told how much better other cuts co
 test "of two buyers' equal bids, the earlier wins" {
   (earlier, later) = each((0, 1), (1, 0))
   with_server(() => {
-    (slab, buyers) = (list_walnut(log_in("yard")), [sign_up("ann"), sign_up("bo")])
+    (slab, buyers) = (list_slab(log_in("yard"), walnut()), [sign_up("ann"), sign_up("bo")])
     _ = bid_on(slab, buyers[earlier], 1400, 600, 90_000)
     if each(false, true) {
       kill()
@@ -392,7 +417,7 @@ test "of two buyers' equal bids, the earlier wins" {
     }
 
     _ = bid_on(slab, buyers[later], 1400, 600, 90_000)
-    wait(5h)
+    wait(bidding_time + 2h)
     expect results_of(buyers[earlier], slab) == ["won"]
     expect results_of(buyers[later], slab) == ["lost"]
   })
@@ -401,8 +426,8 @@ test "of two buyers' equal bids, the earlier wins" {
 test "a slab that nobody bid on is kept whole" {
   with_server(() => {
     staff = log_in("yard")
-    slab = list_walnut(staff)
-    wait(3h)
+    slab = list_slab(staff, walnut())
+    wait_past_closing()
     expect parts_of(staff.get("{slab}/cutting-list")) == ["leftover 0-3000"]
   })
 }
@@ -413,7 +438,7 @@ test "each winner gets one bill for their own pieces, and a loser gets none" {
     both_ends = hold_auction(staff, ann, ann, cy)
     wide_end = hold_auction(staff, ann, sign_up("bo"), cy)
     expect ann.get("/bills").int_at("bills.size") == 0
-    wait(3h)
+    wait_past_closing()
 
     bills = ann.get("/bills")
     expect bills.int_at("bills.size") == 2 and wide_end.ends_with(bills.text_at("bills.0.slab_id"))
@@ -429,25 +454,14 @@ test "each winner gets one bill for their own pieces, and a loser gets none" {
   })
 }
 
-// A slab that's the same all along, but for any flaws. Returns its path.
-fn list_plain(staff: TestClient, flaws: Str = "") -> Text {
-  lot = """
-    \{"name": "Plain", "closes_at": "2027-03-01T12:00:00Z", "slab": \{
-      "length_mm": 3000, "kerf_mm": 4, "min_leftover_mm": 600, "flaws": [{flaws}],
-      "stretches": [\{"from_mm": 0, "to_mm": 3000, "width_mm": 600,
-        "reserve_cents_per_m": 40000, "leftover_cents_per_m": 30000}]}}
-    """
-  "/slabs/{staff.post("/slabs", lot).text_at("id")}"
-}
-
 const cyrillic_ann = "\u{430}nn"
 
 test "sales and bills tell apart two buyers whose names look alike" {
   with_server(() => {
     (staff, ann, twin) = (log_in("yard"), sign_up_with_id("ann"), sign_up_with_id(cyrillic_ann))
-    (slab, winners) = (list_plain(staff), [(ann, 50_000), (twin, 45_000)])
+    (slab, winners) = (list_slab(staff, standard_slab()), [(ann, 50_000), (twin, 45_000)])
     for ((buyer, _), cents) in winners { _ = bid_on(slab, buyer, 1000, 400, cents) }
-    wait(3h)
+    wait_past_closing()
 
     (list, bills) = (staff.get("{slab}/cutting-list"), staff.get("{slab}/bills"))
     for ((buyer, id), cents) in winners {
@@ -470,7 +484,7 @@ test "whatever fails at closing, the slab is sold once" {
   with_server(() => {
     (staff, ann) = (log_in("yard"), sign_up("ann"))
     slab = hold_auction(staff, ann, ann, ann)
-    wait(time_to_closing() - 1s)
+    wait(time_to_closing(slab) - 1s)
     simulate(() => wait(3s))
     expect becomes_true(15m, () => ann.get(slab).text_at("status") == "closed")
     expect parts_of(staff.get("{slab}/cutting-list")) == auction_parts
@@ -479,15 +493,16 @@ test "whatever fails at closing, the slab is sold once" {
   })
 }
 
-fn time_to_closing() -> Duration {
-  (time.parse("2027-03-01T12:00:00Z") else panic("that's a time")) - Clock.now()
+fn time_to_closing(slab: Str) -> Duration {
+  closes_at = time.parse(anonymous().get(slab).text_at("closes_at")) else panic("that's a time")
+  closes_at - Clock.now()
 }
 
 test "a bid or a withdrawal at the last moment counts just if it was accepted" {
   with_server(() => {
-    (slab, ann, bo) = (list_walnut(log_in("yard")), sign_up("ann"), sign_up("bo"))
+    (slab, ann, bo) = (list_slab(log_in("yard"), walnut()), sign_up("ann"), sign_up("bo"))
     bos_bid = bid_on(slab, bo, 800, 400, 30_000).text_at("id")
-    wait(time_to_closing() - each(50ms, 2ms, 1ms, 0ms))
+    wait(time_to_closing(slab) - each(50ms, 2ms, 1ms, 0ms))
     statuses = simulate(only: [], () => tasks.map_index(2, i => {
       if i == 0 {
         bid_on(slab, ann, 1000, 600, 50_000).status()
@@ -506,7 +521,7 @@ test "a losing bid stays sealed after closing" {
   set_time_limit(5m)
   two_worlds.run(with_server, worlds => {
     (staff, ann, bo) = (log_in("yard"), sign_up("ann"), sign_up("bo"))
-    slab = list_walnut(staff)
+    slab = list_slab(staff, walnut())
     _ = bid_on(slab, bo, 1000, 600, 90_000)
     _ = bo.delete("{slab}/bids/{bid_on(slab, bo, 800, 400, 30_000).text_at("id")}")
     _ = worlds.secretly(
@@ -515,37 +530,37 @@ test "a losing bid stays sealed after closing" {
       () => bid_on(slab, ann, 1000, 600, 50_000),
     )
     try_writes(slab, [bo, staff, anonymous()])
-    wait(3h)
-    expect staff.post("{slab}/cancel", "").status() == 409
+    wait_past_closing()
+    expect cancel(slab, staff).status() == 409
     expect [bo, staff, anonymous()].map(outsider => relist(slab, outsider, 1004).status())
       == [403, 201, 401]
 
     // The outsiders' last writes need a slab that's still open, or canceling would go untried.
-    expect staff.post("/slabs", walnut_listing.replace("03-01T12", "03-02T12")).status() == 201
+    _ = list_slab(staff, walnut(), open_for: 24h)
   })
 }
 
 test "staff may cancel a slab until closing, and then nothing is sold" {
   with_server(() => {
     (staff, ann) = (log_in("yard"), sign_up("ann"))
-    (canceled, unsold) = (hold_auction(staff, ann, ann, ann), list_walnut(staff))
-    expect ann.post("{canceled}/cancel", "").status() == 403
-    expect staff.post("{canceled}/cancel", "").text_at("status") == "canceled"
+    (canceled, unsold) = (hold_auction(staff, ann, ann, ann), list_slab(staff, walnut()))
+    expect cancel(canceled, ann).status() == 403
+    expect cancel(canceled, staff).text_at("status") == "canceled"
     expect bid_on(canceled, ann, 1000, 600, 50_000).text_at("error") == "bidding_ended"
-    wait(3h)
+    wait_past_closing()
     expect ann.get(canceled).text_at("status") == "canceled"
     expect ann.get("/bills").int_at("bills.size") == 0
-    expect staff.post("{unsold}/cancel", "").text_at("error") == "bidding_ended"
+    expect cancel(unsold, staff).text_at("error") == "bidding_ended"
   })
 }
 
 test "the log says which slabs staff listed and canceled" {
   with_server(() => {
     (staff, since) = (log_in("yard"), checkpoint())
-    id = staff.post("/slabs", walnut_listing).text_at("id")
-    _ = staff.post("/slabs/{id}/cancel", "")
+    slab = list_slab(staff, walnut())
+    _ = cancel(slab, staff)
     for action in ["listed slab", "canceled slab"] {
-      expect since.log_lines().any(line => line.contains(action) and line.contains(id))
+      expect since.log_lines().any(line => line.contains(action) and line.contains(id_of(slab)))
     }
   })
 }
@@ -554,9 +569,9 @@ test "a buyer is told what became of each bid" {
   with_server(() => {
     (staff, ann) = (log_in("yard"), sign_up("ann"))
     (sold, canceled) = (hold_auction(staff, ann, ann, ann), hold_auction(staff, ann, ann, ann))
-    _ = staff.post("{canceled}/cancel", "")
+    _ = cancel(canceled, staff)
     expect results_of(ann, sold) == ["pending", "pending", "pending"]
-    wait(3h)
+    wait_past_closing()
     expect results_of(ann, sold) == ["lost", "won", "won"]
     expect results_of(ann, canceled) == ["canceled", "canceled", "canceled"]
   })
@@ -570,7 +585,7 @@ fn results_of(buyer: TestClient, slab: Str) -> List<Text> {
 test "a slab closes even if its bids are hard to plan" {
   set_time_limit(120s)
   with_server(() => {
-    (slab, ann) = (list_walnut(log_in("yard")), sign_up("ann"))
+    (slab, ann) = (list_slab(log_in("yard"), walnut()), sign_up("ann"))
     _ = bid_on(slab, ann, 1000, 600, 50_000)
     sliver = `{"length_mm":1,"min_width_mm":1,"max_knots":1,"max_crack_mm":6,"price_cents":50000}`
     for crack_mm in 6..=12 {
@@ -581,7 +596,7 @@ test "a slab closes even if its bids are hard to plan" {
       "{slab}/bids",
       `{"length_mm":6,"min_width_mm":1,"max_knots":2,"max_crack_mm":6,"price_cents":50000}`,
     )
-    wait(3h)
+    wait_past_closing()
     expect results_of(ann, slab) == List.filled(9, "won")
   })
 }
@@ -720,8 +735,8 @@ fn is_not_approved(reply: Reply) -> Bool {
 test "a buyer's bids are refused until staff approve her, and use up no key" {
   with_server(() => {
     (staff, (ann, id)) = (log_in("yard"), join("ann"))
-    (slab, canceled) = (list_plain(staff), list_plain(staff))
-    _ = staff.post("{canceled}/cancel", "")
+    (slab, canceled) = (list_slab(staff, standard_slab()), list_slab(staff, standard_slab()))
+    _ = cancel(canceled, staff)
     with_key = ann.with_header("idempotency-key", "first")
     expect standing_of(ann) == "waiting"
     expect is_not_approved(bid_on(slab, with_key, 1000, 400, 50_000))
@@ -731,7 +746,7 @@ test "a buyer's bids are refused until staff approve her, and use up no key" {
 
     _ = decide(staff, "approve", id)
     expect bid_on(slab, with_key, 1000, 400, 50_000).status() == 201
-    wait(3h)
+    wait_past_closing()
     expect ann.get("/bills").int_at("bills.0.total_cents") == 50_000
   })
 }
@@ -740,7 +755,7 @@ test "only an approved buyer learns that a slab is full" {
   scenarios.run(main, settings: usual_settings + ["MAX_BIDS_PER_SLAB=1"], () => {
     (staff, (waiting, _), (suspended, id)) = (log_in("yard"), join("cy"), join("di"))
     _ = decide(staff, "suspend", id)
-    (full, empty) = (list_plain(staff), list_plain(staff))
+    (full, empty) = (list_slab(staff, standard_slab()), list_slab(staff, standard_slab()))
     expect bid_on(full, sign_up("ann"), 1000, 400, 50_000).status() == 201
     refused = bid_on(full, sign_up("bo"), 1000, 400, 50_000)
     expect refused.status() == 409 and refused.text_at("error") == "slab_full"
@@ -755,7 +770,8 @@ test "only an approved buyer learns that a slab is full" {
 test "suspending a buyer stops only her new bids" {
   with_server(() => {
     (staff, (ann, id)) = (log_in("yard"), sign_up_with_id("ann"))
-    (slab, with_key) = (list_plain(staff), ann.with_header("idempotency-key", "first"))
+    (slab, with_key) =
+      (list_slab(staff, standard_slab()), ann.with_header("idempotency-key", "first"))
     first = bid_on(slab, with_key, 1000, 400, 50_000)
     second = bid_on(slab, ann, 500, 400, 30_000).text_at("id")
     bids = ann.get("{slab}/bids").body
@@ -766,19 +782,18 @@ test "suspending a buyer stops only her new bids" {
     expect repeat.status() == 201 and repeat.body == first.body
     expect ann.delete("{slab}/bids/{second}").status() == 204
 
-    wait(3h)
+    wait_past_closing()
     expect results_of(ann, slab) == ["won"]
     expect ann.get("/bills").int_at("bills.0.total_cents") == 50_000
     _ = decide(staff, "approve", id)
-    other = staff.post("/slabs", walnut_listing.replace("03-01T12", "03-02T12")).text_at("id")
-    expect bid_on("/slabs/{other}", ann, 1000, 400, 50_000).status() == 201
+    expect bid_on(list_slab(staff, walnut()), ann, 1000, 400, 50_000).status() == 201
   })
 }
 
 test "a suspended buyer with no room left is told that she isn't approved" {
   with_server(() => {
     (staff, (ann, id)) = (log_in("yard"), sign_up_with_id("ann"))
-    slab = list_plain(staff)
+    slab = list_slab(staff, standard_slab())
     for _ in 0..20 { _ = bid_on(slab, ann, 100, 400, 9000) }
     expect bid_on(slab, ann, 100, 400, 9000).text_at("error") == "too_many_bids"
     _ = decide(staff, "suspend", id)
@@ -790,7 +805,7 @@ test "bids that race with a change of standing count just if they were accepted"
   (was, action) = each(("approve", "suspend"), ("suspend", "approve"))
   with_server(() => {
     (staff, (ann, id)) = (log_in("yard"), join("ann"))
-    slab = list_plain(staff)
+    slab = list_slab(staff, standard_slab())
     _ = decide(staff, was, id)
     statuses = simulate(only: [], () => tasks.map_index(4, i => match i {
       0 => decide(staff, action, id).status()
@@ -807,7 +822,7 @@ test "staff can't tell that Ann has bid by listing, suspending or approving her"
   set_time_limit(5m)
   two_worlds.run(with_server, worlds => {
     (staff, (ann, id), _) = (log_in("yard"), sign_up_with_id("ann"), sign_up("bo"))
-    slab = list_plain(staff)
+    slab = list_slab(staff, standard_slab())
     _ = worlds.secretly(owner: ann, outsiders: [staff], () => bid_on(slab, ann, 1000, 400, 50_000))
     try_writes(slab, [staff])
     for action in ["suspend", "approve"] {
@@ -822,7 +837,7 @@ test "staff can't tell that Ann has bid by listing, suspending or approving her"
 test "fifty strangers can't shut a real buyer out of a sale" {
   set_time_limit(120s)
   with_server(() => {
-    (slab, ann) = (list_plain(log_in("yard")), sign_up("ann"))
+    (slab, ann) = (list_slab(log_in("yard"), standard_slab()), sign_up("ann"))
     var refused = 0
     for i in 0..50 {
       (stranger, _) = join("stranger{i}")
@@ -833,7 +848,7 @@ test "fifty strangers can't shut a real buyer out of a sale" {
 
     expect bid_on(slab, ann, 3000, 400, 500_000).status() == 201
     expect refused == 1000
-    wait(3h)
+    wait_past_closing()
     expect ann.get("/bills").int_at("bills.0.total_cents") == 500_000
   })
 }
@@ -841,9 +856,9 @@ test "fifty strangers can't shut a real buyer out of a sale" {
 test "staff can't bid in a sale that they could cancel" {
   with_server(() => {
     staff = log_in("yard")
-    slab = list_plain(staff)
+    slab = list_slab(staff, standard_slab())
     expect is_not_approved(bid_on(slab, staff, 1000, 400, 50_000))
-    wait(3h)
+    wait_past_closing()
     expect parts_of(staff.get("{slab}/cutting-list")) == ["leftover 0-3000"]
   })
 }
@@ -879,7 +894,7 @@ test "in data from before standings, a buyer waits, her bids and bills stand, an
     expect parts_of(staff.get("{sold}/cutting-list")).last() == "leftover 1004-3000"
     expect slab_in(relist(sold, staff, 1004)) == slab_in(ann.get(sold)).section(1004, 3000)
 
-    wait(3h)
+    wait_past_closing()
     expect results_of(ann, open) == ["won"]
     expect all_bills(ann).map(bill => bill.total_cents) == [50_000, 45_000]
     expect decide(staff, "approve", anns_id).text_at("standing") == "approved"
@@ -930,8 +945,8 @@ test "whatever came before, a bid is taken just from an approved buyer, and othe
   with_three_bids_per_slab(() => {
     var rng = random.new(seed), bidders = List<Bidder>()
     staff = log_in("yard")
-    (slab, canceled) = (list_plain(staff), list_plain(staff))
-    _ = staff.post("{canceled}/cancel", "")
+    (slab, canceled) = (list_slab(staff, standard_slab()), list_slab(staff, standard_slab()))
+    _ = cancel(canceled, staff)
     bidders.push(Bidder { client: staff, id: staff.get("/me").text_at("id"), standing: "staff" })
     for name in ["ann", "bo", "cy"] {
       (client, id) = join(name)
@@ -990,7 +1005,7 @@ fn refusal_in(reply: Reply) -> Text { "{reply.status()} {reply.text_at("error")}
 test "the reply to a group shows its bids as a lone bid's would, in the order sent" {
   kind = each("all_or_none", "at_most_one")
   with_server(() => {
-    (slab, ann) = (list_plain(log_in("yard")), sign_up("ann"))
+    (slab, ann) = (list_slab(log_in("yard"), standard_slab()), sign_up("ann"))
     lone = bid_on(slab, ann, 900, 400, 50_000)
     reply = group_on(slab, ann, kind, [(900, 50_000), (900, 50_000)])
     ids = [lone.text_at("id"), reply.text_at("bids.0.id"), reply.text_at("bids.1.id")]
@@ -1003,16 +1018,16 @@ test "the reply to a group shows its bids as a lone bid's would, in the order se
 test "all or none is refused just if the pieces can't be sold together, in any order" {
   with_server(() => {
     (staff, ann) = (log_in("yard"), sign_up("ann"))
-    (slab, too_long) = (list_plain(staff), [(1498, 60_000), (1499, 60_000)])
+    (slab, too_long) = (list_slab(staff, standard_slab()), [(1498, 60_000), (1499, 60_000)])
     expect group_on(slab, ann, "all_or_none", [(1498, 60_000), (1498, 60_000)]).status() == 201
     expect refusal_in(group_on(slab, ann, "all_or_none", too_long)) == "422 does_not_fit_together"
     expect group_on(slab, ann, "at_most_one", too_long).status() == 201
 
-    knotty = list_plain(staff, flaws: `{"kind": "knot", "from_mm": 1000, "to_mm": 1040}`)
+    knotty = list_slab(staff, standard_slab(flaws: [knot(1000, 1040)]))
     expect refusal_in(group_on(knotty, ann, "all_or_none", [(1200, 60_000), (1200, 60_000)]))
       == "422 does_not_fit_together"
     expect group_on(knotty, ann, "all_or_none", [(1900, 90_000), (1000, 50_000)]).status() == 201
-    wait(3h)
+    wait_past_closing()
     expect results_of(ann, knotty) == ["won", "won"]
   })
 }
@@ -1022,8 +1037,8 @@ test "a group is refused as a lone bid is, for its first bad bid, and leaves not
   with_server(() => {
     (staff, (cy, _)) = (log_in("yard"), join("cy"))
     ann = sign_up("ann").with_header("idempotency-key", "first")
-    (slab, canceled) = (list_plain(staff), list_plain(staff))
-    _ = staff.post("{canceled}/cancel", "")
+    (slab, canceled) = (list_slab(staff, standard_slab()), list_slab(staff, standard_slab()))
+    _ = cancel(canceled, staff)
     (pieces, before) = ([(1000, 90_000), (1000, 39_999), (3001, 200_000)], stored_rows())
 
     low = group_on(slab, ann, kind, pieces)
@@ -1052,7 +1067,7 @@ test "a group is refused as a lone bid is, for its first bad bid, and leaves not
 
 test "each bid of a group counts toward its buyer's twenty" {
   with_server(() => {
-    (slab, ann) = (list_plain(log_in("yard")), sign_up("ann"))
+    (slab, ann) = (list_slab(log_in("yard"), standard_slab()), sign_up("ann"))
     for _ in 0..17 { _ = bid_on(slab, ann, 100, 400, 9000) }
     expect refusal_in(group_on(slab, ann, "all_or_none", List.filled(4, (900, 50_000))))
       == "422 does_not_fit_together"
@@ -1066,7 +1081,7 @@ test "each bid of a group counts toward its buyer's twenty" {
 
 test "each bid of a group counts toward the slab's limit" {
   with_three_bids_per_slab(() => {
-    (slab, ann, bo) = (list_plain(log_in("yard")), sign_up("ann"), sign_up("bo"))
+    (slab, ann, bo) = (list_slab(log_in("yard"), standard_slab()), sign_up("ann"), sign_up("bo"))
     for _ in 0..2 { _ = bid_on(slab, bo, 100, 400, 9000) }
     expect refusal_in(group_on(slab, ann, "at_most_one", [(100, 9000), (100, 9000)]))
       == "409 slab_full"
@@ -1076,7 +1091,8 @@ test "each bid of a group counts toward the slab's limit" {
 
 test "of groups that race for a slab's last places, one gets them" {
   with_three_bids_per_slab(() => {
-    (slab, buyers) = (list_plain(log_in("yard")), [sign_up("ann"), sign_up("bo"), sign_up("cy")])
+    (slab, buyers) =
+      (list_slab(log_in("yard"), standard_slab()), [sign_up("ann"), sign_up("bo"), sign_up("cy")])
     statuses = simulate(only: [], () => tasks.map_index(3, i => {
       group_on(slab, buyers[i], "all_or_none", [(100, 9000), (100, 9000)]).status()
     }))
@@ -1092,7 +1108,7 @@ test "a group is safe to repeat, outlasts a crash, and its bids can't be withdra
   kind = each("all_or_none", "at_most_one")
   with_server(() => {
     (staff, ann, bo) = (log_in("yard"), sign_up("ann"), sign_up("bo"))
-    (slab, pieces) = (list_plain(staff), [(500, 30_000), (600, 40_000)])
+    (slab, pieces) = (list_slab(staff, standard_slab()), [(500, 30_000), (600, 40_000)])
     with_key = ann.with_header("idempotency-key", "first")
     first = group_on(slab, with_key, kind, pieces)
     expect group_on(slab, with_key, kind, pieces).body == first.body
@@ -1111,7 +1127,7 @@ test "a group is safe to repeat, outlasts a crash, and its bids can't be withdra
     }
 
     expect ann.delete("{slab}/bids/{lone.text_at("id")}").status() == 204
-    wait(3h)
+    wait_past_closing()
     expect refusal_in(ann.delete("{slab}/bids/{first.text_at("bids.0.id")}")) == "409 bidding_ended"
     expect group_on(slab, with_key, kind, pieces).body == first.body
   })
@@ -1123,13 +1139,17 @@ test "only its buyer withdraws a group, even if she's suspended, and only until 
   kind = each("all_or_none", "at_most_one")
   with_server(() => {
     (staff, (ann, id), bo) = (log_in("yard"), sign_up_with_id("ann"), sign_up("bo"))
-    slabs = [list_plain(staff), list_plain(staff), list_plain(staff)]
+    slabs = [
+      list_slab(staff, standard_slab()),
+      list_slab(staff, standard_slab()),
+      list_slab(staff, standard_slab()),
+    ]
     (with_key, pieces) =
       (ann.with_header("idempotency-key", "first"), [(500, 30_000), (600, 40_000)])
     first = group_on(slabs[0], with_key, kind, pieces)
     early = group_path(slabs[0], first)
     late = slabs[1..].map(slab => group_path(slab, group_on(slab, ann, kind, pieces)))
-    _ = staff.post("{slabs[1]}/cancel", "")
+    _ = cancel(slabs[1], staff)
     expect bo.delete(early).status() == 404 and staff.delete(early).status() == 404
     expect ann.delete(early.replace("/groups/", "/bids/")).status() == 404
     expect ann.delete("{slabs[0]}/groups/{first.text_at("bids.0.id")}").status() == 404
@@ -1144,7 +1164,7 @@ test "only its buyer withdraws a group, even if she's suspended, and only until 
 
     expect results_of(ann, slabs[0]).is_empty() and ann.delete(early).status() == 404
 
-    wait(3h)
+    wait_past_closing()
     for path in late {
       expect refusal_in(ann.delete(path)) == "409 bidding_ended" and bo.delete(path).status() == 404
     }
@@ -1154,7 +1174,7 @@ test "only its buyer withdraws a group, even if she's suspended, and only until 
 test "whatever fails, a group is stored whole and withdrawn whole" {
   set_time_limit(5m)
   with_server(() => {
-    (slab, ann) = (list_plain(log_in("yard")), sign_up("ann"))
+    (slab, ann) = (list_slab(log_in("yard"), standard_slab()), sign_up("ann"))
     old_group = group_path(slab, group_on(slab, ann, "all_or_none", List.filled(2, (500, 30_000))))
     ends = simulate(() => tasks.map_index(2, i => {
       if i == 0 {
@@ -1164,7 +1184,7 @@ test "whatever fails, a group is stored whole and withdrawn whole" {
       }
     }))
 
-    wait(3h)
+    wait_past_closing()
     expect becomes_true(15m, () => ann.get(slab).text_at("status") == "closed")
     results = results_of(ann, slab)
     expect results.size is 0 | 2 | 3 | 5 and results.all(result => result == "won")
@@ -1175,10 +1195,10 @@ test "whatever fails, a group is stored whole and withdrawn whole" {
 
 test "a group or its withdrawal at the last moment counts whole, just if it was accepted" {
   with_server(() => {
-    (slab, ann, bo) = (list_plain(log_in("yard")), sign_up("ann"), sign_up("bo"))
+    (slab, ann, bo) = (list_slab(log_in("yard"), standard_slab()), sign_up("ann"), sign_up("bo"))
     pieces = [(500, 30_000), (600, 40_000)]
     bos_group = group_path(slab, group_on(slab, bo, "all_or_none", pieces))
-    wait(time_to_closing() - each(50ms, 2ms, 1ms, 0ms))
+    wait(time_to_closing(slab) - each(50ms, 2ms, 1ms, 0ms))
     statuses = simulate(only: [], () => tasks.map_index(2, i => {
       if i == 0 {
         group_on(slab, ann, "all_or_none", pieces).status()
@@ -1195,7 +1215,7 @@ test "a group or its withdrawal at the last moment counts whole, just if it was 
 
 test "a grouped bid's id has no count of the others, and sorts between earlier and later bids" {
   with_server(() => {
-    (slab, ann) = (list_plain(log_in("yard")), sign_up("ann"))
+    (slab, ann) = (list_slab(log_in("yard"), standard_slab()), sign_up("ann"))
 
     // While the clock is behind, the store's ids are as close together as they can be.
     move_clock(-1h)
@@ -1228,7 +1248,7 @@ test "nobody else can tell that Ann has a group, before closing or after it has 
   (kind, has_closed) = (each("all_or_none", "at_most_one"), each(false, true))
   two_worlds.run(with_server, worlds => {
     (staff, ann, bo) = (log_in("yard"), sign_up("ann"), sign_up("bo"))
-    slab = list_plain(staff)
+    slab = list_slab(staff, standard_slab())
     _ = bid_on(slab, bo, 3000, 400, 500_000)
     _ = bo.delete("{slab}/bids/{bid_on(slab, bo, 800, 400, 40_000).text_at("id")}")
     _ = worlds.secretly(
@@ -1239,9 +1259,9 @@ test "nobody else can tell that Ann has a group, before closing or after it has 
 
     try_writes(slab, [bo, staff, anonymous()])
     if has_closed {
-      wait(3h)
-      expect staff.post("{slab}/cancel", "").status() == 409
-      expect staff.post("/slabs", walnut_listing.replace("03-01T12", "03-02T12")).status() == 201
+      wait_past_closing()
+      expect cancel(slab, staff).status() == 409
+      _ = list_slab(staff, walnut(), open_for: 24h)
     }
   })
 }
@@ -1250,7 +1270,7 @@ test "a slab with no room for a group doesn't tell whose bids it has, or how the
   set_time_limit(5m)
   two_worlds.run(with_three_bids_per_slab, worlds => {
     (staff, ann, bo, cy) = (log_in("yard"), sign_up("ann"), sign_up("bo"), sign_up("cy"))
-    slab = list_plain(staff)
+    slab = list_slab(staff, standard_slab())
     _ = bo.delete("{slab}/bids/{bid_on(slab, bo, 800, 400, 40_000).text_at("id")}")
     _ = worlds.secretly_either(
       owner: ann,
@@ -1331,10 +1351,10 @@ test "the yard's earnings settle each group, and a search that's cut short break
   with_server(() => {
     start(["PLANNING_EFFORT={effort}"])
     (staff, ann, rivals) = (log_in("yard"), sign_up("ann"), [sign_up("bo"), sign_up("cy")])
-    slab = list_plain(staff)
+    slab = list_slab(staff, standard_slab())
     made = group_on(slab, ann, sale.kind, sale.pieces)
     for i, (length_mm, cents) in sale.rivals { _ = bid_on(slab, rivals[i], length_mm, 400, cents) }
-    wait(3h)
+    wait_past_closing()
 
     (list, anns_results) = (staff.get("{slab}/cutting-list"), results_of(ann, slab))
     won = anns_results.count(result => result == "won")
@@ -1368,28 +1388,16 @@ test "the yard's earnings settle each group, and a search that's cut short break
 
 fn slab_in(reply: Reply) -> Slab { json.decode<Slab>(reply.json_at("slab")) }
 
-fn path_of(listed: Reply) -> Text { "/slabs/{listed.text_at("id")}" }
-
 fn count_slabs() -> Int { anonymous().get("/slabs").int_at("slabs.size") }
-
-// The slab is open for an hour, as a relisted one is. Returns its path.
-fn list_slab(staff: TestClient, slab: Slab) -> Text {
-  lot = json.object().put("name", "Walnut 7").put("closes_at", time.format(Clock.now() + 1h))
-  path_of(staff.post("/slabs", lot.put("slab", slab).finish()))
-}
 
 fn relist(
   slab: Str,
   caller: TestClient,
   from_mm: Int,
   name: Str = "Walnut 7, rest",
-  open_for: Duration = 1h,
+  open_for: Duration = bidding_time,
 ) -> Reply {
-  body = json.object()
-    .put("from_mm", from_mm)
-    .put("name", name)
-    .put("closes_at", time.format(Clock.now() + open_for))
-  caller.post("{slab}/relist", body.finish())
+  caller.post("{slab}/relist", name_and_date(name, open_for).put("from_mm", from_mm).finish())
 }
 
 const wide_piece = Bid {
@@ -1416,7 +1424,7 @@ test "a leftover is relisted as a new slab, which outlasts a crash" {
   with_server(() => {
     (staff, ann) = (log_in("yard"), sign_up("ann"))
     slab = offer_tapered(staff, ann)
-    wait(2h)
+    wait_past_closing()
     (list, since) = (staff.get("{slab}/cutting-list"), checkpoint())
     expect parts_of(list) == ["piece 0-1000", "cut 1000-1004", "leftover 1004-3000"]
 
@@ -1445,13 +1453,13 @@ test "a relisted slab is sold like any other, and its own leftover is relisted" 
   with_server(() => {
     (staff, bo) = (log_in("yard"), sign_up("bo"))
     slab = offer_tapered(staff, sign_up("ann"))
-    wait(2h)
+    wait_past_closing()
     rest = path_of(relist(slab, staff, 1004))
     expect refusal_in(bid_on(rest, bo, 700, 600, 90_000)) == "422 does_not_fit"
     expect refusal_in(bid_on(rest, bo, 1200, 450, 23_999)) == "422 under_reserve"
     expect bid_on(rest, bo, 1200, 450, 30_000).status() == 201
 
-    wait(2h)
+    wait_past_closing()
     expect parts_of(staff.get("{rest}/cutting-list"))
       == ["leftover 0-792", "cut 792-796", "piece 796-1996"]
     expect all_bills(bo).map(bill => "/slabs/{bill.slab_id} {bill.total_cents}") == ["{rest} 30000"]
@@ -1472,7 +1480,7 @@ test "each of a slab's leftovers is relisted, with what's left of its knots" {
     )
 
     _ = ann.post("{slab}/bids", json.encode(Bid { ..wide_piece, max_crack_mm: 0 }))
-    wait(2h)
+    wait_past_closing()
     expect slab_in(relist(slab, staff, 0)) == slab_of([stretch(0, 996, 500)])
     far_end = relist(slab, staff, 2004)
     expect slab_in(far_end) == slab_of([stretch(0, 996, 500)], [knot(0, 26)])
@@ -1497,7 +1505,7 @@ test "the largest slab is relisted whole if it sold nothing" {
       ),
     )
 
-    wait(2h)
+    wait_past_closing()
     expect relist(slab, staff, 0).json_at("slab") == staff.get(slab).json_at("slab")
   })
 }
@@ -1508,7 +1516,7 @@ test "a piece, a cut, scrap or a place off the slab can't be relisted" {
     slab = list_slab(staff, slab_of([stretch(0, 2600, 700), stretch(2600, 3000, 500)]))
     stub = list_slab(staff, slab_of([stretch(0, 599, 700)]))
     _ = bid_on(slab, ann, 2600, 700, 120_000)
-    wait(2h)
+    wait_past_closing()
     expect parts_of(staff.get("{slab}/cutting-list"))
       == ["piece 0-2600", "cut 2600-2604", "scrap 2604-3000"]
     for from_mm in [0, 2600, 2604, 3000, -1, 20_001, Int.max_value()] {
@@ -1522,11 +1530,11 @@ test "a piece, a cut, scrap or a place off the slab can't be relisted" {
 test "only staff relist, and only from a closed slab, and a refusal lists nothing" {
   with_server(() => {
     (staff, ann) = (log_in("yard"), sign_up("ann"))
-    (slab, canceled) = (offer_tapered(staff, ann), list_plain(staff))
-    _ = staff.post("{canceled}/cancel", "")
+    (slab, canceled) = (offer_tapered(staff, ann), list_slab(staff, standard_slab()))
+    _ = cancel(canceled, staff)
     expect refusal_in(relist(slab, staff, 1004)) == "409 not_closed"
 
-    wait(3h)
+    wait_past_closing()
     expect relist(slab, ann, 1004).status() == 403
     expect relist(slab, anonymous(), 1004).status() == 401
     expect relist(slab, staff, 1004, name: " ").status() == 400
@@ -1544,16 +1552,16 @@ test "a leftover is relisted again only if its slab was canceled" {
   with_server(() => {
     (staff, ann) = (log_in("yard"), sign_up("ann"))
     slab = offer_tapered(staff, ann)
-    wait(2h)
+    wait_past_closing()
     mistake = path_of(relist(slab, staff, 1004))
     start([])
     expect refusal_in(relist(slab, staff, 1004)) == "409 already_relisted"
-    expect staff.post("{mistake}/cancel", "").status() == 200
+    expect cancel(mistake, staff).status() == 200
     expect refusal_in(relist(mistake, staff, 0)) == "409 not_closed"
 
     rest = path_of(relist(slab, staff, 1004))
     if each(false, true) { expect bid_on(rest, ann, 1200, 450, 30_000).status() == 201 }
-    wait(2h)
+    wait_past_closing()
     expect refusal_in(relist(slab, staff, 1004)) == "409 already_relisted"
     expect relist(rest, staff, 0).status() == 201 and count_slabs() == 4
   })
@@ -1563,7 +1571,7 @@ test "of requests that race for one leftover, only one relists it" {
   with_server(() => {
     staff = log_in("yard")
     slab = offer_tapered(staff, sign_up("ann"))
-    wait(2h)
+    wait_past_closing()
     replies = simulate(only: [], () => tasks.map_index(3, _ => relist(slab, staff, 1004)))
     expect replies.filter(reply => reply.status() != 201).map(refusal_in)
       == ["409 already_relisted", "409 already_relisted"]
@@ -1576,7 +1584,7 @@ test "whatever fails, a relisting that's repeated by its key lists one slab" {
   with_server(() => {
     staff = log_in("yard")
     slab = offer_tapered(staff, sign_up("ann"))
-    wait(2h)
+    wait_past_closing()
     sender = staff.with_header("idempotency-key", "rest")
     body = `{"from_mm": 1004, "name": "Rest", "closes_at": "2027-03-08T12:00:00Z"}`
     first = simulate(() => sender.post("{slab}/relist", body))
@@ -1626,10 +1634,10 @@ test "however often staff relist and cancel, no wood is sold twice or measured w
           _ = ann.post("{offcut.path}/bids", json.encode(tiny_bid(edit rng)))
         }
 
-        if offcuts.size > 1 and rng.below(4) == 0 { _ = staff.post("{offcut.path}/cancel", "") }
+        if offcuts.size > 1 and rng.below(4) == 0 { _ = cancel(offcut.path, staff) }
       }
 
-      wait(2h)
+      wait_past_closing()
       var times_sold = List.filled(whole.length_mm, 0)
       open = offcuts.flat_map(offcut => relist_parts(staff, offcut, edit times_sold))
       expect times_sold.all(times => times <= 1)
@@ -1646,30 +1654,25 @@ fn type_in(
   caller: TestClient,
   from_mm: Int,
   slab: Slab,
-  open_for: Duration = 1h,
+  open_for: Duration = bidding_time,
 ) -> Reply {
-  leftover = json.object().put("slab_id", source.trim_prefix("/slabs/")).put("from_mm", from_mm)
-  body = json.object()
-    .put("name", "Walnut 7, typed")
-    .put("closes_at", time.format(Clock.now() + open_for))
-    .put("slab", slab)
-    .object("leftover", leftover)
-  caller.post("/slabs", body.finish())
+  leftover = json.object().put("slab_id", id_of(source)).put("from_mm", from_mm)
+  caller.post("/slabs", listing_of(slab, open_for).object("leftover", leftover).finish())
 }
 
 test "a leftover that's typed in again has its new terms, and can't be listed a second time" {
   with_server(() => {
     (staff, ann) = (log_in("yard"), sign_up("ann"))
     slab = list_slab(staff, standard_slab())
-    wait(2h)
-    expect staff.post("{path_of(relist(slab, staff, 0))}/cancel", "").status() == 200
+    wait_past_closing()
+    expect cancel(path_of(relist(slab, staff, 0)), staff).status() == 200
 
     mended = slab_of([stretch(0, 1000, 700, 32_000), stretch(1000, 2990, 600, 32_000)])
     since = checkpoint()
     typed = type_in(slab, staff, 0, mended)
     expect typed.status() == 201 and slab_in(typed) == mended and not typed.contains("slab_id")
     expect since.log_lines().any(line => {
-      line.contains(typed.text_at("id")) and line.contains(slab.trim_prefix("/slabs/"))
+      line.contains(typed.text_at("id")) and line.contains(id_of(slab))
     })
 
     for _ in 0..2 {
@@ -1682,7 +1685,7 @@ test "a leftover that's typed in again has its new terms, and can't be listed a 
     rest = path_of(typed)
     expect anonymous().get(rest).body == typed.body
     expect bid_on(rest, ann, 1000, 700, 35_000).status() == 201
-    wait(2h)
+    wait_past_closing()
     expect parts_of(staff.get("{rest}/cutting-list"))
       == ["piece 0-1000", "cut 1000-1004", "leftover 1004-2990"]
     expect slab_in(relist(rest, staff, 1004)) == slab_of([stretch(0, 1986, 600, 32_000)])
@@ -1696,12 +1699,12 @@ test "a typed leftover is refused as a relisting is, and last for being too long
     expect refusal_in(type_in(slab, staff, 0, standard_slab())) == "409 not_closed"
     expect refusal_in(type_in(slab, staff, 1, too_long)) == "409 not_closed"
 
-    wait(2h)
+    wait_past_closing()
     before = stored_rows()
     expect type_in(slab, anonymous(), 0, too_long).status() == 401
     expect type_in(slab, ann, 0, too_long).status() == 403
     for leftover in [`{"slab_id": "nothing"}`, `{"from_mm": 0}`, `{}`] {
-      body = walnut_listing.replace(`"slab":`, "\"leftover\": {leftover}, \"slab\":")
+      body = listing_of(walnut()).raw("leftover", leftover).finish()
       expect staff.post("/slabs", body).status() == 400
     }
 
@@ -1715,7 +1718,7 @@ test "a typed leftover is refused as a relisting is, and last for being too long
     expect stored_rows() == before and count_slabs() == 1
 
     typed = type_in(slab, staff, 0, standard_slab())
-    expect typed.status() == 201 and staff.post("{path_of(typed)}/cancel", "").status() == 200
+    expect typed.status() == 201 and cancel(path_of(typed), staff).status() == 200
     expect relist(slab, staff, 0).status() == 201
     expect refusal_in(type_in(slab, staff, 0, too_long)) == "409 already_relisted"
   })
@@ -1726,7 +1729,7 @@ test "of relistings and typed slabs that race for one leftover, only one gets it
   with_server(() => {
     staff = log_in("yard")
     slab = list_slab(staff, standard_slab())
-    wait(2h)
+    wait_past_closing()
     replies = simulate(only: [], () => tasks.map_index(8, i => {
       if i % 2 == 0 { type_in(slab, staff, 0, standard_slab(2990)) } else { relist(slab, staff, 0) }
     }))
@@ -1769,9 +1772,7 @@ fn try_listing(
   } else {
     expect slab_in(reply).length_mm == length_mm and (not is_typed or slab_in(reply) == terms)
     is_canceled = rng.below(3) == 0
-    if is_canceled {
-      expect staff.post("{path_of(reply)}/cancel", "").status() == 200
-    }
+    if is_canceled { expect cancel(path_of(reply), staff).status() == 200 }
 
     listed = Offcut { path: path_of(reply), offset_mm: offcut.offset_mm + part.from_mm }
     listings.push(Listing { offcut: listed, source, is_canceled })
@@ -1796,7 +1797,7 @@ test "whether it's relisted or typed in, one slab holds a leftover, and no wood 
         }
       }
 
-      wait(2h)
+      wait_past_closing()
       closed_count = listings.size
       var times_sold = List.filled(whole.length_mm, 0)
       for Listing { offcut, .. } in listings.filter(listing => not listing.is_canceled) {
@@ -1825,12 +1826,12 @@ fn staff_settings(name: Str) -> List<Text> {
 test "dismissed staff are shut out for good, and their slabs and approvals stand" {
   with_server(() => {
     (yard, ann) = (log_in("yard"), sign_up("ann"))
-    (yards_id, slab) = (yard.get("/me").text_at("id"), list_plain(yard))
+    (yards_id, slab) = (yard.get("/me").text_at("id"), list_slab(yard, standard_slab()))
     expect bid_on(slab, ann, 1000, 400, 50_000).status() == 201
 
     since = checkpoint()
     start(["DISMISS_STAFF=yard"] + staff_settings("office"))
-    expect yard.get("/me").status() == 401 and yard.post("{slab}/cancel", "").status() == 401
+    expect yard.get("/me").status() == 401 and cancel(slab, yard).status() == 401
     expect since.log_lines().any(line => line.contains("dismissed") and line.contains(yards_id))
     expect refusal_in(try_to_log_in("yard")) == "403 shut_out"
     office = log_in("office")
@@ -1846,7 +1847,7 @@ test "dismissed staff are shut out for good, and their slabs and approvals stand
     expect refusal_in(try_to_log_in("yard")) == "403 shut_out"
     expect anonymous().post("/join", "name=yard&password=a+new+password", :form).status() == 409
 
-    wait(3h)
+    wait_past_closing()
     expect results_of(ann, slab) == ["won"]
     expect ann.get("/bills").int_at("bills.0.total_cents") == 50_000
     expect office.get("{slab}/bills").int_at("bills.0.total_cents") == 50_000
@@ -1880,8 +1881,9 @@ test "every route treats dismissed staff as strangers, and the yard's data stays
     (ann, anns_id) = sign_up_with_id("ann")
     sessions = [log_in("yard"), log_in("yard").with_header("idempotency-key", "first")]
     sold = offer_tapered(sessions[0], ann)
-    wait(2h)
-    open = list_walnut(sessions[1])
+    wait_past_closing()
+    listing = listing_of(walnut()).finish()
+    open = path_of(sessions[1].post("/slabs", listing))
     expect group_on(open, ann, "all_or_none", [(500, 30_000), (600, 40_000)]).status() == 201
     (before, bills) = (yard_data(), ann.get("/bills").body)
 
@@ -1891,9 +1893,8 @@ test "every route treats dismissed staff as strangers, and the yard's data stays
 
     // The second session's `POST /slabs` repeats one that was accepted.
     for (method, pattern) in served_routes() {
-      for id in [anns_id[..], sold.trim_prefix("/slabs/"), open.trim_prefix("/slabs/")] {
-        (path, body) =
-          (pattern.replace(":id", id), if method == "POST" { walnut_listing } else { "" })
+      for id in [anns_id[..], id_of(sold), id_of(open)] {
+        (path, body) = (pattern.replace(":id", id), if method == "POST" { listing[..] } else { "" })
         status = anonymous().call(method, path, body).status()
         for session in sessions { expect session.call(method, path, body).status() == status }
       }
@@ -1935,7 +1936,7 @@ test "a buyer can accept all the cracks that run side by side, alone or in a gro
     expect replies[0].text_at("error") == "does_not_fit"
     kill()
     start([])
-    wait(2h)
+    wait_past_closing()
     expect all_bills(ann).map(bill => bill.total_cents) == [cents]
   })
 }
@@ -1961,7 +1962,7 @@ test "in old data, bids keep their limits on cracks, and a relisted slab holds i
     bids = ann.get("{open}/bids")
     expect [0, 1].map(i => bids.int_at("bids.{i}.bid.max_crack_mm")) == [20_000, 3600]
     expect refusal_in(type_in(relisted, staff, 0, standard_slab())) == "409 already_relisted"
-    wait(3h)
+    wait_past_closing()
     expect results_of(ann, open) == ["won", "won"]
   })
 }
@@ -1971,8 +1972,8 @@ test "in old data, bids keep their limits on cracks, and a relisted slab holds i
 test "staff who ask how a slab was sold are told whether it's still to close, or was canceled" {
   with_server(() => {
     staff = log_in("yard")
-    (open, canceled) = (list_plain(staff), list_plain(staff))
-    _ = staff.post("{canceled}/cancel", "")
+    (open, canceled) = (list_slab(staff, standard_slab()), list_slab(staff, standard_slab()))
+    _ = cancel(canceled, staff)
     for (slab, message) in [
       (open, "This slab hasn't closed."),
       (canceled, "This slab was canceled."),
@@ -1993,8 +1994,8 @@ test "no route makes a canceled slab sound as if it will close, before or after 
   with_server(() => {
     (staff, ann) = (log_in("yard"), sign_up("ann"))
     slab = hold_auction(staff, ann, ann, ann)
-    _ = staff.post("{slab}/cancel", "")
-    wait(each(1h, 4h))
+    _ = cancel(slab, staff)
+    wait(bidding_time + each(-2h, 1h))
     relisting = `{"from_mm": 0, "name": "Rest", "closes_at": "2027-03-08T12:00:00Z"}`
     for (method, pattern) in served_routes() {
       if pattern == "/logout" { continue }
@@ -2020,7 +2021,7 @@ test "no route makes a canceled slab sound as if it will close, before or after 
 const buyer_names: List<Text> = ["ann", cyrillic_ann, "\u{251}nn"]
 
 data SentBid { id: Text, buyer: Int, bid: Bid }
-data Auction { id: Text, slab: Slab, bids: List<SentBid>, groups: List<ModelGroup> = [] }
+data Auction { path: Text, slab: Slab, bids: List<SentBid>, groups: List<ModelGroup> = [] }
 data BillLine is json.Json { bid_id: Text, from_mm: Int, to_mm: Int, price_cents: Int }
 
 data BillSent is json.Json {
@@ -2036,34 +2037,33 @@ fn fits_somewhere(bid: Bid, slab: Slab) -> Bool {
 }
 
 // Lists a slab, and makes and withdraws some bids. Returns those that stand.
-fn open_auction(edit rng: random.Rng, staff: TestClient, buyers: [TestClient]) -> Auction {
+fn draw_auction(edit rng: random.Rng, staff: TestClient, buyers: [TestClient]) -> Auction {
   slab = tiny_slab(edit rng)
-  lot = json.object().put("name", "Tiny").put("closes_at", "2027-03-01T12:00:00Z").put("slab", slab)
-  id = staff.post("/slabs", lot.finish()).text_at("id")
-  expect anonymous().get("/slabs/{id}").json_at("slab") == json.encode(slab)
+  path = list_slab(staff, slab)
+  expect anonymous().get(path).json_at("slab") == json.encode(slab)
 
   // With fewer bidders, one of them often wins several pieces.
   bidders = 1 + rng.below(buyers.size)
   var standing = List<SentBid>()
   for bid in tiny_bids(edit rng) {
     buyer = rng.below(bidders)
-    reply = buyers[buyer].post("/slabs/{id}/bids", json.encode(bid))
+    reply = buyers[buyer].post("{path}/bids", json.encode(bid))
     if not fits_somewhere(bid, slab) {
       could_fit = fits_somewhere(Bid { ..bid, price_cents: max_price_cents }, slab)
       expect reply.text_at("error") == if could_fit { "under_reserve" } else { "does_not_fit" }
     } else if rng.below(5) == 0 {
-      expect buyers[buyer].delete("/slabs/{id}/bids/{reply.text_at("id")}").status() == 204
+      expect buyers[buyer].delete("{path}/bids/{reply.text_at("id")}").status() == 204
     } else {
       standing.push(SentBid { id: reply.text_at("id"), buyer, bid })
     }
   }
 
-  Auction { id, slab, bids: standing }
+  Auction { path, slab, bids: standing }
 }
 
 // Adds some groups, and withdraws a few of them again.
 fn add_groups(edit rng: random.Rng, edit auction: Auction, buyers: [TestClient]) {
-  (slab, path) = (auction.slab, "/slabs/{auction.id}")
+  (slab, path) = (auction.slab, auction.path)
   for _ in 0..rng.below(4) {
     (buyer, kind) = (rng.below(buyers.size), Kind.all[rng.below(2)])
     bids = tiny_bids(edit rng)
@@ -2153,20 +2153,20 @@ test "slabs that close together are each sold for the most, and billed as they w
     var rng = random.new(seed), auctions = List<Auction>()
     (staff, accounts) = (log_in("yard"), buyer_names.map(name => sign_up_with_id(name)))
     (buyers, buyer_ids) = (accounts.map(account => account.0), accounts.map(account => account.1))
-    for _ in 0..12 { auctions.push(open_auction(edit rng, staff, buyers)) }
+    for _ in 0..12 { auctions.push(draw_auction(edit rng, staff, buyers)) }
     for edit auction in auctions[..8] { add_groups(edit rng, edit auction, buyers) }
-    wait(3h)
+    wait_past_closing()
 
     var owed = List<BillSent>()
     for auction in auctions {
-      won = check_cutting_list(auction, buyer_ids, staff.get("/slabs/{auction.id}/cutting-list"))
+      won = check_cutting_list(auction, buyer_ids, staff.get("{auction.path}/cutting-list"))
       var bills = List<BillSent>()
       for buyer, pieces in won {
-        check_own_bids(auction, buyer, buyers[buyer].get("/slabs/{auction.id}/bids"), pieces)
+        check_own_bids(auction, buyer, buyers[buyer].get("{auction.path}/bids"), pieces)
         if pieces.is_empty() { continue }
         total_cents = pieces.sum(piece => piece.price_cents)
         bills.push(BillSent {
-          slab_id: auction.id,
+          slab_id: id_of(auction.path),
           buyer: buyer_names[buyer],
           buyer_id: buyer_ids[buyer],
           pieces,
@@ -2174,7 +2174,7 @@ test "slabs that close together are each sold for the most, and billed as they w
         })
       }
 
-      expect bills_in(staff.get("/slabs/{auction.id}/bills")).sorted_by(bill => bill.buyer[..])
+      expect bills_in(staff.get("{auction.path}/bills")).sorted_by(bill => bill.buyer[..])
         == bills.sorted_by(bill => bill.buyer[..])
       owed += bills
     }
@@ -2192,7 +2192,7 @@ test "once bidding has ended, every new bid is told so, and a repeat gets its fi
   with_server(() => {
     var rng = random.new(seed), accepted = List<(TestClient, Text, Text)>()
     (staff, ann) = (log_in("yard"), sign_up("ann"))
-    slab = "/slabs/{open_auction(edit rng, staff, [ann]).id}"
+    slab = draw_auction(edit rng, staff, [ann]).path
     bodies = tiny_bids(edit rng).map(bid => json.encode(bid))
     for i, body in bodies {
       sender = ann.with_header("idempotency-key", "bid-{i}")
@@ -2200,7 +2200,7 @@ test "once bidding has ended, every new bid is told so, and a repeat gets its fi
       if reply.status() == 201 { accepted.push((sender, body, reply.body)) }
     }
 
-    if rng.below(2) == 0 { wait(3h) } else { _ = staff.post("{slab}/cancel", "") }
+    if rng.below(2) == 0 { wait_past_closing() } else { _ = cancel(slab, staff) }
     for body in bodies {
       expect ann.post("{slab}/bids", body).text_at("error") == "bidding_ended"
     }
@@ -2212,19 +2212,17 @@ test "once bidding has ended, every new bid is told so, and a repeat gets its fi
 // The tests below find each route by themselves. If one can't make a request work, send it here.
 fn set_up_customer(name: Str) -> Customer {
   (buyer, spare, staff) = (sign_up(name), log_in(name), log_in("yard"))
-  _ = bid_on(list_walnut(staff), buyer, 1000, 600, 50_000)
+  _ = bid_on(list_slab(staff, walnut()), buyer, 1000, 600, 50_000)
   for kind in ["all_or_none", "at_most_one"] {
-    _ = group_on(list_walnut(staff), buyer, kind, [(500, 30_000), (600, 40_000)])
+    _ = group_on(list_slab(staff, walnut()), buyer, kind, [(500, 30_000), (600, 40_000)])
   }
 
   // Another slab closes, so that the buyer has a bill and staff have a leftover to relist.
-  soon = walnut_listing.replace("2027-03-01T12:00:00Z", time.format(Clock.now() + 10s))
-  sold = path_of(staff.post("/slabs", soon))
+  sold = list_slab(staff, walnut(), open_for: 10s)
   _ = bid_on(sold, buyer, 1000, 600, 50_000)
   wait(15s)
-  expect staff.post("{path_of(relist(sold, staff, 1004))}/cancel", "").status() == 200
-  expect staff.post("{path_of(type_in(sold, staff, 1004, standard_slab(900)))}/cancel", "").status()
-    == 200
+  expect cancel(path_of(relist(sold, staff, 1004)), staff).status() == 200
+  expect cancel(path_of(type_in(sold, staff, 1004, standard_slab(900))), staff).status() == 200
   Customer {
     people: [buyer],
     staff: [staff],
