@@ -142,6 +142,17 @@ test "a slab that's measured or dated impossibly is refused" {
   })
 }
 
+// A bid for wood with no knot. It's spelled out, so that it leaves `max_knot_mm` to the server.
+fn bid_json(length_mm: Int, min_width_mm: Int, price_cents: Int, max_crack_mm: Int = 0) -> Text {
+  json.object()
+    .put("length_mm", length_mm)
+    .put("min_width_mm", min_width_mm)
+    .put("max_knots", 0)
+    .put("max_crack_mm", max_crack_mm)
+    .put("price_cents", price_cents)
+    .finish()
+}
+
 // Bids for clear wood.
 fn bid_on(
   slab: Str,
@@ -150,13 +161,7 @@ fn bid_on(
   min_width_mm: Int,
   price_cents: Int,
 ) -> Reply {
-  body = json.object()
-    .put("length_mm", length_mm)
-    .put("min_width_mm", min_width_mm)
-    .put("max_knots", 0)
-    .put("max_crack_mm", 0)
-    .put("price_cents", price_cents)
-  buyer.post("{slab}/bids", body.finish())
+  buyer.post("{slab}/bids", bid_json(length_mm, min_width_mm, price_cents))
 }
 
 test "a buyer makes and withdraws bids until closing" {
@@ -863,44 +868,6 @@ test "staff can't bid in a sale that they could cancel" {
   })
 }
 
-// The last build without standings wrote these files on 2027-01-09. Ann won a piece of one slab for
-// 45,000, and has bid 50,000 for 1,000 mm of another, which closes at noon the next day.
-const old_state_0: [u8] = embed "../test/before_standings/state.0"
-const old_state_1: [u8] = embed "../test/before_standings/state.1"
-
-test "in data from before standings, a buyer waits, her bids and bills stand, and staff relist" {
-  scenarios.run(main, autostart: false, settings: usual_settings, () => {
-    write_file("data/state.0", old_state_0)
-    write_file("data/state.1", old_state_1)
-    move_clock(-50 * 24h)
-    start([])
-
-    // A scene can't check a real password hash, so these use the sessions that are in the files.
-    staff =
-      as_user("yard").with_header("authorization", "Bearer [REDACTED]")
-    ann = as_user("ann").with_header("authorization", "Bearer [REDACTED]")
-    anns_id = "m06649e528ff14c6bd1b20dd08e04a321"
-    sold = "/slabs/06649e52900ed8f7aab3c44d3d18fa81"
-    open = "/slabs/06649e529012c194868d2a550724e044"
-
-    expect ann.get("/me").body == account_json(anns_id, "ann", "waiting")
-    expect names_listed(staff, "standing=waiting") == [["ann"]]
-    expect is_not_approved(bid_on(open, ann, 1000, 400, 60_000))
-    expect ann.get("/bills").text_at("bills.0.buyer_id") == anns_id
-    expect staff.get("{sold}/bills").text_at("bills.0.buyer_id") == anns_id
-    expect staff.get("{sold}/cutting-list").text_at("parts.0.sale.buyer_id") == anns_id
-    expect results_of(ann, open) == ["pending"] and not ann.get("{open}/bids").contains("group")
-
-    expect parts_of(staff.get("{sold}/cutting-list")).last() == "leftover 1004-3000"
-    expect slab_in(relist(sold, staff, 1004)) == slab_in(ann.get(sold)).section(1004, 3000)
-
-    wait_past_closing()
-    expect results_of(ann, open) == ["won"]
-    expect all_bills(ann).map(bill => bill.total_cents) == [50_000, 45_000]
-    expect decide(staff, "approve", anns_id).text_at("standing") == "approved"
-  })
-}
-
 // What a test has done with one account.
 data Bidder {
   client: TestClient,
@@ -991,13 +958,15 @@ test "whatever came before, a bid is taken just from an approved buyer, and othe
 
 // ## Groups
 
+// Each of `bids` is JSON.
+fn send_group(slab: Str, buyer: TestClient, kind: Str, bids: [Text]) -> Reply {
+  body = json.object().put("kind", kind).raw("bids", "[{bids.join(",")}]")
+  buyer.post("{slab}/groups", body.finish())
+}
+
 // Each piece is a length and a price, for clear wood that's 400 mm wide.
 fn group_on(slab: Str, buyer: TestClient, kind: Str, pieces: [(Int, Int)]) -> Reply {
-  bids = pieces.map(((length_mm, price_cents)) => {
-    Bid { length_mm, min_width_mm: 400, max_knots: 0, max_crack_mm: 0, price_cents }
-  })
-
-  buyer.post("{slab}/groups", json.object().put("kind", kind).put("bids", bids).finish())
+  send_group(slab, buyer, kind, pieces.map(((length_mm, cents)) => bid_json(length_mm, 400, cents)))
 }
 
 fn refusal_in(reply: Reply) -> Text { "{reply.status()} {reply.text_at("error")}" }
@@ -1906,16 +1875,6 @@ test "every route treats dismissed staff as strangers, and the yard's data stays
 
 // ## Badly cracked slabs
 
-fn cracked_bid(length_mm: Int, price_cents: Int, max_crack_mm: Int) -> Text {
-  json.object()
-    .put("length_mm", length_mm)
-    .put("min_width_mm", 400)
-    .put("max_knots", 0)
-    .put("max_crack_mm", max_crack_mm)
-    .put("price_cents", price_cents)
-    .finish()
-}
-
 test "a buyer can accept all the cracks that run side by side, alone or in a group" {
   set_time_limit(120s)
   (length_mm, cracks, cents) = each((4000, 6, 200_000), (20_000, 500, 800_000))
@@ -1924,9 +1883,9 @@ test "a buyer can accept all the cracks that run side by side, alone or in a gro
     (staff, ann) = (log_in("yard"), sign_up("ann"))
     slab = list_slab(staff, standard_slab(length_mm, List.filled(cracks, crack(0, length_mm))))
     replies = [length_mm * cracks - 1, -1, 10_000_001, length_mm * cracks].map(max_crack_mm => {
-      bid = cracked_bid(length_mm, cents, max_crack_mm)
+      bid = bid_json(length_mm, 400, cents, max_crack_mm)
       if is_grouped {
-        ann.post("{slab}/groups", "\{\"kind\": \"at_most_one\", \"bids\": [{bid}, {bid}]}")
+        send_group(slab, ann, "at_most_one", [bid, bid])
       } else {
         ann.post("{slab}/bids", bid)
       }
@@ -1941,21 +1900,62 @@ test "a buyer can accept all the cracks that run side by side, alone or in a gro
   })
 }
 
-// The last build whose `max_crack_mm` stopped at 20,000 wrote these files on 2027-01-09. Ann has
-// two bids on a 4 m slab with six cracks, which closes at noon the next day, and staff have
-// relisted another slab.
-const small_cracks_0: [u8] = embed "../test/before_large_cracks/state.0"
-const small_cracks_1: [u8] = embed "../test/before_large_cracks/state.1"
+// ## Data that older builds wrote
 
-test "in old data, bids keep their limits on cracks, and a relisted slab holds its leftover" {
+// Starts the server on files that were written on 2027-01-09, at 09:00 the next day. Their open
+// slabs close at noon.
+fn with_old_data(files: [(Str, [u8])], scene: fn()) {
   scenarios.run(main, autostart: false, settings: usual_settings, () => {
-    write_file("data/state.0", small_cracks_0)
-    write_file("data/state.1", small_cracks_1)
+    for (name, bytes) in files { write_file("data/{name}", bytes) }
     move_clock(-50 * 24h)
     start([])
-    staff =
-      as_user("yard").with_header("authorization", "Bearer [REDACTED]")
-    ann = as_user("ann").with_header("authorization", "Bearer [REDACTED]")
+    scene()
+  })
+}
+
+// A scene can't check a real password hash, so these tests use the sessions that are in the files.
+fn in_session(name: Str, token: Str) -> TestClient {
+  as_user(name).with_header("authorization", "Bearer {token}")
+}
+
+// The last build without standings wrote these. Ann won a piece of one slab for 45,000, and has bid
+// 50,000 for 1,000 mm of another, which is open.
+const before_standings = embed "../test/before_standings/"
+
+test "in data from before standings, a buyer waits, her bids and bills stand, and staff relist" {
+  with_old_data(before_standings, () => {
+    staff = in_session("yard", "[REDACTED]")
+    ann = in_session("ann", "[REDACTED]")
+    anns_id = "m06649e528ff14c6bd1b20dd08e04a321"
+    sold = "/slabs/06649e52900ed8f7aab3c44d3d18fa81"
+    open = "/slabs/06649e529012c194868d2a550724e044"
+
+    expect ann.get("/me").body == account_json(anns_id, "ann", "waiting")
+    expect names_listed(staff, "standing=waiting") == [["ann"]]
+    expect is_not_approved(bid_on(open, ann, 1000, 400, 60_000))
+    expect ann.get("/bills").text_at("bills.0.buyer_id") == anns_id
+    expect staff.get("{sold}/bills").text_at("bills.0.buyer_id") == anns_id
+    expect staff.get("{sold}/cutting-list").text_at("parts.0.sale.buyer_id") == anns_id
+    expect results_of(ann, open) == ["pending"] and not ann.get("{open}/bids").contains("group")
+
+    expect parts_of(staff.get("{sold}/cutting-list")).last() == "leftover 1004-3000"
+    expect slab_in(relist(sold, staff, 1004)) == slab_in(ann.get(sold)).section(1004, 3000)
+
+    wait_past_closing()
+    expect results_of(ann, open) == ["won"]
+    expect all_bills(ann).map(bill => bill.total_cents) == [50_000, 45_000]
+    expect decide(staff, "approve", anns_id).text_at("standing") == "approved"
+  })
+}
+
+// The last build whose `max_crack_mm` stopped at 20,000 wrote these. Ann has two bids on an open
+// 4 m slab with six cracks, and staff have relisted another slab.
+const before_large_cracks = embed "../test/before_large_cracks/"
+
+test "in old data, bids keep their limits on cracks, and a relisted slab holds its leftover" {
+  with_old_data(before_large_cracks, () => {
+    staff = in_session("yard", "[REDACTED]")
+    ann = in_session("ann", "[REDACTED]")
     relisted = "/slabs/0664a270d3a108bd2ec136a7a45aae4c"
     open = "/slabs/0664a270e360482138e78da00be64230"
 
@@ -2071,10 +2071,7 @@ fn add_groups(edit rng: random.Rng, edit auction: Auction, buyers: [TestClient])
       .first_items(2 + rng.below(2))
       .map(bid => bid)
     if bids.size < 2 or auction.bids.size + bids.size > 10 { continue }
-    reply = buyers[buyer].post(
-      "{path}/groups",
-      json.object().put("kind", kind).put("bids", bids).finish(),
-    )
+    reply = send_group(path, buyers[buyer], kind.name, bids.map(bid => json.encode(bid)))
     if kind is :all_or_none and not can_all_be_sold(slab, bids, (1 << bids.size) - 1, 0) {
       expect refusal_in(reply) == "422 does_not_fit_together"
     } else if rng.below(5) == 0 {
@@ -2214,7 +2211,8 @@ fn set_up_customer(name: Str) -> Customer {
   (buyer, spare, staff) = (sign_up(name), log_in(name), log_in("yard"))
   _ = bid_on(list_slab(staff, walnut()), buyer, 1000, 600, 50_000)
   for kind in ["all_or_none", "at_most_one"] {
-    _ = group_on(list_slab(staff, walnut()), buyer, kind, [(500, 30_000), (600, 40_000)])
+    bids = [json.encode(wide_piece), bid_json(600, 400, 40_000)]
+    expect send_group(list_slab(staff, walnut()), buyer, kind, bids).status() == 201
   }
 
   // Another slab closes, so that the buyer has a bill and staff have a leftover to relist.
