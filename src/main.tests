@@ -1564,57 +1564,6 @@ test "whatever fails, a relisting that's repeated by its key lists one slab" {
   })
 }
 
-// A slab that's been listed, and where it starts on the one that was typed in.
-data Offcut { path: Text, offset_mm: Int }
-
-// Has staff try to relist each part of a closed slab, and marks the wood that it sold.
-fn relist_parts(staff: TestClient, offcut: Offcut, edit times_sold: List<Int>) -> List<Offcut> {
-  list = staff.get("{offcut.path}/cutting-list")
-  if list.status() == 409 { return [] }
-  var relisted = List<Offcut>()
-  for i in 0..list.int_at("parts.size") {
-    (from_mm, to_mm) = (list.int_at("parts.{i}.from_mm"), list.int_at("parts.{i}.to_mm"))
-    if list.text_at("parts.{i}.kind") == "piece" {
-      for mm in from_mm..to_mm { times_sold[offcut.offset_mm + mm] += 1 }
-    }
-
-    reply = relist(offcut.path, staff, from_mm)
-    if reply.status() == 201 {
-      expect slab_in(reply).length_mm == to_mm - from_mm
-      relisted.push(Offcut { path: path_of(reply), offset_mm: offcut.offset_mm + from_mm })
-    }
-  }
-
-  relisted
-}
-
-test "however often staff relist and cancel, no wood is sold twice or measured wrong" (seed: u64) {
-  set_time_limit(5m)
-  with_server(() => {
-    var rng = random.new(seed)
-    (staff, ann, whole) = (log_in("yard"), sign_up("ann"), tiny_slab(edit rng))
-    var offcuts: List<Offcut> = [Offcut { path: list_slab(staff, whole), offset_mm: 0 }]
-    var open = copy offcuts
-    for _ in 0..5 {
-      for offcut in open {
-        slab = slab_in(ann.get(offcut.path))
-        expect slab == whole.section(offcut.offset_mm, offcut.offset_mm + slab.length_mm)
-        for _ in 0..rng.below(3) {
-          _ = ann.post("{offcut.path}/bids", json.encode(tiny_bid(edit rng)))
-        }
-
-        if offcuts.size > 1 and rng.below(4) == 0 { _ = cancel(offcut.path, staff) }
-      }
-
-      wait_past_closing()
-      var times_sold = List.filled(whole.length_mm, 0)
-      open = offcuts.flat_map(offcut => relist_parts(staff, offcut, edit times_sold))
-      expect times_sold.all(times => times <= 1)
-      offcuts += open
-    }
-  })
-}
-
 // ## Leftovers that are typed in again
 
 // Lists `slab` as the leftover that starts at `from_mm` on the slab at `source`.
@@ -1709,80 +1658,120 @@ test "of relistings and typed slabs that race for one leftover, only one gets it
   })
 }
 
+// ## Drawn chains of leftovers
+
+// What a test knows of a slab in a chain.
+data Offcut {
+  path: Text,
+  offset_mm: Int = 0,            // where it starts on the first slab
+  source: (Text, Int)? = none,   // the leftover that it was listed for
+  has_first_terms: Bool = true,  // Neither it nor any slab that it came from was typed in.
+  is_canceled: Bool = false,
+}
+
 data PartSent is json.Json { kind: Text, from_mm: Int, length_mm: Int }
 
-// What a test knows of a slab. `source` is the leftover that it was listed for.
-data Listing { offcut: Offcut, source: (Text, Int)? = none, is_canceled: Bool = false }
+fn sometimes_cancel(edit rng: random.Rng, staff: TestClient, edit offcut: Offcut) {
+  if offcut.is_canceled or offcut.source is none or rng.below(6) > 0 { return }
+  expect cancel(offcut.path, staff).status() == 200
+  offcut.is_canceled = true
+}
 
 // Has staff relist or type in one part of a closed slab, and expects the one right answer.
 fn try_listing(
   edit rng: random.Rng,
   staff: TestClient,
-  edit listings: List<Listing>,
-  offcut: Offcut,
+  edit chain: List<Offcut>,
+  closed: Offcut,
   part: PartSent,
+  is_typed: Bool,
 ) {
-  source: (Text, Int) = (offcut.path, part.from_mm)
-  is_typed = rng.below(3) > 0
+  source: (Text, Int) = (closed.path, part.from_mm)
   length_mm = if is_typed { max(part.length_mm + 1 - rng.below(4), 1) } else { part.length_mm }
   terms = Slab { ..slab_of([stretch(0, length_mm, 3, 0, 0)]), kerf_mm: 1, min_leftover_mm: 2 }
   reply = if is_typed {
-    type_in(offcut.path, staff, part.from_mm, terms)
+    type_in(closed.path, staff, part.from_mm, terms)
   } else {
-    relist(offcut.path, staff, part.from_mm)
+    relist(closed.path, staff, part.from_mm)
   }
 
   if part.kind != "leftover" {
     expect refusal_in(reply) == "422 no_such_leftover"
-  } else if listings.any(other => other.source == source and not other.is_canceled) {
+  } else if chain.any(other => other.source == source and not other.is_canceled) {
     expect refusal_in(reply) == "409 already_relisted"
   } else if length_mm > part.length_mm {
     expect refusal_in(reply) == "422 longer_than_leftover"
   } else {
     expect slab_in(reply).length_mm == length_mm and (not is_typed or slab_in(reply) == terms)
-    is_canceled = rng.below(3) == 0
-    if is_canceled { expect cancel(path_of(reply), staff).status() == 200 }
+    var listed = Offcut {
+      path: path_of(reply),
+      offset_mm: closed.offset_mm + part.from_mm,
+      source,
+      has_first_terms: closed.has_first_terms and not is_typed,
+    }
 
-    listed = Offcut { path: path_of(reply), offset_mm: offcut.offset_mm + part.from_mm }
-    listings.push(Listing { offcut: listed, source, is_canceled })
+    sometimes_cancel(edit rng, staff, edit listed)
+    chain.push(listed)
   }
+}
+
+// In each round Ann bids on the open slabs, and once they've closed, staff try to list the parts of
+// every slab so far. Some slabs are canceled at once, and some after their bids.
+fn run_chain(seed: u64, may_type_in: Bool) {
+  var rng = random.new(seed), closed_count = 0
+  (staff, ann, first) = (log_in("yard"), sign_up("ann"), tiny_slab(edit rng))
+  var chain: List<Offcut> = [Offcut { path: list_slab(staff, first) }]
+  for _ in 0..5 {
+    for edit offcut in chain[closed_count..] {
+      slab = slab_in(ann.get(offcut.path))
+      if offcut.has_first_terms {
+        expect slab == first.section(offcut.offset_mm, offcut.offset_mm + slab.length_mm)
+      }
+
+      for _ in 0..rng.below(3) {
+        _ = ann.post("{offcut.path}/bids", json.encode(tiny_bid(edit rng)))
+      }
+
+      sometimes_cancel(edit rng, staff, edit offcut)
+    }
+
+    wait_past_closing()
+    closed_count = chain.size
+    var times_sold = List.filled(first.length_mm, 0)
+    for offcut in copy chain {
+      list = staff.get("{offcut.path}/cutting-list")
+      if offcut.is_canceled {
+        expect refusal_in(list) == "409 not_closed"
+        continue
+      }
+
+      for part in json.decode<List<PartSent>>(list.json_at("parts")) {
+        if part.kind == "piece" {
+          for mm in 0..part.length_mm { times_sold[offcut.offset_mm + part.from_mm + mm] += 1 }
+        }
+
+        tries = if may_type_in { rng.below(3) } else { 1 }
+        for _ in 0..tries {
+          is_typed = may_type_in and rng.below(3) > 0
+          try_listing(edit rng, staff, edit chain, offcut, part, is_typed)
+        }
+      }
+    }
+
+    expect times_sold.all(times => times <= 1)
+  }
+}
+
+test "however often staff relist and cancel, no wood is sold twice or measured wrong" (seed: u64) {
+  set_time_limit(5m)
+  with_server(() => run_chain(seed, may_type_in: false))
 }
 
 test "whether it's relisted or typed in, one slab holds a leftover, and no wood is sold twice" (
   seed: u64,
 ) {
   set_time_limit(5m)
-  with_server(() => {
-    var rng = random.new(seed), closed_count = 0
-    (staff, ann, whole) = (log_in("yard"), sign_up("ann"), tiny_slab(edit rng))
-    var listings: List<Listing> = [
-      Listing { offcut: Offcut { path: list_slab(staff, whole), offset_mm: 0 } },
-    ]
-
-    for _ in 0..4 {
-      for listing in listings[closed_count..] {
-        for _ in 0..rng.below(3) {
-          _ = ann.post("{listing.offcut.path}/bids", json.encode(tiny_bid(edit rng)))
-        }
-      }
-
-      wait_past_closing()
-      closed_count = listings.size
-      var times_sold = List.filled(whole.length_mm, 0)
-      for Listing { offcut, .. } in listings.filter(listing => not listing.is_canceled) {
-        list = staff.get("{offcut.path}/cutting-list")
-        for part in json.decode<List<PartSent>>(list.json_at("parts")) {
-          if part.kind == "piece" {
-            for mm in 0..part.length_mm { times_sold[offcut.offset_mm + part.from_mm + mm] += 1 }
-          }
-
-          for _ in 0..rng.below(3) { try_listing(edit rng, staff, edit listings, offcut, part) }
-        }
-      }
-
-      expect times_sold.all(times => times <= 1)
-    }
-  })
+  with_server(() => run_chain(seed, may_type_in: true))
 }
 
 // ## Dismissing staff
