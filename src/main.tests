@@ -16,7 +16,15 @@ import ./model { ModelGroup, breaks_no_group, can_all_be_sold, model_best, model
 import ./samples {
   crack, knot, slab_of, standard_slab, stretch, tiny_bid, tiny_bids, tiny_slab, walnut,
 }
-import ./slab { Slab, Stretch }
+import ./scenes/helpers {
+  AccountSent, BillLine, BillSent, account_json, all_bills, bid_json, bid_on, bidding_time,
+  bills_in, cancel, count_slabs, cyrillic_ann, decide, group_on, group_path, hold_auction, id_of,
+  is_not_approved, join, list_slab, listing_of, log_in, names_listed, offer_tapered,
+  pages_of_buyers, parts_of, path_of, refusal_in, relist, results_of, send_group, sign_up,
+  sign_up_with_id, slab_in, standing_of, time_to_closing, try_to_log_in, type_in, wait_past_closing,
+  wide_piece,
+}
+import ./slab { Slab }
 
 with scenarios
 
@@ -28,31 +36,17 @@ const usual_settings: List<Text> = [
   "PLANNING_EFFORT=300000",
 ]
 
-fn with_server(scene: fn()) { scenarios.run(main, settings: usual_settings, scene) }
+pub fn with_server(scene: fn()) { with_settings([], scene) }
 
-fn with_three_bids_per_slab(scene: fn()) {
-  scenarios.run(main, settings: usual_settings + ["MAX_BIDS_PER_SLAB=3"], scene)
+pub fn with_three_bids_per_slab(scene: fn()) { with_settings(["MAX_BIDS_PER_SLAB=3"], scene) }
+
+pub fn with_settings(more: List<Text>, scene: fn()) {
+  scenarios.run(main, settings: usual_settings + more, scene)
 }
 
-// Returns a buyer whom staff have approved.
-fn sign_up(name: Str) -> TestClient { sign_up_with_id(name).0 }
-
-fn sign_up_with_id(name: Str) -> (TestClient, Text) {
-  (buyer, id) = join(name)
-  expect decide(log_in("yard"), "approve", id).status() == 200
-  (buyer, id)
-}
-
-// Returns a buyer who's waiting, and their id.
-fn join(name: Str) -> (TestClient, Text) {
-  reply = anonymous().post("/join", "name={name}&password={name}+password", :form)
-  (as_user(name).with_login(reply), reply.text_at("id"))
-}
-
-fn log_in(name: Str) -> TestClient { as_user(name).with_login(try_to_log_in(name)) }
-
-fn try_to_log_in(name: Str) -> Reply {
-  anonymous().post("/login", "name={name}&password={name}+password", :form)
+// The scene has to call `start` itself.
+pub fn with_stopped_server(scene: fn()) {
+  scenarios.run(main, autostart: false, settings: usual_settings, scene)
 }
 
 // This spells out the API's format, which the other tests leave to `Slab`. A scene begins at about
@@ -69,33 +63,6 @@ const walnut_listing = """
       \{"kind": "crack", "from_mm": 2850, "to_mm": 3000},
       \{"kind": "knot", "from_mm": 1500, "to_mm": 1540}]}}
   """
-
-// How long a slab is open, however it's listed, unless a test says otherwise.
-const bidding_time = 3h
-
-// Waits until each slab that's open for the usual time has closed.
-fn wait_past_closing() { wait(bidding_time + 1m) }
-
-// What `POST /slabs` and a relisting both begin with.
-fn name_and_date(name: Str, open_for: Duration) -> json.Writer {
-  json.object().put("name", name).put("closes_at", time.format(Clock.now() + open_for))
-}
-
-// A body for `POST /slabs`, which a test may add to.
-fn listing_of(slab: Slab, open_for: Duration = bidding_time) -> json.Writer {
-  name_and_date("Walnut 7", open_for).put("slab", slab)
-}
-
-// Returns the new slab's path, by which the other helpers know it.
-fn list_slab(staff: TestClient, slab: Slab, open_for: Duration = bidding_time) -> Text {
-  path_of(staff.post("/slabs", listing_of(slab, open_for).finish()))
-}
-
-fn path_of(listed: Reply) -> Text { "/slabs/{listed.text_at("id")}" }
-
-fn id_of(slab: Str) -> Str { slab.trim_prefix("/slabs/") }
-
-fn cancel(slab: Str, caller: TestClient) -> Reply { caller.post("{slab}/cancel", "") }
 
 test "staff list a slab, which anyone can see, even after a crash" {
   with_server(() => {
@@ -140,28 +107,6 @@ test "a slab that's measured or dated impossibly is refused" {
 
     expect anonymous().get("/slabs").int_at("slabs.size") == 0
   })
-}
-
-// A bid for wood with no knot. It's spelled out, so that it leaves `max_knot_mm` to the server.
-fn bid_json(length_mm: Int, min_width_mm: Int, price_cents: Int, max_crack_mm: Int = 0) -> Text {
-  json.object()
-    .put("length_mm", length_mm)
-    .put("min_width_mm", min_width_mm)
-    .put("max_knots", 0)
-    .put("max_crack_mm", max_crack_mm)
-    .put("price_cents", price_cents)
-    .finish()
-}
-
-// Bids for clear wood.
-fn bid_on(
-  slab: Str,
-  buyer: TestClient,
-  length_mm: Int,
-  min_width_mm: Int,
-  price_cents: Int,
-) -> Reply {
-  buyer.post("{slab}/bids", bid_json(length_mm, min_width_mm, price_cents))
 }
 
 test "a buyer makes and withdraws bids until closing" {
@@ -346,22 +291,6 @@ test "a slab closes by itself, even if the server was down at the time, and stay
   })
 }
 
-// Ann wins the wide end and Bo the narrow one. Cy offers the most for one piece, but not enough
-// more to make up for a shorter leftover.
-fn hold_auction(staff: TestClient, ann: TestClient, bo: TestClient, cy: TestClient) -> Text {
-  slab = list_slab(staff, walnut())
-  expect bid_on(slab, cy, 1400, 600, 61_234).status() == 201
-  expect bid_on(slab, ann, 1000, 600, 50_000).status() == 201
-  expect bid_on(slab, bo, 800, 400, 30_000).status() == 201
-  slab
-}
-
-fn parts_of(list: Reply) -> List<Text> {
-  List.filled_by(list.int_at("parts.size"), i => {
-    "{list.text_at("parts.{i}.kind")} {list.int_at("parts.{i}.from_mm")}-{list.int_at("parts.{i}.to_mm")}"
-  })
-}
-
 const auction_parts: List<Text> = [
   "piece 0-1000", "cut 1000-1004", "leftover 1004-2046", "cut 2046-2050", "piece 2050-2850",
   "cut 2850-2854", "scrap 2854-3000",
@@ -459,8 +388,6 @@ test "each winner gets one bill for their own pieces, and a loser gets none" {
   })
 }
 
-const cyrillic_ann = "\u{430}nn"
-
 test "sales and bills tell apart two buyers whose names look alike" {
   with_server(() => {
     (staff, ann, twin) = (log_in("yard"), sign_up_with_id("ann"), sign_up_with_id(cyrillic_ann))
@@ -496,11 +423,6 @@ test "whatever fails at closing, the slab is sold once" {
     expect ann.get("/bills").int_at("bills.size") == 1
     expect ann.get("/bills").int_at("bills.0.total_cents") == 80_000
   })
-}
-
-fn time_to_closing(slab: Str) -> Duration {
-  closes_at = time.parse(anonymous().get(slab).text_at("closes_at")) else panic("that's a time")
-  closes_at - Clock.now()
 }
 
 test "a bid or a withdrawal at the last moment counts just if it was accepted" {
@@ -582,11 +504,6 @@ test "a buyer is told what became of each bid" {
   })
 }
 
-fn results_of(buyer: TestClient, slab: Str) -> List<Text> {
-  bids = buyer.get("{slab}/bids")
-  List.filled_by(bids.int_at("bids.size"), i => bids.text_at("bids.{i}.result"))
-}
-
 test "a slab closes even if its bids are hard to plan" {
   set_time_limit(120s)
   with_server(() => {
@@ -607,17 +524,6 @@ test "a slab closes even if its bids are hard to plan" {
 }
 
 // ## Standings
-
-// `action` is "approve" or "suspend".
-fn decide(staff: TestClient, action: Str, id: Str) -> Reply {
-  staff.post("/buyers/{id}/{action}", "")
-}
-
-fn standing_of(caller: TestClient) -> Text { caller.get("/me").text_at("standing") }
-
-fn account_json(id: Str, name: Str, standing: Str) -> Text {
-  json.object().put("id", id).put("name", name).put("standing", standing).finish()
-}
 
 test "staff set a buyer's standing from any other, and it outlasts a crash" {
   with_server(() => {
@@ -662,24 +568,6 @@ test "the log has each change of standing, and who made it" {
       expect lines[i].ends_with("{json.quote(staff_id)} {standing} buyer {id}")
     }
   })
-}
-
-data AccountSent is json.Json { id: Text, name: Text, standing: Text }
-
-// Follows `next` to the end, and returns the buyers on each page.
-fn pages_of_buyers(staff: TestClient, query: Str) -> List<List<AccountSent>> {
-  var pages = List<List<AccountSent>>(), from: Text = ""
-  loop {
-    page = staff.get("/buyers?{query}&from={from}")
-    pages.push(json.decode<List<AccountSent>>(page.json_at("buyers")))
-    if page.json_at("next") == "null" { return pages }
-    expect page.text_at("next") != from
-    from = page.text_at("next")
-  }
-}
-
-fn names_listed(staff: TestClient, query: Str) -> List<List<Text>> {
-  pages_of_buyers(staff, query).map(page => page.map(buyer => buyer.name))
 }
 
 test "staff list the buyers, or just those of one standing" {
@@ -733,10 +621,6 @@ test "each buyer is listed once, on full pages, wherever staff come among them" 
 
 // ## Who may bid
 
-fn is_not_approved(reply: Reply) -> Bool {
-  reply.status() == 403 and reply.text_at("error") == "not_approved"
-}
-
 test "a buyer's bids are refused until staff approve her, and use up no key" {
   with_server(() => {
     (staff, (ann, id)) = (log_in("yard"), join("ann"))
@@ -757,7 +641,7 @@ test "a buyer's bids are refused until staff approve her, and use up no key" {
 }
 
 test "only an approved buyer learns that a slab is full" {
-  scenarios.run(main, settings: usual_settings + ["MAX_BIDS_PER_SLAB=1"], () => {
+  with_settings(["MAX_BIDS_PER_SLAB=1"], () => {
     (staff, (waiting, _), (suspended, id)) = (log_in("yard"), join("cy"), join("di"))
     _ = decide(staff, "suspend", id)
     (full, empty) = (list_slab(staff, standard_slab()), list_slab(staff, standard_slab()))
@@ -958,19 +842,6 @@ test "whatever came before, a bid is taken just from an approved buyer, and othe
 
 // ## Groups
 
-// Each of `bids` is JSON.
-fn send_group(slab: Str, buyer: TestClient, kind: Str, bids: [Text]) -> Reply {
-  body = json.object().put("kind", kind).raw("bids", "[{bids.join(",")}]")
-  buyer.post("{slab}/groups", body.finish())
-}
-
-// Each piece is a length and a price, for clear wood that's 400 mm wide.
-fn group_on(slab: Str, buyer: TestClient, kind: Str, pieces: [(Int, Int)]) -> Reply {
-  send_group(slab, buyer, kind, pieces.map(((length_mm, cents)) => bid_json(length_mm, 400, cents)))
-}
-
-fn refusal_in(reply: Reply) -> Text { "{reply.status()} {reply.text_at("error")}" }
-
 test "the reply to a group shows its bids as a lone bid's would, in the order sent" {
   kind = each("all_or_none", "at_most_one")
   with_server(() => {
@@ -1101,8 +972,6 @@ test "a group is safe to repeat, outlasts a crash, and its bids can't be withdra
     expect group_on(slab, with_key, kind, pieces).body == first.body
   })
 }
-
-fn group_path(slab: Str, made: Reply) -> Text { "{slab}/groups/{made.text_at("id")}" }
 
 test "only its buyer withdraws a group, even if she's suspended, and only until bidding ends" {
   kind = each("all_or_none", "at_most_one")
@@ -1355,40 +1224,6 @@ test "the yard's earnings settle each group, and a search that's cut short break
 
 // ## Relisting
 
-fn slab_in(reply: Reply) -> Slab { json.decode<Slab>(reply.json_at("slab")) }
-
-fn count_slabs() -> Int { anonymous().get("/slabs").int_at("slabs.size") }
-
-fn relist(
-  slab: Str,
-  caller: TestClient,
-  from_mm: Int,
-  name: Str = "Walnut 7, rest",
-  open_for: Duration = bidding_time,
-) -> Reply {
-  caller.post("{slab}/relist", name_and_date(name, open_for).put("from_mm", from_mm).finish())
-}
-
-const wide_piece = Bid {
-  length_mm: 1000,
-  min_width_mm: 700,
-  max_knots: 1,
-  max_crack_mm: 100,
-  price_cents: 60_000,
-}
-
-// Ann will win the first 1,000 mm, and the rest will be a leftover from 1,004.
-fn offer_tapered(staff: TestClient, ann: TestClient) -> Text {
-  stretches: List<Stretch> = [
-    stretch(0, 1000, 700),
-    stretch(1000, 1800, 600, 30_000, 24_000),
-    stretch(1800, 3000, 450, 20_000, 15_000),
-  ]
-  slab = list_slab(staff, slab_of(stretches, [knot(1500, 1540), knot(400, 430), crack(900, 1100)]))
-  expect ann.post("{slab}/bids", json.encode(wide_piece)).status() == 201
-  slab
-}
-
 test "a leftover is relisted as a new slab, which outlasts a crash" {
   with_server(() => {
     (staff, ann) = (log_in("yard"), sign_up("ann"))
@@ -1565,18 +1400,6 @@ test "whatever fails, a relisting that's repeated by its key lists one slab" {
 }
 
 // ## Leftovers that are typed in again
-
-// Lists `slab` as the leftover that starts at `from_mm` on the slab at `source`.
-fn type_in(
-  source: Str,
-  caller: TestClient,
-  from_mm: Int,
-  slab: Slab,
-  open_for: Duration = bidding_time,
-) -> Reply {
-  leftover = json.object().put("slab_id", id_of(source)).put("from_mm", from_mm)
-  caller.post("/slabs", listing_of(slab, open_for).object("leftover", leftover).finish())
-}
 
 test "a leftover that's typed in again has its new terms, and can't be listed a second time" {
   with_server(() => {
@@ -1894,7 +1717,7 @@ test "a buyer can accept all the cracks that run side by side, alone or in a gro
 // Starts the server on files that were written on 2027-01-09, at 09:00 the next day. Their open
 // slabs close at noon.
 fn with_old_data(files: [(Str, [u8])], scene: fn()) {
-  scenarios.run(main, autostart: false, settings: usual_settings, () => {
+  with_stopped_server(() => {
     for (name, bytes) in files { write_file("data/{name}", bytes) }
     move_clock(-50 * 24h)
     start([])
@@ -2011,15 +1834,6 @@ const buyer_names: List<Text> = ["ann", cyrillic_ann, "\u{251}nn"]
 
 data SentBid { id: Text, buyer: Int, bid: Bid }
 data Auction { path: Text, slab: Slab, bids: List<SentBid>, groups: List<ModelGroup> = [] }
-data BillLine is json.Json { bid_id: Text, from_mm: Int, to_mm: Int, price_cents: Int }
-
-data BillSent is json.Json {
-  slab_id: Text,
-  buyer: Text,
-  buyer_id: Text,
-  pieces: List<BillLine>,
-  total_cents: Int,
-}
 
 fn fits_somewhere(bid: Bid, slab: Slab) -> Bool {
   any mm in 0..slab.length_mm { bid.fits(slab, mm) }
@@ -2115,20 +1929,6 @@ fn check_own_bids(auction: Auction, buyer: Int, listed: Reply, won: [BillLine]) 
     expect listed.json_at("bids.{i}.bid") == json.encode(sent.bid)
     expect listed.text_at("bids.{i}.result") == if has_won { "won" } else { "lost" }
   }
-}
-
-fn bills_in(reply: Reply) -> List<BillSent> { json.decode<List<BillSent>>(reply.json_at("bills")) }
-
-fn all_bills(buyer: TestClient) -> List<BillSent> {
-  var page = buyer.get("/bills?limit=2"), bills = bills_in(page)
-  while page.json_at("next") != "null" {
-    next = page.text_at("next")
-    page = buyer.get("/bills?limit=2&from={next}")
-    expect page.json_at("next") != json.quote(next)
-    bills += bills_in(page)
-  }
-
-  bills
 }
 
 test "slabs that close together are each sold for the most, and billed as they were bid" (
