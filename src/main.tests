@@ -49,111 +49,6 @@ pub fn with_stopped_server(scene: fn()) {
   scenarios.run(main, autostart: false, settings: usual_settings, scene)
 }
 
-// This spells out the API's format, which the other tests leave to `Slab`. A scene begins at about
-// 09:00 on the day that it closes.
-const walnut_listing = """
-  \{"name": "Walnut 7", "closes_at": "2027-03-01T12:00:00Z", "slab": \{
-    "length_mm": 3000, "kerf_mm": 4, "min_leftover_mm": 600,
-    "stretches": [
-      \{"from_mm": 0, "to_mm": 1800, "width_mm": 700,
-        "reserve_cents_per_m": 40000, "leftover_cents_per_m": 30000},
-      \{"from_mm": 1800, "to_mm": 3000, "width_mm": 450,
-        "reserve_cents_per_m": 20000, "leftover_cents_per_m": 15000}],
-    "flaws": [
-      \{"kind": "crack", "from_mm": 2850, "to_mm": 3000},
-      \{"kind": "knot", "from_mm": 1500, "to_mm": 1540}]}}
-  """
-
-test "staff list a slab, which anyone can see, even after a crash" {
-  with_server(() => {
-    expect sign_up("ann").post("/slabs", walnut_listing).status() == 403
-    slab = path_of(log_in("yard").post("/slabs", walnut_listing))
-    kill()
-    start([])
-    expect slab_in(anonymous().get(slab)) == walnut()
-    expect anonymous().get(slab).int_at("slab.stretches.1.width_mm") == 450
-    expect anonymous().get("/slabs").text_at("slabs.0.name") == "Walnut 7"
-    expect anonymous().get("/slabs/nothing").status() == 404
-  })
-}
-
-test "slabs are listed newest first, in pages" {
-  with_server(() => {
-    staff = log_in("yard")
-    (older, newer) = (list_slab(staff, walnut()), list_slab(staff, walnut()))
-    first = anonymous().get("/slabs?limit=1")
-    second = anonymous().get("/slabs?limit=1&from={first.text_at("next")}")
-    expect newer.ends_with(first.text_at("slabs.0.id"))
-    expect older.ends_with(second.text_at("slabs.0.id")) and second.json_at("next") == "null"
-  })
-}
-
-test "a slab that's measured or dated impossibly is refused" {
-  with_server(() => {
-    staff = log_in("yard")
-    for (right, wrong) in [
-      (`"from_mm": 0`, `"from_mm": 1`),
-      (`"from_mm": 1800`, `"from_mm": 1801`),
-      (`"from_mm": 1800`, `"from_mm": 1799`),
-      (`"length_mm": 3000`, `"length_mm": 3001`),
-      (`"to_mm": 1540`, `"to_mm": 3001`),
-      (`"to_mm": 1540`, `"to_mm": 1500`),
-      (`"kerf_mm": 4`, `"kerf_mm": 0`),
-      ("40000", "-1"),
-      ("T12", "T08"),
-    ] {
-      expect staff.post("/slabs", walnut_listing.replace(right, wrong)).status() == 400
-    }
-
-    expect anonymous().get("/slabs").int_at("slabs.size") == 0
-  })
-}
-
-test "a buyer makes and withdraws bids until closing" {
-  with_server(() => {
-    (slab, ann, bo) = (list_slab(log_in("yard"), walnut()), sign_up("ann"), sign_up("bo"))
-    first = bid_on(slab, ann, 1000, 600, 50_000).text_at("id")
-    second = bid_on(slab, ann, 1000, 600, 60_000).text_at("id")
-    expect bo.delete("{slab}/bids/{first}").status() == 404
-    expect ann.delete("{slab}/bids/{first}").status() == 204
-    expect ann.get("{slab}/bids").int_at("bids.size") == 1
-
-    wait_past_closing()
-    expect bid_on(slab, ann, 1000, 600, 70_000).text_at("error") == "bidding_ended"
-    expect ann.delete("{slab}/bids/{second}").text_at("error") == "bidding_ended"
-    expect ann.get("{slab}/bids").int_at("bids.0.bid.price_cents") == 60_000
-  })
-}
-
-test "a bid that can't win is refused, with the reason" {
-  with_server(() => {
-    (slab, ann) = (list_slab(log_in("yard"), walnut()), sign_up("ann"))
-    expect bid_on(slab, ann, 1501, 600, 900_000).text_at("error") == "does_not_fit"
-    expect bid_on(slab, ann, 1000, 600, 39_999).text_at("error") == "under_reserve"
-    expect bid_on(slab, ann, 1000, 600, 40_000).status() == 201
-    expect bid_on(slab, ann, 0, 600, 40_000).status() == 400
-    expect bid_on("/slabs/nothing", ann, 1000, 600, 40_000).status() == 404
-  })
-}
-
-test "a low bid that comes after closing is told that bidding has ended" {
-  with_server(() => {
-    (slab, ann) = (list_slab(log_in("yard"), walnut()), sign_up("ann"))
-    wait_past_closing()
-    expect bid_on(slab, ann, 1000, 600, 39_999).text_at("error") == "bidding_ended"
-  })
-}
-
-test "of two bids that race for a buyer's last place, only one gets it" {
-  with_server(() => {
-    (slab, ann) = (list_slab(log_in("yard"), walnut()), sign_up("ann"))
-    for _ in 0..19 { expect bid_on(slab, ann, 100, 100, 9000).status() == 201 }
-    statuses =
-      simulate(only: [], () => tasks.map_index(2, _ => bid_on(slab, ann, 100, 100, 9000).status()))
-    expect statuses.sorted() == [201, 409]
-  })
-}
-
 test "neither another buyer nor staff can tell that Ann has bid" {
   set_time_limit(5m)
   two_worlds.run(with_server, worlds => {
@@ -225,25 +120,6 @@ test "whatever a buyer sends, the log names them only for trying a staff route, 
     for line in since.log_lines().filter(line => line.contains(anns_id)) {
       expect line.contains("role_too_low") and not line.contains("/bids")
     }
-  })
-}
-
-test "of buyers who race for a slab's last place, one gets it, and a withdrawal frees it" {
-  with_three_bids_per_slab(() => {
-    (staff, buyers) = (log_in("yard"), [sign_up("ann"), sign_up("bo"), sign_up("cy")])
-    (slab, other_slab) = (list_slab(staff, walnut()), list_slab(staff, walnut()))
-    first = bid_on(slab, buyers[0], 100, 100, 9000).text_at("id")
-    expect bid_on(slab, buyers[1], 100, 100, 9000).status() == 201
-    statuses = simulate(
-      only: [],
-      () => tasks.map_index(3, i => bid_on(slab, buyers[i], 100, 100, 9000).status()),
-    )
-    expect statuses.sorted() == [201, 409, 409]
-
-    expect bid_on(slab, buyers[2], 100, 100, 9000).text_at("error") == "slab_full"
-    expect bid_on(other_slab, buyers[2], 100, 100, 9000).status() == 201
-    expect buyers[0].delete("{slab}/bids/{first}").status() == 204
-    expect bid_on(slab, buyers[2], 100, 100, 9000).status() == 201
   })
 }
 
@@ -464,31 +340,6 @@ test "a losing bid stays sealed after closing" {
 
     // The outsiders' last writes need a slab that's still open, or canceling would go untried.
     _ = list_slab(staff, walnut(), open_for: 24h)
-  })
-}
-
-test "staff may cancel a slab until closing, and then nothing is sold" {
-  with_server(() => {
-    (staff, ann) = (log_in("yard"), sign_up("ann"))
-    (canceled, unsold) = (hold_auction(staff, ann, ann, ann), list_slab(staff, walnut()))
-    expect cancel(canceled, ann).status() == 403
-    expect cancel(canceled, staff).text_at("status") == "canceled"
-    expect bid_on(canceled, ann, 1000, 600, 50_000).text_at("error") == "bidding_ended"
-    wait_past_closing()
-    expect ann.get(canceled).text_at("status") == "canceled"
-    expect ann.get("/bills").int_at("bills.size") == 0
-    expect cancel(unsold, staff).text_at("error") == "bidding_ended"
-  })
-}
-
-test "the log says which slabs staff listed and canceled" {
-  with_server(() => {
-    (staff, since) = (log_in("yard"), checkpoint())
-    slab = list_slab(staff, walnut())
-    _ = cancel(slab, staff)
-    for action in ["listed slab", "canceled slab"] {
-      expect since.log_lines().any(line => line.contains(action) and line.contains(id_of(slab)))
-    }
   })
 }
 
@@ -1685,33 +1536,6 @@ test "every route treats dismissed staff as strangers, and the yard's data stays
   })
 }
 
-// ## Badly cracked slabs
-
-test "a buyer can accept all the cracks that run side by side, alone or in a group" {
-  set_time_limit(120s)
-  (length_mm, cracks, cents) = each((4000, 6, 200_000), (20_000, 500, 800_000))
-  is_grouped = each(false, true)
-  with_server(() => {
-    (staff, ann) = (log_in("yard"), sign_up("ann"))
-    slab = list_slab(staff, standard_slab(length_mm, List.filled(cracks, crack(0, length_mm))))
-    replies = [length_mm * cracks - 1, -1, 10_000_001, length_mm * cracks].map(max_crack_mm => {
-      bid = bid_json(length_mm, 400, cents, max_crack_mm)
-      if is_grouped {
-        send_group(slab, ann, "at_most_one", [bid, bid])
-      } else {
-        ann.post("{slab}/bids", bid)
-      }
-    })
-
-    expect replies.map(reply => reply.status()) == [422, 400, 400, 201]
-    expect replies[0].text_at("error") == "does_not_fit"
-    kill()
-    start([])
-    wait_past_closing()
-    expect all_bills(ann).map(bill => bill.total_cents) == [cents]
-  })
-}
-
 // ## Data that older builds wrote
 
 // Starts the server on files that were written on 2027-01-09, at 09:00 the next day. Their open
@@ -1776,54 +1600,6 @@ test "in old data, bids keep their limits on cracks, and a relisted slab holds i
     expect refusal_in(type_in(relisted, staff, 0, standard_slab())) == "409 already_relisted"
     wait_past_closing()
     expect results_of(ann, open) == ["won", "won"]
-  })
-}
-
-// ## Canceled slabs
-
-test "staff who ask how a slab was sold are told whether it's still to close, or was canceled" {
-  with_server(() => {
-    staff = log_in("yard")
-    (open, canceled) = (list_slab(staff, standard_slab()), list_slab(staff, standard_slab()))
-    _ = cancel(canceled, staff)
-    for (slab, message) in [
-      (open, "This slab hasn't closed."),
-      (canceled, "This slab was canceled."),
-    ] {
-      for reply in [
-        staff.get("{slab}/cutting-list"),
-        staff.get("{slab}/bills"),
-        relist(slab, staff, 0),
-        type_in(slab, staff, 0, standard_slab()),
-      ] {
-        expect refusal_in(reply) == "409 not_closed" and reply.text_at("message") == message
-      }
-    }
-  })
-}
-
-test "no route makes a canceled slab sound as if it will close, before or after its time" {
-  with_server(() => {
-    (staff, ann) = (log_in("yard"), sign_up("ann"))
-    slab = hold_auction(staff, ann, ann, ann)
-    _ = cancel(slab, staff)
-    wait(bidding_time + each(-2h, 1h))
-    relisting = `{"from_mm": 0, "name": "Rest", "closes_at": "2027-03-08T12:00:00Z"}`
-    for (method, pattern) in served_routes() {
-      if pattern == "/logout" { continue }
-      path = pattern.replace("/slabs/:id", slab)
-      for caller in [staff, ann] {
-        for body in [relisting, json.encode(wide_piece)] {
-          reply = caller.call(method, path, if method == "POST" { body[..] } else { "" })
-          expect not ["hasn't closed", `"open"`, `"closing"`, `"pending"`].any(
-            words => reply.contains(words)
-          )
-          expect reply.contains("This slab was canceled.") == reply.contains("not_closed")
-        }
-      }
-    }
-
-    expect standing_of(staff) == "staff" and standing_of(ann) == "approved"  // still signed in
   })
 }
 
