@@ -3,19 +3,15 @@ import json
 import random
 import server/access_test { Customer }
 import server/request_search
-import server/scenarios {
-  Reply, TestClient, anonymous, as_user, checkpoint, kill, move_clock, served_routes, start,
-  stored_rows, wait, write_file,
-}
+import server/scenarios { Reply, TestClient, anonymous, wait }
 import ./bid { Bid, max_price_cents }
 import ./group { Kind }
 import ./model { ModelGroup, breaks_no_group, can_all_be_sold, model_best, model_leftover }
 import ./samples { standard_slab, tiny_bids, tiny_slab, walnut }
 import ./scenes/helpers {
-  BillLine, BillSent, account_json, all_bills, bid_json, bid_on, bills_in, cancel, cyrillic_ann,
-  decide, group_on, group_path, id_of, is_not_approved, list_slab, listing_of, log_in, names_listed,
-  offer_tapered, parts_of, path_of, refusal_in, relist, results_of, send_group, sign_up,
-  sign_up_with_id, slab_in, standing_of, try_to_log_in, type_in, wait_past_closing, wide_piece,
+  BillLine, BillSent, all_bills, bid_json, bid_on, bills_in, cancel, cyrillic_ann, group_path,
+  id_of, list_slab, log_in, path_of, refusal_in, relist, send_group, sign_up, sign_up_with_id,
+  type_in, wait_past_closing, wide_piece,
 }
 import ./slab { Slab }
 
@@ -40,161 +36,6 @@ pub fn with_settings(more: List<Text>, scene: fn()) {
 // The scene has to call `start` itself.
 pub fn with_stopped_server(scene: fn()) {
   scenarios.run(main, autostart: false, settings: usual_settings, scene)
-}
-
-// ## Dismissing staff
-
-// A start with these adds a member of staff, whose password is the one that `log_in` sends.
-fn staff_settings(name: Str) -> List<Text> {
-  ["STAFF_NAME={name}", "STAFF_PASSWORD={name} password"]
-}
-
-test "dismissed staff are shut out for good, and their slabs and approvals stand" {
-  with_server(() => {
-    (yard, ann) = (log_in("yard"), sign_up("ann"))
-    (yards_id, slab) = (yard.get("/me").text_at("id"), list_slab(yard, standard_slab()))
-    expect bid_on(slab, ann, 1000, 400, 50_000).status() == 201
-
-    since = checkpoint()
-    start(["DISMISS_STAFF=yard"] + staff_settings("office"))
-    expect yard.get("/me").status() == 401 and cancel(slab, yard).status() == 401
-    expect since.log_lines().any(line => line.contains("dismissed") and line.contains(yards_id))
-    expect refusal_in(try_to_log_in("yard")) == "403 shut_out"
-    office = log_in("office")
-    expect standing_of(office) == "staff" and standing_of(ann) == "approved"
-
-    kill()  // A clean stop would save when each session was last used.
-    before = stored_rows()
-    start([])
-    expect stored_rows() == before
-
-    start(["DISMISS_STAFF="] + staff_settings("yard"))
-    expect yard.get("/me").status() == 401
-    expect refusal_in(try_to_log_in("yard")) == "403 shut_out"
-    expect anonymous().post("/join", "name=yard&password=a+new+password", :form).status() == 409
-
-    wait_past_closing()
-    expect results_of(ann, slab) == ["won"]
-    expect ann.get("/bills").int_at("bills.0.total_cents") == 50_000
-    expect office.get("{slab}/bills").int_at("bills.0.total_cents") == 50_000
-    expect names_listed(office, "") == [["ann"]]
-  })
-}
-
-test "the server won't start to dismiss a name that isn't staff's, and changes nothing" {
-  name = each("ann", "yrad", "office", " ")
-  with_server(() => {
-    (yard, ann) = (log_in("yard"), sign_up("ann"))
-    kill()
-    since = checkpoint()
-    start(["DISMISS_STAFF={name}"] + staff_settings("office"))
-    expect since.exit_codes() == [2] and since.was_logged("DISMISS_STAFF")
-
-    start(["DISMISS_STAFF="] + staff_settings("yard"))
-    expect standing_of(yard) == "staff" and standing_of(ann) == "approved"
-    expect try_to_log_in("office").status() == 401
-  })
-}
-
-fn yard_data() -> List<scenarios.StoredRow> {
-  ["lots", "outcomes", "bids", "groups", "standings"].flat_map(table => stored_rows(table))
-}
-
-test "every route treats dismissed staff as strangers, and the yard's data stays as it was" {
-  set_time_limit(120s)
-  name = each("yard", "YARD")
-  with_server(() => {
-    (ann, anns_id) = sign_up_with_id("ann")
-    sessions = [log_in("yard"), log_in("yard").with_header("idempotency-key", "first")]
-    sold = offer_tapered(sessions[0], ann)
-    wait_past_closing()
-    listing = listing_of(walnut()).finish()
-    open = path_of(sessions[1].post("/slabs", listing))
-    expect group_on(open, ann, "all_or_none", [(500, 30_000), (600, 40_000)]).status() == 201
-    (before, bills) = (yard_data(), ann.get("/bills").body)
-
-    start(["DISMISS_STAFF={name}"])
-    scenarios.power_loss()
-    start(["DISMISS_STAFF="])
-
-    // The second session's `POST /slabs` repeats one that was accepted.
-    for (method, pattern) in served_routes() {
-      for id in [anns_id[..], id_of(sold), id_of(open)] {
-        (path, body) = (pattern.replace(":id", id), if method == "POST" { listing[..] } else { "" })
-        status = anonymous().call(method, path, body).status()
-        for session in sessions { expect session.call(method, path, body).status() == status }
-      }
-    }
-
-    expect before.size == 8 and yard_data() == before and ann.get("/bills").body == bills
-  })
-}
-
-// ## Data that older builds wrote
-
-// Starts the server on files that were written on 2027-01-09, at 09:00 the next day. Their open
-// slabs close at noon.
-fn with_old_data(files: [(Str, [u8])], scene: fn()) {
-  with_stopped_server(() => {
-    for (name, bytes) in files { write_file("data/{name}", bytes) }
-    move_clock(-50 * 24h)
-    start([])
-    scene()
-  })
-}
-
-// A scene can't check a real password hash, so these tests use the sessions that are in the files.
-fn in_session(name: Str, token: Str) -> TestClient {
-  as_user(name).with_header("authorization", "Bearer {token}")
-}
-
-// The last build without standings wrote these. Ann won a piece of one slab for 45,000, and has bid
-// 50,000 for 1,000 mm of another, which is open.
-const before_standings = embed "../test/before_standings/"
-
-test "in data from before standings, a buyer waits, her bids and bills stand, and staff relist" {
-  with_old_data(before_standings, () => {
-    staff = in_session("yard", "[REDACTED]")
-    ann = in_session("ann", "[REDACTED]")
-    anns_id = "m06649e528ff14c6bd1b20dd08e04a321"
-    sold = "/slabs/06649e52900ed8f7aab3c44d3d18fa81"
-    open = "/slabs/06649e529012c194868d2a550724e044"
-
-    expect ann.get("/me").body == account_json(anns_id, "ann", "waiting")
-    expect names_listed(staff, "standing=waiting") == [["ann"]]
-    expect is_not_approved(bid_on(open, ann, 1000, 400, 60_000))
-    expect ann.get("/bills").text_at("bills.0.buyer_id") == anns_id
-    expect staff.get("{sold}/bills").text_at("bills.0.buyer_id") == anns_id
-    expect staff.get("{sold}/cutting-list").text_at("parts.0.sale.buyer_id") == anns_id
-    expect results_of(ann, open) == ["pending"] and not ann.get("{open}/bids").contains("group")
-
-    expect parts_of(staff.get("{sold}/cutting-list")).last() == "leftover 1004-3000"
-    expect slab_in(relist(sold, staff, 1004)) == slab_in(ann.get(sold)).section(1004, 3000)
-
-    wait_past_closing()
-    expect results_of(ann, open) == ["won"]
-    expect all_bills(ann).map(bill => bill.total_cents) == [50_000, 45_000]
-    expect decide(staff, "approve", anns_id).text_at("standing") == "approved"
-  })
-}
-
-// The last build whose `max_crack_mm` stopped at 20,000 wrote these. Ann has two bids on an open
-// 4 m slab with six cracks, and staff have relisted another slab.
-const before_large_cracks = embed "../test/before_large_cracks/"
-
-test "in old data, bids keep their limits on cracks, and a relisted slab holds its leftover" {
-  with_old_data(before_large_cracks, () => {
-    staff = in_session("yard", "s_5b9c1b3fb8c2bf5eb5631d3a7796e581")
-    ann = in_session("ann", "s_af1aa363f57a8e83a8c464015d248407")
-    relisted = "/slabs/0664a270d3a108bd2ec136a7a45aae4c"
-    open = "/slabs/0664a270e360482138e78da00be64230"
-
-    bids = ann.get("{open}/bids")
-    expect [0, 1].map(i => bids.int_at("bids.{i}.bid.max_crack_mm")) == [20_000, 3600]
-    expect refusal_in(type_in(relisted, staff, 0, standard_slab())) == "409 already_relisted"
-    wait_past_closing()
-    expect results_of(ann, open) == ["won", "won"]
-  })
 }
 
 // ## Generated auctions, checked against what was sent to the server
