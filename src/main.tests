@@ -1,4 +1,5 @@
-// These tests run the real server on a simulated network, disk and clock.
+// Runs the real server on a simulated network, disk and clock. The tests here are about the server
+// as a whole, and scenes/ has those for each subject.
 import json
 import server/access_test { Customer }
 import server/request_search

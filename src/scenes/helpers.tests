@@ -75,7 +75,7 @@ pub fn time_to_closing(slab: Str) -> Duration {
 }
 
 // What `POST /slabs` and a relisting both begin with.
-pub fn name_and_date(name: Str, open_for: Duration) -> json.Writer {
+fn name_and_date(name: Str, open_for: Duration) -> json.Writer {
   json.object().put("name", name).put("closes_at", time.format(Clock.now() + open_for))
 }
 
