@@ -3,7 +3,7 @@
 import json
 import server/access_test { Customer }
 import server/request_search
-import server/scenarios { wait }
+import server/scenarios { checkpoint, start, wait }
 import ./samples { standard_slab, walnut }
 import ./scenes/helpers {
   bid_json, bid_on, cancel, list_slab, log_in, path_of, relist, send_group, sign_up, type_in,
@@ -31,6 +31,21 @@ pub fn with_settings(more: List<Text>, scene: fn()) {
 // The scene has to call `start` itself.
 pub fn with_stopped_server(scene: fn()) {
   scenarios.run(main, autostart: false, settings: usual_settings, scene)
+}
+
+test "the server won't start with a setting that's out of range, and names it" {
+  (name, value) = each(
+    ("PLANNING_EFFORT", 0),
+    ("PLANNING_EFFORT", 100_000_001),
+    ("MAX_BIDS_PER_SLAB", 0),
+    ("MAX_BIDS_PER_SLAB", 1001),
+  )
+
+  with_stopped_server(() => {
+    since = checkpoint()
+    start(["{name}={value}"])
+    expect since.exit_codes() == [2] and since.was_logged(name)
+  })
 }
 
 // The tests below find each route by themselves. If one can't make a request work, send it here.

@@ -4,7 +4,8 @@ import server/scenarios { kill, start }
 import ../main { with_server, with_three_bids_per_slab }
 import ../samples { crack, standard_slab, walnut }
 import ./helpers {
-  all_bills, bid_json, bid_on, list_slab, log_in, send_group, sign_up, wait_past_closing,
+  all_bills, bid_json, bid_on, group_on, list_slab, log_in, refusal_in, results_of, send_group,
+  sign_up, wait_past_closing,
 }
 
 with scenarios
@@ -41,6 +42,19 @@ test "a low bid that comes after closing is told that bidding has ended" {
     (slab, ann) = (list_slab(log_in("yard"), walnut()), sign_up("ann"))
     wait_past_closing()
     expect bid_on(slab, ann, 1000, 600, 39_999).text_at("error") == "bidding_ended"
+  })
+}
+
+test "a buyer can't use one idempotency key for two bids, but another buyer can use it" {
+  with_server(() => {
+    slab = list_slab(log_in("yard"), standard_slab())
+    ann = sign_up("ann").with_header("idempotency-key", "one")
+    bo = sign_up("bo").with_header("idempotency-key", "one")
+    first = bid_on(slab, ann, 1000, 400, 50_000)
+    expect first.status() == 201
+    expect refusal_in(bid_on(slab, ann, 1000, 400, 60_000)) == "409 key_reused"
+    expect ann.get("{slab}/bids").json_at("bids") == "[{first.body}]"
+    expect bid_on(slab, bo, 1000, 400, 60_000).status() == 201
   })
 }
 
@@ -97,5 +111,26 @@ test "of buyers who race for a slab's last place, one gets it, and a withdrawal 
     expect bid_on(other_slab, buyers[2], 100, 100, 9000).status() == 201
     expect buyers[0].delete("{slab}/bids/{first}").status() == 204
     expect bid_on(slab, buyers[2], 100, 100, 9000).status() == 201
+  })
+}
+
+test "a slab that's over a lowered limit takes no more bids, and keeps those that it has" {
+  with_server(() => {
+    (slab, ann) = (list_slab(log_in("yard"), standard_slab()), sign_up("ann"))
+    for _ in 0..3 { expect bid_on(slab, ann, 500, 400, 30_000).status() == 201 }
+    start(["MAX_BIDS_PER_SLAB=2"])
+
+    lone = bid_on(slab, ann, 500, 400, 30_000)
+    expect refusal_in(lone) == "409 slab_full"
+    expect lone.text_at("message") == "This slab can't take any more bids."
+    for kind in ["all_or_none", "at_most_one"] {
+      pair = group_on(slab, ann, kind, List.filled(2, (500, 30_000)))
+      expect refusal_in(pair) == "409 slab_full"
+      expect pair.text_at("message") == "This slab can't take that many bids."
+    }
+
+    wait_past_closing()
+    expect results_of(ann, slab) == ["won", "won", "won"]
+    expect all_bills(ann).map(bill => bill.total_cents) == [90_000]
   })
 }

@@ -2,10 +2,10 @@
 import tasks
 import server/scenarios { becomes_true, kill, move_clock, start, wait }
 import ../main { with_server }
-import ../samples { standard_slab, walnut }
+import ../samples { slab_of, standard_slab, stretch, walnut }
 import ./helpers {
-  bid_on, bidding_time, cancel, cyrillic_ann, hold_auction, list_slab, log_in, parts_of, results_of,
-  sign_up, sign_up_with_id, time_to_closing, wait_past_closing,
+  bid_on, bidding_time, cancel, cyrillic_ann, hold_auction, list_slab, log_in, parts_of, refusal_in,
+  results_of, sign_up, sign_up_with_id, time_to_closing, wait_past_closing,
 }
 
 with scenarios
@@ -108,6 +108,23 @@ test "a slab that nobody bid on is kept whole" {
     slab = list_slab(staff, walnut())
     wait_past_closing()
     expect parts_of(staff.get("{slab}/cutting-list")) == ["leftover 0-3000"]
+  })
+}
+
+test "a reserve is rounded up to a whole cent, and a leftover's worth is rounded down" {
+  with_server(() => {
+    (staff, ann) = (log_in("yard"), sign_up("ann"))
+    slab = list_slab(staff, slab_of([stretch(0, 3000, 600, 40_001, 30_001)]))
+    expect refusal_in(bid_on(slab, ann, 1001, 400, 40_041)) == "422 under_reserve"
+    expect bid_on(slab, ann, 1001, 400, 40_042).status() == 201
+    wait_past_closing()
+
+    list = staff.get("{slab}/cutting-list")
+    expect results_of(ann, slab) == ["won"]
+    expect parts_of(list) == ["piece 0-1001", "cut 1001-1005", "leftover 1005-3000"]
+    expect list.int_at("parts.0.sale.reserve_cents") == 40_042
+    expect list.int_at("parts.2.length_mm") == 1995
+    expect list.int_at("parts.2.worth_cents") == 59_851 and list.int_at("leftovers_cents") == 59_851
   })
 }
 

@@ -3,9 +3,9 @@ import server/scenarios { anonymous, checkpoint, kill, served_routes, start, sto
 import ../main { with_server }
 import ../samples { standard_slab, walnut }
 import ./helpers {
-  bid_on, cancel, group_on, id_of, list_slab, listing_of, log_in, names_listed, offer_tapered,
-  path_of, refusal_in, results_of, sign_up, sign_up_with_id, standing_of, try_to_log_in,
-  wait_past_closing,
+  all_bills, bid_on, cancel, group_on, id_of, list_slab, listing_of, log_in, names_listed,
+  offer_tapered, path_of, refusal_in, results_of, sign_up, sign_up_with_id, standing_of,
+  try_to_log_in, wait_past_closing,
 }
 
 with scenarios
@@ -44,6 +44,21 @@ test "dismissed staff are shut out for good, and their slabs and approvals stand
     expect ann.get("/bills").int_at("bills.0.total_cents") == 50_000
     expect office.get("{slab}/bills").int_at("bills.0.total_cents") == 50_000
     expect names_listed(office, "") == [["ann"]]
+  })
+}
+
+test "a slab closes and is billed even if the last member of staff was dismissed" {
+  with_server(() => {
+    (slab, ann) = (list_slab(log_in("yard"), standard_slab()), sign_up("ann"))
+    expect bid_on(slab, ann, 1000, 400, 50_000).status() == 201
+    start(["DISMISS_STAFF=yard"])
+    expect refusal_in(try_to_log_in("yard")) == "403 shut_out"
+
+    wait_past_closing()
+    expect ann.get(slab).text_at("status") == "closed"
+    expect all_bills(ann).map(bill => bill.total_cents) == [50_000]
+    start(staff_settings("office"))
+    expect log_in("office").get("{slab}/cutting-list").int_at("sales_cents") == 50_000
   })
 }
 

@@ -261,6 +261,23 @@ test "a typed leftover is refused as a relisting is, and last for being too long
   })
 }
 
+test "a null leftover holds nothing, and a shorter slab holds all of the one that it names" {
+  with_server(() => {
+    staff = log_in("yard")
+    slab = list_slab(staff, standard_slab())
+    wait_past_closing()
+    unlinked = listing_of(standard_slab(3001)).raw("leftover", "null")
+    expect staff.post("/slabs", unlinked.finish()).status() == 201
+    typed = type_in(slab, staff, 0, standard_slab(1000))
+    expect typed.status() == 201
+
+    wait_past_closing()
+    expect refusal_in(relist(slab, staff, 0)) == "409 already_relisted"
+    expect refusal_in(relist(slab, staff, 1000)) == "422 no_such_leftover"
+    expect slab_in(relist(path_of(typed), staff, 0)) == standard_slab(1000)
+  })
+}
+
 test "of relistings and typed slabs that race for one leftover, only one gets it" {
   set_time_limit(120s)
   with_server(() => {
