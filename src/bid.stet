@@ -1,5 +1,6 @@
 // What a buyer asks for, and whether a part of a slab may be sold to them.
 import json { Json }
+import ./money { cents_rounded_up }
 import ./slab { Flaw, Length, Millimetres, Slab, has_no_gap, max_length_mm }
 
 pub const max_price_cents = 1_000_000_000
@@ -75,12 +76,9 @@ fn Bid.tolerates_flaws(self, slab: Slab, from_mm: Millimetres, to_mm: Millimetre
 pub fn reserve_cents(slab: Slab, from_mm: Millimetres, to_mm: Millimetres) -> Int {
   claim result * 1000 - 1000 < exact_reserve(slab, from_mm, to_mm) <= result * 1000
 
-  slab.stretches
-    .sum(
-      stretch => stretch.reserve_cents_per_m
-        * overlap(stretch.from_mm, stretch.to_mm, from_mm, to_mm)
-    )
-    .ceil_div(1000)
+  cents_rounded_up(slab.stretches.sum(stretch => {
+    stretch.reserve_cents_per_m * overlap(stretch.from_mm, stretch.to_mm, from_mm, to_mm)
+  }))
 }
 
 // How many millimetres two spans share.

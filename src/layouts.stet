@@ -6,6 +6,7 @@
 import ./bid { Bid }
 import ./cutting { Offer }
 import ./group { Group, Kind }
+import ./money { worth_of_cents }
 import ./packing { latest_starts }
 import ./slab { Slab }
 import ./survey { Survey }
@@ -72,7 +73,7 @@ pub fn Graph.new(slab: Slab, offers: [Offer], groups: [Group]) -> Graph {
   survey = Survey(slab)
   items = List.filled_by(offers.size, i => Item {
     step_mm: offers[i].bid.length_mm + slab.kerf_mm,
-    worth: offers[i].bid.price_cents * 1000,
+    worth: worth_of_cents(offers[i].bid.price_cents),
     places: survey.places(offers[i].bid),
     group: groups.find_where(group => group.bid_ids.has(offers[i].id)),
   })

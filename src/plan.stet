@@ -9,6 +9,7 @@ import ./by_hand
 import ./cutting { Offer, Sale }
 import ./group { Group, Kind }
 import ./layouts { Graph, Item, position_of }
+import ./money { cents_rounded_up }
 import ./search { Layout, Placement }
 import ./slab { Slab }
 
@@ -76,7 +77,7 @@ pub fn choose(
 
   Plan {
     sales: best.placements.map(each => Sale { offer: offers[each.item], from_mm: each.from_mm }),
-    max_missed_cents: (ceiling - best.worth).ceil_div(1000),
+    max_missed_cents: cents_rounded_up(ceiling - best.worth),
   }
 }
 

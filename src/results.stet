@@ -9,6 +9,7 @@ import ./bid { reserve_cents }
 import ./bill { Bill, Line, bill_for, winners }
 import ./cutting { Part }
 import ./lots { Paging, closed_slab }
+import ./money { cents_rounded_down }
 import ./slab { Slab }
 import ./state { Outcome, database }
 import ./survey { Survey }
@@ -89,7 +90,7 @@ fn describe(slab: Slab, survey: Survey, part: Part) -> PartResponse {
     :leftover => PartResponse {
       ..cut,
       kind: "leftover",
-      worth_cents: survey.leftover_worth(from_mm, to_mm) / 1000,
+      worth_cents: cents_rounded_down(survey.leftover_worth(from_mm, to_mm)),
     }
     :piece(offer) => {
       sale = SaleResponse {

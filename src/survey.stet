@@ -3,6 +3,7 @@
 part proofs/survey
 
 import ./bid { Bid, crack_mm_in, exact_reserve, is_knot_in, shared_mm }
+import ./money { worth_of_cents }
 import ./slab { Flaw, Slab, Stretch, has_no_gap, has_no_overlap }
 
 // Each `_before` list is a running total, with an item for each position from 0 to the slab's
@@ -139,7 +140,7 @@ pub fn Survey.places(self, bid: Bid) -> List<Bool> {
     proof totals_measure(self, from, to)
     places[from] = @knot_starts_before[to] - @knot_ends_before[from] <= bid.max_knots
       and @crack_before[to] - @crack_before[from] <= bid.max_crack_mm
-      and @reserve_before[to] - @reserve_before[from] <= bid.price_cents * 1000
+      and @reserve_before[to] - @reserve_before[from] <= worth_of_cents(bid.price_cents)
   }
 
   places
