@@ -1,7 +1,6 @@
 // The way that the yard would saw a slab by hand. No plan may earn less, and a search that's cut
 // short can, so the planner works this out too.
-import ./layouts { Graph, position_of }
-import ./search { Placement }
+import ./layouts { Graph, Placement }
 
 // Those who pay the most for a millimetre go first, each as near the butt end as there's room.
 pub fn lay_out(graph: Graph) -> List<Placement> {
@@ -39,8 +38,8 @@ fn turns(graph: Graph) -> List<Turn> {
 fn with_pieces_for(graph: Graph, turn: Turn, placements: [Placement]) -> List<Placement>? {
   var trial = copy placements
   for item in turn.items {
-    (gap, from_mm) = try first_place(graph, item, trial)
-    trial.insert(gap, Placement { item, from_mm })
+    (at, from_mm) = try first_place(graph, item, trial)
+    trial.insert(at, Placement { item, from_mm })
   }
 
   trial
@@ -49,15 +48,10 @@ fn with_pieces_for(graph: Graph, turn: Turn, placements: [Placement]) -> List<Pl
 // Returns how many placements come before the item's first free place, and where that is.
 fn first_place(graph: Graph, index: Int, placements: [Placement]) -> (Int, Int)? {
   item = graph.items[index]
-  var start = 0
-  for gap in 0..=placements.size {
-    following = placements.get(gap)
-    next = following?.from_mm else position_of(graph.last_stop())
-    for from_mm in start..=next - item.step_mm {
-      if item.places[from_mm] { return (gap, from_mm) }
+  for at, gap in graph.gaps(placements) {
+    for from_mm in gap.from_mm..=gap.next_mm - item.step_mm {
+      if item.places[from_mm] { return (at, from_mm) }
     }
-
-    if following is some(placement) { start = next + graph.items[placement.item].step_mm }
   }
 
   none

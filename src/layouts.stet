@@ -128,7 +128,8 @@ fn twin_of(items: [Item], index: Int) -> Int? {
   twin
 }
 
-fn ranks_above(items: [Item], a: Int, b: Int) -> Bool {
+// Of two bids, the one with the higher price is the better, and then the earlier.
+pub fn ranks_above(items: [Item], a: Int, b: Int) -> Bool {
   items[a].worth > items[b].worth or (items[a].worth == items[b].worth and a < b)
 }
 
@@ -177,4 +178,26 @@ pub fn Graph.unsold_worth(self, stop: Int) -> Int {
 pub fn Graph.gap_worth(self, from_mm: Int, next_mm: Int) -> Int {
   to_mm = next_mm - @kerf_mm
   if to_mm - from_mm < @min_leftover_mm { 0 } else { @survey.leftover_worth(from_mm, to_mm) }
+}
+
+pub data Placement { item: Int, from_mm: Int }
+
+// The placements are in order along the slab.
+pub data Layout { placements: List<Placement>, worth: Int }
+
+// The unsold wood between the free stops at two positions, which may be the same.
+pub data Gap { from_mm: Int, next_mm: Int }
+
+// The gap before each of the placements, and then the one after the last. So a piece that goes in
+// gap number `i` becomes placement number `i`.
+pub fn Graph.gaps(self, placements: [Placement]) -> List<Gap> {
+  List.filled_by(placements.size + 1, i => Gap {
+    from_mm: if i == 0 { 0 } else { @end_of(placements[i - 1]) },
+    next_mm: placements.get(i)?.from_mm else position_of(@last_stop()),
+  })
+}
+
+// Where the kerf after this piece ends.
+fn Graph.end_of(self, placement: Placement) -> Int {
+  placement.from_mm + @items[placement.item].step_mm
 }

@@ -8,9 +8,9 @@ import ./bound { Bound }
 import ./by_hand
 import ./cutting { Offer, Sale }
 import ./group { Group, Kind }
-import ./layouts { Graph, Item, position_of }
+import ./layouts { Gap, Graph, Item, Layout, Placement, ranks_above }
 import ./money { cents_rounded_up }
-import ./search { Layout, Placement }
+import ./search
 import ./slab { Slab }
 
 // No other plan that breaks no group earns over `max_missed_cents` more than this one, so it's the
@@ -63,7 +63,8 @@ pub fn choose(
     width *= 4
   }
 
-  ranking = List.filled_by(offers.size, i => i).sorted_by(i => -offers[i].bid.price_cents)
+  var ranking = List.filled_by(offers.size, i => i)
+  ranking.sort_with((a, b) => ranks_above(graph.items, a, b))
   for item in ranking { add_if_it_pays(graph, item, edit best) }
   favor_better_bids(graph, ranking, edit best)
 
@@ -83,13 +84,8 @@ pub fn choose(
 
 // What these pieces and the leftovers between them earn.
 fn worth_of(graph: Graph, placements: [Placement]) -> Int {
-  var worth = 0, start = 0
-  for Placement { item, from_mm } in placements {
-    worth += graph.gap_worth(start, from_mm) + graph.items[item].worth
-    start = from_mm + graph.items[item].step_mm
-  }
-
-  worth + graph.gap_worth(start, position_of(graph.last_stop()))
+  placements.sum(each => graph.items[each.item].worth)
+    + graph.gaps(placements).sum(gap => graph.gap_worth(gap.from_mm, gap.next_mm))
 }
 
 // Handing just the piece of sale number `at` to the loser would leave this group unbroken.
@@ -124,10 +120,8 @@ fn add_if_it_pays(graph: Graph, index: Int, edit layout: Layout) {
 // Returns false if there's no room for the item.
 fn add_where_best(graph: Graph, index: Int, edit layout: Layout) -> Bool {
   item = graph.items[index]
-  var best_gain: Int? = none, best_mm = 0, best_gap = 0, start = 0
-  for gap in 0..=layout.placements.size {
-    following = layout.placements.get(gap)
-    next = following?.from_mm else position_of(graph.last_stop())
+  var best_gain: Int? = none, best_mm = 0, best_at = 0
+  for at, Gap { from_mm: start, next_mm: next } in graph.gaps(layout.placements) {
     for from_mm in start..=next - item.step_mm {
       if not item.places[from_mm] { continue }
       spared = graph.gap_worth(start, from_mm) + graph.gap_worth(from_mm + item.step_mm, next)
@@ -135,15 +129,13 @@ fn add_where_best(graph: Graph, index: Int, edit layout: Layout) -> Bool {
       if best_gain is none or (best_gain is some(most) and gain > most) {
         best_gain = gain
         best_mm = from_mm
-        best_gap = gap
+        best_at = at
       }
     }
-
-    if following is some(placement) { start = next + graph.items[placement.item].step_mm }
   }
 
   layout.worth += best_gain else return false
-  layout.placements.insert(best_gap, Placement { item: index, from_mm: best_mm })
+  layout.placements.insert(best_at, Placement { item: index, from_mm: best_mm })
   true
 }
 
@@ -183,10 +175,9 @@ fn piece_due_to(graph: Graph, placements: [Placement], challenger: Int) -> Int? 
   for at, placement in placements {
     if rival is not none and rival != at { continue }
     if graph.group_of(placement.item, :all_or_none) is not none { continue }
+    if not ranks_above(graph.items, challenger, placement.item) { continue }
     holder = graph.items[placement.item]
-    is_better =
-      item.worth > holder.worth or (item.worth == holder.worth and challenger < placement.item)
-    if is_better and item.step_mm == holder.step_mm and item.places[placement.from_mm] { return at }
+    if item.step_mm == holder.step_mm and item.places[placement.from_mm] { return at }
   }
 
   none

@@ -9,12 +9,7 @@
 // owes nothing, and is dropped as soon as there's no room left to pay.
 import ./bid { max_bids_per_slab }
 import ./bound { Bound }
-import ./layouts { Graph, ItemGroup, Move, position_of }
-
-pub data Placement { item: Int, from_mm: Int }
-
-// The placements are in order along the slab.
-pub data Layout { placements: List<Placement>, worth: Int }
+import ./layouts { Graph, ItemGroup, Layout, Move, Placement, position_of }
 
 // No layout is worth more than `ceiling`.
 pub data Found { best: Layout, ceiling: Int, ran_out: Bool }
