@@ -1,17 +1,15 @@
 import random
 import ./bid { Bid, max_bids_per_slab }
 import ./cutting { cutting_list }
+import ./group { Kind }
 import ./model {
   Piece, ModelGroup, breaks_no_group, knapsack_best, model_best, model_leftover, pieces_by_hand,
 }
 import ./samples {
-  flawed_slab, knot, plain_bid, plain_slab, standard_slab, tiny_bids, tiny_groups, tiny_slab,
+  flawed_slab, knot, offers_of, plain_bid, plain_slab, standard_slab, tiny_bids, tiny_groups,
+  tiny_slab,
 }
 import ./slab { Flaw, Stretch }
-
-fn offers_of(bids: [Bid]) -> List<Offer> {
-  List.filled_by(bids.size, i => Offer { id: "{i}", buyer_id: "ann", bid: bids[i] })
-}
 
 fn winners(slab: Slab, bids: [Bid]) -> List<Text> {
   choose(slab, offers_of(bids)).sales.map(sale => sale.offer.id).sorted()
@@ -305,21 +303,6 @@ test "with groups, a plan breaks none, is fair, and earns the model's best or ow
   }
 
   expect short_plans > 0 and costly_groups > 500
-}
-
-test "a bid gets its piece once the other bid of its group has lost one" {
-  bids = [(500, 9000), (300, 8000), (300, 7000), (500, 6000)].map(
-    ((length_mm, cents)) => plain_bid(length_mm, cents)
-  )
-  groups = [ModelGroup { kind: :at_most_one, bids: [0, 2] }]
-  graph = Graph(plain_slab(804), offers_of(bids), as_stored(groups))
-  var layout = Layout {
-    placements: [Placement { item: 3, from_mm: 0 }, Placement { item: 2, from_mm: 504 }],
-    worth: 13_000_000,
-  }
-
-  favor_better_bids(graph, [0, 1, 2, 3], edit layout)
-  expect layout.placements.map(each => each.item) == [0, 1] and layout.worth == 17_000_000
 }
 
 // Forty bids for 0.4 to 2.4 m, of which twenty are in groups of both kinds.

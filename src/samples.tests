@@ -1,6 +1,7 @@
 // Slabs and bids for the other tests to use.
 import random
 import ./bid { Bid }
+import ./cutting { Offer }
 import ./group { Kind }
 import ./model { ModelGroup }
 import ./slab { Flaw, Slab, Stretch }
@@ -53,6 +54,11 @@ pub fn flawed_slab() -> Slab {
 // A bid for clear wood of any width.
 pub fn plain_bid(length_mm: Int, price_cents: Int) -> Bid {
   Bid { length_mm, min_width_mm: 1, max_knots: 0, max_crack_mm: 0, price_cents }
+}
+
+// Each offer's id is its bid's position.
+pub fn offers_of(bids: [Bid]) -> List<Offer> {
+  List.filled_by(bids.size, i => Offer { id: "{i}", buyer_id: "ann", bid: bids[i] })
 }
 
 // A slab of a few millimetres, so that a test can try every position. Its flaws may overlap.
