@@ -1,9 +1,9 @@
 // The way that the yard would saw a slab by hand. No plan may earn less, and a search that's cut
 // short can, so the planner works this out too.
-import ./layouts { Graph, Placement }
+import ./layouts { Graph, Layout, Placement }
 
 // Those who pay the most for a millimetre go first, each as near the butt end as there's room.
-pub fn lay_out(graph: Graph) -> List<Placement> {
+pub fn lay_out(graph: Graph) -> Layout {
   var placements = List<Placement>()
   for turn in turns(graph) {
     if graph.group_of(turn.items[0], :at_most_one) is some(group)
@@ -14,7 +14,7 @@ pub fn lay_out(graph: Graph) -> List<Placement> {
     placements = with_pieces_for(graph, turn, placements) else continue
   }
 
-  placements
+  graph.layout_of(placements)
 }
 
 // An `all_or_none` group, or any other bid. `step_mm` counts a kerf with each piece.

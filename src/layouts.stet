@@ -133,6 +133,13 @@ pub fn ranks_above(items: [Item], a: Int, b: Int) -> Bool {
   items[a].worth > items[b].worth or (items[a].worth == items[b].worth and a < b)
 }
 
+// Every item, best first.
+pub fn Graph.ranking(self) -> List<Int> {
+  var ranking = List.filled_by(@items.size, i => i)
+  ranking.sort_with((a, b) => ranks_above(@items, a, b))
+  ranking
+}
+
 // Stops are numbered along the slab, and every move goes to a higher number.
 fn free_stop(mm: Int) -> Int { 2 * mm }
 fn keeping_stop(mm: Int) -> Int { 2 * mm + 1 }
@@ -182,8 +189,20 @@ pub fn Graph.gap_worth(self, from_mm: Int, next_mm: Int) -> Int {
 
 pub data Placement { item: Int, from_mm: Int }
 
-// The placements are in order along the slab.
-pub data Layout { placements: List<Placement>, worth: Int }
+// The placements are in order along the slab. A search that drops layouts may take a path that
+// counts some of a leftover as waste, so `counted_worth` may be under their `exact_worth`. It's
+// never over it.
+pub data Layout { placements: List<Placement>, counted_worth: Int }
+
+pub fn Graph.layout_of(self, take placements: List<Placement>) -> Layout {
+  Layout { counted_worth: @exact_worth(placements), placements }
+}
+
+// What these pieces and the leftovers between them earn.
+pub fn Graph.exact_worth(self, placements: [Placement]) -> Int {
+  placements.sum(each => @items[each.item].worth)
+    + @gaps(placements).sum(gap => @gap_worth(gap.from_mm, gap.next_mm))
+}
 
 // The unsold wood between the free stops at two positions, which may be the same.
 pub data Gap { from_mm: Int, next_mm: Int }

@@ -8,9 +8,9 @@ import ./bound { Bound }
 import ./by_hand
 import ./cutting { Offer, Sale }
 import ./group { Group }
-import ./layouts { Graph, Layout, Placement, ranks_above }
+import ./layouts { Graph, Layout }
 import ./money { cents_rounded_up }
-import ./repair { add_missed_bids, favor_better_bids }
+import ./repair { add_missed_bids, favor_better_bids, is_content }
 import ./search
 import ./slab { Slab }
 
@@ -46,11 +46,34 @@ pub fn choose(
   }
 
   graph = Graph(slab, offers, groups)
-  var best = Layout { placements: [], worth: graph.unsold_worth(0) }
-  var bound = Bound(graph)
+  ranking = graph.ranking()
+  var (searched, ceiling) = search_ever_wider(graph, effort)
+  add_missed_bids(graph, ranking, edit searched)
+
+  // The layout by hand competes only now. Starting the search from it would change the search's
+  // course, and could earn less in the end.
+  var proposals = [searched, by_hand.lay_out(graph)]
+  for edit proposal in proposals { favor_better_bids(graph, ranking, edit proposal) }
+
+  // They're compared by exact worth, since that's what the yard gets. The search's wins a tie.
+  best =
+    proposals.max_by(proposal => graph.exact_worth(proposal.placements)) else panic("there are two")
+  prove every item in 0..offers.size { is_content(graph, best.placements, item) }
+
+  // What may be missed goes by the counted worth, which is what the search held up against its
+  // ceiling. That's never over the exact worth, so this figure can only be too cautious.
+  Plan {
+    sales: best.placements.map(each => Sale { offer: offers[each.item], from_mm: each.from_mm }),
+    max_missed_cents: cents_rounded_up(ceiling - best.counted_worth),
+  }
+}
+
+// Returns the best layout that was found, and a worth that no layout is over.
+fn search_ever_wider(graph: Graph, effort: Int) -> (Layout, Int) {
+  var best = graph.layout_of([]), bound = Bound(graph)
   var ceiling = bound.hope(0), width = 1
-  while best.worth < ceiling {
-    bound.tighten(graph, best.worth, effort)
+  while best.counted_worth < ceiling {
+    bound.tighten(graph, best.counted_worth, effort)
     if width <= max_eased_width {
       for percent in eased_percents {
         best = search.run(graph, bound.eased(graph, percent), best, width, effort / 8).best
@@ -64,29 +87,7 @@ pub fn choose(
     width *= 4
   }
 
-  var ranking = List.filled_by(offers.size, i => i)
-  ranking.sort_with((a, b) => ranks_above(graph.items, a, b))
-  add_missed_bids(graph, ranking, edit best)
-  favor_better_bids(graph, ranking, edit best)
-
-  // Starting the search from this layout would change its course, and could earn less in the end.
-  placements = by_hand.lay_out(graph)
-  worth = worth_of(graph, placements)
-  if worth > worth_of(graph, best.placements) {
-    best = Layout { placements, worth }
-    favor_better_bids(graph, ranking, edit best)  // The claim above rests on this, for any layout.
-  }
-
-  Plan {
-    sales: best.placements.map(each => Sale { offer: offers[each.item], from_mm: each.from_mm }),
-    max_missed_cents: cents_rounded_up(ceiling - best.worth),
-  }
-}
-
-// What these pieces and the leftovers between them earn.
-fn worth_of(graph: Graph, placements: [Placement]) -> Int {
-  placements.sum(each => graph.items[each.item].worth)
-    + graph.gaps(placements).sum(gap => graph.gap_worth(gap.from_mm, gap.next_mm))
+  (best, ceiling)
 }
 
 // Handing just the piece of sale number `at` to the loser would leave this group unbroken.

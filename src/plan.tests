@@ -423,8 +423,8 @@ fn plan_by_hand(slab: Slab, bids: [Bid], groups: [ModelGroup]) -> Plan {
 
 fn expect_as_much_as_by_hand(slab: Slab, bids: [Bid], groups: [ModelGroup]) {
   least = earnings(slab, plan_by_hand(slab, bids, groups))
-  placements = by_hand.lay_out(Graph(slab, offers_of(bids), as_stored(groups)))
-  expect placements.map(each => Piece { bid: each.item, from_mm: each.from_mm })
+  layout = by_hand.lay_out(Graph(slab, offers_of(bids), as_stored(groups)))
+  expect layout.placements.map(each => Piece { bid: each.item, from_mm: each.from_mm })
     == pieces_by_hand(slab, bids, groups)
   for effort in [0, 1000, 100_000] {
     expect earnings(slab, choose(slab, offers_of(bids), effort, as_stored(groups))) >= least

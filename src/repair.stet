@@ -17,7 +17,7 @@ fn add_if_it_pays(graph: Graph, index: Int, edit layout: Layout) {
     if not add_where_best(graph, item, edit trial) { return }
   }
 
-  if trial.worth > layout.worth { layout = trial }
+  if trial.counted_worth > layout.counted_worth { layout = trial }
 }
 
 // Returns false if there's no room for the item.
@@ -37,7 +37,7 @@ fn add_where_best(graph: Graph, index: Int, edit layout: Layout) -> Bool {
     }
   }
 
-  layout.worth += best_gain else return false
+  layout.counted_worth += best_gain else return false
   layout.placements.insert(best_at, Placement { item: index, from_mm: best_mm })
   true
 }
@@ -59,7 +59,8 @@ pub fn favor_better_bids(graph: Graph, ranking: [Int], edit layout: Layout) {
     var has_changed = false
     for challenger in ranking {
       at = piece_due_to(graph, layout.placements, challenger) else continue
-      layout.worth += graph.items[challenger].worth - graph.items[layout.placements[at].item].worth
+      layout.counted_worth += graph.items[challenger].worth
+        - graph.items[layout.placements[at].item].worth
       layout.placements[at].item = challenger
       has_changed = true
     }

@@ -72,18 +72,22 @@ fn Search.new(graph: Graph, best_worth: Int, effort: Int) -> Search {
 pub fn run(graph: Graph, bound: Bound, take known: Layout, width: Int, effort: Int) -> Found {
   require graph.items.size <= max_bids_per_slab
 
-  var search = Search(graph, known.worth, effort)
+  var search = Search(graph, known.counted_worth, effort)
   for stop in 1..=graph.last_stop() {
     search.reach(graph, bound, stop, if search.effort_left > 0 { width } else { 1 })
   }
 
   best = if search.best_trail is some(trail) {
-    Layout { placements: search.placements(trail), worth: search.best_worth }
+    Layout { placements: search.placements(trail), counted_worth: search.best_worth }
   } else {
     known
   }
 
-  Found { best, ceiling: max(best.worth, search.best_dropped), ran_out: search.effort_left <= 0 }
+  Found {
+    best,
+    ceiling: max(best.counted_worth, search.best_dropped),
+    ran_out: search.effort_left <= 0,
+  }
 }
 
 // Works out a stop's labels, by merging those that each move brings, best first.
