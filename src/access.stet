@@ -99,9 +99,7 @@ pub fn unseal_groups(state: State, lot_id: Str) -> List<Group>? {
 }
 
 // Only staff see every winner and price.
-pub fn whole_outcome(_: Staff<Text>, stored: Private<Outcome>) -> Outcome {
-  stored.read(private_rows.read_as(yard)) else panic("the yard owns every outcome")
-}
+pub fn whole_outcome(_: Staff<Text>, stored: Private<Outcome>) -> Outcome { open_outcome(stored) }
 
 // A buyer sees only their own part of an outcome.
 pub fn own_bill(caller: SignedIn<Text>, stored: Private<Outcome>) -> Bill {
@@ -109,6 +107,10 @@ pub fn own_bill(caller: SignedIn<Text>, stored: Private<Outcome>) -> Bill {
   claim stored.read(private_rows.read_as(yard)) is some(sold)
     and result == bill_for(caller.id, sold.parts)
 
-  outcome = stored.read(private_rows.read_as(yard)) else panic("the yard owns every outcome")
-  bill_for(caller.id, outcome.parts)
+  bill_for(caller.id, open_outcome(stored).parts)
+}
+
+// This asks nothing of the caller, so only the two functions above may use it.
+fn open_outcome(stored: Private<Outcome>) -> read Outcome {
+  stored.read(private_rows.read_as(yard)) else panic("the yard owns every outcome")
 }
