@@ -294,6 +294,28 @@ test "of relistings and typed slabs that race for one leftover, only one gets it
   })
 }
 
+test "the log says whether a slab was listed, relisted or typed in, and for which leftover" {
+  with_server(() => {
+    staff = log_in("yard")
+    (staff_id, since) = (staff.get("/me").text_at("id"), checkpoint())
+    slab = list_slab(staff, standard_slab())
+    wait_past_closing()
+    relisted = path_of(relist(slab, staff, 0))
+    _ = cancel(relisted, staff)
+    typed = path_of(type_in(slab, staff, 0, standard_slab()))
+
+    lines = since.log_lines().filter(line => line.contains("listed slab"))
+    expect lines.size == 3
+    for i, words in [
+      "listed slab {id_of(slab)}",
+      "relisted slab {id_of(slab)} from 0 mm as slab {id_of(relisted)}",
+      "listed slab {id_of(typed)} for slab {id_of(slab)} from 0 mm",
+    ] {
+      expect lines[i].ends_with("{json.quote(staff_id)} {words}")
+    }
+  })
+}
+
 // ## Drawn chains of leftovers
 
 // What a test knows of a slab in a chain.
