@@ -10,7 +10,7 @@ import ./access
 import ./bid { Bid, max_bids_per_slab, max_price_cents }
 import ./bill { Bill }
 import ./group { Group, Kind }
-import ./lots { check_takes_bids }
+import ./lot_status { check_takes_bids }
 import ./slab { Slab }
 import ./state { State, Status, database }
 import ./survey { Survey }

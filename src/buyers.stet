@@ -5,7 +5,7 @@ import server/http { Request, Response, SignedIn, Staff }
 import server/members { Member }
 import server/verbs { Verbs }
 import ./accounts { account_of }
-import ./lots { Paging }
+import ./paging { Paging }
 import ./state { Standing, State, database, staff_role }
 
 pub fn add_routes(edit router: http.Router<Text>) {

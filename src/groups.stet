@@ -11,7 +11,7 @@ import ./bids {
   BidKey, BidResponse, SlabLimit, check_can_win, check_has_room, max_bids_per_buyer, submit,
 }
 import ./group { Group, Kind, max_group_size, min_group_size }
-import ./lots { check_takes_bids }
+import ./lot_status { check_takes_bids }
 import ./packing { can_sell_all, fit_together }
 import ./slab { Slab }
 import ./state { State, database }

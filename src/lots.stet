@@ -5,8 +5,10 @@ import server/http { Anyone, Created, Reply, Request, Response, Staff }
 import server/verbs { Verbs }
 import ./access
 import ./cutting { leftover_end }
+import ./lot_status { check_takes_bids, closed_slab }
+import ./paging { Paging }
 import ./slab { Millimetres, Slab }
-import ./state { LeftoverKey, Lot, Name, Outcome, State, Status, database }
+import ./state { LeftoverKey, Lot, Name, State, Status, database }
 
 pub fn add_routes(edit router: http.Router<Text>) {
   router.read("GET /slabs", list)
@@ -132,20 +134,6 @@ spec fn sells(row: Lot?, id: Str, from_mm: Int) -> Bool {
   row is some(lot) and lot.source == (id, from_mm) and lot.status is not :canceled
 }
 
-pub fn closed_slab(caller: Staff<Text>, state: State, id: Str) -> (Slab, Outcome) {
-  lot = error.found(state.lots.get(id))
-  stored = state.outcomes.get(id) else fail not_closed(lot.status)
-  (lot.slab, access.whole_outcome(caller, stored))
-}
-
-fn not_closed(status: Status) -> error.Error {
-  if status is :canceled {
-    return error.conflict("This slab was canceled.", code: "not_closed")
-  }
-
-  error.conflict("This slab hasn't closed.", code: "not_closed")
-}
-
 // A slab's terms can't be changed under its bidders, so this is how staff mend a mistake.
 fn cancel(caller: Staff<Text>, request: Request, id: Str) -> Response {
   database.write(request, caller, (state, tx) => {
@@ -157,12 +145,6 @@ fn cancel(caller: Staff<Text>, request: Request, id: Str) -> Response {
   })
 }
 
-pub fn check_takes_bids(state: State, id: Str, now: Moment) {
-  if not error.found(state.lots.get(id)).takes_bids(now) {
-    fail error.conflict("Bidding on this slab has ended.", code: "bidding_ended")
-  }
-}
-
 fn show(_: Anyone, request: Request, id: Str) -> LotResponse {
   database.read(request, state => response_for(id, error.found(state.lots.get(id))))
 }
@@ -171,9 +153,6 @@ data Summary is Json { id: Text, name: Text, status: Status, closes_at: Moment, 
 
 data Summaries { slabs: List<Summary>, next: Text? }
 Summaries is Json { writes_null = true }
-
-type PageSize = Int where 1 <= it <= 200
-pub data Paging is http.Query { from: Text = "", limit: PageSize = 50 }
 
 fn list(_: Anyone, request: Request, paging: Paging) -> Summaries {
   database.read(request, state => {

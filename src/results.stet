@@ -8,8 +8,9 @@ import ./accounts { account_of }
 import ./bid { reserve_cents }
 import ./bill { Bill, Line, bill_for, winners }
 import ./cutting { Part }
-import ./lots { Paging, closed_slab }
+import ./lot_status { closed_slab }
 import ./money { cents_rounded_down }
+import ./paging { Paging }
 import ./slab { Slab }
 import ./state { Outcome, database }
 import ./survey { Survey }
