@@ -20,7 +20,9 @@ pub type Name = Text where not it.is_blank() and it.size <= 200, "must have 1 to
 pub type Status = open | closing | closed | canceled
 pub Status is Json
 
-pub type LeftoverKey = (Text, Int)  // the id of its lot, and where it starts on that slab
+// The id of a leftover's lot, and where it starts on that slab. It's stored as a tuple, so making
+// it a record would take an upgrade of the data.
+pub type LeftoverKey = (Text, Int)
 
 // A slab that's been put up for sale.
 pub data Lot {
