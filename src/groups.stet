@@ -7,7 +7,7 @@ import server/private_rows { Private }
 import server/verbs { Verbs }
 import ./access
 import ./bid { Bid }
-import ./bids {
+import ./bidding {
   BidKey, BidResponse, SlabLimit, check_can_win, check_has_room, max_bids_per_buyer, submit,
 }
 import ./group { Group, Kind, max_group_size, min_group_size }

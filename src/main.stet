@@ -12,6 +12,7 @@ import server/saved_state
 import ./access
 import ./accounts
 import ./bid { max_bids_per_slab }
+import ./bidding { SlabLimit }
 import ./bids
 import ./buyers
 import ./closing
@@ -72,8 +73,7 @@ fn main() {
 
   // Check the settings first, since opening the data may upgrade it, and that can't be undone.
   http_config.validate(host)
-  with saved_state.Store = database.open(),
-      settings.Given = settings.give(bids.SlabLimit { max_bids }) {
+  with saved_state.Store = database.open(), settings.Given = settings.give(SlabLimit { max_bids }) {
     // This comes first, so that a start that's refused adds nobody.
     if dismissed is some(name) { accounts.dismiss_staff(name) }
     members.add_admin_from_env("STAFF_NAME", "STAFF_PASSWORD", database, role: staff_role)

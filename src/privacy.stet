@@ -4,7 +4,8 @@ import error
 import server/http { SignedIn }
 import server/private_rows { Private }
 import ./bid { Bid }
-import ./bids { BidKey, SlabLimit }
+import ./bidding { BidKey, SlabLimit }
+import ./bids
 import ./group { Group }
 import ./groups { GroupKey, NewGroup }
 import ./state { State }
