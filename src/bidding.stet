@@ -16,7 +16,13 @@ pub const max_bids_per_buyer = 20  // on one slab
 // The most bids that a slab takes, which main provides.
 pub data SlabLimit { max_bids: Int } where 1 <= max_bids <= max_bids_per_slab
 
-pub type BidKey = (Text, Text, Text)  // the ids of its lot, its buyer and itself
+pub data BidKey { lot_id: Text, buyer_id: Text, bid_id: Text }
+pub data GroupKey { lot_id: Text, buyer_id: Text, group_id: Text }
+
+// The tables' own keys are tuples, since the store can only find rows by the start of one of those.
+pub fn BidKey.stored(self) -> (Text, Text, Text) { (@lot_id, @buyer_id, @bid_id) }
+
+pub fn GroupKey.stored(self) -> (Text, Text, Text) { (@lot_id, @buyer_id, @group_id) }
 
 pub type BidResult = pending | won | lost | canceled
 

@@ -33,8 +33,8 @@ fn list(caller: SignedIn<Text>, request: Request, id: Str) -> BidsResponse {
     var bids = List<BidResponse>()
     for row in state.bids.all().under((id, caller.id)) {
       bid = access.own_bid(caller, row.value()) else panic("a bid's key names its owner")
-      (_, _, bid_id) = row.key()
-      group = group_of(caller, state, row.key())
+      (lot_id, buyer_id, bid_id) = row.key()
+      group = group_of(caller, state, BidKey { lot_id, buyer_id, bid_id })
       bids.push(BidResponse {
         id: bid_id,
         bid,
@@ -53,15 +53,16 @@ data Membership { id: Text, kind: Kind }
 // The group that this bid of the caller's is in.
 fn group_of(caller: SignedIn<Text>, state: State, key: BidKey) -> Membership? {
   claim (result is none) == every group_id: Text {
-    not holds(caller, state.groups.row((key.0, key.1, group_id)), key.2)
+    not holds(caller, state.groups.row((key.lot_id, key.buyer_id, group_id)), key.bid_id)
   }
 
-  (lot_id, buyer_id, bid_id) = key
+  BidKey { lot_id, buyer_id, bid_id } = key
   for row in state.groups.all().under((lot_id, buyer_id)) {
+    (_, _, id) = row.key()
     group = access.own_group(caller, row.value()) else panic("a group's key names its owner")
     prove group.bid_ids.has(bid_id)
-      == holds(caller, state.groups.row((lot_id, buyer_id, row.key().2)), bid_id)
-    if group.bid_ids.has(bid_id) { return Membership { id: row.key().2, kind: group.kind } }
+      == holds(caller, state.groups.row((lot_id, buyer_id, id)), bid_id)
+    if group.bid_ids.has(bid_id) { return Membership { id, kind: group.kind } }
   }
 
   none
@@ -92,7 +93,8 @@ fn place(caller: SignedIn<Text>, request: Request, id: Str, bid: Bid) -> Respons
     slab => check_can_win(Survey(slab), bid),
     (state, tx, limit) => {
       bid_id = tx.new_id()
-      seal(edit state, (id, tx.user_id, bid_id), tx.role, bid, tx.now, limit)
+      key = BidKey { lot_id: id, buyer_id: tx.user_id, bid_id }
+      seal(edit state, key, tx.role, bid, tx.now, limit)
       Created(BidResponse { id: bid_id, bid, result: :pending }).respond()
     },
   )
@@ -103,52 +105,51 @@ pub fn seal(edit state: State, key: BidKey, role: Int, bid: Bid, now: Moment, li
   // An approved buyer's bid that's in time is accepted if there's room, and is stored as it was
   // made.
   claim succeeds
-    == ((old state).may_bid(key.1, role)
-      and (old state).lots.row(key.0) is some(lot)
+    == ((old state).may_bid(key.buyer_id, role)
+      and (old state).lots.row(key.lot_id) is some(lot)
       and lot.takes_bids(now)
-      and (old state).bids.count_in(:under((key.0, key.1))) < max_bids_per_buyer
-      and (old state).bids.count_in(:under(key.0)) < limit.max_bids)
+      and (old state).bids.count_in(:under((key.lot_id, key.buyer_id))) < max_bids_per_buyer
+      and (old state).bids.count_in(:under(key.lot_id)) < limit.max_bids)
 
-  claim if succeeds { state.bids.row(key) == Private(key.1, bid) }
+  claim if succeeds { state.bids.row(key.stored()) == Private(key.buyer_id, bid) }
   claim every other: BidKey {
     if other != key {
-      identical(state.bids.row(other), (old state).bids.row(other))
+      identical(state.bids.row(other.stored()), (old state).bids.row(other.stored()))
     }
   }
 
-  (lot_id, buyer_id, _) = key
-  check_has_room(state, lot_id, buyer_id, role, 1, now, limit)
-  state.bids.insert(key, Private(buyer_id, bid))
+  check_has_room(state, key.lot_id, key.buyer_id, role, 1, now, limit)
+  state.bids.insert(key.stored(), Private(key.buyer_id, bid))
 }
 
 fn withdraw(caller: SignedIn<Text>, request: Request, id: Str, bid_id: Str) -> Response {
   database.write(request, caller, (state, tx) => {
-    take_back(edit state, caller, (id, tx.user_id, bid_id), tx.now)
+    take_back(edit state, caller, BidKey { lot_id: id, buyer_id: tx.user_id, bid_id }, tx.now)
     http.empty(204)
   })
 }
 
 pub fn take_back(edit state: State, caller: SignedIn<Text>, key: BidKey, now: Moment) {
   claim succeeds
-    == ((old state).bids.row(key) is not none
-      and (old state).lots.row(key.0) is some(lot)
+    == ((old state).bids.row(key.stored()) is not none
+      and (old state).lots.row(key.lot_id) is some(lot)
       and lot.takes_bids(now)
       and every group_id: Text {
-        not holds(caller, (old state).groups.row((key.0, key.1, group_id)), key.2)
+        not holds(caller, (old state).groups.row((key.lot_id, key.buyer_id, group_id)), key.bid_id)
       })
 
-  claim if succeeds { state.bids.row(key) is none }
+  claim if succeeds { state.bids.row(key.stored()) is none }
   claim every other: BidKey {
     if other != key {
-      identical(state.bids.row(other), (old state).bids.row(other))
+      identical(state.bids.row(other.stored()), (old state).bids.row(other.stored()))
     }
   }
 
-  if not state.bids.has(key) { fail error.not_found() }
-  check_takes_bids(state, key.0, now)
+  if not state.bids.has(key.stored()) { fail error.not_found() }
+  check_takes_bids(state, key.lot_id, now)
   if group_of(caller, state, key) is not none {
     fail error.conflict("This bid can only be withdrawn with its group.", code: "in_group")
   }
 
-  state.bids.remove(key)
+  state.bids.remove(key.stored())
 }

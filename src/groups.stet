@@ -8,7 +8,8 @@ import server/verbs { Verbs }
 import ./access
 import ./bid { Bid }
 import ./bidding {
-  BidKey, BidResponse, SlabLimit, check_can_win, check_has_room, max_bids_per_buyer, submit,
+  BidKey, BidResponse, GroupKey, SlabLimit, check_can_win, check_has_room, max_bids_per_buyer,
+  submit,
 }
 import ./group { Group, Kind, max_group_size, min_group_size }
 import ./lot_status { check_takes_bids }
@@ -22,8 +23,6 @@ pub fn add_routes(edit router: http.Router<Text>) {
   router.write("POST /slabs/:id/groups", place)
   router.write("DELETE /slabs/:id/groups/:group_id", withdraw)
 }
-
-pub type GroupKey = (Text, Text, Text)  // the ids of its lot, its buyer and itself
 
 type GroupBids = List<Bid>
   where min_group_size <= it.size <= max_group_size, "must have 2 to 8 bids"
@@ -42,7 +41,8 @@ fn place(caller: SignedIn<Text>, request: Request, id: Str, new: NewGroup) -> Re
     (state, tx, limit) => {
       group_id = tx.new_id()
       bid_ids = ids_made_with(group_id, new.bids.size)
-      seal(edit state, (id, tx.user_id, group_id), tx.role, new, bid_ids, tx.now, limit)
+      key = GroupKey { lot_id: id, buyer_id: tx.user_id, group_id }
+      seal(edit state, key, tx.role, new, bid_ids, tx.now, limit)
       bids = List.filled_by(bid_ids.size, i => BidResponse {
         id: bid_ids[i],
         bid: new.bids[i],
@@ -98,78 +98,92 @@ pub fn seal(
 
   // A group is accepted just if a lone bid would be, and there's room for all of its bids.
   claim succeeds
-    == ((old state).may_bid(key.1, role)
-      and (old state).lots.row(key.0) is some(lot)
+    == ((old state).may_bid(key.buyer_id, role)
+      and (old state).lots.row(key.lot_id) is some(lot)
       and lot.takes_bids(now)
-      and (old state).bids.count_in(:under((key.0, key.1))) + new.bids.size <= max_bids_per_buyer
-      and (old state).bids.count_in(:under(key.0)) + new.bids.size <= limit.max_bids)
+      and (old state).bids.count_in(:under((key.lot_id, key.buyer_id))) + new.bids.size
+        <= max_bids_per_buyer
+      and (old state).bids.count_in(:under(key.lot_id)) + new.bids.size <= limit.max_bids)
 
   claim if fails refusal {
-    check_has_room(old state, key.0, key.1, role, new.bids.size, now, limit) fails refusal
+    check_has_room(
+      old state,
+      key.lot_id,
+      key.buyer_id,
+      role,
+      new.bids.size,
+      now,
+      limit,
+    ) fails refusal
   }
 
   // It's stored whole, as it was made, or nothing is.
   claim if fails { identical(state, old state) }
   claim if succeeds {
-    state.groups.row(key) == Private(key.1, Group { kind: new.kind, bid_ids })
+    state.groups.row(key.stored()) == Private(key.buyer_id, Group { kind: new.kind, bid_ids })
   }
 
   claim if succeeds {
     every i, bid in new.bids {
-      state.bids.row((key.0, key.1, bid_ids[i])) == Private(key.1, bid)
+      state.bids.row((key.lot_id, key.buyer_id, bid_ids[i])) == Private(key.buyer_id, bid)
     }
   }
 
   claim touches_only(old state, state, key, bid_ids)
 
-  (lot_id, buyer_id, _) = key
+  GroupKey { lot_id, buyer_id, .. } = key
   check_has_room(state, lot_id, buyer_id, role, new.bids.size, now, limit)
   for i, bid in new.bids {
     state.bids.insert((lot_id, buyer_id, bid_ids[i]), Private(buyer_id, bid))
   }
 
-  state.groups.insert(key, Private(buyer_id, Group { kind: new.kind, bid_ids }))
+  state.groups.insert(key.stored(), Private(buyer_id, Group { kind: new.kind, bid_ids }))
 }
 
 fn withdraw(caller: SignedIn<Text>, request: Request, id: Str, group_id: Str) -> Response {
   database.write(request, caller, (state, tx) => {
-    take_back(edit state, caller, (id, tx.user_id, group_id), tx.now)
+    key = GroupKey { lot_id: id, buyer_id: tx.user_id, group_id }
+    take_back(edit state, caller, key, tx.now)
     http.empty(204)
   })
 }
 
 pub fn take_back(edit state: State, caller: SignedIn<Text>, key: GroupKey, now: Moment) {
   claim succeeds
-    == ((old state).groups.row(key) is not none
-      and (old state).lots.row(key.0) is some(lot)
+    == ((old state).groups.row(key.stored()) is not none
+      and (old state).lots.row(key.lot_id) is some(lot)
       and lot.takes_bids(now))
 
   // It's withdrawn whole, or nothing is.
   claim if fails { identical(state, old state) }
   claim if succeeds {
-    (old state).groups.row(key) is some(was)
+    (old state).groups.row(key.stored()) is some(was)
       and access.own_group(caller, was) is some(gone)
-      and state.groups.row(key) is none
-      and (every id in gone.bid_ids { state.bids.row((key.0, key.1, id)) is none })
+      and state.groups.row(key.stored()) is none
+      and (every id in gone.bid_ids { state.bids.row((key.lot_id, key.buyer_id, id)) is none })
       and touches_only(old state, state, key, gone.bid_ids)
   }
 
-  (lot_id, buyer_id, _) = key
-  stored = error.found(state.groups.get(key))
+  GroupKey { lot_id, buyer_id, .. } = key
+  row = error.found(state.groups.get(key.stored()))
   check_takes_bids(state, lot_id, now)
-  group = access.own_group(caller, stored) else panic("a group's key names its owner")
+  group = access.own_group(caller, row) else panic("a group's key names its owner")
   for bid_id in group.bid_ids { state.bids.remove((lot_id, buyer_id, bid_id)) }
-  state.groups.remove(key)
+  state.groups.remove(key.stored())
 }
 
 // No other group has changed, and no bid but these.
 spec fn touches_only(before: State, after: State, key: GroupKey, bid_ids: [Text]) -> Bool {
   (every other: GroupKey {
-    if other != key { identical(after.groups.row(other), before.groups.row(other)) }
+    if other != key {
+      identical(after.groups.row(other.stored()), before.groups.row(other.stored()))
+    }
   })
     and every other: BidKey {
-      if other.0 != key.0 or other.1 != key.1 or not bid_ids.has(other.2) {
-        identical(after.bids.row(other), before.bids.row(other))
+      if other.lot_id != key.lot_id
+          or other.buyer_id != key.buyer_id
+          or not bid_ids.has(other.bid_id) {
+        identical(after.bids.row(other.stored()), before.bids.row(other.stored()))
       }
     }
 }

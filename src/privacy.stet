@@ -4,10 +4,10 @@ import error
 import server/http { SignedIn }
 import server/private_rows { Private }
 import ./bid { Bid }
-import ./bidding { BidKey, SlabLimit }
+import ./bidding { BidKey, GroupKey, SlabLimit }
 import ./bids
 import ./group { Group }
-import ./groups { GroupKey, NewGroup }
+import ./groups { NewGroup }
 import ./state { State }
 
 // Every write that reads the table of bids or of groups. Add a case for each new one.
@@ -17,10 +17,16 @@ pub type Write =
   | seal_group(GroupKey, role: Int, NewGroup, bid_ids: List<Text>, SlabLimit)
   | take_back_group(GroupKey)
 
-fn Write.key(self) -> BidKey {
+// The slab that a write is about, and the buyer who makes it.
+data Writer { lot_id: Text, buyer_id: Text }
+
+fn Write.writer(self) -> Writer {
   match self {
-    :seal(key, _, _, _) | :take_back(key) => key
-    :seal_group(key, _, _, _, _) | :take_back_group(key) => key
+    :seal(key, _, _, _) | :take_back(key) => Writer { lot_id: key.lot_id, buyer_id: key.buyer_id }
+    :seal_group(key, _, _, _, _) | :take_back_group(key) => Writer {
+      lot_id: key.lot_id,
+      buyer_id: key.buyer_id,
+    }
   }
 }
 
@@ -55,18 +61,23 @@ pub fn a_rivals_bid_changes_no_refusal(
 ) -> ProofOnly<Bool> fails nothing {
   claim result
 
-  if write.key().1 == rivals_key.1 or write.key().1 == other_key.1 { return proof_only(true) }
-  if not state.bids.has(rivals_key) or other_key.0 != rivals_key.0 { return proof_only(true) }
+  Writer { lot_id, buyer_id } = write.writer()
+  if buyer_id == rivals_key.buyer_id or buyer_id == other_key.buyer_id { return proof_only(true) }
+  if not state.bids.has(rivals_key.stored()) or other_key.lot_id != rivals_key.lot_id {
+    return proof_only(true)
+  }
 
   before = refusal_of(caller, write, state, now)
-  state.bids.remove(rivals_key)
-  if state.bids.has(other_key) { return proof_only(true) }
-  state.bids.put(other_key, Private(other_key.1, other_bid))
-  prove state.bids.count_in(:under(write.key().0))
-    == (old state).bids.count_in(:under(write.key().0))
-  prove state.bids.count_in(:under((write.key().0, write.key().1)))
-    == (old state).bids.count_in(:under((write.key().0, write.key().1)))
-  prove identical(state.bids.row(write.key()), (old state).bids.row(write.key()))
+  state.bids.remove(rivals_key.stored())
+  if state.bids.has(other_key.stored()) { return proof_only(true) }
+  state.bids.put(other_key.stored(), Private(other_key.buyer_id, other_bid))
+  prove state.bids.count_in(:under(lot_id)) == (old state).bids.count_in(:under(lot_id))
+  prove state.bids.count_in(:under((lot_id, buyer_id)))
+    == (old state).bids.count_in(:under((lot_id, buyer_id)))
+  prove if write is :seal(key, _, _, _) | :take_back(key) {
+    identical(state.bids.row(key.stored()), (old state).bids.row(key.stored()))
+  }
+
   after = refusal_of(caller, write, state, now)
   prove if write is :seal(_, _, _, _) { identical(before, after) }
   prove if write is :take_back(_) { identical(before, after) }
@@ -87,26 +98,30 @@ pub fn a_new_bid_changes_no_refusal(
 ) -> ProofOnly<Bool> fails nothing {
   claim result
 
-  if write.key().1 == rivals_key.1 { return proof_only(true) }
+  Writer { lot_id, buyer_id } = write.writer()
+  if buyer_id == rivals_key.buyer_id { return proof_only(true) }
   if write is :seal(key, role, _, limit)
-      and state.may_bid(key.1, role)
-      and key.0 == rivals_key.0
-      and state.bids.count_under(key.0) + 1 >= limit.max_bids {
+      and state.may_bid(key.buyer_id, role)
+      and key.lot_id == rivals_key.lot_id
+      and state.bids.count_under(key.lot_id) + 1 >= limit.max_bids {
     return proof_only(true)
   }
 
   if write is :seal_group(key, role, new, _, limit)
-      and state.may_bid(key.1, role)
-      and key.0 == rivals_key.0
-      and state.bids.count_under(key.0) + 1 + new.bids.size > limit.max_bids {
+      and state.may_bid(key.buyer_id, role)
+      and key.lot_id == rivals_key.lot_id
+      and state.bids.count_under(key.lot_id) + 1 + new.bids.size > limit.max_bids {
     return proof_only(true)
   }
 
   before = refusal_of(caller, write, state, now)
-  state.bids.put(rivals_key, Private(rivals_key.1, rivals_bid))
-  prove state.bids.count_in(:under((write.key().0, write.key().1)))
-    == (old state).bids.count_in(:under((write.key().0, write.key().1)))
-  prove identical(state.bids.row(write.key()), (old state).bids.row(write.key()))
+  state.bids.put(rivals_key.stored(), Private(rivals_key.buyer_id, rivals_bid))
+  prove state.bids.count_in(:under((lot_id, buyer_id)))
+    == (old state).bids.count_in(:under((lot_id, buyer_id)))
+  prove if write is :seal(key, _, _, _) | :take_back(key) {
+    identical(state.bids.row(key.stored()), (old state).bids.row(key.stored()))
+  }
+
   after = refusal_of(caller, write, state, now)
   proof_only(identical(before, after))
 }
@@ -122,9 +137,9 @@ pub fn a_rivals_group_changes_no_refusal(
 ) -> ProofOnly<Bool> fails nothing {
   claim result
 
-  if write.key().1 == rivals_key.1 { return proof_only(true) }
+  if write.writer().buyer_id == rivals_key.buyer_id { return proof_only(true) }
   before = refusal_of(caller, write, state, now)
-  state.groups.put(rivals_key, Private(rivals_key.1, rivals_group))
+  state.groups.put(rivals_key.stored(), Private(rivals_key.buyer_id, rivals_group))
   after = refusal_of(caller, write, state, now)
   proof_only(identical(before, after))
 }
