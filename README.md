@@ -97,25 +97,25 @@ open
 ### Proved
 These rules are proved for every input, taking the store and the other libraries at their word. It's only
 tested that each route runs the right checks, on the right caller, slab and bid, and sends their answers.
-- **A cutting list adds up** exactly to the slab's length, with room for the blade and no needless cut. Each
-  piece is as long as its bid asked, meets its width and flaw limits all along, and is priced at or above its
-  reserve. No bid gets two pieces.
-- **Each winner is billed once,** for just their own pieces, at the prices that they bid.
+- **A cutting list adds up** exactly to the slab's length, with room for the blade and every cut beside a
+  piece. Each piece is as long as its bid asked, meets its width and flaw limits all along, and is priced at or
+  above its reserve. No bid gets two pieces.
+- **Each winner is billed once,** for just their own pieces, at the prices that they bid. Nobody else is.
 - **A bid or a group is accepted just if** each bid could be sold some part of the slab, its buyer is approved,
   bidding is open and there's room. An `all_or_none` group also has to fit together. It's stored whole, as it
   was made. Only its buyer makes or withdraws it, before closing, and that changes no other bid. However
-  narrow, flawed or dear a piece is, some bid fits it.
+  narrow, flawed or dear a piece is, the ranges of a bid's fields allow one that fits it.
 - **Only staff list, relist or cancel a slab, or change a standing.** A slab's terms and cutting list never
   change, and a change of standing touches no slab, bid or cutting list.
 - **A relisted slab is its leftover,** with the same kerf, shortest leftover, widths, prices and order of flaws.
   One that's typed in as a `leftover` has the typed terms, and is no longer than that leftover. Either is
   accepted only if every slab that held the leftover was canceled.
-- **The planner gets just its slab's bids,** with all of their groups and every place where each fits. A piece
+- **The planner gets all of a slab's bids and groups,** no others, and every place where each fits. A piece
   never goes to a lower bid, or an equal one with a later id, while a losing bid of the same length could have
   had just that piece without breaking a group. `is_best` is true just if the planner's `max_missed_cents` is 0.
 - **Bids and groups are sealed.** They're read only for their own buyer, the planner at closing and the store's
-  checks. Winning bids are then copied to the cutting list. A refusal tells nothing of other people's bids,
-  except that `slab_full` can tell an approved buyer how many there are.
+  checks. Winning bids are then copied to the cutting list. Refusing a bid, a group or a withdrawal tells
+  nothing of other people's bids, except that `slab_full` can tell an approved buyer how many there are.
 
 ### Checked as the server runs
 The search for the cuts isn't proved, so every plan is checked at closing. It has to pass the proved checks of
