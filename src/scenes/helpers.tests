@@ -74,9 +74,11 @@ pub fn time_to_closing(slab: Str) -> Duration {
   closes_at - Clock.now()
 }
 
-// What `POST /slabs` and a relisting both begin with.
+// What `POST /slabs` and a relisting both begin with. A slab closes on a whole second, as the
+// yard's do, and a simulation of its closing then finds more faults to try.
 fn name_and_date(name: Str, open_for: Duration) -> json.Writer {
-  json.object().put("name", name).put("closes_at", time.format(Clock.now() + open_for))
+  closes_at = Moment.from_seconds((Clock.now() + open_for).seconds())
+  json.object().put("name", name).put("closes_at", time.format(closes_at))
 }
 
 // A body for `POST /slabs`, which a test may add to.
