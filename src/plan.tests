@@ -3,7 +3,7 @@ import ./bid { Bid, max_bids_per_slab }
 import ./cutting { cutting_list }
 import ./group { Kind }
 import ./model {
-  Piece, ModelGroup, breaks_no_group, knapsack_best, model_best, model_leftover, pieces_by_hand,
+  ModelGroup, Piece, breaks_no_group, knapsack_best, model_best, model_leftover, pieces_by_hand,
 }
 import ./samples {
   flawed_slab, knot, offers_of, plain_bid, plain_slab, standard_slab, tiny_bids, tiny_groups,

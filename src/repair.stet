@@ -25,10 +25,11 @@ fn add_where_best(graph: Graph, index: Int, edit layout: Layout) -> Bool {
   item = graph.items[index]
   var best_gain: Int? = none, best_mm = 0, best_at = 0
   for at, Gap { from_mm: start, next_mm: next } in graph.gaps(layout.placements) {
+    uncut = graph.gap_worth(start, next)
     for from_mm in start..=next - item.step_mm {
       if not item.places[from_mm] { continue }
       spared = graph.gap_worth(start, from_mm) + graph.gap_worth(from_mm + item.step_mm, next)
-      gain = item.worth + spared - graph.gap_worth(start, next)
+      gain = item.worth + spared - uncut
       if best_gain is none or (best_gain is some(most) and gain > most) {
         best_gain = gain
         best_mm = from_mm
